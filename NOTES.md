@@ -1,0 +1,28 @@
+# Notes
+
+## Open questions
+- **May the lead planner publish before the last day for letters?** The brief has letters arriving up to the moment of publishing, so they may, after a warning. That ends the time for letters early. A town that has to keep a legal term will want it refused.
+- **Can a mistake be corrected after publishing?** Not for now. What residents were told stays as it is.
+- **What if a planner lives in the town?** A planner's account can't send letters, so they need a second account. A resident who is made a planner keeps their letters, and can then read everyone's.
+
+## Rules that always hold
+Who may see and do what:
+- **A visitor** sees the plans. Once a plan's answers are published, they see its responses and how many residents raised each point. They never see a letter, or who wrote one.
+- **A resident** also sends letters, and reads and withdraws their own. They see nothing of the planners' work until it's published.
+- **A planner** reads every letter, writes the shared responses, and covers paragraphs.
+- **A lead planner** is a planner who also opens plans, gives out roles and publishes.
+
+What must never go wrong:
+1. A resident can never read another resident's letter.
+2. Nobody sends a letter in someone else's name, changes its words, or withdraws someone else's.
+3. A paragraph is covered when it's linked to one or more responses, or is marked as needing none. It's never both.
+4. Only planners write responses and cover paragraphs.
+5. A paragraph is only linked to responses that exist, in its own plan.
+6. Every response says whether it changes the plan.
+7. Only a lead planner opens, edits or publishes a plan.
+8. Publishing is refused while any paragraph is uncovered, including one in a letter that has just arrived.
+9. Once a plan's answers are published, its letters, responses and links never change.
+10. A resident who raises a point several times counts once, whether in one letter or in several.
+
+## Other rules that a user would notice
+- Letters are taken through the end of a plan's last day, by the clock in the Netherlands. That day can be moved, but not into the past.
