@@ -1,0 +1,38 @@
+// The first screen, which lists the plans for everyone.
+import ../../src/plans { ShownPlan }
+import ./layout { Layout }
+import ./plan_parts { PhaseBadge, PlanDate }
+
+view BoardScreen() at "/" in Layout {
+  live all_plans = await Server.plans.list()
+
+  <div class="hero">
+    <hgroup>
+      <h1>"Every objection gets its answer"</h1>
+      <p>
+        "Tell the town what you think of a draft zoning plan. No answers go out until every paragraph of every letter has been dealt with."
+      </p>
+    </hgroup>
+    <ol class="steps">
+      <li><b>"You write a letter"</b>"Only you and the planners can read it."</li>
+      <li><b>"Planners answer each point"</b>"Everyone who raises it gets the same answer."</li>
+      <li><b>"You get your letter back"</b>"The answers are between your own paragraphs."</li>
+    </ol>
+  </div>
+  <h2>"Plans"</h2>
+  if @all_plans.is_empty() {
+    <p class="empty">"No plans are out for consultation yet."</p>
+  }
+  <div class="plan-cards">
+    for plan in @all_plans { <PlanCard plan={plan}/> }
+  </div>
+}
+
+view PlanCard(plan: ShownPlan) {
+  <article class="card plan-card">
+    <PhaseBadge phase={plan.phase}/>
+    <h3>{plan.details.title}</h3>
+    <p class="excerpt">{plan.details.summary}</p>
+    <footer class="row"><PlanDate plan={plan}/></footer>
+  </article>
+}

@@ -1,0 +1,20 @@
+// The rows that are saved. A form shows the message that follows each `where`.
+import time
+
+// ## Plans
+
+pub type Title = Text
+  where not it.is_blank() and it.char_count() <= 120, "Enter a title of up to 120 characters."
+
+pub type Summary = Text
+  where not it.is_blank() and it.char_count() <= 4_000,
+    "Describe the plan in up to 4,000 characters."
+
+pub type WebAddress = Text
+  where it.starts_with("https://") and it.size <= 1_000,
+    "Enter an address that begins with https://."
+
+// `documents` is where the draft plan itself can be read.
+pub data PlanDetails { title: Title, summary: Summary, documents: WebAddress?, last_day: time.Date }
+
+pub data Plan { details: PlanDetails, published_at: Moment? = none }
