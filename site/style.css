@@ -29,3 +29,6 @@ h1, h2, h3, p { overflow-wrap: anywhere }
 .sign-in-again > .row { order: -1 }
 .sign-in-again::backdrop { background: var(--background) }
 fieldset[name=code] { display: contents }
+
+/* Text that people have written */
+.prose { max-width: 46rem; line-height: 1.6; white-space: pre-line }

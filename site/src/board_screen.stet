@@ -2,9 +2,11 @@
 import ../../src/plans { ShownPlan }
 import ./layout { Layout }
 import ./plan_parts { PhaseBadge, PlanDate }
+import ../../src/account
 
 view BoardScreen() at "/" in Layout {
   live all_plans = await Server.plans.list()
+  live viewer = await Server.account.viewer()
 
   <div class="hero">
     <hgroup>
@@ -19,7 +21,10 @@ view BoardScreen() at "/" in Layout {
       <li><b>"You get your letter back"</b>"The answers are between your own paragraphs."</li>
     </ol>
   </div>
-  <h2>"Plans"</h2>
+  <header>
+    <h2>"Plans"</h2>
+    if @viewer?.role == :lead { <a class="button primary" href="/new-plan">"Add a plan"</a> }
+  </header>
   if @all_plans.is_empty() {
     <p class="empty">"No plans are out for consultation yet."</p>
   }
@@ -31,7 +36,7 @@ view BoardScreen() at "/" in Layout {
 view PlanCard(plan: ShownPlan) {
   <article class="card plan-card">
     <PhaseBadge phase={plan.phase}/>
-    <h3>{plan.details.title}</h3>
+    <h3><a href="/plans/{plan.id}">{plan.details.title}</a></h3>
     <p class="excerpt">{plan.details.summary}</p>
     <footer class="row"><PlanDate plan={plan}/></footer>
   </article>

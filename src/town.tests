@@ -1,0 +1,20 @@
+// The people and the steps that scenes are made of.
+import time
+import server/scenarios { TestClient }
+import ./account { signed_in }
+import ./people { invited }
+import ./plans
+import ./records { PlanDetails }
+
+// A scene starts on March 1, so this plan takes letters until the end of the next day.
+pub const harbor = PlanDetails {
+  title: "Harbor",
+  summary: "Homes on the quay.",
+  documents: none,
+  last_day: time.Date { year: 2027, month: 3, day: 2 },
+}
+
+pub fn lead() -> TestClient { signed_in("admin") }
+pub fn planner(name: Str) -> TestClient { invited(name, :planner).0 }
+
+pub fn open_plan(by: TestClient) -> Text { by.send(Server.plans.add(harbor)) }
