@@ -1,13 +1,20 @@
 // Who may see and do what. Queries and mutations ask these functions, and don't test the user
 // themselves. An export that takes `Staff` is only for planners.
 import calls
-import server/backend { Staff }
-import ./records { Plan }
+import server/backend { Staff, User }
+import server/private_rows { Private }
+import ./records { Letter, Plan }
 import ./roles { Role }
-import ./state { State }
+import ./state { LetterKey, State }
 
 pub fn check_is_lead(staff: Staff) {
   if staff.role < Role.lead.rank() { fail calls.forbidden("Only a lead planner can do that.") }
+}
+
+pub fn check_is_resident(user: User) {
+  if user.role >= Role.planner.rank() {
+    fail calls.forbidden("Letters come from residents, and you're signed in as a planner.")
+  }
 }
 
 // ## Plans
@@ -24,4 +31,27 @@ pub fn unpublished_plan(db: State, id: Str) -> ignorable Plan {
   }
 
   found
+}
+
+// ## Letters
+
+// Someone else's letter gets the same answer as one that doesn't exist.
+const no_such_letter = "That letter can't be found. It may have been withdrawn."
+
+// This is the only way to a letter's subject or its words, as the claim in main.stet shows.
+pub fn unseal<T: Copy + Owned>(user: User, sealed: Private<T>) -> T {
+  // Residents can never read one another's letters.
+  claim if succeeds and user.role == Role.resident.rank() { sealed.owner == user.id }
+
+  reads_for = if user.role >= Role.planner.rank() { sealed.owner } else { user.id }
+  sealed.read(private_rows.read_as(reads_for)) else fail calls.not_found(no_such_letter)
+}
+
+pub fn own_letter_keys(db: State, user: User) -> List<LetterKey> {
+  db.letters.all_with_key(it => it.author, user.id).keys()
+}
+
+pub fn own_letter(db: State, user_id: Str, plan_id: Str, id: Str) -> Private<Letter> {
+  if db.letters.get((plan_id, id)) is some(letter) and letter.owner == user_id { return letter }
+  fail calls.not_found(no_such_letter)
 }

@@ -4,6 +4,7 @@ import server/two_worlds
 import ./account { joined, signed_in }
 import ./main { play }
 import ./people { invited }
+import ./town { open_plan, sending }
 
 // This fails if a user can see or change what's another's, or use what's only for staff. It finds
 // each export by itself, so keep it when you replace the example. If the app is meant to share
@@ -15,6 +16,7 @@ test "each route keeps users apart" with scenarios {
     :shared("/_calls/reset/*"),
     :shared("/_calls/plans/list"),
     :shared("/_calls/plans/one"),
+    :shared_input("/_calls/letters/send", "plan_id"),  // Any resident may write about any plan.
   ])
 }
 
@@ -48,6 +50,8 @@ fn set_up_users(name: Str) -> Customer {
   expect signed_out.post("/_calls/sign_out", "").status() == 204
   ((planner, _), (leaver, leaver_id)) =
     (invited("planner-{name}", :planner), invited("left-{name}", :planner))
+  plan = open_plan(admin)
+  _ = user.send(sending(plan, ["{name} finds it too tall."], "From {name}"))
   Customer {
     people: [user],
     staff: [copy admin, copy planner],  // They may see every user's data.

@@ -1,5 +1,6 @@
 // The rows that are saved. A form shows the message that follows each `where`.
 import time
+import server/private_rows { Private }
 
 // ## Plans
 
@@ -18,3 +19,14 @@ pub type WebAddress = Text
 pub data PlanDetails { title: Title, summary: Summary, documents: WebAddress?, last_day: time.Date }
 
 pub data Plan { details: PlanDetails, published_at: Moment? = none }
+
+// ## Letters
+
+pub type Subject = Text
+  where not it.is_blank() and it.char_count() <= 120, "Enter a subject of up to 120 characters."
+
+pub data Letter { subject: Subject, sent_at: Moment }
+
+pub data Paragraph { words: Private<Text> }
+
+pub fn Paragraph.author_id(self) -> Str { @words.owner }

@@ -1,22 +1,40 @@
 // What the server saves, and the rules that it follows. Rows are held in memory, and each change is
 // synced to a log on disk before the reply is sent.
 import server/members
+import server/private_rows { Private }
 import server/saved_state
 import server/store
-import ./records { Plan }
+import ./phases
+import ./records { Letter, Paragraph, Plan }
 import ./roles { Role }
 
 // A form shows the message that follows each `where`.
 pub type UserName = Text
   where not it.is_blank() and it.char_count() <= 100, "Enter a name of up to 100 characters."
 
+pub type LetterKey = (Text, Text)          // the plan and the letter
+pub type ParagraphKey = (Text, Text, Int)  // the same, and then the position in the letter
+
+pub data LetterIndexes { author: store.Index<Text> }
+
+pub LetterIndexes is store.Indexes<LetterKey, Private<Letter>> {
+  fn add_keys(edit self, _key: LetterKey, letter: Private<Letter>) { @author.add(letter.owner) }
+}
+
 pub type State {
   // By user id. Show these to others, and not email addresses.
   pub names: store.Table<Text, UserName> = store.Table(),
   pub plans: store.Table<Text, Plan> = store.Table(),  // by id
+  pub letters: store.Table<LetterKey, Private<Letter>, store.InMemory, LetterIndexes> =
+    store.Table(),
+  pub paragraphs: store.Table<ParagraphKey, Paragraph> = store.Table(),
 }
 
 pub State is store.Tables
+
+pub fn State.paragraphs_of(self, plan_id: Str, letter_id: Str) -> List<Paragraph> {
+  @paragraphs.all().under((plan_id, letter_id)).values()
+}
 
 pub const database = saved_state.Database<State>.new()
 
@@ -40,7 +58,7 @@ pub State is saved_state.Stored {
   // nothing is saved. Each `proved require` has `stet prove` show that no change can break it.
   fn rules(before: State, after: State, edit tx: saved_state.Tx) {
     // A new table won't compile until it's listed here.
-    State { names, plans } = after
+    State { names, plans, letters, paragraphs } = after
     is_planner = tx.role >= Role.planner.rank()
     is_lead = tx.role >= Role.lead.rank()
 
@@ -50,5 +68,70 @@ pub State is saved_state.Stored {
     only_leads = plans.all_changes(before.plans, (_, _, _) => is_lead)
     kept_only_leads = tx.keeps_rule("only a lead opens, edits or publishes a plan", only_leads)
     proved require kept_only_leads
+
+    only_authors = letters.all_changes(
+      before.letters,
+      (_, was, now) => is_left_to_author(was, now, tx.user_id),
+    )
+      and paragraphs.all_changes(
+        before.paragraphs,
+        (_, was, now) => is_left_to_author(was?.words, now?.words, tx.user_id),
+      )
+    tx.guard_rule(
+      "only its author sends or withdraws a letter, and nobody rewords it",
+      only_authors,
+    )
+    if not tx.skips_proof {
+      proved require if before.is_valid() { only_authors }
+    }
+
+    in_time = letters.all_changes(before.letters, (key, _, letter) => {
+      letter is none
+        or (before.plans.get(key.0) is some(plan) and phases.phase_of(plan, tx.now) == :open)
+    })
+
+    kept_in_time = tx.keeps_rule("a letter is only taken while its plan is open", in_time)
+    proved require kept_in_time
+  }
+
+  // These are proved too, and a new release tests them on the rows that it starts with.
+  fn invariants(before: State, after: State, edit checks: saved_state.Checks) {
+    State { letters, paragraphs, .. } = after
+
+    has_letter = paragraphs.all_changes(before.paragraphs, (key, _, now) => {
+      paragraph = now else return true
+      letters.get((key.0, key.1))?.owner == paragraph.author_id()
+    })
+
+    kept_has_letter = checks.keeps_rule("a paragraph is part of a letter by its author", has_letter)
+    proved require kept_has_letter
+
+    none_left = letters.all_changes(before.letters, (key, was, now) => {
+      was is none or was?.owner == now?.owner or paragraphs.count_under(key) == 0
+    })
+
+    kept_none_left = checks.keeps_rule("a withdrawn letter leaves no paragraphs", none_left)
+    proved require kept_none_left
+
+    proved require if before.is_valid() and checks.have_passed() { after.is_valid() }
+  }
+}
+
+// What's true of the saved rows at all times.
+spec fn State.is_valid(self) -> Bool {
+  every key: ParagraphKey {
+    if @paragraphs.row(key) is some(paragraph) {
+      @letters.row((key.0, key.1))?.owner == paragraph.author_id()
+    }
+  }
+}
+
+pub proof fn new_state_is_valid() { claim State {}.is_valid() }
+
+// Whether some words have stayed as they were, or else were added or removed by their author.
+fn is_left_to_author<T: Equal>(was: Private<T>?, now: Private<T>?, user_id: Str) -> Bool {
+  match (was, now) {
+    (none, some(words)) | (some(words), none) => words.owner == user_id
+    else => was == now
   }
 }

@@ -9,10 +9,26 @@ fn harbor_plan(published_at: Moment? = none) -> Plan {
   Plan { details, published_at }
 }
 
+// Anouk has sent a letter of one paragraph.
 fn town() -> State {
   var db = State {}
   db.plans.insert("harbor", harbor_plan())
+  add_letter(edit db, "a", "anouk")
   db
+}
+
+fn add_letter(edit db: State, id: Str, author_id: Str, text: Str = "Too tall.") {
+  db.letters.put(("harbor", id), Private(author_id, Letter {
+    subject: "No",
+    sent_at: Moment.epoch(),
+  }))
+
+  db.paragraphs.put(("harbor", id, 0), Paragraph { words: Private(author_id, Text(text)) })
+}
+
+fn withdraw(edit db: State) {
+  db.letters.remove(("harbor", "a"))
+  db.paragraphs.remove(("harbor", "a", 0))
 }
 
 table role_of(user_id: Str) -> Role {
@@ -44,3 +60,34 @@ test "only a lead opens, edits or publishes a plan" {
 }
 
 fn publish(edit db: State) { db.plans.put("harbor", harbor_plan(Moment.epoch())) }
+
+test "only its author sends or withdraws a letter, and nobody rewords it" {
+  rule = "only its author sends or withdraws a letter, and nobody rewords it"
+  other = each("bram", "lead")
+  expect broken_by("anouk", town(), db => add_letter(edit db, "b", "anouk")) == ""
+  expect broken_by("anouk", town(), db => withdraw(edit db)) == ""
+  expect broken_by(other, town(), db => add_letter(edit db, "b", "anouk")) == rule
+  expect broken_by(other, town(), db => add_letter(edit db, "a", other)) == rule
+  expect broken_by(other, town(), db => withdraw(edit db)) == rule
+  expect broken_by(other, town(), db => db.paragraphs.remove(("harbor", "a", 0))) == rule
+  expect broken_by(each("anouk", "lead"), town(), db => add_letter(edit db, "a", "anouk", "Fine."))
+    == rule
+}
+
+test "a letter is only taken while its plan is open" {
+  var closed = town()
+  _ = closed.plans.update("harbor", plan => {
+    plan.details.last_day = time.Date { year: 1969, month: 12, day: 31 }
+  })
+
+  expect broken_by("bram", closed, db => add_letter(edit db, "b", "bram"))
+    == "a letter is only taken while its plan is open"
+}
+
+test "a letter and its paragraphs come and go together" {
+  stray = Paragraph { words: Private("bram", Text("Me too.")) }
+  expect broken_by("bram", town(), db => db.paragraphs.put(("harbor", each("a", "b"), 1), stray))
+    == "a paragraph is part of a letter by its author"
+  expect broken_by("anouk", town(), db => db.letters.remove(("harbor", "a")))
+    == "a withdrawn letter leaves no paragraphs"
+}

@@ -1,7 +1,9 @@
 // The people and the steps that scenes are made of.
+import calls { ExportCall }
 import time
 import server/scenarios { TestClient }
 import ./account { signed_in }
+import ./letters { NewLetter }
 import ./people { invited }
 import ./plans
 import ./records { PlanDetails }
@@ -18,3 +20,7 @@ pub fn lead() -> TestClient { signed_in("admin") }
 pub fn planner(name: Str) -> TestClient { invited(name, :planner).0 }
 
 pub fn open_plan(by: TestClient) -> Text { by.send(Server.plans.add(harbor)) }
+
+pub fn sending(plan: Str, paragraphs: [Str], subject: Str = "My objection") -> ExportCall<Text> {
+  Server.letters.send(plan, NewLetter { subject, body: paragraphs.join("\n\n") })
+}

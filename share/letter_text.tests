@@ -1,0 +1,22 @@
+expect paragraphs("One.\n\nTwo,\nstill two.") == ["One.", "Two,\nstill two."]
+expect paragraphs("\r\n One. \r\n \u{a0}\t\r\n\r\nTwo.\r\n") == ["One.", "Two."]
+
+expect not fits("") and not fits(" \n\u{a0}\n")
+expect fits("é".repeat(50_000)) and not fits("é".repeat(50_001))
+expect fits("No.\n\n".repeat(100)) and not fits("No.\n\n".repeat(101))
+
+table Piece | text: Str {
+  word      | "quay"
+  accented  | "één"
+  space     | " "
+  newline   | "\n"
+  windows   | "\r\n"
+}
+
+test "dividing a letter keeps every word, in order" (pieces: List<Piece>) {
+  text = pieces.map(piece => Text(piece.text)).join("")
+  divided = paragraphs(text)
+  joined = divided.join("\n\n")
+  expect joined.words().list() == text.words().list()
+  expect divided.all(paragraph => not paragraph.is_blank()) and paragraphs(joined) == divided
+}

@@ -1,0 +1,97 @@
+// A resident's own letters.
+import calls
+import server/backend { Tx, User }
+import server/private_rows { Private }
+import ../share/letter_text
+import ./access
+import ./phases
+import ./records { Letter, Paragraph, Subject }
+import ./state { State }
+
+// Every paragraph holds up publishing, so one account mustn't be able to add them without end.
+const max_letters_per_plan = 10
+
+pub type LetterBody = Text
+  where letter_text.fits(it), "Write a letter of up to 100 paragraphs and 50,000 characters."
+
+pub data NewLetter { subject: Subject, body: LetterBody }
+
+pub data OwnLetter {
+  key id: Text,
+  plan_id: Text,
+  plan_title: Text,
+  subject: Text,
+  sent_at: Moment,
+  is_answered: Bool,
+}
+
+pub data OwnParagraph { text: Text }
+pub data OpenedLetter { letter: OwnLetter, paragraphs: List<OwnParagraph> }
+
+// Gives the newest first.
+export query mine(user: User, db: State) -> List<OwnLetter> {
+  access.own_letter_keys(db, user)
+    .reversed()
+    .map(((plan_id, id)) => describe(db, user, plan_id, id))
+}
+
+export query one(user: User, db: State, plan_id: Text, letter_id: Text) -> OpenedLetter {
+  letter = describe(db, user, plan_id, letter_id)
+  paragraphs = db.paragraphs_of(plan_id, letter_id)
+    .map(paragraph => OwnParagraph { text: access.unseal(user, paragraph.words) })
+
+  OpenedLetter { letter, paragraphs }
+}
+
+fn describe(db: State, user: User, plan_id: Str, id: Str) -> OwnLetter {
+  Letter { subject, sent_at } = access.unseal(user, access.own_letter(db, user.id, plan_id, id))
+  plan = access.plan(db, plan_id)
+  is_answered = plan.published_at is not none
+  OwnLetter { id, plan_id, plan_title: plan.details.title, subject, sent_at, is_answered }
+}
+
+export mutation send(
+  user: User,
+  edit db: State,
+  edit tx: Tx,
+  plan_id: Text,
+  letter: NewLetter,
+) -> Text {
+  access.check_is_resident(user)
+  check_takes_letters(db, plan_id, tx.now)
+  if access.own_letter_keys(db, user).count(key => key.0 == plan_id) >= max_letters_per_plan {
+    fail calls.invalid(
+      "You've sent {max_letters_per_plan} letters about this plan. Withdraw one to send another."
+    )
+  }
+
+  id = tx.new_id()
+  db.letters.insert((plan_id, id), Private(tx.user_id, Letter {
+    subject: letter.subject,
+    sent_at: tx.now,
+  }))
+
+  for position, text in letter_text.paragraphs(letter.body) {
+    db.paragraphs.insert((plan_id, id, position), Paragraph { words: Private(tx.user_id, text) })
+  }
+
+  id
+}
+
+fn check_takes_letters(db: State, plan_id: Str, now: Moment) {
+  match phases.phase_of(access.plan(db, plan_id), now) {
+    :open => {}
+    :answering => fail calls.invalid("Your letter wasn't sent, because the last day has passed.")
+    :published => fail calls.invalid(
+      "Your letter wasn't sent, because the answers have already been published."
+    )
+  }
+}
+
+// A letter never changes, so its id says all that the resident saw.
+export mutation withdraw(_: User, edit db: State, edit tx: Tx, plan_id: Text, letter_id: Text) {
+  _ = access.own_letter(db, tx.user_id, plan_id, letter_id)
+  access.unpublished_plan(db, plan_id)
+  db.letters.remove((plan_id, letter_id))
+  _ = db.paragraphs.remove_range(:under((plan_id, letter_id)))
+}
