@@ -32,3 +32,22 @@ fieldset[name=code] { display: contents }
 
 /* Text that people have written */
 .prose { max-width: 46rem; line-height: 1.6; white-space: pre-line }
+.reading { width: 100%; max-width: 52rem; margin-inline: auto }
+.eyebrow { font-size: .78rem; font-weight: 600; letter-spacing: .05em; text-transform: uppercase; color: var(--muted-foreground) }
+.paper {
+  display: grid;
+  gap: 1.5rem;
+  padding: clamp(1rem, 4vw, 3rem);
+  border: 1px solid var(--border);
+  background: var(--card);
+  box-shadow: 0 8px 24px -16px rgb(0 0 0 / .3);
+}
+.words { font: 1.1rem / 1.55 var(--font-letter); white-space: pre-line }
+.paragraphs { display: grid; gap: 1.4rem; margin: 0; padding-inline-start: 1.8rem; list-style: decimal }
+.paragraphs > li { padding-inline-start: .4rem }
+.paragraphs > li::marker { font-size: .85rem; color: var(--muted-foreground) }
+
+@media print {
+  .screen-only { display: none }
+  .paper { padding: 0; border: 0; box-shadow: none }
+}

@@ -1,5 +1,6 @@
-import server/scenarios { anonymous, day, kill, move_clock, start }
-import ./account { joined }
+import test_tabs { css, open_tab }
+import server/scenarios { anonymous, day, kill, move_clock, start, wait }
+import ./account { join_by_form, joined }
 import ./main { play }
 import ./town { lead, open_plan, sending }
 
@@ -58,5 +59,59 @@ test "a resident may send ten letters about each plan" {
       and e.message.contains("You've sent 10 letters")
     _ = anouk.send(sending(open_plan(lotte), ["No."]))
     _ = joined("bram").send(sending(plan, ["No."]))
+  })
+}
+
+// ## Through the page
+
+test "a visitor joins, writes a letter, sees its paragraphs and withdraws it" with test_tabs {
+  play(() => {
+    tab = open_tab("/plans/{open_plan(lead())}")
+    tab.click("Write a letter")
+    join_by_form(tab, "anouk")
+    tab.type("Subject", "The tower")
+    tab.type("Your letter", " ")
+    tab.click("Send letter")
+    expect tab.is_visible("Write a letter of up to 100 paragraphs and 50,000 characters.")
+    tab.type("Your letter", "Too tall.\n\n\nToo busy.")
+    expect tab.is_visible("The planners will read 2 paragraphs")
+    tab.click("Send letter")
+    expect tab.texts(css("article .words")) == ["Too tall.", "Too busy."]
+
+    tab.click("Harbor")
+    expect tab.texts(css(".own-letters small")) == ["Harbor · sent on March 1, 2027"]
+    expect tab.texts(css(".own-letters .badge")) == ["Received"]
+    tab.click("The tower")
+    tab.click("Withdraw")
+    tab.click("Withdraw it")
+    expect tab.has_text(css("main"), "You haven't sent a letter yet.")
+  })
+}
+
+test "a letter outlasts a reload, and is sent once whatever the network does" with test_tabs {
+  play(() => {
+    anouk = joined("anouk")
+    tab = anouk.open_tab("/plans/{open_plan(lead())}/write")
+    tab.type("Subject", "The tower")
+    tab.type("Your letter", "Too tall.")
+    wait(2s)
+    tab.reload()
+    tab.set_network(each(:lost_request(1), :lost_reply(1), :repeat(5s)))
+    tab.click("Send letter")
+    wait(45s)
+    expect anouk.send(Server.letters.mine()).size == 1
+    expect tab.texts(css("article .words")) == ["Too tall."]
+  })
+}
+
+test "someone who is still writing when the last day ends is told, and keeps their text"
+    with test_tabs {
+  play(() => {
+    tab = joined("anouk").open_tab("/plans/{open_plan(lead())}/write")
+    tab.type("Your letter", "Too tall.")
+    move_clock(day * 2)
+    wait(10s)
+    expect tab.is_visible("This plan no longer takes letters.") and tab.is_disabled("Send letter")
+    expect tab.value("Your letter") == "Too tall."
   })
 }

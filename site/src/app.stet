@@ -5,11 +5,13 @@ import site
 import ./account_screen
 import ./board_screen
 import ./layout { Layout }
+import ./letter_screens
 import ./people_screen
 import ./plan_form_screens
 import ./plan_screen
 import ./reset_screens
 import ./sign_in { SignInForm }
+import ./write_screen
 
 // The page's settings, which an ordinary app leaves as they are.
 const config = site.Config {}

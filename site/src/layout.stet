@@ -1,5 +1,6 @@
 // What the screens share.
 import avatar { Avatar }
+import drafts
 import icons { Icon }
 import router
 import widgets/dialog
@@ -20,7 +21,7 @@ pub view Layout(children: view()) {
   // An invisible screen keeps its typing and its scroll position.
   <div class="shell" class.signed-out={Server.session_ended}>
     <TopBar viewer={@viewer}/>
-    <main class="flow">children()</main>
+    <main class="flow">children() <drafts.UnsavedDrafts/></main>
   </div>
   <dialog.ConfirmDialog/>
   <toasts.ToastList/>
@@ -41,6 +42,12 @@ view TopBar(viewer: Me?) {
       <a href="/" aria-current={if @section == "plans" { "page" }}>
         <Icon name={icons.map}/>"Plans"
       </a>
+      if viewer?.role == :resident {
+        <a href="/letters" aria-current={if @section == "letters" { "page" }}>
+          <Icon name={icons.mail}/>
+          "My letters"
+        </a>
+      }
       if viewer?.role is some(:planner) | some(:lead) {
         <a href="/people" aria-current={if @section == "people" { "page" }}>
           <Icon name={icons.users}/>

@@ -1,13 +1,16 @@
 // A plan's public page.
 import icons { Icon }
 import ./layout { Layout }
+import ./letter_screens { LetterList }
 import ./plan_parts { PhaseBadge, PlanDate }
 import ../../src/plans
 import ../../src/account
+import ../../src/letters
 
 view PlanScreen(plan_id: Text) at "/plans/{plan_id}" in Layout {
   live plan = await Server.plans.one(plan_id)
   live viewer = await Server.account.viewer()
+  live is_planner = @viewer is some(me) and me.role is not :resident
 
   <title>{@plan.details.title}</title>
   <header>
@@ -18,6 +21,11 @@ view PlanScreen(plan_id: Text) at "/plans/{plan_id}" in Layout {
     if @viewer?.role == :lead and @plan.phase is not :published {
       <a class="button ghost" href="/plans/{plan_id}/edit">"Edit plan"</a>
     }
+    if not @is_planner and @plan.phase is :open {
+      <a class="button primary" href="/plans/{plan_id}/write">
+        <Icon name={icons.pen_line}/>"Write a letter"
+      </a>
+    }
   </header>
   <p class="prose">{@plan.details.summary}</p>
   if @plan.details.documents is some(address) and safe_href(address) is some(link) {
@@ -27,5 +35,17 @@ view PlanScreen(plan_id: Text) at "/plans/{plan_id}" in Layout {
         <Icon name={icons.external_link}/>
       </a>
     </p>
+  }
+  if @viewer is not none { <YourLetters plan_id={plan_id}/> }
+}
+
+view YourLetters(plan_id: Str) {
+  live mine = Server.letters.mine()
+  live about_plan = (@mine else []).filter(letter => letter.plan_id == plan_id)
+
+  if not @about_plan.is_empty() {
+    <section class="screen-only">
+      <h2>"Your letters"</h2><LetterList own_letters={@about_plan}/>
+    </section>
   }
 }
