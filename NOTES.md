@@ -28,3 +28,4 @@ What must never go wrong:
 - Letters are taken through the end of a plan's last day, by the clock in the Netherlands. That day can be moved, but not into the past.
 - Empty lines divide a letter into paragraphs. A letter has up to 100 of them, and 50,000 characters.
 - A letter can't be edited. A resident may send up to 10 about one plan, and may withdraw one until the answers are published. It then no longer counts, and planners no longer see it.
+- A response belongs to one plan, where no other may have its title. One that changes the plan has to say how.

@@ -3,7 +3,7 @@
 import calls
 import server/backend { Staff, User }
 import server/private_rows { Private }
-import ./records { Letter, Plan }
+import ./records { Letter, Plan, SavedResponse }
 import ./roles { Role }
 import ./state { LetterKey, State }
 
@@ -54,4 +54,21 @@ pub fn own_letter_keys(db: State, user: User) -> List<LetterKey> {
 pub fn own_letter(db: State, user_id: Str, plan_id: Str, id: Str) -> Private<Letter> {
   if db.letters.get((plan_id, id)) is some(letter) and letter.owner == user_id { return letter }
   fail calls.not_found(no_such_letter)
+}
+
+// ## Responses
+// Until they're published, only planners may see them.
+
+// Gives each with its id.
+pub fn draft_responses(db: State, _: Staff, plan_id: Str) -> List<(Text, SavedResponse)> {
+  _ = plan(db, plan_id)
+  responses_of(db, plan_id)
+}
+
+pub fn draft_response(db: State, _: Staff, plan_id: Str, id: Str) -> ignorable SavedResponse {
+  db.responses.get((plan_id, id)) else fail calls.not_found("That response no longer exists.")
+}
+
+fn responses_of(db: State, plan_id: Str) -> List<(Text, SavedResponse)> {
+  db.responses.all().under(plan_id).map(row => (row.key().1, row.value()))
 }

@@ -30,3 +30,21 @@ pub data Letter { subject: Subject, sent_at: Moment }
 pub data Paragraph { words: Private<Text> }
 
 pub fn Paragraph.author_id(self) -> Str { @words.owner }
+
+// ## Responses
+
+pub type ResponseText = Text
+  where not it.is_blank() and it.char_count() <= 10_000,
+    "Write a response of up to 10,000 characters."
+
+pub type Amendment = Text
+  where not it.is_blank() and it.char_count() <= 1_000,
+    "Say what changes, in up to 1,000 characters."
+
+pub type Outcome = plan_stays | plan_changes(how: Amendment)
+
+// The title names the point that residents raised.
+pub data Response { title: Title, text: ResponseText, outcome: Outcome }
+
+// Only planners are told who last worked on a response.
+pub data SavedResponse { response: Response, editor_id: Text }

@@ -5,7 +5,7 @@ import server/private_rows { Private }
 import server/saved_state
 import server/store
 import ./phases
-import ./records { Letter, Paragraph, Plan }
+import ./records { Letter, Paragraph, Plan, SavedResponse }
 import ./roles { Role }
 
 // A form shows the message that follows each `where`.
@@ -14,6 +14,7 @@ pub type UserName = Text
 
 pub type LetterKey = (Text, Text)          // the plan and the letter
 pub type ParagraphKey = (Text, Text, Int)  // the same, and then the position in the letter
+pub type ResponseKey = (Text, Text)        // the plan and the response
 
 pub data LetterIndexes { author: store.Index<Text> }
 
@@ -28,6 +29,7 @@ pub type State {
   pub letters: store.Table<LetterKey, Private<Letter>, store.InMemory, LetterIndexes> =
     store.Table(),
   pub paragraphs: store.Table<ParagraphKey, Paragraph> = store.Table(),
+  pub responses: store.Table<ResponseKey, SavedResponse> = store.Table(),
 }
 
 pub State is store.Tables
@@ -58,7 +60,7 @@ pub State is saved_state.Stored {
   // nothing is saved. Each `proved require` has `stet prove` show that no change can break it.
   fn rules(before: State, after: State, edit tx: saved_state.Tx) {
     // A new table won't compile until it's listed here.
-    State { names, plans, letters, paragraphs } = after
+    State { names, plans, letters, paragraphs, responses } = after
     is_planner = tx.role >= Role.planner.rank()
     is_lead = tx.role >= Role.lead.rank()
 
@@ -92,6 +94,10 @@ pub State is saved_state.Stored {
 
     kept_in_time = tx.keeps_rule("a letter is only taken while its plan is open", in_time)
     proved require kept_in_time
+
+    only_planners = responses.all_changes(before.responses, (_, _, _) => is_planner)
+    kept_only_planners = tx.keeps_rule("only planners answer letters", only_planners)
+    proved require kept_only_planners
   }
 
   // These are proved too, and a new release tests them on the rows that it starts with.

@@ -1,7 +1,7 @@
 // These tests break each rule on purpose. The mutations never do, so nothing else would notice if a
 // rule were weakened or removed.
 import time
-import ./records { PlanDetails }
+import ./records { PlanDetails, Response }
 
 fn harbor_plan(published_at: Moment? = none) -> Plan {
   last_day = time.Date { year: 2027, month: 4, day: 12 }
@@ -9,11 +9,17 @@ fn harbor_plan(published_at: Moment? = none) -> Plan {
   Plan { details, published_at }
 }
 
-// Anouk has sent a letter of one paragraph.
+const tower = SavedResponse {
+  response: Response { title: "Tower", text: "It stays.", outcome: :plan_stays },
+  editor_id: "planner",
+}
+
+// Anouk has sent a letter of one paragraph, and there's one response.
 fn town() -> State {
   var db = State {}
   db.plans.insert("harbor", harbor_plan())
   add_letter(edit db, "a", "anouk")
+  db.responses.insert(("harbor", "tower"), tower)
   db
 }
 
@@ -90,4 +96,11 @@ test "a letter and its paragraphs come and go together" {
     == "a paragraph is part of a letter by its author"
   expect broken_by("anouk", town(), db => db.letters.remove(("harbor", "a")))
     == "a withdrawn letter leaves no paragraphs"
+}
+
+test "only planners answer letters" {
+  rule = "only planners answer letters"
+  expect broken_by("planner", town(), db => db.responses.put(("harbor", "new"), tower)) == ""
+  expect broken_by("anouk", town(), db => db.responses.put(("harbor", "new"), tower)) == rule
+  expect broken_by("anouk", town(), db => db.responses.remove(("harbor", "tower"))) == rule
 }

@@ -6,7 +6,8 @@ import ./account { signed_in }
 import ./letters { NewLetter }
 import ./people { invited }
 import ./plans
-import ./records { PlanDetails }
+import ./records { PlanDetails, Response }
+import ./responses
 
 // A scene starts on March 1, so this plan takes letters until the end of the next day.
 pub const harbor = PlanDetails {
@@ -16,6 +17,14 @@ pub const harbor = PlanDetails {
   last_day: time.Date { year: 2027, month: 3, day: 2 },
 }
 
+pub const tower = Response {
+  title: "Tower",
+  text: "You're right.",
+  outcome: :plan_changes("Two floors lower."),
+}
+
+pub const parking = Response { title: "Parking", text: "There's enough.", outcome: :plan_stays }
+
 pub fn lead() -> TestClient { signed_in("admin") }
 pub fn planner(name: Str) -> TestClient { invited(name, :planner).0 }
 
@@ -23,4 +32,8 @@ pub fn open_plan(by: TestClient) -> Text { by.send(Server.plans.add(harbor)) }
 
 pub fn sending(plan: Str, paragraphs: [Str], subject: Str = "My objection") -> ExportCall<Text> {
   Server.letters.send(plan, NewLetter { subject, body: paragraphs.join("\n\n") })
+}
+
+pub fn add_response(by: TestClient, plan: Str, response: Response) -> Text {
+  by.send(Server.responses.add(plan, response))
 }

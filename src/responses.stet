@@ -1,0 +1,73 @@
+// The shared responses, as planners work on them.
+import calls { Edit, Seen }
+import unicode
+import server/backend { Staff, Tx }
+import ./access
+import ./account
+import ./records { Response, SavedResponse }
+import ./state { State }
+
+pub data ListedResponse { key id: Text, response: Response, editor: Text }
+
+// Gives the oldest first.
+export query list(staff: Staff, db: State, plan_id: Text) -> List<ListedResponse> {
+  access.draft_responses(db, staff, plan_id).map(((id, saved)) => listed(db, id, saved))
+}
+
+fn listed(db: State, id: Str, saved: SavedResponse) -> ListedResponse {
+  ListedResponse { id, response: saved.response, editor: account.name_of(db, saved.editor_id) }
+}
+
+export mutation add(
+  staff: Staff,
+  edit db: State,
+  edit tx: Tx,
+  plan_id: Text,
+  response: Response,
+) -> Text {
+  create(staff, edit db, edit tx, plan_id, response)
+}
+
+pub fn create(staff: Staff, edit db: State, edit tx: Tx, plan_id: Str, response: Response) -> Text {
+  access.unpublished_plan(db, plan_id)
+  id = tx.new_id()
+  check_title_is_free(db, staff, plan_id, id, response.title)
+  db.responses.insert((plan_id, id), SavedResponse { response, editor_id: staff.id })
+  id
+}
+
+export mutation update(
+  staff: Staff,
+  edit db: State,
+  plan_id: Text,
+  response_id: Text,
+  change: Edit<Response>,
+) -> Response {
+  access.unpublished_plan(db, plan_id)
+  response = change.over(access.draft_response(db, staff, plan_id, response_id).response)
+  check_title_is_free(db, staff, plan_id, response_id, response.title)
+  db.responses.put((plan_id, response_id), SavedResponse { response, editor_id: staff.id })
+  response
+}
+
+export mutation delete(
+  staff: Staff,
+  edit db: State,
+  plan_id: Text,
+  response_id: Text,
+  seen: Seen<Response>,
+) {
+  access.unpublished_plan(db, plan_id)
+  seen.check_unchanged(access.draft_response(db, staff, plan_id, response_id).response)
+  db.responses.remove((plan_id, response_id))
+}
+
+// Planners pick a response by its title, so two in one plan can't share it.
+fn check_title_is_free(db: State, staff: Staff, plan_id: Str, own_id: Str, title: Str) {
+  wanted = unicode.name_key(title)
+  for (id, other) in access.draft_responses(db, staff, plan_id) {
+    if id != own_id and unicode.name_key(other.response.title) == wanted {
+      fail calls.invalid("There's already a response to that point.", field: "title")
+    }
+  }
+}
