@@ -29,3 +29,4 @@ What must never go wrong:
 - Empty lines divide a letter into paragraphs. A letter has up to 100 of them, and 50,000 characters.
 - A letter can't be edited. A resident may send up to 10 about one plan, and may withdraw one until the answers are published. It then no longer counts, and planners no longer see it.
 - A response belongs to one plan, where no other may have its title. One that changes the plan has to say how.
+- A response that's linked can't be deleted. A link replaces a mark that none is needed, and a paragraph that loses its last link is uncovered again.

@@ -3,9 +3,9 @@
 import calls
 import server/backend { Staff, User }
 import server/private_rows { Private }
-import ./records { Letter, Plan, SavedResponse }
+import ./records { Letter, Paragraph, Plan, SavedResponse }
 import ./roles { Role }
-import ./state { LetterKey, State }
+import ./state { LetterKey, ParagraphKey, State }
 
 pub fn check_is_lead(staff: Staff) {
   if staff.role < Role.lead.rank() { fail calls.forbidden("Only a lead planner can do that.") }
@@ -54,6 +54,14 @@ pub fn own_letter_keys(db: State, user: User) -> List<LetterKey> {
 pub fn own_letter(db: State, user_id: Str, plan_id: Str, id: Str) -> Private<Letter> {
   if db.letters.get((plan_id, id)) is some(letter) and letter.owner == user_id { return letter }
   fail calls.not_found(no_such_letter)
+}
+
+pub fn any_letter(db: State, _: Staff, plan_id: Str, id: Str) -> Private<Letter> {
+  db.letters.get((plan_id, id)) else fail calls.not_found(no_such_letter)
+}
+
+pub fn any_paragraph(db: State, _: Staff, key: ParagraphKey) -> Paragraph {
+  db.paragraphs.get(key) else fail calls.not_found(no_such_letter)
 }
 
 // ## Responses

@@ -1,6 +1,7 @@
 // The rows that are saved. A form shows the message that follows each `where`.
 import time
 import server/private_rows { Private }
+import ./coverage { Coverage }
 
 // ## Plans
 
@@ -27,7 +28,8 @@ pub type Subject = Text
 
 pub data Letter { subject: Subject, sent_at: Moment }
 
-pub data Paragraph { words: Private<Text> }
+// The words are sealed, but not the coverage, so rules and counts never have to read a letter.
+pub data Paragraph { words: Private<Text>, coverage: Coverage = :uncovered }
 
 pub fn Paragraph.author_id(self) -> Str { @words.owner }
 

@@ -59,6 +59,10 @@ export mutation delete(
 ) {
   access.unpublished_plan(db, plan_id)
   seen.check_unchanged(access.draft_response(db, staff, plan_id, response_id).response)
+  if db.paragraphs.count_by(it => it.linked_to, response_id) > 0 {
+    fail calls.invalid("That response is still linked to paragraphs, so it can't be deleted.")
+  }
+
   db.responses.remove((plan_id, response_id))
 }
 

@@ -3,6 +3,8 @@ import server/backend
 import server/http
 import ./account
 import ./account_mail
+import ./covering
+import ./desk
 import ./letters
 import ./people
 import ./plans
@@ -20,6 +22,8 @@ pub fn config() -> http.Config {
 // A file's add_routes serves its queries and mutations.
 pub fn add(edit router: backend.Router) {
   account.add_routes(edit router)
+  covering.add_routes(edit router)
+  desk.add_routes(edit router)
   letters.add_routes(edit router)
   people.add_routes(edit router)
   plans.add_routes(edit router)

@@ -22,13 +22,32 @@ pub LetterIndexes is store.Indexes<LetterKey, Private<Letter>> {
   fn add_keys(edit self, _key: LetterKey, letter: Private<Letter>) { @author.add(letter.owner) }
 }
 
+pub data ParagraphIndexes { uncovered_in: store.Index<Text>, linked_to: store.Index<Text> }
+
+pub ParagraphIndexes is store.Indexes<ParagraphKey, Paragraph> {
+  fn add_keys(edit self, key: ParagraphKey, paragraph: Paragraph) {
+    claim every id: Text {
+      @uncovered_in.has(id)
+        == ((old @uncovered_in).has(id) or (id == key.0 and paragraph.coverage is :uncovered))
+    }
+
+    claim every id: Text {
+      @linked_to.has(id) == ((old @linked_to).has(id) or paragraph.coverage.links().has(id))
+    }
+
+    if paragraph.coverage is :uncovered { @uncovered_in.add(key.0) }
+    for id in paragraph.coverage.links() { @linked_to.add(id) }
+  }
+}
+
 pub type State {
   // By user id. Show these to others, and not email addresses.
   pub names: store.Table<Text, UserName> = store.Table(),
   pub plans: store.Table<Text, Plan> = store.Table(),  // by id
   pub letters: store.Table<LetterKey, Private<Letter>, store.InMemory, LetterIndexes> =
     store.Table(),
-  pub paragraphs: store.Table<ParagraphKey, Paragraph> = store.Table(),
+  pub paragraphs: store.Table<ParagraphKey, Paragraph, store.InMemory, ParagraphIndexes> =
+    store.Table(),
   pub responses: store.Table<ResponseKey, SavedResponse> = store.Table(),
 }
 
@@ -96,17 +115,21 @@ pub State is saved_state.Stored {
     proved require kept_in_time
 
     only_planners = responses.all_changes(before.responses, (_, _, _) => is_planner)
+      and paragraphs.all_changes(before.paragraphs, (_, was, now) => {
+        is_planner or now is none or now?.coverage == (was?.coverage else :uncovered)
+      })
+
     kept_only_planners = tx.keeps_rule("only planners answer letters", only_planners)
     proved require kept_only_planners
   }
 
   // These are proved too, and a new release tests them on the rows that it starts with.
   fn invariants(before: State, after: State, edit checks: saved_state.Checks) {
-    State { letters, paragraphs, .. } = after
+    State { letters, paragraphs, responses, .. } = after
 
-    has_letter = paragraphs.all_changes(before.paragraphs, (key, _, now) => {
-      paragraph = now else return true
-      letters.get((key.0, key.1))?.owner == paragraph.author_id()
+    has_letter = paragraphs.all_changes(before.paragraphs, (key, was, now) => {
+      author_id = now?.words.owner else return true
+      was?.words.owner == author_id or letters.get((key.0, key.1))?.owner == author_id
     })
 
     kept_has_letter = checks.keeps_rule("a paragraph is part of a letter by its author", has_letter)
@@ -119,6 +142,22 @@ pub State is saved_state.Stored {
     kept_none_left = checks.keeps_rule("a withdrawn letter leaves no paragraphs", none_left)
     proved require kept_none_left
 
+    links_exist = paragraphs.all_changes(before.paragraphs, (key, was, now) => {
+      paragraph = now else return true
+      old_links = (was?.coverage else :uncovered).links()
+      paragraph.coverage.links().all(id => old_links.has(id) or responses.has((key.0, id)))
+    })
+
+    kept_links_exist = checks.keeps_rule("a link leads to a response in the same plan", links_exist)
+    proved require kept_links_exist
+
+    linked_stay = responses.all_changes(before.responses, (key, _, now) => {
+      now is not none or paragraphs.count_by(it => it.linked_to, key.1) == 0
+    })
+
+    kept_linked_stay = checks.keeps_rule("a response that's linked isn't deleted", linked_stay)
+    proved require kept_linked_stay
+
     proved require if before.is_valid() and checks.have_passed() { after.is_valid() }
   }
 }
@@ -128,6 +167,7 @@ spec fn State.is_valid(self) -> Bool {
   every key: ParagraphKey {
     if @paragraphs.row(key) is some(paragraph) {
       @letters.row((key.0, key.1))?.owner == paragraph.author_id()
+        and every id in paragraph.coverage.links() { @responses.row((key.0, id)) is not none }
     }
   }
 }

@@ -1,6 +1,7 @@
 // These tests break each rule on purpose. The mutations never do, so nothing else would notice if a
 // rule were weakened or removed.
 import time
+import ./coverage { Coverage }
 import ./records { PlanDetails, Response }
 
 fn harbor_plan(published_at: Moment? = none) -> Plan {
@@ -35,6 +36,18 @@ fn add_letter(edit db: State, id: Str, author_id: Str, text: Str = "Too tall.") 
 fn withdraw(edit db: State) {
   db.letters.remove(("harbor", "a"))
   db.paragraphs.remove(("harbor", "a", 0))
+}
+
+fn cover(edit db: State, with_coverage: Coverage, letter_id: Str = "a") {
+  _ = db.paragraphs.update(("harbor", letter_id, 0), paragraph => {
+    paragraph.coverage = with_coverage
+  })
+}
+
+fn answered_town() -> State {
+  var db = town()
+  cover(edit db, :linked(["tower"]))
+  db
 }
 
 table role_of(user_id: Str) -> Role {
@@ -103,4 +116,20 @@ test "only planners answer letters" {
   expect broken_by("planner", town(), db => db.responses.put(("harbor", "new"), tower)) == ""
   expect broken_by("anouk", town(), db => db.responses.put(("harbor", "new"), tower)) == rule
   expect broken_by("anouk", town(), db => db.responses.remove(("harbor", "tower"))) == rule
+  expect broken_by("planner", town(), db => cover(edit db, :needs_none)) == ""
+  expect broken_by("anouk", town(), db => cover(edit db, :needs_none)) == rule
+  expect broken_by("anouk", answered_town(), db => cover(edit db, :uncovered)) == rule
+  expect rule == broken_by("bram", town(), db => {
+    add_letter(edit db, "b", "bram")
+    cover(edit db, :needs_none, "b")
+  })
+}
+
+test "a link never leads nowhere" {
+  var before = answered_town()
+  before.responses.insert(("mill", "sails"), tower)
+  expect broken_by("planner", before, db => cover(edit db, :linked(["tower", "sails"])))
+    == "a link leads to a response in the same plan"
+  expect broken_by("planner", before, db => db.responses.remove(("harbor", "tower")))
+    == "a response that's linked isn't deleted"
 }

@@ -3,6 +3,7 @@ import calls { ExportCall }
 import time
 import server/scenarios { TestClient }
 import ./account { signed_in }
+import ./covering { ParagraphId }
 import ./letters { NewLetter }
 import ./people { invited }
 import ./plans
@@ -32,6 +33,17 @@ pub fn open_plan(by: TestClient) -> Text { by.send(Server.plans.add(harbor)) }
 
 pub fn sending(plan: Str, paragraphs: [Str], subject: Str = "My objection") -> ExportCall<Text> {
   Server.letters.send(plan, NewLetter { subject, body: paragraphs.join("\n\n") })
+}
+
+// Sends a letter, and returns the id of each of its paragraphs.
+pub fn write(
+  by: TestClient,
+  plan_id: Str,
+  paragraphs: [Str],
+  subject: Str = "My objection",
+) -> List<ParagraphId> {
+  letter_id = by.send(sending(plan_id, paragraphs, subject))
+  List.filled_by(paragraphs.size, position => ParagraphId { plan_id, letter_id, position })
 }
 
 pub fn add_response(by: TestClient, plan: Str, response: Response) -> Text {

@@ -1,0 +1,75 @@
+import calls { Seen }
+import tasks
+import server/scenarios { TestClient }
+import ./account { joined }
+import ./desk
+import ./main { play }
+import ./town { add_response, lead, open_plan, parking, planner, tower, write }
+import ./letters
+
+with scenarios
+
+fn coverage_of(by: TestClient, at: ParagraphId) -> Coverage {
+  by.send(Server.desk.letter(at.plan_id, at.letter_id)).paragraphs[at.position].coverage
+}
+
+test "two planners who link the same paragraph at once both keep their links" {
+  play(() => {
+    planners = [lead(), planner("piet")]
+    plan = open_plan(planners[0])
+    at = write(joined("anouk"), plan, ["Too tall, and too many cars."])[0]
+    ids = [add_response(planners[0], plan, tower), add_response(planners[1], plan, parking)]
+    simulate(only: [], () => {
+      _ = tasks.map_index(2, i => planners[i].send(Server.covering.link(at, ids[i])))
+    })
+
+    expect coverage_of(planners[0], at).links().sorted() == ids.sorted()
+  })
+}
+
+test "a mark from a screen that's behind doesn't wipe out a colleague's link" {
+  play(() => {
+    lotte = lead()
+    at = write(joined("anouk"), open_plan(lotte), ["Too tall."])[0]
+    lotte.send(Server.covering.set_needs_none(at, true))
+    expect coverage_of(lotte, at) == :needs_none
+    planner("piet").send(Server.covering.link_to_new(at, tower))
+    lotte.send(Server.covering.set_needs_none(at, false))
+    expect lotte.send(Server.covering.set_needs_none(at, true)) fails e
+      and e.message == "Someone has just linked a response to that paragraph."
+    expect coverage_of(lotte, at).links().size == 1
+  })
+}
+
+test "a response can't be deleted while it's linked, or linked once it's deleted" {
+  play(() => {
+    lotte = lead()
+    plan = open_plan(lotte)
+    (at, id) = (write(joined("anouk"), plan, ["Too tall."])[0], add_response(lotte, plan, tower))
+    deleting = Server.responses.delete(plan, id, Seen.of(tower))
+    lotte.send(Server.covering.link(at, id))
+    expect lotte.send(deleting) fails e and e.message.contains("still linked")
+    lotte.send(Server.covering.unlink(at, id))
+    lotte.send(deleting)
+    expect lotte.send(Server.covering.link(at, id)) fails e
+      and e.message == "That response no longer exists."
+    expect coverage_of(lotte, at) == :uncovered
+  })
+}
+
+test "a link takes a planner, a response from the same plan, and a letter that's still there" {
+  play(() => {
+    (lotte, anouk) = (lead(), joined("anouk"))
+    plan = open_plan(lotte)
+    at = write(anouk, plan, ["Too tall."])[0]
+    expect anouk.send(Server.covering.set_needs_none(at, true)) fails e and e.kind is :forbidden
+    expect coverage_of(anouk, at) fails e and e.kind is :forbidden
+    elsewhere = add_response(lotte, open_plan(lotte), tower)
+    expect lotte.send(Server.covering.link(at, elsewhere)) fails e and e.kind is :not_found
+
+    anouk.send(Server.letters.withdraw(plan, at.letter_id))
+    expect lotte.send(Server.covering.link_to_new(at, tower)) fails e
+      and e.message.contains("withdrawn")
+    expect lotte.send(Server.responses.list(plan)).is_empty()
+  })
+}
