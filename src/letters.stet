@@ -6,7 +6,7 @@ import ../share/letter_text
 import ./access
 import ./phases
 import ./records { Letter, Paragraph, Subject }
-import ./state { State }
+import ./state { ParagraphKey, State }
 
 // Every paragraph holds up publishing, so one account mustn't be able to add them without end.
 const max_letters_per_plan = 10
@@ -72,6 +72,11 @@ export mutation send(
   }))
 
   for position, text in letter_text.paragraphs(letter.body) {
+    // The rules' proofs need to know that no earlier paragraph is replaced.
+    invariant every key: ParagraphKey {
+      if (old db).paragraphs.row(key) is not none { db.paragraphs.row(key) is not none }
+    }
+
     db.paragraphs.insert((plan_id, id, position), Paragraph { words: Private(tx.user_id, text) })
   }
 

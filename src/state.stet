@@ -4,9 +4,9 @@ import server/members
 import server/private_rows { Private }
 import server/saved_state
 import server/store
-import ./phases
 import ./records { Letter, Paragraph, Plan, SavedResponse }
 import ./roles { Role }
+import ./rules
 
 // A form shows the message that follows each `where`.
 pub type UserName = Text
@@ -78,83 +78,46 @@ pub State is saved_state.Stored {
   // This runs after every change, whichever mutation, job or sign-up made it. If a rule is broken,
   // nothing is saved. Each `proved require` has `stet prove` show that no change can break it.
   fn rules(before: State, after: State, edit tx: saved_state.Tx) {
-    // A new table won't compile until it's listed here.
-    State { names, plans, letters, paragraphs, responses } = after
-    is_planner = tx.role >= Role.planner.rank()
-    is_lead = tx.role >= Role.lead.rank()
+    // A new table won't compile until it's listed here, as a reminder to give it a rule.
+    State { names: _, plans: _, letters: _, paragraphs: _, responses: _ } = after
 
-    only_own_name = names.all_changes(before.names, (member_id, _, _) => member_id == tx.user_id)
-    tx.guard_rule("only planners can set someone else's name", only_own_name or is_planner)
+    own_names = rules.names_are_own(before, after, tx)
+    tx.guard_rule("only planners can set someone else's name", own_names)
 
-    only_leads = plans.all_changes(before.plans, (_, _, _) => is_lead)
-    kept_only_leads = tx.keeps_rule("only a lead opens, edits or publishes a plan", only_leads)
-    proved require kept_only_leads
+    by_lead = rules.only_leads_change_plans(before, after, tx)
+    kept_by_lead = tx.keeps_rule("only a lead opens, edits or publishes a plan", by_lead)
+    proved require kept_by_lead
 
-    only_authors = letters.all_changes(
-      before.letters,
-      (_, was, now) => is_left_to_author(was, now, tx.user_id),
-    )
-      and paragraphs.all_changes(
-        before.paragraphs,
-        (_, was, now) => is_left_to_author(was?.words, now?.words, tx.user_id),
-      )
-    tx.guard_rule(
-      "only its author sends or withdraws a letter, and nobody rewords it",
-      only_authors,
-    )
+    by_author = rules.only_authors_change_letters(before, after, tx)
+    tx.guard_rule("only its author sends or withdraws a letter, and nobody rewords it", by_author)
     if not tx.skips_proof {
-      proved require if before.is_valid() { only_authors }
+      proved require if before.is_valid() { by_author }
     }
 
-    in_time = letters.all_changes(before.letters, (key, _, letter) => {
-      letter is none
-        or (before.plans.get(key.0) is some(plan) and phases.phase_of(plan, tx.now) == :open)
-    })
-
+    in_time = rules.letters_come_in_time(before, after, tx)
     kept_in_time = tx.keeps_rule("a letter is only taken while its plan is open", in_time)
     proved require kept_in_time
 
-    only_planners = responses.all_changes(before.responses, (_, _, _) => is_planner)
-      and paragraphs.all_changes(before.paragraphs, (_, was, now) => {
-        is_planner or now is none or now?.coverage == (was?.coverage else :uncovered)
-      })
-
-    kept_only_planners = tx.keeps_rule("only planners answer letters", only_planners)
-    proved require kept_only_planners
+    by_planner = rules.only_planners_answer(before, after, tx)
+    kept_by_planner = tx.keeps_rule("only planners answer letters", by_planner)
+    proved require kept_by_planner
   }
 
   // These are proved too, and a new release tests them on the rows that it starts with.
   fn invariants(before: State, after: State, edit checks: saved_state.Checks) {
-    State { letters, paragraphs, responses, .. } = after
+    in_letter = rules.paragraphs_have_letters(before, after)
+    kept_in_letter = checks.keeps_rule("a paragraph is part of a letter by its author", in_letter)
+    proved require kept_in_letter
 
-    has_letter = paragraphs.all_changes(before.paragraphs, (key, was, now) => {
-      author_id = now?.words.owner else return true
-      was?.words.owner == author_id or letters.get((key.0, key.1))?.owner == author_id
-    })
-
-    kept_has_letter = checks.keeps_rule("a paragraph is part of a letter by its author", has_letter)
-    proved require kept_has_letter
-
-    none_left = letters.all_changes(before.letters, (key, was, now) => {
-      was is none or was?.owner == now?.owner or paragraphs.count_under(key) == 0
-    })
-
+    none_left = rules.letters_take_their_paragraphs(before, after)
     kept_none_left = checks.keeps_rule("a withdrawn letter leaves no paragraphs", none_left)
     proved require kept_none_left
 
-    links_exist = paragraphs.all_changes(before.paragraphs, (key, was, now) => {
-      paragraph = now else return true
-      old_links = (was?.coverage else :uncovered).links()
-      paragraph.coverage.links().all(id => old_links.has(id) or responses.has((key.0, id)))
-    })
-
+    links_exist = rules.links_lead_to_responses(before, after)
     kept_links_exist = checks.keeps_rule("a link leads to a response in the same plan", links_exist)
     proved require kept_links_exist
 
-    linked_stay = responses.all_changes(before.responses, (key, _, now) => {
-      now is not none or paragraphs.count_by(it => it.linked_to, key.1) == 0
-    })
-
+    linked_stay = rules.linked_responses_stay(before, after)
     kept_linked_stay = checks.keeps_rule("a response that's linked isn't deleted", linked_stay)
     proved require kept_linked_stay
 
@@ -173,11 +136,3 @@ spec fn State.is_valid(self) -> Bool {
 }
 
 pub proof fn new_state_is_valid() { claim State {}.is_valid() }
-
-// Whether some words have stayed as they were, or else were added or removed by their author.
-fn is_left_to_author<T: Equal>(was: Private<T>?, now: Private<T>?, user_id: Str) -> Bool {
-  match (was, now) {
-    (none, some(words)) | (some(words), none) => words.owner == user_id
-    else => was == now
-  }
-}

@@ -1,0 +1,82 @@
+// The tests behind the rules that state.stet lists. Each compares the saved data before a change
+// with the same data after it. In `all_changes`, `was` is none for a row that's being added, and
+// `now` is none for one that's being removed.
+import server/private_rows { Private }
+import server/saved_state { Tx }
+import ./phases
+import ./roles { Role }
+import ./state { State }
+
+// ## Who may change what
+
+pub fn names_are_own(before: State, after: State, tx: Tx) -> Bool {
+  tx.role >= Role.planner.rank()
+    or after.names.all_changes(before.names, (id, _, _) => id == tx.user_id)
+}
+
+pub fn only_leads_change_plans(before: State, after: State, tx: Tx) -> Bool {
+  after.plans.all_changes(before.plans, (_, _, _) => tx.role >= Role.lead.rank())
+}
+
+pub fn only_authors_change_letters(before: State, after: State, tx: Tx) -> Bool {
+  id = tx.user_id
+  after.letters.all_changes(before.letters, (_, was, now) => is_left_to_author(was, now, id))
+    and after.paragraphs.all_changes(before.paragraphs, (_, was, now) => {
+      is_left_to_author(was?.words, now?.words, id)
+    })
+}
+
+// Whether some words have stayed as they were, or else were added or removed by their author.
+fn is_left_to_author<T: Equal>(was: Private<T>?, now: Private<T>?, user_id: Str) -> Bool {
+  match (was, now) {
+    (none, some(words)) | (some(words), none) => words.owner == user_id
+    else => was == now
+  }
+}
+
+// A resident's new paragraphs have to begin uncovered.
+pub fn only_planners_answer(before: State, after: State, tx: Tx) -> Bool {
+  is_planner = tx.role >= Role.planner.rank()
+  after.responses.all_changes(before.responses, (_, _, _) => is_planner)
+    and after.paragraphs.all_changes(before.paragraphs, (_, was, now) => {
+      is_planner or now is none or now?.coverage == (was?.coverage else :uncovered)
+    })
+}
+
+// ## When things may change
+
+pub fn letters_come_in_time(before: State, after: State, tx: Tx) -> Bool {
+  after.letters.all_changes(before.letters, (key, _, now) => {
+    now is none
+      or (before.plans.get(key.0) is some(plan) and phases.phase_of(plan, tx.now) == :open)
+  })
+}
+
+// ## How rows agree with one another
+
+pub fn paragraphs_have_letters(before: State, after: State) -> Bool {
+  after.paragraphs.all_changes(before.paragraphs, (key, was, now) => {
+    author_id = now?.words.owner else return true
+    was?.words.owner == author_id or after.letters.get((key.0, key.1))?.owner == author_id
+  })
+}
+
+pub fn letters_take_their_paragraphs(before: State, after: State) -> Bool {
+  after.letters.all_changes(before.letters, (key, was, now) => {
+    was is none or was?.owner == now?.owner or after.paragraphs.count_under(key) == 0
+  })
+}
+
+pub fn links_lead_to_responses(before: State, after: State) -> Bool {
+  after.paragraphs.all_changes(before.paragraphs, (key, was, now) => {
+    paragraph = now else return true
+    old_links = (was?.coverage else :uncovered).links()
+    paragraph.coverage.links().all(id => old_links.has(id) or after.responses.has((key.0, id)))
+  })
+}
+
+pub fn linked_responses_stay(before: State, after: State) -> Bool {
+  after.responses.all_changes(before.responses, (key, _, now) => {
+    now is not none or after.paragraphs.count_by(it => it.linked_to, key.1) == 0
+  })
+}
