@@ -38,7 +38,7 @@ test "only planners can tell what a resident's email address is" with scenarios 
 
 // List what a lower role may use after `except`, so that a route that's added later is refused too.
 const only_for_leads = """
-  /_calls/plans/add /_calls/plans/update
+  /_calls/plans/add /_calls/plans/update /_calls/publishing/publish
   /_calls/people/* except /_calls/people/list /_calls/people/invite /_calls/people/withdraw
   /_calls/people/set_disabled
   """
@@ -57,7 +57,7 @@ fn set_up_users(name: Str) -> Customer {
     staff: [copy admin, copy planner],  // They may see every user's data.
     staff_only: [
       "/_calls/people/*", "/_calls/plans/add", "/_calls/plans/update", "/_calls/responses/*",
-      "/_calls/covering/*", "/_calls/desk/*",
+      "/_calls/covering/*", "/_calls/desk/*", "/_calls/publishing/*",
     ],
     refused: [(signed_out, "/_calls/account/me"), (planner, only_for_leads)],
     leavers: [(leaver, admin.new_call(Server.people.set_disabled(leaver_id, true)))],

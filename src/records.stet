@@ -31,8 +31,6 @@ pub data Letter { subject: Subject, sent_at: Moment }
 // The words are sealed, but not the coverage, so rules and counts never have to read a letter.
 pub data Paragraph { words: Private<Text>, coverage: Coverage = :uncovered }
 
-pub fn Paragraph.author_id(self) -> Str { @words.owner }
-
 // ## Responses
 
 pub type ResponseText = Text
@@ -48,5 +46,5 @@ pub type Outcome = plan_stays | plan_changes(how: Amendment)
 // The title names the point that residents raised.
 pub data Response { title: Title, text: ResponseText, outcome: Outcome }
 
-// Only planners are told who last worked on a response.
-pub data SavedResponse { response: Response, editor_id: Text }
+// Only planners are told who last worked on a response. `revision` goes up with each edit.
+pub data SavedResponse { response: Response, editor_id: Text, revision: Int = 1 }

@@ -44,9 +44,11 @@ export mutation update(
   change: Edit<Response>,
 ) -> Response {
   access.unpublished_plan(db, plan_id)
-  response = change.over(access.draft_response(db, staff, plan_id, response_id).response)
+  saved = access.draft_response(db, staff, plan_id, response_id)
+  response = change.over(saved.response)
   check_title_is_free(db, staff, plan_id, response_id, response.title)
-  db.responses.put((plan_id, response_id), SavedResponse { response, editor_id: staff.id })
+  edited = SavedResponse { response, editor_id: staff.id, revision: saved.revision + 1 }
+  db.responses.put((plan_id, response_id), edited)
   response
 }
 

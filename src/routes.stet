@@ -8,6 +8,7 @@ import ./desk
 import ./letters
 import ./people
 import ./plans
+import ./publishing
 import ./reset
 import ./responses
 import ./state { database }
@@ -27,6 +28,7 @@ pub fn add(edit router: backend.Router) {
   letters.add_routes(edit router)
   people.add_routes(edit router)
   plans.add_routes(edit router)
+  publishing.add_routes(edit router)
   reset.add_routes(edit router)
   responses.add_routes(edit router)
   backend.add_sign_out(edit router, database)

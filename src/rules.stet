@@ -52,7 +52,38 @@ pub fn letters_come_in_time(before: State, after: State, tx: Tx) -> Bool {
   })
 }
 
+// This looks at the plan both before and after, so the change that publishes it can't also slip a
+// letter in.
+pub fn published_work_is_fixed(before: State, after: State) -> Bool {
+  after.plans.all_changes(before.plans, (_, was, _) => was?.published_at is none)
+    and after.letters.all_changes(
+      before.letters,
+      (key, _, _) => stays_unpublished(before, after, key.0),
+    )
+    and after.paragraphs.all_changes(
+      before.paragraphs,
+      (key, _, _) => stays_unpublished(before, after, key.0),
+    )
+    and after.responses.all_changes(
+      before.responses,
+      (key, _, _) => stays_unpublished(before, after, key.0),
+    )
+}
+
+fn stays_unpublished(before: State, after: State, plan_id: Str) -> Bool {
+  before.plans.get(plan_id)?.published_at is none and after.plans.get(plan_id)?.published_at is none
+}
+
 // ## How rows agree with one another
+
+pub fn published_plans_are_covered(before: State, after: State) -> Bool {
+  after.plans.all_changes(before.plans, (id, _, now) => {
+    now?.published_at is none or after.paragraphs.count_by(it => it.uncovered_in, id) == 0
+  })
+    and after.paragraphs.all_changes(before.paragraphs, (key, _, now) => {
+      now?.coverage != :uncovered or after.plans.get(key.0)?.published_at is none
+    })
+}
 
 pub fn paragraphs_have_letters(before: State, after: State) -> Bool {
   after.paragraphs.all_changes(before.paragraphs, (key, was, now) => {

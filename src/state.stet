@@ -101,10 +101,18 @@ pub State is saved_state.Stored {
     by_planner = rules.only_planners_answer(before, after, tx)
     kept_by_planner = tx.keeps_rule("only planners answer letters", by_planner)
     proved require kept_by_planner
+
+    fixed = rules.published_work_is_fixed(before, after)
+    kept_fixed = tx.keeps_rule("what's published never changes", fixed)
+    proved require kept_fixed
   }
 
   // These are proved too, and a new release tests them on the rows that it starts with.
   fn invariants(before: State, after: State, edit checks: saved_state.Checks) {
+    covered = rules.published_plans_are_covered(before, after)
+    kept_covered = checks.keeps_rule("nothing is published while a paragraph is uncovered", covered)
+    proved require kept_covered
+
     in_letter = rules.paragraphs_have_letters(before, after)
     kept_in_letter = checks.keeps_rule("a paragraph is part of a letter by its author", in_letter)
     proved require kept_in_letter
@@ -125,12 +133,14 @@ pub State is saved_state.Stored {
   }
 }
 
-// What's true of the saved rows at all times.
+// At all times, each paragraph is in a letter by its author, is only linked to responses in its own
+// plan, and is covered if that plan has been published.
 spec fn State.is_valid(self) -> Bool {
   every key: ParagraphKey {
     if @paragraphs.row(key) is some(paragraph) {
-      @letters.row((key.0, key.1))?.owner == paragraph.author_id()
+      @letters.row((key.0, key.1))?.owner == paragraph.words.owner
         and every id in paragraph.coverage.links() { @responses.row((key.0, id)) is not none }
+        and (paragraph.coverage is not :uncovered or @plans.row(key.0)?.published_at is none)
     }
   }
 }

@@ -133,3 +133,19 @@ test "a link never leads nowhere" {
   expect broken_by("planner", before, db => db.responses.remove(("harbor", "tower")))
     == "a response that's linked isn't deleted"
 }
+
+test "nothing is published while a paragraph is uncovered" {
+  expect broken_by("lead", answered_town(), db => publish(edit db)) == ""
+  expect broken_by("lead", town(), db => publish(edit db))
+    == "nothing is published while a paragraph is uncovered"
+}
+
+test "what's published never changes" {
+  rule = "what's published never changes"
+  var before = answered_town()
+  publish(edit before)
+  expect broken_by("lead", before, db => db.plans.put("harbor", harbor_plan())) == rule
+  expect broken_by("lead", before, db => cover(edit db, each(:uncovered, :needs_none))) == rule
+  expect broken_by("lead", before, db => db.responses.put(("harbor", "new"), tower)) == rule
+  expect broken_by("anouk", before, db => withdraw(edit db)) == rule
+}

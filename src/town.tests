@@ -1,14 +1,15 @@
 // The people and the steps that scenes are made of.
-import calls { ExportCall }
+import calls { ExportCall, Seen }
 import time
 import server/scenarios { TestClient }
-import ./account { signed_in }
+import ./account { joined, signed_in }
 import ./covering { ParagraphId }
 import ./letters { NewLetter }
 import ./people { invited }
 import ./plans
 import ./records { PlanDetails, Response }
 import ./responses
+import ./publishing
 
 // A scene starts on March 1, so this plan takes letters until the end of the next day.
 pub const harbor = PlanDetails {
@@ -48,4 +49,40 @@ pub fn write(
 
 pub fn add_response(by: TestClient, plan: Str, response: Response) -> Text {
   by.send(Server.responses.add(plan, response))
+}
+
+// The call that publishes a plan's answers as they are now.
+pub fn publishing_call(by: TestClient, plan: Str) -> ExportCall<()> {
+  Server.publishing.publish(plan, Seen.of(by.send(Server.publishing.preview(plan)).edition))
+}
+
+pub data Town {
+  lotte: TestClient,
+  anouk: TestClient,
+  bram: TestClient,
+  plan: Text,
+  tower_id: Text,
+  parking_id: Text,
+  first_letter: List<ParagraphId>,
+}
+
+// A plan that's ready to publish, and whose lead is Lotte. Anouk raises the tower three times in
+// two letters, and parking once. Bram raises only the tower, and nobody raises the bats.
+pub fn covered_town() -> Town {
+  (lotte, anouk, bram) = (lead(), joined("anouk"), joined("bram"))
+  plan = open_plan(lotte)
+  _ = add_response(lotte, plan, Response { ..tower, title: "Bats" })
+  (parking_id, tower_id) = (add_response(lotte, plan, parking), add_response(lotte, plan, tower))
+  first_letter =
+    write(anouk, plan, ["Dear council,", "Too tall, with no parking.", "It shades us."], "First")
+  second_letter = write(anouk, plan, ["Still too tall."], "Second")
+  brams_letter = write(bram, plan, ["It hides the church."], "The church")
+
+  lotte.send(Server.covering.set_needs_none(first_letter[0], true))
+  for at in [first_letter[1], first_letter[2], second_letter[0], brams_letter[0]] {
+    lotte.send(Server.covering.link(at, tower_id))
+  }
+
+  lotte.send(Server.covering.link(first_letter[1], parking_id))
+  Town { lotte, anouk, bram, plan, tower_id, parking_id, first_letter }
 }

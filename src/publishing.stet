@@ -1,0 +1,63 @@
+// The last look at a plan's answers, and publishing them.
+import calls { Seen }
+import server/backend { Staff, Tx }
+import ./access
+import ./records { Plan }
+import ./report { Report }
+import ./state { ParagraphKey, State }
+import ./tally { Totals }
+
+// This changes whenever a report does. The lead sends it back in place of the report that they
+// read, which may be too long for a request.
+pub data Edition { totals: Totals, answers: List<AnswerEdition> }
+pub data AnswerEdition { id: Text, revision: Int, residents: Size }
+
+pub data Preview { report: Report, edition: Edition }
+
+export query preview(staff: Staff, db: State, plan_id: Text) -> Preview {
+  preview_of(db, staff, plan_id)
+}
+
+// The check and the publishing are one change, so no letter can arrive between them.
+export mutation publish(
+  staff: Staff,
+  edit db: State,
+  edit tx: Tx,
+  plan_id: Text,
+  seen: Seen<Edition>,
+) {
+  access.check_is_lead(staff)
+  plan = access.unpublished_plan(db, plan_id)
+  check_all_covered(db, plan_id)
+  seen.check_unchanged(
+    preview_of(db, staff, plan_id).edition,
+    "Nothing was published, because the answers have changed since you saw them. Look again first.",
+  )
+  db.plans.put(plan_id, Plan { ..plan, published_at: tx.now })
+}
+
+fn check_all_covered(db: State, plan_id: Text) {
+  // The rules would hold if publishing were always refused, so this says exactly when it passes.
+  claim succeeds == every key: ParagraphKey {
+    if key.0 == plan_id { db.paragraphs.row(key)?.coverage != :uncovered }
+  }
+
+  uncovered = db.paragraphs.count_by(it => it.uncovered_in, plan_id)
+  if uncovered > 0 {
+    how_many = uncovered.with_noun("paragraph is", "paragraphs are")
+    fail calls.invalid(
+      "Nothing was published, because {how_many} uncovered. A letter may have just arrived."
+    )
+  }
+}
+
+fn preview_of(db: State, staff: Staff, plan_id: Str) -> Preview {
+  compiled = report.compile(db, plan_id, access.draft_responses(db, staff, plan_id))
+  answers = compiled.answers.map(answer => AnswerEdition {
+    id: answer.id,
+    revision: access.draft_response(db, staff, plan_id, answer.id).revision,
+    residents: answer.residents,
+  })
+
+  Preview { edition: Edition { totals: compiled.totals, answers }, report: compiled }
+}

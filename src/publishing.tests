@@ -1,0 +1,98 @@
+import calls { Edit }
+import tasks
+import server/scenarios { TestClient, power_loss, start }
+import ./account { joined }
+import ./main { play }
+import ./town {
+  Town, covered_town, harbor, open_plan, parking, planner, publishing_call, sending, tower, write,
+}
+import ./plans
+import ./covering
+import ./letters
+import ./records { Response }
+import ./responses
+
+with scenarios
+
+fn is_published(by: TestClient, plan: Str) -> Bool {
+  by.send(Server.plans.one(plan)).phase == :published
+}
+
+test "only a lead publishes, and that outlasts a power cut" {
+  play(() => {
+    Town { lotte, anouk, plan, .. } = covered_town()
+    call = publishing_call(lotte, plan)
+    expect anouk.send(call) fails e and e.kind is :forbidden
+    expect planner("piet").send(call) fails e and e.message == "Only a lead planner can do that."
+    lotte.send(call)
+    power_loss()
+    start([])
+    expect is_published(anouk, plan)
+  })
+}
+
+test "a letter that has just arrived stops publishing until it's covered" {
+  play(() => {
+    Town { lotte, plan, .. } = covered_town()
+    call = publishing_call(lotte, plan)
+    late = write(joined("cas"), plan, ["Wait.", "Please."])
+    expect lotte.send(call) fails e and e.message.contains("2 paragraphs are uncovered")
+    lotte.send(Server.covering.set_needs_none(late[0], true))
+    expect lotte.send(publishing_call(lotte, plan)) fails e
+      and e.message.contains("1 paragraph is uncovered")
+    lotte.send(Server.covering.set_needs_none(late[1], true))
+
+    // Another plan's letters don't hold this one up.
+    _ = write(joined("daan"), open_plan(lotte), ["No."])
+    lotte.send(publishing_call(lotte, plan))
+  })
+}
+
+test "when a letter races with publishing, exactly one of them gets through" {
+  play(() => {
+    Town { lotte, anouk, plan, .. } = covered_town()
+    call = publishing_call(lotte, plan)
+    simulate(only: [], () => {
+      _ = tasks.all(() => lotte.post_call(call), () => anouk.post_call(sending(plan, ["Wait."])))
+    })
+
+    is_letter_in = anouk.send(Server.letters.mine()).size == 3
+    expect is_published(lotte, plan) != is_letter_in
+  })
+}
+
+test "a response that was reworded after the lead's last look isn't published unread" {
+  play(() => {
+    Town { lotte, plan, tower_id, .. } = covered_town()
+    call = publishing_call(lotte, plan)
+    rewording = Edit.of(tower, Response { ..tower, outcome: :plan_stays })
+    _ = planner("piet").send(Server.responses.update(plan, tower_id, rewording))
+    expect lotte.send(call) fails e and e.message.contains("changed since you saw them")
+    expect not is_published(lotte, plan)
+  })
+}
+
+test "nothing changes once it's published" {
+  play(() => {
+    Town { lotte, anouk, plan, tower_id, first_letter, .. } = covered_town()
+    (call, at) = (publishing_call(lotte, plan), first_letter[0])
+    lotte.send(call)
+    other = Response { ..parking, title: "Noise" }
+    replies = [
+      lotte.post_call(call),
+      lotte.post_call(Server.plans.update(plan, Edit.of(harbor, harbor))),
+      lotte.post_call(Server.responses.add(plan, other)),
+      lotte.post_call(Server.responses.update(plan, tower_id, Edit.of(tower, other))),
+      lotte.post_call(Server.responses.delete(plan, tower_id, Seen.of(tower))),
+      lotte.post_call(Server.covering.link(at, tower_id)),
+      lotte.post_call(Server.covering.link_to_new(at, other)),
+      lotte.post_call(Server.covering.unlink(first_letter[1], tower_id)),
+      lotte.post_call(Server.covering.set_needs_none(at, false)),
+      anouk.post_call(sending(plan, ["Wait."])),
+      anouk.post_call(Server.letters.withdraw(plan, at.letter_id)),
+    ]
+    for reply in replies {
+      expect reply.status() == 400 and reply.contains("been published")
+    }
+  })
+}
