@@ -77,6 +77,10 @@ pub fn draft_response(db: State, _: Staff, plan_id: Str, id: Str) -> ignorable S
   db.responses.get((plan_id, id)) else fail calls.not_found("That response no longer exists.")
 }
 
+pub fn published_responses(db: State, plan_id: Str) -> List<(Text, SavedResponse)>? {
+  if plan(db, plan_id).published_at is none { none } else { responses_of(db, plan_id) }
+}
+
 fn responses_of(db: State, plan_id: Str) -> List<(Text, SavedResponse)> {
   db.responses.all().under(plan_id).map(row => (row.key().1, row.value()))
 }

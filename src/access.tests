@@ -16,6 +16,7 @@ test "each route keeps users apart" with scenarios {
     :shared("/_calls/reset/*"),
     :shared("/_calls/plans/list"),
     :shared("/_calls/plans/one"),
+    :shared("/_calls/report/published"),
     :shared_input("/_calls/letters/send", "plan_id"),  // Any resident may write about any plan.
   ])
 }

@@ -1,11 +1,18 @@
 // What's published about a plan: its responses, and how many residents raised each point. None of
 // it comes from the words of a letter, or says who wrote one.
+import ./access
 import ./records { Response, SavedResponse }
 import ./state { State }
 import ./tally { Totals }
 
 pub data Answer { key id: Text, number: Int, response: Response, residents: Size }
 pub data Report { totals: Totals, answers: List<Answer> }
+
+export query published(db: State, plan_id: Text) -> Report? by anyone { if_published(db, plan_id) }
+
+pub fn if_published(db: State, plan_id: Str) -> Report? {
+  compile(db, plan_id, try access.published_responses(db, plan_id))
+}
 
 // The points that most residents raised come first, and a response that no paragraph is linked to
 // is left out.

@@ -9,6 +9,7 @@ import ./letters
 import ./people
 import ./plans
 import ./publishing
+import ./report
 import ./reset
 import ./responses
 import ./state { database }
@@ -29,6 +30,7 @@ pub fn add(edit router: backend.Router) {
   people.add_routes(edit router)
   plans.add_routes(edit router)
   publishing.add_routes(edit router)
+  report.add_routes(edit router)
   reset.add_routes(edit router)
   responses.add_routes(edit router)
   backend.add_sign_out(edit router, database)

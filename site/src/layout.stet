@@ -72,3 +72,9 @@ view TopBar(viewer: Me?) {
 // An input and its label. If what's typed is refused, Stet puts the reason after the label, inside
 // the div.
 pub view Field(label: Str, ...input) {<div><label>{label} <input .../></label></div>}
+
+pub view PrintButton() {
+  <button class="ghost end screen-only" on.click={Window.print()}>
+    <Icon name={icons.printer}/>"Print"
+  </button>
+}

@@ -4,7 +4,7 @@ import router
 import widgets/dialog
 import widgets/toasts
 import ../../src/letters { OwnLetter }
-import ./layout { Layout }
+import ./layout { Layout, PrintButton }
 import ./plan_parts { town_date }
 
 view MyLettersScreen() at "/letters" in Layout {
@@ -47,9 +47,7 @@ view LetterScreen(plan_id: Text, letter_id: Text) at "/letters/{plan_id}/{letter
   <div class="stack reading">
     <div class="row screen-only">
       <a class="with-icon" href="/letters"><Icon name={icons.arrow_left}/>"All my letters"</a>
-      <button class="ghost end" on.click={Window.print()}>
-        <Icon name={icons.printer}/>"Print"
-      </button>
+      <PrintButton/>
       if not @letter.is_answered { <WithdrawButton letter={@letter}/> }
     </div>
     <article class="paper">

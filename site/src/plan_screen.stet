@@ -1,14 +1,17 @@
 // A plan's public page.
 import icons { Icon }
-import ./layout { Layout }
-import ./letter_screens { LetterList }
-import ./plan_parts { PhaseBadge, PlanDate }
-import ../../src/plans
 import ../../src/account
 import ../../src/letters
+import ../../src/plans
+import ../../src/report
+import ./layout { Layout, PrintButton }
+import ./letter_screens { LetterList }
+import ./plan_parts { PhaseBadge, PlanDate }
+import ./report_view { ReportView }
 
 view PlanScreen(plan_id: Text) at "/plans/{plan_id}" in Layout {
   live plan = await Server.plans.one(plan_id)
+  live published = await Server.report.published(plan_id)
   live viewer = await Server.account.viewer()
   live is_planner = @viewer is some(me) and me.role is not :resident
 
@@ -37,6 +40,19 @@ view PlanScreen(plan_id: Text) at "/plans/{plan_id}" in Layout {
     </p>
   }
   if @viewer is not none { <YourLetters plan_id={plan_id}/> }
+  <section>
+    <header>
+      <h2>"What residents raised, and what the town answered"</h2>
+      if @published is not none { <PrintButton/> }
+    </header>
+    if @published is some(shown) {
+      <ReportView shown={shown}/>
+    } else {
+      <p class="empty">
+        "The responses will all be published here together, once every letter has been dealt with."
+      </p>
+    }
+  </section>
 }
 
 view YourLetters(plan_id: Str) {

@@ -1,0 +1,68 @@
+// A plan's responses, with how many residents raised each point.
+import text_search
+import ../../src/report { Answer, Report }
+import ./response_parts { OutcomeBadge, ResponseBody, residents_text }
+
+pub view ReportView(shown: Report) {
+  var search = ""
+  var only_changes = false
+  live matching = shown.answers.filter(answer => {
+    (changes_plan(answer) or not @only_changes) and mentions(answer, @search.trim())
+  })
+
+  <dl class="stats">
+    <div><dt>"Residents who wrote"</dt><dd>{shown.totals.residents}</dd></div>
+    <div><dt>"Letters"</dt><dd>{shown.totals.letters}</dd></div>
+    <div><dt>"Points answered"</dt><dd>{shown.answers.size}</dd></div>
+    <div><dt>"Changes to the plan"</dt><dd>{shown.answers.count(changes_plan)}</dd></div>
+  </dl>
+  if shown.answers.is_empty() {
+    <p class="empty">"There are no responses to show."</p>
+    return
+  }
+  <div class="row filters screen-only">
+    <input
+      type="search"
+      aria-label="Search the responses"
+      placeholder="Search the responses"
+      value={edit @search}
+    />
+    <label>
+      <input type="checkbox" role="switch" checked={edit @only_changes}/>"Only changes to the plan"
+    </label>
+  </div>
+  if @matching.is_empty() { <p class="empty">"No responses match."</p> }
+  <div>
+    for answer in @matching {
+      <AnswerRow answer={answer} writers={shown.totals.residents}/>
+    }
+  </div>
+}
+
+fn changes_plan(answer: Answer) -> Bool { answer.response.outcome is :plan_changes(_) }
+
+fn mentions(answer: Answer, search: Str) -> Bool {
+  how = if answer.response.outcome is :plan_changes(text) { text } else { "" }
+  text_search.contains("{answer.response.title}\n{answer.response.text}\n{how}", search)
+}
+
+// The bar is this point's share of all the residents who wrote.
+view AnswerRow(answer: Answer, writers: Size) {
+  <article class="answer">
+    <div class="stack">
+      <div class="row">
+        <h3>"{answer.number}. {answer.response.title}"</h3>
+        <OutcomeBadge outcome={answer.response.outcome}/>
+      </div>
+      <ResponseBody response={answer.response}/>
+    </div>
+    <div class="raised">
+      <p>"Raised by " <b>{residents_text(answer.residents)}</b></p>
+      <progress
+        aria-label="Share of those who wrote"
+        value={answer.residents}
+        max={writers}
+      ></progress>
+    </div>
+  </article>
+}

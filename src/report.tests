@@ -1,0 +1,65 @@
+import test_tabs { css, open_tab }
+import server/scenarios { anonymous, becomes_true }
+import ./letters
+import ./main { play }
+import ./town { Town, covered_town, lead, open_plan, publishing_call }
+
+with scenarios
+
+test "a visitor sees the responses once they're published, with each resident counted once"
+    with test_tabs {
+  play(() => {
+    Town { lotte, plan, .. } = covered_town()
+    tab = open_tab("/plans/{plan}")
+    expect not tab.received_text().contains("You're right.")
+
+    lotte.send(publishing_call(lotte, plan))
+    expect becomes_true(5s, () => tab.is_visible("Published on March 1, 2027"))
+    expect tab.received_text().contains("You're right.")
+    expect tab.texts(css(".stats dd")) == ["2", "3", "2", "1"]
+    expect tab.texts(css(".answer h3")) == ["1. Tower", "2. Parking"]
+    expect tab.texts(css(".raised p")) == ["Raised by 2 residents", "Raised by 1 resident"]
+    expect tab.texts(css(".outcome")) == ["Plan changes", "No change"]
+    expect tab.texts(css(".answer .prose"))
+      == ["You're right.", "What changes: Two floors lower.", "There's enough."]
+    bar = css(".answer:last-child progress")
+    expect tab.attribute(bar, "value") == "1" and tab.attribute(bar, "max") == "2"
+    expect not tab.received_text().contains(each("anouk", "Too tall"))
+  })
+}
+
+test "a visitor searches the responses, or keeps only those that change the plan" with test_tabs {
+  play(() => {
+    Town { lotte, plan, .. } = covered_town()
+    lotte.send(publishing_call(lotte, plan))
+    tab = open_tab("/plans/{plan}")
+    tab.type("Search the responses", "ENOUGH")
+    expect tab.texts(css(".answer h3")) == ["2. Parking"]
+    tab.click("Only changes to the plan")
+    expect tab.is_visible("No responses match.")
+    tab.type("Search the responses", "")
+    expect tab.texts(css(".answer h3")) == ["1. Tower"]
+  })
+}
+
+test "a withdrawn letter stops counting, but its author's other letter still does" {
+  play(() => {
+    Town { lotte, anouk, plan, first_letter, .. } = covered_town()
+    anouk.send(Server.letters.withdraw(plan, first_letter[0].letter_id))
+    lotte.send(publishing_call(lotte, plan))
+    shown = anonymous().send(Server.report.published(plan)) else never
+    expect shown.answers.map(it => "{it.response.title}: {it.residents}") == ["Tower: 2"]
+    expect shown.totals == Totals { residents: 2, letters: 2, paragraphs: 2, uncovered: 0 }
+  })
+}
+
+test "a plan that nobody wrote about can be published" with test_tabs {
+  play(() => {
+    lotte = lead()
+    plan = open_plan(lotte)
+    lotte.send(publishing_call(lotte, plan))
+    tab = open_tab("/plans/{plan}")
+    expect tab.texts(css(".stats dd")) == ["0", "0", "0", "0"]
+    expect tab.is_visible("There are no responses to show.")
+  })
+}
