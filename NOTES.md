@@ -32,3 +32,4 @@ What must never go wrong:
 - A response that's linked can't be deleted. A link replaces a mark that none is needed, and a paragraph that loses its last link is uncovered again.
 - Published responses are numbered by how many residents raised them, and the older comes first in a tie. One that no paragraph is linked to isn't published.
 - Publishing is refused if the responses or the counts have changed since the lead planner saw them.
+- In a resident's letter each response is given in full once, and later paragraphs point back to it.

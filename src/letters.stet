@@ -6,6 +6,7 @@ import ../share/letter_text
 import ./access
 import ./phases
 import ./records { Letter, Paragraph, Subject }
+import ./report { Answer }
 import ./state { ParagraphKey, State }
 
 // Every paragraph holds up publishing, so one account mustn't be able to add them without end.
@@ -25,20 +26,26 @@ pub data OwnLetter {
   is_answered: Bool,
 }
 
-pub data OwnParagraph { text: Text }
+// A paragraph has no answers until they're published. If it has none then, it needed none.
+pub data OwnParagraph { text: Text, answers: List<Answer> }
 pub data OpenedLetter { letter: OwnLetter, paragraphs: List<OwnParagraph> }
 
 // Gives the newest first.
 export query mine(user: User, db: State) -> List<OwnLetter> {
   access.own_letter_keys(db, user)
+    .sorted_by(key => key.1)
     .reversed()
     .map(((plan_id, id)) => describe(db, user, plan_id, id))
 }
 
 export query one(user: User, db: State, plan_id: Text, letter_id: Text) -> OpenedLetter {
   letter = describe(db, user, plan_id, letter_id)
-  paragraphs = db.paragraphs_of(plan_id, letter_id)
-    .map(paragraph => OwnParagraph { text: access.unseal(user, paragraph.words) })
+  published = report.if_published(db, plan_id)?.answers else []
+  saved = db.paragraphs.all().under((plan_id, letter_id)).values()
+  paragraphs = saved.map(paragraph => OwnParagraph {
+    text: access.unseal(user, paragraph.words),
+    answers: paragraph.coverage.links().filter_map(id => published.first_where(it => it.id == id)),
+  })
 
   OpenedLetter { letter, paragraphs }
 }

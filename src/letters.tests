@@ -2,7 +2,7 @@ import test_tabs { css, open_tab }
 import server/scenarios { anonymous, day, kill, move_clock, start, wait }
 import ./account { join_by_form, joined }
 import ./main { play }
-import ./town { lead, open_plan, sending }
+import ./town { Town, covered_town, lead, open_plan, publishing_call, sending }
 
 with scenarios
 
@@ -62,6 +62,16 @@ test "a resident may send ten letters about each plan" {
   })
 }
 
+test "a resident's newest letter comes first, whichever plan it's about" {
+  play(() => {
+    (lotte, anouk) = (lead(), joined("anouk"))
+    (older, newer) = (open_plan(lotte), open_plan(lotte))
+    _ = anouk.send(sending(newer, ["No."], "First"))
+    _ = anouk.send(sending(older, ["No."], "Second"))
+    expect anouk.send(Server.letters.mine()).map(it => it.subject) == ["Second", "First"]
+  })
+}
+
 // ## Through the page
 
 test "a visitor joins, writes a letter, sees its paragraphs and withdraws it" with test_tabs {
@@ -113,5 +123,43 @@ test "someone who is still writing when the last day ends is told, and keeps the
     wait(10s)
     expect tab.is_visible("This plan no longer takes letters.") and tab.is_disabled("Send letter")
     expect tab.value("Your letter") == "Too tall."
+  })
+}
+
+test "once they're published, the answers appear between a resident's own paragraphs"
+    with test_tabs {
+  play(() => {
+    Town { lotte, anouk, plan, .. } = covered_town()
+    tab = anouk.open_tab("/letters")
+    expect tab.texts(css(".own-letters a")) == ["Second", "First"]
+    tab.click("First")
+    expect tab.count(css(".reply")) == 0 and not tab.has_text(css("main"), "needs no response")
+
+    lotte.send(publishing_call(lotte, plan))
+    wait(5s)
+    expect tab.has_text(css(".summary"), "with 2 responses and 1 change to the plan.")
+    expect tab.texts(css("#paragraph-1 > *")) == ["Dear council,", "Read, and needs no response."]
+    expect tab.texts(css("#paragraph-2 h2")) == ["Response 1: Tower", "Response 2: Parking"]
+    expect tab.texts(css("#paragraph-2 p")) == [
+      "Too tall, with no parking.",
+      "You're right.",
+      "What changes: Two floors lower.",
+      "There's enough.",
+    ]
+    expect tab.texts(css("#paragraph-2 small"))
+      == ["You and 1 other resident raised this point.", "Only you raised this point."]
+    expect tab.texts(css("#paragraph-3 h2")) == ["Response 1: Tower"]
+    expect tab.texts(css("#paragraph-3 a")) == ["See the answer under paragraph 2"]
+    expect not tab.is_visible("Withdraw")
+  })
+}
+
+test "a neighbor who opens a letter's address is shown nothing of it" with test_tabs {
+  play(() => {
+    Town { lotte, bram, plan, first_letter, .. } = covered_town()
+    lotte.send(publishing_call(lotte, plan))
+    tab = bram.open_tab("/letters/{plan}/{first_letter[0].letter_id}")
+    expect tab.is_visible("That letter can't be found. It may have been withdrawn.")
+    expect not tab.received_text().contains("Dear council")
   })
 }

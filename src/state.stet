@@ -53,10 +53,6 @@ pub type State {
 
 pub State is store.Tables
 
-pub fn State.paragraphs_of(self, plan_id: Str, letter_id: Str) -> List<Paragraph> {
-  @paragraphs.all().under((plan_id, letter_id)).values()
-}
-
 pub const database = saved_state.Database<State>.new()
 
 // Users sign in with an email address that they've shown is theirs. Their session is in a cookie.

@@ -6,6 +6,7 @@ import widgets/toasts
 import ../../src/letters { OwnLetter }
 import ./layout { Layout, PrintButton }
 import ./plan_parts { town_date }
+import ./woven_letter { WovenLetter }
 
 view MyLettersScreen() at "/letters" in Layout {
   live mine = await Server.letters.mine()
@@ -58,16 +59,18 @@ view LetterScreen(plan_id: Text, letter_id: Text) at "/letters/{plan_id}/{letter
           <a href="/plans/{plan_id}">{@letter.plan_title}</a>
         </p>
       </hgroup>
-      if not @letter.is_answered {
+      if @letter.is_answered {
+        <WovenLetter paragraphs={@opened.paragraphs}/>
+      } else {
         <p class="alert">
           "The town has your letter. Its answers will appear here once they're published."
         </p>
+        <ol class="paragraphs">
+          for i, paragraph in @opened.paragraphs key i {
+            <li><p class="words">{paragraph.text}</p></li>
+          }
+        </ol>
       }
-      <ol class="paragraphs">
-        for i, paragraph in @opened.paragraphs key i {
-          <li><p class="words">{paragraph.text}</p></li>
-        }
-      </ol>
     </article>
   </div>
 }

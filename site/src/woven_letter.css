@@ -1,0 +1,13 @@
+.summary { padding-block: .8rem; border-block: 1px solid var(--border) }
+li { scroll-margin-top: 5rem }
+
+.reply {
+  display: grid;
+  gap: .5rem;
+  margin-top: .8rem;
+  padding: 1rem 1.25rem;
+  border-inline-start: 3px solid var(--primary-text);
+  background: var(--tint);
+  break-inside: avoid;
+}
+.reply h2 { font: 600 1rem var(--font-sans); color: var(--primary-text) }
