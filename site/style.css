@@ -47,6 +47,15 @@ fieldset[name=code] { display: contents }
 .paragraphs > li { padding-inline-start: .4rem }
 .paragraphs > li::marker { font-size: .85rem; color: var(--muted-foreground) }
 
+/* A plan's heading, and the planners' desk */
+.plan-heading { --gap: .5rem; flex: 1 1 20rem }
+.plan-heading .row { --gap: .9rem }
+.desk-progress { display: grid; gap: .35rem; flex: 0 1 18rem }
+.desk-progress progress { width: 100% }
+.desk-panel { padding-top: 1.5rem }
+.excerpts li { padding-block: 1rem }
+.excerpts a { font-size: .9rem }
+
 @media print {
   .screen-only { display: none }
   .paper { padding: 0; border: 0; box-shadow: none }

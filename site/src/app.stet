@@ -4,6 +4,7 @@ import calls { CallError }
 import site
 import ./account_screen
 import ./board_screen
+import ./inbox_screens
 import ./layout { Layout }
 import ./letter_screens
 import ./people_screen
@@ -11,6 +12,7 @@ import ./plan_form_screens
 import ./plan_screen
 import ./reset_screens
 import ./sign_in { SignInForm }
+import ./workbench_screen
 import ./write_screen
 
 // The page's settings, which an ordinary app leaves as they are.
@@ -23,7 +25,9 @@ view ErrorPage(error: CallError) at else in Layout {
   if error.kind is :signed_out and not Server.session_ended {
     <SignInForm/>
   } else {
-    <h1>{error.message}</h1>
+    <h1>
+      if error.kind is :forbidden { "Only planners can open this page." } else { {error.message} }
+    </h1>
     <a href="/">"Go to the plans"</a>
   }
 }

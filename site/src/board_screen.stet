@@ -1,6 +1,6 @@
 // The first screen, which lists the plans for everyone.
 import ../../src/plans { ShownPlan }
-import ./layout { Layout }
+import ./layout { Layout, is_planner }
 import ./plan_parts { PhaseBadge, PlanDate }
 import ../../src/account
 
@@ -29,15 +29,30 @@ view BoardScreen() at "/" in Layout {
     <p class="empty">"No plans are out for consultation yet."</p>
   }
   <div class="plan-cards">
-    for plan in @all_plans { <PlanCard plan={plan}/> }
+    for plan in @all_plans { <PlanCard plan={plan} has_desk={is_planner(@viewer)}/> }
   </div>
 }
 
-view PlanCard(plan: ShownPlan) {
+view PlanCard(plan: ShownPlan, has_desk: Bool) {
   <article class="card plan-card">
     <PhaseBadge phase={plan.phase}/>
     <h3><a href="/plans/{plan.id}">{plan.details.title}</a></h3>
     <p class="excerpt">{plan.details.summary}</p>
-    <footer class="row"><PlanDate plan={plan}/></footer>
+    <footer class="row">
+      <PlanDate plan={plan}/>
+      if has_desk {
+        <a
+          class="button end"
+          href="/desk/{plan.id}/letters"
+          aria-label="Open the desk for {plan.details.title}"
+        >
+          "Open the desk"
+        </a>
+      } else if plan.phase is :open {
+        <a class="button end" href="/plans/{plan.id}/write">"Write a letter"</a>
+      } else if plan.phase is :published {
+        <a class="button end" href="/plans/{plan.id}">"Read the answers"</a>
+      }
+    </footer>
   </article>
 }

@@ -33,13 +33,16 @@ pub view Layout(children: view()) {
 // For a screen that's just a form.
 pub view NarrowLayout(children: view()) in Layout { <div class="stack form-page">children()</div> }
 
+// This only decides what's offered. The server decides what's allowed.
+pub fn is_planner(viewer: Me?) -> Bool { viewer is some(me) and me.role is not :resident }
+
 view TopBar(viewer: Me?) {
   live section = router.segments().first() else "plans"
 
   <header>
     <a class="brand" href="/"><Icon name={icons.landmark}/>"Consultation board"</a>
     <nav>
-      <a href="/" aria-current={if @section == "plans" { "page" }}>
+      <a href="/" aria-current={if @section is "plans" | "desk" { "page" }}>
         <Icon name={icons.map}/>"Plans"
       </a>
       if viewer?.role == :resident {
@@ -48,7 +51,7 @@ view TopBar(viewer: Me?) {
           "My letters"
         </a>
       }
-      if viewer?.role is some(:planner) | some(:lead) {
+      if is_planner(viewer) {
         <a href="/people" aria-current={if @section == "people" { "page" }}>
           <Icon name={icons.users}/>
           "People"
@@ -77,4 +80,8 @@ pub view PrintButton() {
   <button class="ghost end screen-only" on.click={Window.print()}>
     <Icon name={icons.printer}/>"Print"
   </button>
+}
+
+pub view BackLink(label: Str, ...a) {
+  <a class="with-icon" ...><Icon name={icons.arrow_left}/>{label}</a>
 }

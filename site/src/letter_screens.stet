@@ -1,10 +1,9 @@
 // A resident's own letters.
-import icons { Icon }
 import router
 import widgets/dialog
 import widgets/toasts
 import ../../src/letters { OwnLetter }
-import ./layout { Layout, PrintButton }
+import ./layout { BackLink, Layout, PrintButton }
 import ./plan_parts { town_date }
 import ./woven_letter { WovenLetter }
 
@@ -47,7 +46,7 @@ view LetterScreen(plan_id: Text, letter_id: Text) at "/letters/{plan_id}/{letter
   <title>{@letter.subject}</title>
   <div class="stack reading">
     <div class="row screen-only">
-      <a class="with-icon" href="/letters"><Icon name={icons.arrow_left}/>"All my letters"</a>
+      <BackLink href="/letters" label="All my letters"/>
       <PrintButton/>
       if not @letter.is_answered { <WithdrawButton letter={@letter}/> }
     </div>

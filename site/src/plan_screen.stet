@@ -4,7 +4,7 @@ import ../../src/account
 import ../../src/letters
 import ../../src/plans
 import ../../src/report
-import ./layout { Layout, PrintButton }
+import ./layout { Layout, PrintButton, is_planner }
 import ./letter_screens { LetterList }
 import ./plan_parts { PhaseBadge, PlanDate }
 import ./report_view { ReportView }
@@ -13,7 +13,6 @@ view PlanScreen(plan_id: Text) at "/plans/{plan_id}" in Layout {
   live plan = await Server.plans.one(plan_id)
   live published = await Server.report.published(plan_id)
   live viewer = await Server.account.viewer()
-  live is_planner = @viewer is some(me) and me.role is not :resident
 
   <title>{@plan.details.title}</title>
   <header>
@@ -24,7 +23,9 @@ view PlanScreen(plan_id: Text) at "/plans/{plan_id}" in Layout {
     if @viewer?.role == :lead and @plan.phase is not :published {
       <a class="button ghost" href="/plans/{plan_id}/edit">"Edit plan"</a>
     }
-    if not @is_planner and @plan.phase is :open {
+    if is_planner(@viewer) {
+      <a class="button primary screen-only" href="/desk/{plan_id}/letters">"Open the desk"</a>
+    } else if @plan.phase is :open {
       <a class="button primary" href="/plans/{plan_id}/write">
         <Icon name={icons.pen_line}/>"Write a letter"
       </a>

@@ -1,0 +1,86 @@
+// A plan's letters, and the paragraphs in them that are still uncovered.
+import fields
+import extra/data_table { DataTable }
+import ../../src/desk { ListedLetter }
+import ./desk_layout { DeskLayout }
+import ./plan_parts { town_date }
+
+data LetterRow {
+  id: Text,
+  author: Text,
+  subject: Text,
+  sent_at: Moment,
+  paragraphs: Int,
+  uncovered: Int,
+}
+
+LetterRow is fields.Fields
+
+fn LetterRow.new(listed: ListedLetter) -> LetterRow {
+  desk.Heading { id, author, subject, sent_at } = listed.heading
+  LetterRow {
+    id,
+    author,
+    subject,
+    sent_at,
+    paragraphs: listed.paragraphs,
+    uncovered: listed.uncovered,
+  }
+}
+
+view InboxScreen(plan_id: Text) at "/desk/{plan_id}/letters" in DeskLayout {
+  live listed = await Server.desk.letters(plan_id)
+  live columns = [
+    data_table.column("subject", "Subject"),
+    data_table.column("author", "From"),
+    data_table.column("sent_at", "Received", searchable: false),
+    data_table.column("paragraphs", "Paragraphs", numeric: true, searchable: false),
+    data_table.column("uncovered", "Still to do", searchable: false),
+  ]
+  live table = data_table.table(@listed.map(it => LetterRow(it)), row => row.id, @columns)
+
+  <DataTable table={@table} label="Letters" empty="No letters have arrived yet.">
+    view cell(row, field) {
+      match field {
+        "subject" => <a class="row-link" href="/desk/{plan_id}/letters/{row.id}">{row.subject}</a>
+        "sent_at" => "{town_date(row.sent_at)}"
+        "uncovered" => <UncoveredBadge count={row.uncovered}/>
+        else => "{@table.cell_text(row, field)}"
+      }
+    }
+  </DataTable>
+}
+
+pub view UncoveredBadge(count: Int) {
+  if count == 0 {
+    <span class="badge success">"All covered"</span>
+  } else {
+    <span class="badge warning">"{count} uncovered"</span>
+  }
+}
+
+view UncoveredScreen(plan_id: Text) at "/desk/{plan_id}/uncovered" in DeskLayout {
+  live found = await Server.desk.uncovered(plan_id)
+
+  if @found.total == 0 { <p class="empty">"No paragraphs are uncovered."</p> }
+  <ExcerptList excerpts={@found}/>
+}
+
+pub view ExcerptList(excerpts: desk.Excerpts) {
+  <ul class="list excerpts">
+    for excerpt in excerpts.oldest key "{excerpt.heading.id}/{excerpt.paragraph.at.position}" {
+      at = excerpt.paragraph.at
+      <li>
+        <div>
+          <p class="words prose">{excerpt.paragraph.text}</p>
+          <a href="/desk/{at.plan_id}/letters/{at.letter_id}#paragraph-{at.position + 1}">
+            "{excerpt.heading.author}, “{excerpt.heading.subject}”, paragraph {at.position + 1}"
+          </a>
+        </div>
+      </li>
+    }
+  </ul>
+  if excerpts.total > excerpts.oldest.size {
+    <p class="muted">"These are the oldest {excerpts.oldest.size} of {excerpts.total}."</p>
+  }
+}

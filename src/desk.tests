@@ -1,0 +1,60 @@
+import test_tabs { css }
+import server/scenarios { wait }
+import ./account { joined }
+import ./covering
+import ./main { play }
+import ./town { Town, covered_town, lead, open_plan, planner, write }
+
+with scenarios
+
+test "the desk shows what's uncovered, as a letter arrives" with test_tabs {
+  play(() => {
+    Town { lotte, bram, plan, .. } = covered_town()
+    tab = planner("piet").open_tab("/")
+    tab.click("Open the desk for Harbor")
+    expect tab.is_visible("5 of 5 paragraphs covered")
+      and tab.is_visible("3 letters from 2 residents")
+
+    _ = write(bram, open_plan(lotte), ["About another plan."])
+    late = write(bram, plan, ["Noise.", "Thanks.", "Dust."], "One more")
+    lotte.send(Server.covering.set_needs_none(late[1], true))
+    wait(5s)
+    expect tab.is_visible("6 of 8 paragraphs covered")
+      and tab.is_visible("4 letters from 2 residents")
+    expect tab.attribute(css("progress"), "value") == "6"
+    expect tab.texts(css("tbody a")) == ["First", "Second", "The church", "One more"]
+    expect tab.texts(css("tbody .badge"))
+      == ["All covered", "All covered", "All covered", "2 uncovered"]
+    expect tab.texts(css("tbody tr:last-child td"))
+      == ["One more", "bram", "March 1, 2027", "3", "2 uncovered"]
+
+    tab.click("Uncovered 2")
+    expect tab.texts(css(".excerpts p")) == ["Noise.", "Dust."]
+    tab.click("bram, “One more”, paragraph 3")
+    expect tab.texts(css(".uncovered .words")) == ["Noise.", "Dust."]
+    expect tab.texts(css(".letter-heading .badge")) == ["2 uncovered"]
+    tab.click("All letters")
+    expect tab.address() == "/desk/{plan}/letters"
+  })
+}
+
+test "a long list of uncovered paragraphs says how many it leaves out" with test_tabs {
+  play(() => {
+    (lotte, anouk) = (lead(), joined("anouk"))
+    plan = open_plan(lotte)
+    tab = lotte.open_tab("/desk/{plan}/uncovered")
+    expect tab.is_visible("No paragraphs are uncovered.")
+    _ = write(anouk, plan, ["No."; 53])
+    wait(5s)
+    expect tab.count(css(".excerpts li")) == 50 and tab.is_visible("These are the oldest 50 of 53.")
+  })
+}
+
+test "a resident who opens the desk is turned away" with test_tabs {
+  play(() => {
+    Town { bram, plan, .. } = covered_town()
+    tab = bram.open_tab("/desk/{plan}/letters")
+    expect tab.texts(css("h1")) == ["Only planners can open this page."]
+    expect not tab.received_text().contains("anouk")
+  })
+}
