@@ -53,6 +53,8 @@ fieldset[name=code] { display: contents }
 .desk-progress { display: grid; gap: .35rem; flex: 0 1 18rem }
 .desk-progress progress { width: 100% }
 .desk-panel { padding-top: 1.5rem }
+.response-dialog { width: 42rem }
+.response-dialog textarea { min-height: 8rem }
 .excerpts li { padding-block: 1rem }
 .excerpts a { font-size: .9rem }
 

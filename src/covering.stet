@@ -1,8 +1,8 @@
 // What planners do to a paragraph: link it to responses, or mark it as needing none.
 import calls
 import server/backend { Staff, Tx }
+import ../share/coverage { Coverage }
 import ./access
-import ./coverage { Coverage }
 import ./records { Response }
 import ./responses
 import ./state { State }

@@ -1,11 +1,12 @@
 import calls { Seen }
 import tasks
-import server/scenarios { TestClient }
+import test_tabs { css, in_row }
+import server/scenarios { TestClient, wait }
 import ./account { joined }
 import ./desk
+import ./letters
 import ./main { play }
 import ./town { add_response, lead, open_plan, parking, planner, tower, write }
-import ./letters
 
 with scenarios
 
@@ -71,5 +72,57 @@ test "a link takes a planner, a response from the same plan, and a letter that's
     expect lotte.send(Server.covering.link_to_new(at, tower)) fails e
       and e.message.contains("withdrawn")
     expect lotte.send(Server.responses.list(plan)).is_empty()
+  })
+}
+
+// ## Through the page
+
+test "a planner covers a letter in each of the three ways, and can take each back" with test_tabs {
+  play(() => {
+    lotte = lead()
+    plan = open_plan(lotte)
+    _ = add_response(lotte, plan, parking)
+    letter = write(joined("anouk"), plan, ["Dear council,", "Too tall."])
+    tab = planner("piet").open_tab("/desk/{plan}/letters/{letter[0].letter_id}")
+    tab.click(in_row("Dear council,", "Needs none"))
+    expect tab.texts(css(".uncovered > .words")) == ["Too tall."]
+
+    tab.click("New response")
+    tab.type("The point that's raised", "Tower")
+    tab.type("The town's response", "You're right.")
+    tab.click("Save response")
+    expect coverage_of(lotte, letter[1]) == :uncovered  // They haven't said if the plan changes.
+    tab.click("Yes, the plan changes")
+    tab.type("What changes", "Two floors lower.")
+    tab.click("Save response")
+    expect lotte.send(Server.responses.list(plan))[1].response == tower
+
+    tab.type("Link a response to paragraph 2", "park")
+    tab.press("enter")
+    expect tab.texts(css("#paragraph-2 summary")) == ["Tower Plan changes", "Parking No change"]
+    expect tab.is_visible("2 of 2 paragraphs covered")
+
+    tab.click("Unlink Tower")
+    expect tab.is_visible("2 of 2 paragraphs covered")
+    tab.click("Unlink Parking")
+    tab.click("Undo")
+    expect tab.is_visible("0 of 2 paragraphs covered")
+  })
+}
+
+test "the next letter to cover skips those that are done, and goes round" with test_tabs {
+  play(() => {
+    (lotte, anouk) = (lead(), joined("anouk"))
+    plan = open_plan(lotte)
+    sent = ["A", "B", "C", "D"].map(subject => write(anouk, plan, ["No."], subject)[0])
+    lotte.send(Server.covering.set_needs_none(sent[2], true))
+    tab = lotte.open_tab("/desk/{plan}/letters/{sent[1].letter_id}")
+    for subject in ["D", "A"] {
+      tab.click("Needs none")
+      tab.click("Next letter to cover")
+      expect tab.texts(css("h2")) == [subject]
+    }
+
+    expect not tab.is_visible("Next letter to cover")
   })
 }

@@ -1,8 +1,8 @@
 // The letters as planners see them, with what's still uncovered.
 import server/backend { Staff, User }
+import ../share/coverage { Coverage }
 import ./access
 import ./account
-import ./coverage { Coverage }
 import ./covering { ParagraphId }
 import ./records { Letter, Paragraph }
 import ./state { ParagraphKey, State }
@@ -10,7 +10,7 @@ import ./tally { Totals }
 
 pub data Heading { id: Text, author: Text, subject: Text, sent_at: Moment }
 pub data DeskParagraph { at: ParagraphId, text: Text, coverage: Coverage }
-pub data DeskLetter { heading: Heading, paragraphs: List<DeskParagraph> }
+pub data DeskLetter { heading: Heading, paragraphs: List<DeskParagraph>, next_to_cover: Text? }
 
 pub data ListedLetter { heading: Heading, paragraphs: Size, uncovered: Size }
 
@@ -43,7 +43,14 @@ export query letter(staff: Staff, db: State, plan_id: Text, letter_id: Text) -> 
   DeskLetter {
     heading: heading_of(db, staff, plan_id, letter_id),
     paragraphs: rows.map(((key, paragraph)) => open_paragraph(staff, key, paragraph)),
+    next_to_cover: next_to_cover(db, plan_id, letter_id),
   }
+}
+
+// The next letter that has an uncovered paragraph, going round to the oldest after the newest.
+fn next_to_cover(db: State, plan_id: Str, letter_id: Str) -> Text? {
+  others = uncovered_keys(db, plan_id).map(key => key.1).filter(id => id != letter_id)
+  others.first_where(id => id > letter_id) else others.first()
 }
 
 fn uncovered_keys(db: State, plan_id: Str) -> List<ParagraphKey> {

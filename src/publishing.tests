@@ -2,15 +2,15 @@ import calls { Edit }
 import tasks
 import server/scenarios { TestClient, power_loss, start }
 import ./account { joined }
+import ./covering
+import ./letters
 import ./main { play }
+import ./plans
+import ./records { Response }
+import ./responses
 import ./town {
   Town, covered_town, harbor, open_plan, parking, planner, publishing_call, sending, tower, write,
 }
-import ./plans
-import ./covering
-import ./letters
-import ./records { Response }
-import ./responses
 
 with scenarios
 

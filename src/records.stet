@@ -1,7 +1,7 @@
 // The rows that are saved. A form shows the message that follows each `where`.
 import time
 import server/private_rows { Private }
-import ./coverage { Coverage }
+import ../share/coverage { Coverage }
 
 // ## Plans
 

@@ -1,7 +1,7 @@
 // These tests break each rule on purpose. The mutations never do, so nothing else would notice if a
 // rule were weakened or removed.
 import time
-import ./coverage { Coverage }
+import ../share/coverage { Coverage }
 import ./records { PlanDetails, Response }
 
 fn harbor_plan(published_at: Moment? = none) -> Plan {

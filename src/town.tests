@@ -7,9 +7,9 @@ import ./covering { ParagraphId }
 import ./letters { NewLetter }
 import ./people { invited }
 import ./plans
+import ./publishing
 import ./records { PlanDetails, Response }
 import ./responses
-import ./publishing
 
 // A scene starts on March 1, so this plan takes letters until the end of the next day.
 pub const harbor = PlanDetails {

@@ -1,8 +1,8 @@
 // The first screen, which lists the plans for everyone.
+import ../../src/account
 import ../../src/plans { ShownPlan }
 import ./layout { Layout, is_planner }
 import ./plan_parts { PhaseBadge, PlanDate }
-import ../../src/account
 
 view BoardScreen() at "/" in Layout {
   live all_plans = await Server.plans.list()

@@ -1,10 +1,10 @@
 // Where a lead planner opens a plan for letters, and edits it.
 import editing { Draft }
 import router
-import ../../src/records { PlanDetails }
-import ./layout { Field, NarrowLayout }
 import ../../src/account
 import ../../src/plans
+import ../../src/records { PlanDetails }
+import ./layout { Field, NarrowLayout }
 
 view NewPlanScreen() at "/new-plan" in NarrowLayout {
   live me = await Server.account.me()

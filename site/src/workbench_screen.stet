@@ -1,5 +1,8 @@
 // Where a planner goes through one letter, a paragraph at a time.
 import ../../src/desk
+import ../../src/plans
+import ../../src/responses
+import ./cover_panel { CoverPanel }
 import ./desk_layout { DeskLayout }
 import ./inbox_screens { UncoveredBadge }
 import ./layout { BackLink }
@@ -10,6 +13,9 @@ view WorkbenchScreen(
   letter_id: Text,
 ) at "/desk/{plan_id}/letters/{letter_id}" in DeskLayout {
   live letter = await Server.desk.letter(plan_id, letter_id)
+  live plan = await Server.plans.one(plan_id)
+  live all_responses = await Server.responses.list(plan_id)
+  live uncovered = @letter.paragraphs.count(it => it.coverage is :uncovered)
 
   <title>{@letter.heading.subject}</title>
   <div class="row"><BackLink href="/desk/{plan_id}/letters" label="All letters"/></div>
@@ -19,7 +25,7 @@ view WorkbenchScreen(
       <p>"From {@letter.heading.author}, {town_date(@letter.heading.sent_at)}"</p>
     </hgroup>
     <span class="end">
-      <UncoveredBadge count={@letter.paragraphs.count(it => it.coverage is :uncovered)}/>
+      <UncoveredBadge count={@uncovered}/>
     </span>
   </div>
   <ol class="workbench">
@@ -28,7 +34,23 @@ view WorkbenchScreen(
       <li id="paragraph-{number}" tabindex="-1" class.uncovered={paragraph.coverage is :uncovered}>
         <span class="muted">{number}</span>
         <p class="words">{paragraph.text}</p>
+        <CoverPanel
+          paragraph={paragraph}
+          all_responses={@all_responses}
+          is_published={@plan.phase is :published}
+        />
       </li>
     }
   </ol>
+  if @letter.next_to_cover is some(next_id) {
+    <div class="row">
+      <a
+        class="button end"
+        class.primary={@uncovered == 0}
+        href="/desk/{plan_id}/letters/{next_id}"
+      >
+        "Next letter to cover"
+      </a>
+    </div>
+  }
 }

@@ -1,0 +1,7 @@
+.cover { display: grid; grid-template-columns: minmax(0, 1fr); gap: .45rem; font-size: .92rem }
+
+.linked { display: flex; align-items: start; gap: .25rem; padding: .2rem .25rem .2rem .7rem; border-radius: var(--radius); background: var(--tint) }
+.linked details { flex: 1; min-width: 0; margin: 0; padding: 0; border: 0 }
+.linked summary { padding-block: .3rem }
+.linked summary b { font-weight: 500; overflow-wrap: anywhere }
+.linked .stack { --gap: .5rem; padding-bottom: .5rem }

@@ -1,0 +1,101 @@
+// The controls beside a paragraph, by which a planner covers it.
+import icons { Icon }
+import text_search
+import widgets/combobox
+import ../../src/covering
+import ../../src/desk { DeskParagraph }
+import ../../src/responses { ListedResponse }
+import ./response_forms { NewResponseDialog }
+import ./response_parts { OutcomeBadge, ResponseBody }
+
+pub view CoverPanel(paragraph: DeskParagraph, all_responses: [ListedResponse], is_published: Bool) {
+  live links = paragraph.coverage.links()
+
+  <div class="cover">
+    for listed in @links.filter_map(id => all_responses.first_where(it => it.id == id)) {
+      <LinkedResponse at={paragraph.at} listed={listed} is_published={is_published}/>
+    }
+    if paragraph.coverage is :needs_none {
+      <div class="row">
+        <span class="with-icon muted"><Icon name={icons.check}/>"No response needed"</span>
+        if not is_published {
+          <button
+            class="ghost small"
+            on.click={await Server.covering.set_needs_none(paragraph.at, false)}
+          >
+            "Undo"
+          </button>
+        }
+      </div>
+    } else if not is_published {
+      <Linker paragraph={paragraph} unlinked={all_responses.filter(it => not @links.has(it.id))}/>
+    }
+  </div>
+}
+
+view LinkedResponse(at: covering.ParagraphId, listed: ListedResponse, is_published: Bool) {
+  <div class="linked">
+    <details>
+      <summary>
+        <b>{listed.response.title}</b>" "<OutcomeBadge outcome={listed.response.outcome}/>
+      </summary>
+      <div class="stack"><ResponseBody response={listed.response}/></div>
+    </details>
+    if not is_published {
+      <button
+        class="ghost icon small"
+        aria-label="Unlink {listed.response.title}"
+        on.click={await Server.covering.unlink(at, listed.id)}
+      >
+        <Icon name={icons.x}/>
+      </button>
+    }
+  </div>
+}
+
+view Linker(paragraph: DeskParagraph, unlinked: [ListedResponse]) {
+  var search = ""
+  var is_writing = false
+  live number = paragraph.at.position + 1
+  live found = unlinked.filter(
+    it => text_search.contains("{it.response.title}\n{it.response.text}", @search.trim())
+  )
+
+  <combobox.Combobox
+    aria-label="Link a response to paragraph {@number}"
+    placeholder="Link a response…"
+    text={@search}
+    options={@found}
+    mode={:auto_highlight}
+    on.input={@search = value}
+    on.pick={
+      @search = ""
+      Server.covering.link(paragraph.at, value.id)
+    }
+  >
+    view row(listed) { {listed.response.title} }
+  </combobox.Combobox>
+  <div class="row">
+    <button class="ghost small" on.click={@is_writing = true}>
+      <Icon name={icons.plus}/>"New response"
+    </button>
+    if paragraph.coverage is :uncovered {
+      <button
+        class="ghost small"
+        on.click={await Server.covering.set_needs_none(paragraph.at, true)}
+      >
+        <Icon name={icons.check}/>
+        "Needs none"
+      </button>
+    }
+  </div>
+  if @is_writing {
+    <NewResponseDialog
+      name="response to paragraph {@number}"
+      on.save={await Server.covering.link_to_new(paragraph.at, value)}
+      on.close={@is_writing = false}
+    >
+      <blockquote class="words">{paragraph.text}</blockquote>
+    </NewResponseDialog>
+  }
+}

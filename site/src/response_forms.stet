@@ -1,0 +1,64 @@
+// Writing a shared response.
+import drafts
+import editing { Draft }
+import widgets/dialog
+import ../../src/records { Response }
+import ./layout { Field }
+
+// `children` is shown above the fields, and `name` tells this draft from the screen's others.
+pub view NewResponseDialog(name: Str, children: view(), on.save: Response, on.close) {
+  var draft = Draft<Response>.blank()
+
+  <dialog.AlertDialog aria-label="New response" class="response-dialog" on.close={on.close()}>
+    <form
+      edits={edit @draft}
+      key={name}
+      on.submit={
+        await on.save(form)
+        form.reset()
+        await on.close()
+      }
+    >
+      <h2>"New response"</h2>
+      children()
+      <ResponseFields response={edit @draft}/>
+      <drafts.Autosave name={name}/>
+      <footer>
+        <button
+          type="button"
+          on.click={
+            form.reset()
+            on.close()
+          }
+        >
+          "Cancel"
+        </button>
+        <button class="primary">"Save response"</button>
+      </footer>
+    </form>
+  </dialog.AlertDialog>
+}
+
+view ResponseFields(edit response: Draft<Response>) {
+  <Field label="The point that's raised" value={edit @response.title} required autofocus/>
+  <div>
+    <label>"The town's response" <textarea value={edit @response.text} required></textarea></label>
+  </div>
+  <small class="muted">
+    "Anyone can read this once it's published, so don't name a resident or quote a letter."
+  </small>
+  <fieldset>
+    <legend>"Does this change the plan?"</legend>
+    <label>
+      <input type="radio" value="plan_stays" checked={edit @response.outcome}/>
+      "No, the plan stays as it is"
+    </label>
+    <label>
+      <input type="radio" value="plan_changes" checked={edit @response.outcome}/>
+      "Yes, the plan changes"
+    </label>
+  </fieldset>
+  if @response.outcome.plan_changes.is_on() {
+    <Field label="What changes" value={edit @response.outcome.plan_changes} required/>
+  }
+}
