@@ -38,6 +38,11 @@ export query uncovered(staff: Staff, db: State, plan_id: Text) -> Excerpts {
   excerpts(db, staff, uncovered_keys(db, plan_id))
 }
 
+export query linked_to(staff: Staff, db: State, plan_id: Text, response_id: Text) -> Excerpts {
+  access.draft_response(db, staff, plan_id, response_id)
+  excerpts(db, staff, db.paragraphs.all_with_key(it => it.linked_to, response_id).keys())
+}
+
 export query letter(staff: Staff, db: State, plan_id: Text, letter_id: Text) -> DeskLetter {
   rows = db.paragraphs.all().under((plan_id, letter_id)).to_list()
   DeskLetter {

@@ -6,16 +6,26 @@ import ./access
 import ./account
 import ./records { Response, SavedResponse }
 import ./state { State }
+import ./tally
 
-pub data ListedResponse { key id: Text, response: Response, editor: Text }
+pub data ListedResponse { key id: Text, response: Response, editor: Text, residents: Size }
 
 // Gives the oldest first.
 export query list(staff: Staff, db: State, plan_id: Text) -> List<ListedResponse> {
   access.draft_responses(db, staff, plan_id).map(((id, saved)) => listed(db, id, saved))
 }
 
+export query one(staff: Staff, db: State, plan_id: Text, response_id: Text) -> ListedResponse {
+  listed(db, response_id, access.draft_response(db, staff, plan_id, response_id))
+}
+
 fn listed(db: State, id: Str, saved: SavedResponse) -> ListedResponse {
-  ListedResponse { id, response: saved.response, editor: account.name_of(db, saved.editor_id) }
+  ListedResponse {
+    id,
+    response: saved.response,
+    editor: account.name_of(db, saved.editor_id),
+    residents: tally.residents_who_raised(db, id).size,
+  }
 }
 
 export mutation add(

@@ -1,7 +1,8 @@
-import server/scenarios
+import test_tabs { css }
+import server/scenarios { wait }
 import ./account { joined }
 import ./main { play }
-import ./town { add_response, lead, open_plan, parking, planner, tower }
+import ./town { Town, add_response, covered_town, lead, open_plan, parking, planner, tower }
 
 with scenarios
 
@@ -41,5 +42,58 @@ test "a resident can't read or write the planners' responses" {
     (plan, anouk) = (open_plan(lead()), joined("anouk"))
     expect anouk.send(Server.responses.list(plan)) fails e and e.kind is :forbidden
     expect add_response(anouk, plan, tower) fails e and e.kind is :forbidden
+  })
+}
+
+// ## Through the page
+
+test "a planner sees who a response is for, and edits it once for all of them" with test_tabs {
+  play(() => {
+    Town { plan, .. } = covered_town()
+    tab = planner("piet").open_tab("/desk/{plan}/responses")
+    expect tab.texts(css("tbody a")) == ["Bats", "Parking", "Tower"]
+    expect tab.texts(css("tbody .badge")) == ["Plan changes", "No change", "Plan changes"]
+    expect tab.texts(css("tbody td:last-child")) == ["0", "1", "2"]
+
+    tab.click("Tower")
+    expect tab.is_visible("Raised by 2 residents, in 4 paragraphs") and not tab.is_visible("Delete")
+    expect tab.texts(css(".excerpts p"))
+      == ["Too tall, with no parking.", "It shades us.", "Still too tall.", "It hides the church."]
+    tab.click("Edit")
+    tab.click("No, the plan stays as it is")
+    tab.click("Save response")
+    expect tab.texts(css(".outcome")) == ["No change"] and tab.is_visible("Last edited by piet")
+  })
+}
+
+test "a planner writes a response ahead of any letter, and deletes it" with test_tabs {
+  play(() => {
+    lotte = lead()
+    tab = lotte.open_tab("/desk/{open_plan(lotte)}/responses")
+    tab.click("New response")
+    tab.type("The point that's raised", "Noise")
+    tab.type("The town's response", "It's within the limits.")
+    tab.click("No, the plan stays as it is")
+    tab.click("Save response")
+    tab.click("Noise")
+    tab.click("Delete")
+    tab.click("Delete it")
+    expect tab.is_visible("No responses have been written yet.")
+  })
+}
+
+test "of two planners who edit a response at once, the second is shown the first's text"
+    with test_tabs {
+  play(() => {
+    Town { lotte, plan, tower_id, .. } = covered_town()
+    tab = planner("piet").open_tab("/desk/{plan}/responses/{tower_id}")
+    tab.click("Edit")
+    tab.type("The town's response", "His words.")
+    hers = Response { ..tower, text: "Her words." }
+    _ = lotte.send(Server.responses.update(plan, tower_id, Edit.of(tower, hers)))
+    wait(2s)
+    tab.click("Save response")
+    expect tab.has_text(css("dialog"), "Her words.")
+    expect lotte.send(Server.responses.one(plan, tower_id)).response == hers
   })
 }

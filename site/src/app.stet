@@ -11,6 +11,7 @@ import ./people_screen
 import ./plan_form_screens
 import ./plan_screen
 import ./reset_screens
+import ./response_screens
 import ./sign_in { SignInForm }
 import ./workbench_screen
 import ./write_screen

@@ -10,6 +10,7 @@ import ./plan_parts { PhaseBadge, PlanDate }
 table DeskTab | label: Str {
   letters     | "Letters"
   uncovered   | "Uncovered"
+  responses   | "Responses"
 }
 
 pub view DeskLayout(plan_id: Text, children: view()) at "/desk/{plan_id}" in Layout {

@@ -3,7 +3,9 @@ import drafts
 import editing { Draft }
 import widgets/dialog
 import ../../src/records { Response }
+import ../../src/responses { ListedResponse }
 import ./layout { Field }
+import ./response_parts { residents_text }
 
 // `children` is shown above the fields, and `name` tells this draft from the screen's others.
 pub view NewResponseDialog(name: Str, children: view(), on.save: Response, on.close) {
@@ -23,6 +25,39 @@ pub view NewResponseDialog(name: Str, children: view(), on.save: Response, on.cl
       children()
       <ResponseFields response={edit @draft}/>
       <drafts.Autosave name={name}/>
+      <footer>
+        <button
+          type="button"
+          on.click={
+            form.reset()
+            on.close()
+          }
+        >
+          "Cancel"
+        </button>
+        <button class="primary">"Save response"</button>
+      </footer>
+    </form>
+  </dialog.AlertDialog>
+}
+
+pub view EditResponseDialog(plan_id: Str, listed: ListedResponse, on.close) {
+  var draft = Draft.of(listed.response)
+
+  <dialog.AlertDialog aria-label="Edit response" class="response-dialog" on.close={on.close()}>
+    <form
+      edits={edit @draft}
+      key={listed.id}
+      on.submit={
+        await Server.responses.update(plan_id, listed.id, form)
+        await on.close()
+      }
+    >
+      <hgroup>
+        <h2>"Edit response"</h2><p>"This answer goes to {residents_text(listed.residents)}."</p>
+      </hgroup>
+      <ResponseFields response={edit @draft}/>
+      <drafts.Autosave name="response"/>
       <footer>
         <button
           type="button"

@@ -4,10 +4,13 @@ import ../../src/records { Outcome, Response }
 pub fn residents_text(count: Int) -> Text { count.with_noun("resident", "residents") }
 
 pub view OutcomeBadge(outcome: Outcome) {
-  match outcome {
-    :plan_changes(_) => <span class="badge success outcome">"Plan changes"</span>
-    :plan_stays => <span class="badge outcome">"No change"</span>
-  }
+  <ChangeBadge changes_plan={outcome is :plan_changes(_)}/>
+}
+
+pub view ChangeBadge(changes_plan: Bool) {
+  <span class="badge outcome" class.success={changes_plan}>
+    if changes_plan { "Plan changes" } else { "No change" }
+  </span>
 }
 
 pub view ResponseBody(response: Response) {
