@@ -55,6 +55,7 @@ fieldset[name=code] { display: contents }
 .desk-panel { padding-top: 1.5rem }
 .response-dialog { width: 42rem }
 .response-dialog textarea { min-height: 8rem }
+.preview-heading { margin-top: 1.5rem }
 .excerpts li { padding-block: 1rem }
 .excerpts a { font-size: .9rem }
 

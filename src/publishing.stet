@@ -12,7 +12,8 @@ import ./tally { Totals }
 pub data Edition { totals: Totals, answers: List<AnswerEdition> }
 pub data AnswerEdition { id: Text, revision: Int, residents: Size }
 
-pub data Preview { report: Report, edition: Edition }
+// `unlinked` counts the responses that the report leaves out.
+pub data Preview { report: Report, edition: Edition, unlinked: Int }
 
 export query preview(staff: Staff, db: State, plan_id: Text) -> Preview {
   preview_of(db, staff, plan_id)
@@ -52,12 +53,17 @@ fn check_all_covered(db: State, plan_id: Text) {
 }
 
 fn preview_of(db: State, staff: Staff, plan_id: Str) -> Preview {
-  compiled = report.compile(db, plan_id, access.draft_responses(db, staff, plan_id))
+  responses = access.draft_responses(db, staff, plan_id)
+  compiled = report.compile(db, plan_id, responses)
   answers = compiled.answers.map(answer => AnswerEdition {
     id: answer.id,
     revision: access.draft_response(db, staff, plan_id, answer.id).revision,
     residents: answer.residents,
   })
 
-  Preview { edition: Edition { totals: compiled.totals, answers }, report: compiled }
+  Preview {
+    edition: Edition { totals: compiled.totals, answers },
+    unlinked: responses.size - compiled.answers.size,
+    report: compiled,
+  }
 }

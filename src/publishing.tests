@@ -1,6 +1,7 @@
 import calls { Edit }
 import tasks
-import server/scenarios { TestClient, power_loss, start }
+import test_tabs { css }
+import server/scenarios { TestClient, power_loss, start, wait }
 import ./account { joined }
 import ./covering
 import ./letters
@@ -94,5 +95,48 @@ test "nothing changes once it's published" {
     for reply in replies {
       expect reply.status() == 400 and reply.contains("been published")
     }
+  })
+}
+
+// ## Through the page
+
+test "the lead reads the checklist and the report, and publishes" with test_tabs {
+  play(() => {
+    Town { lotte, plan, first_letter, .. } = covered_town()
+    colleague = planner("piet").open_tab("/desk/{plan}/publish")
+    expect colleague.is_visible("Only a lead planner can publish.")
+
+    tab = lotte.open_tab("/desk/{plan}/publish")
+    expect tab.texts(css(".alert")) == [
+      "Every paragraph is covered.",
+      "Residents may still write until March 2, 2027. Publishing now ends that early.",
+      "1 response has no paragraphs, and will be left out.",
+    ]
+    expect tab.texts(css(".raised b")) == ["2 residents", "1 resident"]
+    tab.click("Publish the answers")
+    expect tab.has_text(css("dialog"), "The answers go to 2 residents")
+    tab.set_network(each(:ok, :lost_reply(1)))
+    tab.click("Publish now")
+    wait(45s)
+    expect tab.texts(css(".alert")) == ["The answers have been published."]
+
+    colleague.visit("/desk/{plan}/letters/{first_letter[0].letter_id}")
+    expect colleague.count(css(".workbench summary")) == 3
+    expect colleague.count(css(".workbench button, .workbench input")) == 0
+  })
+}
+
+test "a letter that overtakes the lead's click stops it, and the lead is told why" with test_tabs {
+  play(() => {
+    Town { lotte, bram, plan, .. } = covered_town()
+    tab = lotte.open_tab("/desk/{plan}/publish")
+    tab.click("Publish the answers")
+    tab.set_network(:late_request(2s), only: "/_calls/publishing/publish")
+    tab.click("Publish now")
+    _ = write(bram, plan, ["Wait."])
+    wait(6s)
+    expect tab.has_text(css("body"), "Nothing was published, because 1 paragraph is uncovered.")
+    expect tab.is_visible("1 uncovered paragraph") and tab.is_disabled("Publish the answers")
+    expect not is_published(lotte, plan)
   })
 }

@@ -10,6 +10,7 @@ import ./letter_screens
 import ./people_screen
 import ./plan_form_screens
 import ./plan_screen
+import ./publish_screen
 import ./reset_screens
 import ./response_screens
 import ./sign_in { SignInForm }

@@ -11,6 +11,7 @@ table DeskTab | label: Str {
   letters     | "Letters"
   uncovered   | "Uncovered"
   responses   | "Responses"
+  publish     | "Publish"
 }
 
 pub view DeskLayout(plan_id: Text, children: view()) at "/desk/{plan_id}" in Layout {
