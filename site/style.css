@@ -12,9 +12,12 @@
 }
 
 h1 { font-size: 2rem }
-h2 { font-size: 1.45rem }
-h3 { font-size: 1.2rem }
+h2 { font-family: var(--font-heading); font-size: 1.55rem }
+h3 { font-family: var(--font-heading); font-size: 1.3rem }
 h1, h2, h3, p { overflow-wrap: anywhere }
+
+/* These space what's in them with gaps, so text needs no margins of its own. */
+:where(.card, .paper, .desk-progress) > *, .words, .prose { margin-block: 0 }
 
 .form-page { width: 100%; max-width: 40rem; margin-inline: auto }
 .with-icon, .account-link { display: inline-flex; align-items: center; gap: .45rem }
@@ -49,7 +52,7 @@ fieldset[name=code] { display: contents }
 
 /* A plan's heading, and the planners' desk */
 .plan-heading { --gap: .5rem; flex: 1 1 20rem }
-.plan-heading .row { --gap: .9rem }
+.plan-heading .row { gap: .4rem .9rem }
 .desk-progress { display: grid; gap: .35rem; flex: 0 1 18rem }
 .desk-progress progress { width: 100% }
 .desk-panel { padding-top: 1.5rem }

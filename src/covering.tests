@@ -85,7 +85,7 @@ test "a planner covers a letter in each of the three ways, and can take each bac
     letter = write(joined("anouk"), plan, ["Dear council,", "Too tall."])
     tab = planner("piet").open_tab("/desk/{plan}/letters/{letter[0].letter_id}")
     tab.click(in_row("Dear council,", "Needs none"))
-    expect tab.texts(css(".uncovered > .words")) == ["Too tall."]
+    expect tab.texts(css(".uncovered .words")) == ["Too tall."]
 
     tab.click("New response")
     tab.type("The point that's raised", "Tower")

@@ -8,6 +8,7 @@
   border-radius: calc(var(--radius) * 2);
   background: url(./gables.svg) bottom left / auto 76px repeat-x, #17356e;
   color: white;
+  margin-bottom: 1rem;
 }
 .hero h1 { font-size: clamp(2rem, 4.5vw, 3rem); line-height: 1.1; color: inherit }
 .hero p { margin-top: .75rem; font-size: 1.1rem; color: #d3def3 }
@@ -29,4 +30,5 @@
 
 .plan-cards { display: grid; grid-template-columns: repeat(auto-fill, minmax(min(100%, 24rem), 1fr)); gap: 1rem }
 .plan-card { display: flex; flex-direction: column; align-items: start; gap: .6rem }
+.plan-card h3 a:not(:hover) { text-decoration: none }
 .plan-card footer { width: 100%; margin-top: auto; padding-top: .4rem }

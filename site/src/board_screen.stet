@@ -8,6 +8,20 @@ view BoardScreen() at "/" in Layout {
   live all_plans = await Server.plans.list()
   live viewer = await Server.account.viewer()
 
+  if is_planner(@viewer) { <h1 class="sr-only">"Consultation board"</h1> } else { <Welcome/> }
+  <header>
+    <h2>"Plans"</h2>
+    if @viewer?.role == :lead { <a class="button primary" href="/new-plan">"Add a plan"</a> }
+  </header>
+  if @all_plans.is_empty() {
+    <p class="empty">"No plans are out for consultation yet."</p>
+  }
+  <div class="plan-cards">
+    for plan in @all_plans { <PlanCard plan={plan} has_desk={is_planner(@viewer)}/> }
+  </div>
+}
+
+view Welcome() {
   <div class="hero">
     <hgroup>
       <h1>"Every objection gets its answer"</h1>
@@ -20,16 +34,6 @@ view BoardScreen() at "/" in Layout {
       <li><b>"Planners answer each point"</b>"Everyone who raises it gets the same answer."</li>
       <li><b>"You get your letter back"</b>"The answers are between your own paragraphs."</li>
     </ol>
-  </div>
-  <header>
-    <h2>"Plans"</h2>
-    if @viewer?.role == :lead { <a class="button primary" href="/new-plan">"Add a plan"</a> }
-  </header>
-  if @all_plans.is_empty() {
-    <p class="empty">"No plans are out for consultation yet."</p>
-  }
-  <div class="plan-cards">
-    for plan in @all_plans { <PlanCard plan={plan} has_desk={is_planner(@viewer)}/> }
   </div>
 }
 

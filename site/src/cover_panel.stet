@@ -37,7 +37,9 @@ view LinkedResponse(at: covering.ParagraphId, listed: ListedResponse, is_publish
   <div class="linked">
     <details>
       <summary>
-        <b>{listed.response.title}</b>" "<OutcomeBadge outcome={listed.response.outcome}/>
+        <span>
+          <b>{listed.response.title}</b>" "<OutcomeBadge outcome={listed.response.outcome}/>
+        </span>
       </summary>
       <div class="stack"><ResponseBody response={listed.response}/></div>
     </details>
@@ -61,21 +63,21 @@ view Linker(paragraph: DeskParagraph, unlinked: [ListedResponse]) {
     it => text_search.contains("{it.response.title}\n{it.response.text}", @search.trim())
   )
 
-  <combobox.Combobox
-    aria-label="Link a response to paragraph {@number}"
-    placeholder="Link a response…"
-    text={@search}
-    options={@found}
-    mode={:auto_highlight}
-    on.input={@search = value}
-    on.pick={
-      @search = ""
-      Server.covering.link(paragraph.at, value.id)
-    }
-  >
-    view row(listed) { {listed.response.title} }
-  </combobox.Combobox>
-  <div class="row">
+  <div class="row linker">
+    <combobox.Combobox
+      aria-label="Link a response to paragraph {@number}"
+      placeholder="Link a response…"
+      text={@search}
+      options={@found}
+      mode={:auto_highlight}
+      on.input={@search = value}
+      on.pick={
+        @search = ""
+        Server.covering.link(paragraph.at, value.id)
+      }
+    >
+      view row(listed) { {listed.response.title} }
+    </combobox.Combobox>
     <button class="ghost small" on.click={@is_writing = true}>
       <Icon name={icons.plus}/>"New response"
     </button>

@@ -27,8 +27,8 @@ view NewPlanScreen() at "/new-plan" in NarrowLayout {
   >
     <PlanFields plan={edit @draft}/>
     <footer>
-      <button class="primary">"Open for letters"</button>
       <button type="button" on.click={router.push("/")}>"Cancel"</button>
+      <button class="primary">"Open for letters"</button>
     </footer>
   </form>
 }
@@ -55,8 +55,8 @@ view EditPlanScreen(plan_id: Text) at "/plans/{plan_id}/edit" in NarrowLayout {
   >
     <PlanFields plan={edit @draft}/>
     <footer>
-      <button class="primary">"Save"</button>
       <button type="button" on.click={router.push("/plans/{plan_id}")}>"Cancel"</button>
+      <button class="primary">"Save"</button>
     </footer>
   </form>
 }

@@ -2,7 +2,7 @@
 
 .workbench > li {
   display: grid;
-  grid-template-columns: 1.25rem minmax(0, 3fr) minmax(0, 2fr);
+  grid-template-columns: 1.25rem minmax(0, 6fr) minmax(0, 5fr);
   gap: .75rem 1.25rem;
   align-items: baseline;
   padding: 1.1rem 1.25rem;
@@ -12,7 +12,8 @@
   background: var(--card);
   scroll-margin-top: 5rem;
 }
-.workbench > li.uncovered { border-inline-start-color: var(--warning); background: color-mix(in oklab, var(--warning) 5%, var(--card)) }
+.workbench > li.uncovered { --amber: #e9a100; border-inline-start-color: var(--amber); background: color-mix(in oklab, var(--amber) 7%, var(--card)) }
+.workbench .badge { margin-top: .5rem }
 
 @media (max-width: 48rem) {
   .workbench > li { grid-template-columns: minmax(0, 1fr) }

@@ -33,7 +33,10 @@ view WorkbenchScreen(
       number = paragraph.at.position + 1
       <li id="paragraph-{number}" tabindex="-1" class.uncovered={paragraph.coverage is :uncovered}>
         <span class="muted">{number}</span>
-        <p class="words">{paragraph.text}</p>
+        <div>
+          <p class="words">{paragraph.text}</p>
+          if paragraph.coverage is :uncovered { <span class="badge warning">"Uncovered"</span> }
+        </div>
         <CoverPanel
           paragraph={paragraph}
           all_responses={@all_responses}

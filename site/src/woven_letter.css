@@ -1,5 +1,6 @@
-.summary { padding-block: .8rem; border-block: 1px solid var(--border) }
+.summary { max-width: none; padding-block: .8rem; border-block: 1px solid var(--border) }
 li { scroll-margin-top: 5rem }
+li > small { display: block; margin-top: .3rem; font-style: italic }
 
 .reply {
   display: grid;
@@ -10,4 +11,5 @@ li { scroll-margin-top: 5rem }
   background: var(--tint);
   break-inside: avoid;
 }
+.reply > * { margin-block: 0 }
 .reply h2 { font: 600 1rem var(--font-sans); color: var(--primary-text) }
