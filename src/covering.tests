@@ -126,3 +126,16 @@ test "the next letter to cover skips those that are done, and goes round" with t
     expect not tab.is_visible("Next letter to cover")
   })
 }
+
+test "a response that shares a paragraph's words is one click away" with test_tabs {
+  play(() => {
+    lotte = lead()
+    plan = open_plan(lotte)
+    (_, tower_id) = (add_response(lotte, plan, parking), add_response(lotte, plan, tower))
+    at = write(joined("anouk"), plan, ["Those towers are ugly."])[0]
+    tab = lotte.open_tab("/desk/{plan}/letters/{at.letter_id}")
+    expect tab.texts(css(".suggestion")) == ["Link “Tower”"]
+    tab.click("Link “Tower”")
+    expect coverage_of(lotte, at).links() == [tower_id] and tab.count(css(".suggestion")) == 0
+  })
+}

@@ -10,3 +10,13 @@
 
 .linker { --gap: .35rem }
 .linker :global(input) { flex: 1 1 9rem; width: auto; min-width: 0 }
+
+.suggestion {
+  display: flex;
+  align-items: center;
+  gap: .5rem;
+  padding: .4rem .7rem;
+  border: 1px dashed var(--primary-text);
+  border-radius: var(--radius);
+  color: var(--primary-text);
+}

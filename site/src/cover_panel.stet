@@ -2,14 +2,25 @@
 import icons { Icon }
 import text_search
 import widgets/combobox
+import ../../share/suggestions { Topic }
 import ../../src/covering
 import ../../src/desk { DeskParagraph }
 import ../../src/responses { ListedResponse }
 import ./response_forms { NewResponseDialog }
 import ./response_parts { OutcomeBadge, ResponseBody }
 
-pub view CoverPanel(paragraph: DeskParagraph, all_responses: [ListedResponse], is_published: Bool) {
+const max_suggestions = 2
+
+// `topics` has one for each of `all_responses`.
+pub view CoverPanel(
+  paragraph: DeskParagraph,
+  all_responses: [ListedResponse],
+  topics: [Topic],
+  is_published: Bool,
+) {
   live links = paragraph.coverage.links()
+  live suggested =
+    suggestions.best_for(paragraph.text, topics).filter_map(i => all_responses.get(i))
 
   <div class="cover">
     for listed in @links.filter_map(id => all_responses.first_where(it => it.id == id)) {
@@ -28,6 +39,15 @@ pub view CoverPanel(paragraph: DeskParagraph, all_responses: [ListedResponse], i
         }
       </div>
     } else if not is_published {
+      for rank, listed in @suggested if rank < max_suggestions and not @links.has(listed.id) {
+        <button
+          class="plain suggestion"
+          on.click={await Server.covering.link(paragraph.at, listed.id)}
+        >
+          <Icon name={icons.lightbulb}/>
+          "Link “{listed.response.title}”"
+        </button>
+      }
       <Linker paragraph={paragraph} unlinked={all_responses.filter(it => not @links.has(it.id))}/>
     }
   </div>

@@ -1,4 +1,5 @@
 // Where a planner goes through one letter, a paragraph at a time.
+import ../../share/suggestions { Topic }
 import ../../src/desk
 import ../../src/plans
 import ../../src/responses
@@ -15,6 +16,7 @@ view WorkbenchScreen(
   live letter = await Server.desk.letter(plan_id, letter_id)
   live plan = await Server.plans.one(plan_id)
   live all_responses = await Server.responses.list(plan_id)
+  live topics = @all_responses.map(it => Topic(it.response.title, it.response.text))
   live uncovered = @letter.paragraphs.count(it => it.coverage is :uncovered)
 
   <title>{@letter.heading.subject}</title>
@@ -40,6 +42,7 @@ view WorkbenchScreen(
         <CoverPanel
           paragraph={paragraph}
           all_responses={@all_responses}
+          topics={@topics}
           is_published={@plan.phase is :published}
         />
       </li>
