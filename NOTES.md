@@ -29,7 +29,7 @@ What must never go wrong:
 - Empty lines divide a letter into paragraphs. A letter has up to 100 of them, and 50,000 characters.
 - A letter can't be edited. A resident may send up to 10 about one plan, and may withdraw one until the answers are published. It then no longer counts, and planners no longer see it.
 - A response belongs to one plan, where no other may have its title. One that changes the plan has to say how.
-- A response that's linked can't be deleted. A link replaces a mark that none is needed, and a paragraph that loses its last link is uncovered again.
+- A response that's linked can't be deleted, but it can be merged into another, which takes over its links. A link replaces a mark that none is needed, and a paragraph that loses its last link is uncovered again.
 - Published responses are numbered by how many residents raised them, and the older comes first in a tie. One that no paragraph is linked to isn't published.
 - Publishing is refused if the responses or the counts have changed since the lead planner saw them.
 - In a resident's letter each response is given in full once, and later paragraphs point back to it.

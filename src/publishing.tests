@@ -75,7 +75,7 @@ test "a response that was reworded after the lead's last look isn't published un
 
 test "nothing changes once it's published" {
   play(() => {
-    Town { lotte, anouk, plan, tower_id, first_letter, .. } = covered_town()
+    Town { lotte, anouk, plan, tower_id, parking_id, first_letter, .. } = covered_town()
     (call, at) = (publishing_call(lotte, plan), first_letter[0])
     lotte.send(call)
     other = Response { ..parking, title: "Noise" }
@@ -85,6 +85,9 @@ test "nothing changes once it's published" {
       lotte.post_call(Server.responses.add(plan, other)),
       lotte.post_call(Server.responses.update(plan, tower_id, Edit.of(tower, other))),
       lotte.post_call(Server.responses.delete(plan, tower_id, Seen.of(tower))),
+      lotte.post_call(
+        Server.responses.merge(plan, tower_id, Seen.of(tower), parking_id, Seen.of(parking))
+      ),
       lotte.post_call(Server.covering.link(at, tower_id)),
       lotte.post_call(Server.covering.link_to_new(at, other)),
       lotte.post_call(Server.covering.unlink(first_letter[1], tower_id)),

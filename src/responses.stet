@@ -71,11 +71,40 @@ export mutation delete(
 ) {
   access.unpublished_plan(db, plan_id)
   seen.check_unchanged(access.draft_response(db, staff, plan_id, response_id).response)
-  if db.paragraphs.count_by(it => it.linked_to, response_id) > 0 {
+  remove_unlinked(edit db, plan_id, response_id)
+}
+
+// Moves all of a response's links to the one that's kept, and then deletes it.
+export mutation merge(
+  staff: Staff,
+  edit db: State,
+  plan_id: Text,
+  response_id: Text,
+  seen: Seen<Response>,
+  kept_id: Text,
+  kept_seen: Seen<Response>,
+) {
+  access.unpublished_plan(db, plan_id)
+  if response_id == kept_id { fail calls.invalid("Choose a different response to keep.") }
+  seen.check_unchanged(access.draft_response(db, staff, plan_id, response_id).response)
+  kept_seen.check_unchanged(access.draft_response(db, staff, plan_id, kept_id).response)
+
+  for key in db.paragraphs.all_with_key(it => it.linked_to, response_id).keys() {
+    if key.0 != plan_id { panic("a response is linked from another plan") }
+    var paragraph = access.any_paragraph(db, staff, key)
+    paragraph.coverage = paragraph.coverage.with_link(kept_id).without_link(response_id)
+    db.paragraphs.put(key, paragraph)
+  }
+
+  remove_unlinked(edit db, plan_id, response_id)
+}
+
+fn remove_unlinked(edit db: State, plan_id: Str, id: Str) {
+  if db.paragraphs.count_by(it => it.linked_to, id) > 0 {
     fail calls.invalid("That response is still linked to paragraphs, so it can't be deleted.")
   }
 
-  db.responses.remove((plan_id, response_id))
+  db.responses.remove((plan_id, id))
 }
 
 // Planners pick a response by its title, so two in one plan can't share it.

@@ -97,3 +97,22 @@ test "of two planners who edit a response at once, the second is shown the first
     expect lotte.send(Server.responses.one(plan, tower_id)).response == hers
   })
 }
+
+test "merging moves every link, and a resident who raised both points counts once" with test_tabs {
+  play(() => {
+    Town { lotte, plan, tower_id, first_letter, .. } = covered_town()
+    into_itself = Server.responses.merge(plan, tower_id, Seen.of(tower), tower_id, Seen.of(tower))
+    expect lotte.send(into_itself) fails e and e.message == "Choose a different response to keep."
+
+    tab = lotte.open_tab("/desk/{plan}/responses/{tower_id}")
+    tab.click("Merge")
+    tab.type("Response to keep", "Parking")
+    tab.click("Merge them")
+    expect tab.texts(css("h2")) == ["Parking"]
+    expect tab.is_visible("Raised by 2 residents, in 4 paragraphs")
+    expect tab.is_visible("5 of 5 paragraphs covered")
+    tab.visit("/desk/{plan}/letters/{first_letter[0].letter_id}")
+    expect tab.texts(css("#paragraph-2 summary b")) == ["Parking"]
+    expect lotte.send(Server.responses.one(plan, tower_id)) fails e and e.kind is :not_found
+  })
+}

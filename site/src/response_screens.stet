@@ -1,5 +1,5 @@
 // A plan's shared responses, and one of them with the paragraphs that it answers.
-import calls
+import calls { Seen }
 import fields
 import router
 import extra/data_table { DataTable }
@@ -10,6 +10,7 @@ import ../../src/responses { ListedResponse }
 import ./desk_layout { DeskLayout }
 import ./inbox_screens { ExcerptList }
 import ./layout { BackLink }
+import ./merge_dialog { MergeDialog }
 import ./response_forms { EditResponseDialog, NewResponseDialog }
 import ./response_parts { ChangeBadge, OutcomeBadge, ResponseBody, residents_text }
 
@@ -93,6 +94,7 @@ view ResponseScreen(
 view ResponseActions(plan_id: Str, listed: ListedResponse) {
   live decision = calls.deciding_on(listed.response)
   var is_editing = false
+  var is_merging = false
 
   fn delete() {
     question = "Delete “{listed.response.title}”?"
@@ -102,12 +104,32 @@ view ResponseActions(plan_id: Str, listed: ListedResponse) {
     }
   }
 
+  fn merge_into(kept: ListedResponse) {
+    await Server.responses.merge(
+      plan_id,
+      listed.id,
+      @decision.seen,
+      kept.id,
+      Seen.of(kept.response),
+    )
+    router.replace("/desk/{plan_id}/responses/{kept.id}")
+  }
+
   <div class="row end">
     if listed.residents == 0 {
       <button class="ghost" on.click={await delete()}>"Delete"</button>
     }
+    <button class="ghost" on.click={@is_merging = true}>"Merge"</button>
     <button on.click={@is_editing = true}>"Edit"</button>
   </div>
+  if @is_merging {
+    <MergeDialog
+      plan_id={plan_id}
+      listed={listed}
+      on.merge={await merge_into(value)}
+      on.close={@is_merging = false}
+    />
+  }
   if @is_editing {
     <EditResponseDialog plan_id={plan_id} listed={listed} on.close={@is_editing = false}/>
   }
