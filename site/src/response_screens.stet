@@ -1,5 +1,5 @@
 // A plan's shared responses, and one of them with the paragraphs that it answers.
-import calls { Seen }
+import calls
 import fields
 import router
 import extra/data_table { DataTable }
@@ -104,17 +104,6 @@ view ResponseActions(plan_id: Str, listed: ListedResponse) {
     }
   }
 
-  fn merge_into(kept: ListedResponse) {
-    await Server.responses.merge(
-      plan_id,
-      listed.id,
-      @decision.seen,
-      kept.id,
-      Seen.of(kept.response),
-    )
-    router.replace("/desk/{plan_id}/responses/{kept.id}")
-  }
-
   <div class="row end">
     if listed.residents == 0 {
       <button class="ghost" on.click={await delete()}>"Delete"</button>
@@ -125,8 +114,8 @@ view ResponseActions(plan_id: Str, listed: ListedResponse) {
   if @is_merging {
     <MergeDialog
       plan_id={plan_id}
-      listed={listed}
-      on.merge={await merge_into(value)}
+      response_id={listed.id}
+      seen={@decision.seen}
       on.close={@is_merging = false}
     />
   }
