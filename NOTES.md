@@ -33,3 +33,4 @@ What must never go wrong:
 - Published responses are numbered by how many residents raised them, and the older comes first in a tie. One that no paragraph is linked to isn't published.
 - Publishing is refused if the responses or the counts have changed since the lead planner saw them.
 - In a resident's letter each response is given in full once, and later paragraphs point back to it.
+- Publishing mails a link to each resident who wrote. A disabled account gets no mail, but its letters still count and still have to be covered.

@@ -2,6 +2,7 @@
 import calls { Seen }
 import server/backend { Staff, Tx }
 import ./access
+import ./answer_mail
 import ./records { Plan }
 import ./report { Report }
 import ./state { ParagraphKey, State }
@@ -35,6 +36,7 @@ export mutation publish(
     "Nothing was published, because the answers have changed since you saw them. Look again first.",
   )
   db.plans.put(plan_id, Plan { ..plan, published_at: tx.now })
+  answer_mail.notify(edit tx, plan_id, tally.residents_who_wrote(db, plan_id))
 }
 
 fn check_all_covered(db: State, plan_id: Text) {

@@ -17,13 +17,16 @@ pub fn residents_who_raised(db: State, response_id: Text) -> Set<Text> {
   Set.of(linked.map(paragraph => paragraph.words.owner))
 }
 
+pub fn residents_who_wrote(db: State, plan_id: Str) -> Set<Text> {
+  Set.of(db.letters.all().under(plan_id).map(row => row.value().owner))
+}
+
 pub data Totals { residents: Size, letters: Size, paragraphs: Size, uncovered: Size }
 
 pub fn totals(db: State, plan_id: Str) -> Totals {
-  authors = db.letters.all().under(plan_id).map(row => row.value().owner)
   Totals {
-    residents: Set.of(authors).size,
-    letters: authors.size,
+    residents: residents_who_wrote(db, plan_id).size,
+    letters: db.letters.count_under(plan_id),
     paragraphs: db.paragraphs.count_under(plan_id),
     uncovered: db.paragraphs.count_by(it => it.uncovered_in, plan_id),
   }
