@@ -3,6 +3,7 @@ import server/scenarios { wait }
 import ./account { joined }
 import ./covering
 import ./main { play }
+import ./people { invited }
 import ./town { Town, covered_town, lead, open_plan, planner, write }
 
 with scenarios
@@ -56,5 +57,18 @@ test "a resident who opens the desk is turned away" with test_tabs {
     tab = bram.open_tab("/desk/{plan}/letters")
     expect tab.texts(css("h1")) == ["Only planners can open this page."]
     expect not tab.received_text().contains("anouk")
+  })
+}
+
+test "a planner who is made a resident loses the letter that's on their screen" with test_tabs {
+  play(() => {
+    Town { lotte, plan, first_letter, .. } = covered_town()
+    (piet, piet_id) = invited("piet", :planner)
+    tab = piet.open_tab("/desk/{plan}/letters/{first_letter[0].letter_id}")
+    expect tab.is_visible("It shades us.")
+    lotte.send(Server.people.set_role(piet_id, :resident))
+    wait(35s)
+    expect not tab.is_visible("It shades us.")
+      and tab.is_visible("Only planners can open this page.")
   })
 }

@@ -1,78 +1,123 @@
-// The staff's list of accounts. For anyone else the query is refused, and they get the error page.
+// The planners' list of accounts. For anyone else the query is refused, and they get the error
+// page.
+import fields
+import icons { Icon }
+import extra/data_table { DataTable }
+import widgets/dialog
+import widgets/menus
+import widgets/toasts
 import ../../src/account
 import ../../src/people { Person }
 import ../../src/roles { Role }
 import ./layout { Field, Layout }
 
+table role_label(role: Role) -> Str {
+  :resident => "Resident"
+  :planner  => "Planner"
+  :lead     => "Lead planner"
+}
+
+table role_powers(role: Role) -> Str {
+  :resident => "A resident sends letters, and reads only their own."
+  :planner  => "A planner reads every resident's letters, and writes the responses."
+  :lead     => "A lead planner reads every letter, publishes, and can demote or disable you."
+}
+
+data PersonRow { id: Text, name: Text, email: Text, role: Text, status: Text }
+
+PersonRow is fields.Fields
+
+fn PersonRow.new(person: Person) -> PersonRow {
+  Person { id, name, email, role, is_disabled, is_invited, .. } = person
+  status = if is_disabled { "Disabled" } else if is_invited { "Invited" } else { "Active" }
+  PersonRow { id, name, email, role: role_label(role), status }
+}
+
 view PeopleScreen() at "/people" in Layout {
   live everyone = await Server.people.list()
   live me = await Server.account.me()
-  live is_lead = @me.role is :lead
+  live columns = [
+    data_table.column("name", "Name"),
+    data_table.column("email", "Email"),
+    data_table.column("role", "Role", filter: true),
+    data_table.column("status", "Status"),
+    data_table.actions_column("Actions"),
+  ]
+  live table = data_table.table(@everyone.map(it => PersonRow(it)), row => row.id, @columns)
+  var is_inviting = false
 
   <title>"People"</title>
-  <nav><a href="/account">"Back"</a></nav>
-  <h1>"People"</h1>
-  <ul class="list">
-    for person in @everyone { <PersonRow person={person} is_lead={@is_lead}/> }
-  </ul>
-  <h2>"Invite someone"</h2>
-  <form
-    class="card"
-    on.submit={
-      await Server.people.invite(form)
-      form.reset()
+  <header>
+    <h1>"People"</h1>
+    <button class="primary" on.click={@is_inviting = true}>"Invite someone"</button>
+  </header>
+  <DataTable table={@table} label="People">
+    view cell(row, field) {
+      if field != "actions" {
+        "{@table.cell_text(row, field)}"
+      } else if @everyone.first_where(it => it.id == row.id) is some(person) and person.may_change {
+        <PersonMenu person={person} is_lead={@me.role is :lead}/>
+      }
     }
-  >
-    <Field label="Their name" name="name" required autocomplete="off"/>
-    <Field label="Their email" name="email" type="email" required autocomplete="off"/>
-    <label>
-      "Their role"
-      <select name="role">
-        for role in Role.all.filter(it => @is_lead or it is :resident) key role {
-          <option value={role}>{role.name}</option>
-        }
-      </select>
-    </label>
-    if @is_lead {
-      <p class="muted">"A lead can demote or disable any other lead, including you."</p>
-    }
-    <button class="primary">"Invite"</button>
-  </form>
+  </DataTable>
+  if @is_inviting {
+    <InviteDialog is_lead={@me.role is :lead} on.close={@is_inviting = false}/>
+  }
 }
 
-view PersonRow(person: Person, is_lead: Bool) {
-  <li tabindex="-1">
-    <div>
-      "{person.name} ({person.email})"
-      <small>
-        {person.role.name}
-        if person.is_invited { ", invited" }
-      </small>
-    </div>
-    if person.may_change {
-      for role in Role.all.filter(it => is_lead and it != person.role) key role {
-        <button
-          aria-label="Make {person.email} {role.name}"
-          on.click={await Server.people.set_role(person.id, role)}
-        >
-          "Make {role.name}"
-        </button>
-      }
-      verb = if person.is_disabled { "Enable" } else { "Disable" }
-      <button
-        aria-label="{verb} {person.email}"
-        on.click={await Server.people.set_disabled(person.id, not person.is_disabled)}
-      >
-        {verb}
-      </button>
-      if person.is_invited {
-        <button
-          aria-label="Delete {person.email}"
-          on.click={await Server.people.withdraw(person.id)}
-        >
-          "Delete"
-        </button>
-      }
+view PersonMenu(person: Person, is_lead: Bool) {
+  action give(role: Role) {
+    skip if running
+
+    question = "Make {person.email} a {role_label(role).lower_ascii()}?"
+    if await dialog.confirm(question, role_powers(role), accept: "Change role") {
+      await Server.people.set_role(person.id, role)
     }
-  </li>
+  }
+
+  <menus.Menu aria-label="Change {person.email}" class="ghost icon small">
+    view label() { <Icon name={icons.ellipsis}/> }
+    for role in Role.all if is_lead and role != person.role {
+      <menus.MenuItem on.click={give(role)}>"Make {role_label(role).lower_ascii()}"</menus.MenuItem>
+    }
+    <menus.MenuItem on.click={Server.people.set_disabled(person.id, not person.is_disabled)}>
+      if person.is_disabled { "Enable" } else { "Disable" }
+    </menus.MenuItem>
+    if person.is_invited {
+      <menus.MenuItem on.click={Server.people.withdraw(person.id)}>
+        "Withdraw invitation"
+      </menus.MenuItem>
+    }
+  </menus.Menu>
+}
+
+view InviteDialog(is_lead: Bool, on.close) {
+  var role = Role.resident
+
+  <dialog.Dialog aria-label="Invitation" on.close={on.close()}>
+    <form
+      on.submit={
+        await Server.people.invite(form)
+        toasts.show("The invitation is on its way.", kind: :success)
+        await on.close()
+      }
+    >
+      <h2>"Invite someone"</h2>
+      <Field label="Their name" name="name" required autocomplete="off"/>
+      <Field label="Their email" name="email" type="email" required autocomplete="off"/>
+      <label>
+        "Their role"
+        <select name="role" value={edit @role}>
+          for choice in Role.all if is_lead or choice is :resident {
+            <option value={choice}>{role_label(choice)}</option>
+          }
+        </select>
+      </label>
+      <p class="muted">{role_powers(@role)}</p>
+      <footer>
+        <button type="button" on.click={on.close()}>"Cancel"</button>
+        <button class="primary">"Invite"</button>
+      </footer>
+    </form>
+  </dialog.Dialog>
 }
