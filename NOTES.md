@@ -34,3 +34,4 @@ What must never go wrong:
 - Publishing is refused if the responses or the counts have changed since the lead planner saw them.
 - In a resident's letter each response is given in full once, and later paragraphs point back to it.
 - Publishing mails a link to each resident who wrote. A disabled account gets no mail, but its letters still count and still have to be covered.
+- A letter that's being written is kept on the device through a reload, and erased when its author signs out or their session expires.

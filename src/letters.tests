@@ -1,4 +1,4 @@
-import test_tabs { css, open_tab }
+import test_tabs { BrowserTab, TabStorageArea, css, open_tab }
 import server/scenarios { anonymous, day, kill, move_clock, start, wait }
 import ./account { join_by_form, joined }
 import ./main { play }
@@ -162,4 +162,22 @@ test "a neighbor who opens a letter's address is shown nothing of it" with test_
     expect tab.is_visible("That letter can't be found. It may have been withdrawn.")
     expect not tab.received_text().contains("Dear council")
   })
+}
+
+test "signing out leaves no unsent letter on the device" with test_tabs {
+  play(() => {
+    tab = joined("anouk").open_tab("/plans/{open_plan(lead())}/write")
+    tab.type("Your letter", "Too tall.")
+    wait(2s)
+    expect is_on_device(tab, "Too tall.")
+    tab.set_allowed(:dialogs, true)
+    tab.click("Sign out")
+    expect tab.is_visible("Sign in or join") and not is_on_device(tab, "Too tall.")
+  })
+}
+
+fn is_on_device(tab: BrowserTab, text: Str) -> Bool {
+  TabStorageArea.all.any(
+    area => tab.stored_keys(area).any(key => (tab.stored(area, key) else "").contains(text))
+  )
 }

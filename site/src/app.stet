@@ -17,8 +17,8 @@ import ./sign_in { SignInForm }
 import ./workbench_screen
 import ./write_screen
 
-// The page's settings, which an ordinary app leaves as they are.
-const config = site.Config {}
+// Residents may share a computer, as at the library, so an unsent letter mustn't stay on it.
+const config = site.Config { erase_unsent_at_sign_out: true }
 
 // This takes a screen's place if there's no such address, or if a query that the screen awaits is
 // refused.

@@ -56,7 +56,7 @@ view LetterForm(plan_id: Str, can_send: Bool) {
         </label>
       </div>
       <small id="letter-hint" class="muted">
-        "Give each point its own paragraph, with an empty line in between. Once it's sent you can withdraw a letter, but not edit it."
+        "Give each point its own paragraph, with an empty line in between. Once it's sent you can withdraw a letter, but not edit it. Signing out erases a letter that hasn't been sent."
       </small>
       <drafts.Autosave name="letter"/>
       <footer>
