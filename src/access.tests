@@ -1,14 +1,15 @@
 import server/access_test { Customer }
+import server/request_search
 import server/scenarios { anonymous }
 import server/two_worlds
 import ./account { joined, signed_in }
+import ./covering
 import ./main { play }
 import ./people { invited }
-import ./town { open_plan, sending }
+import ./town { add_response, open_plan, parking, publishing_call, tower, write }
 
-// This fails if a user can see or change what's another's, or use what's only for staff. It finds
-// each export by itself, so keep it when you replace the example. If the app is meant to share
-// something, list that here.
+// This fails if a user can see or change what's another's, or use what's only for planners. It
+// finds each export by itself, and the list has what's meant to be shared.
 test "each route keeps users apart" with scenarios {
   set_time_limit(5m)
   access_test.run(play, set_up_users, [
@@ -22,8 +23,8 @@ test "each route keeps users apart" with scenarios {
 }
 
 // The test above lets a `:shared` route send anything. This one plays a scene twice, changing only
-// a secret, and fails if any route then sends an outsider something different. Copy it for each
-// thing that your app hides, such as a private title or a bid.
+// a secret, and fails if any route then sends an outsider something different. secrets.tests does
+// the same for letters and unpublished responses.
 test "only planners can tell what a resident's email address is" with scenarios {
   set_time_limit(5m)
   two_worlds.run(play, worlds => {
@@ -35,6 +36,11 @@ test "only planners can tell what a resident's email address is" with scenarios 
       () => admin.post_call(Server.people.invite("Ann", "amy@example.com", :resident)),
     )
   })
+}
+
+test "no request breaks a rule or gets a 500" (seed: request_search.Seed) with scenarios {
+  set_time_limit(10m)
+  request_search.run(play, seed, set_up_users)
 }
 
 // List what a lower role may use after `except`, so that a route that's added later is refused too.
@@ -52,7 +58,14 @@ fn set_up_users(name: Str) -> Customer {
   ((planner, _), (leaver, leaver_id)) =
     (invited("planner-{name}", :planner), invited("left-{name}", :planner))
   plan = open_plan(admin)
-  _ = user.send(sending(plan, ["{name} finds it too tall."], "From {name}"))
+  published = open_plan(admin)
+  for plan_id in [plan, copy published] {
+    at = write(user, plan_id, ["{name} finds it too tall."], "From {name}")[0]
+    planner.send(Server.covering.link(at, add_response(planner, plan_id, tower)))
+    planner.send(Server.covering.link_to_new(at, parking))
+  }
+
+  admin.send(publishing_call(admin, published))
   Customer {
     people: [user],
     staff: [copy admin, copy planner],  // They may see every user's data.

@@ -1,10 +1,13 @@
 // Each of these plays a scene twice, changing only a secret, and fails if any route then sends an
 // outsider something different.
 import calls { Edit }
-import server/scenarios { anonymous }
+import json
+import server/scenarios { TestClient, anonymous }
 import server/two_worlds
 import ./account { joined }
 import ./covering
+import ./desk
+import ./letters
 import ./main { play }
 import ./records { Response }
 import ./responses
@@ -12,16 +15,25 @@ import ./town { Town, covered_town, publishing_call, sending, tower, write }
 
 with scenarios
 
+// two_worlds can't try every pair of ids, so this makes the calls that come closest to a secret.
+fn pry(outsider: TestClient, plan: Str, letter_id: Str, response_id: Str) {
+  _ = outsider.post_call(Server.letters.one(plan, letter_id))
+  _ = outsider.post_call(Server.desk.letter(plan, letter_id))
+  _ = outsider.post_call(Server.desk.linked_to(plan, response_id))
+  _ = outsider.post_call(Server.responses.one(plan, response_id))
+}
+
 test "a neighbor can't tell what's in a letter" {
   set_time_limit(5m)
   two_worlds.run(play, worlds => {
-    Town { anouk, bram, plan, .. } = covered_town()
-    _ = worlds.secretly_either(
+    Town { anouk, bram, plan, tower_id, .. } = covered_town()
+    sent = worlds.secretly_either(
       owner: anouk,
       outsiders: [bram, anonymous()],
       () => anouk.post_call(sending(plan, ["Bram's shed is illegal.", "Pull it down."], "Shed")),
       () => anouk.post_call(sending(plan, ["All is well."], "Thanks")),
     )
+    pry(bram, plan, json.decode<Text>(sent.body), tower_id)
   })
 }
 
@@ -37,6 +49,9 @@ test "publishing doesn't tell a neighbor what was in a letter, or who wrote it" 
       () => lotte.post_call(Server.covering.link(write(daan, plan, ["Tall."], "Hm")[0], tower_id)),
     )
     lotte.send(publishing_call(lotte, plan))
+    for listed in lotte.send(Server.desk.letters(plan)) {
+      pry(bram, plan, listed.heading.id, tower_id)
+    }
   })
 }
 
@@ -49,5 +64,7 @@ test "residents can't tell what planners are doing until it's published" {
       rewording = Edit.of(tower, Response { ..tower, outcome: :plan_stays })
       lotte.post_call(Server.responses.update(plan, tower_id, rewording))
     })
+
+    pry(anouk, plan, first_letter[0].letter_id, tower_id)
   })
 }

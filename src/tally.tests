@@ -1,0 +1,104 @@
+// Plays random steps against the real server, and compares its figures with a plain list's.
+import calls { Seen }
+import server/scenarios { TestClient }
+import ./account { joined }
+import ./covering { ParagraphId }
+import ./letters
+import ./main { play }
+import ./publishing
+import ./town { add_response, lead, open_plan, parking, publishing_call, tower, write }
+
+type Which = Int where 0 <= it <= 1
+
+// `paragraph` picks from those that exist at the time.
+type Step = send(resident: Which) | change(paragraph: u8, action: Action)
+
+type Action = link(Which) | unlink(Which) | mark | withdraw
+
+data ModelParagraph {
+  at: ParagraphId,
+  resident: Int,
+  is_linked: List<Bool> = [false, false],
+  is_marked: Bool = false,
+}
+
+data Model {
+  lotte: TestClient,
+  residents: List<TestClient>,
+  plan: Text,
+  response_ids: List<Text>,
+  paragraphs: List<ModelParagraph> = [],
+}
+
+fn Model.send(edit self, resident: Int) {
+  if @paragraphs.count(it => it.resident == resident) == 20 {
+    expect write(@residents[resident], @plan, ["An eleventh letter."]) fails _
+    return
+  }
+
+  for at in write(@residents[resident], @plan, ["One.", "Two."]) {
+    @paragraphs.push(ModelParagraph { at, resident })
+  }
+}
+
+fn Model.change(edit self, index: Int, action: Action) {
+  ModelParagraph { at, resident, is_linked, .. } = copy @paragraphs[index]
+  match action {
+    :link(response) => {
+      @lotte.send(Server.covering.link(at, @response_ids[response]))
+      @paragraphs[index].is_linked[response] = true
+      @paragraphs[index].is_marked = false
+    }
+    :unlink(response) => {
+      @lotte.send(Server.covering.unlink(at, @response_ids[response]))
+      @paragraphs[index].is_linked[response] = false
+    }
+    :mark => {
+      expect (@lotte.send(Server.covering.set_needs_none(at, true)) fails _) == is_linked.has(true)
+      @paragraphs[index].is_marked = not is_linked.has(true)
+    }
+    :withdraw => {
+      @residents[resident].send(Server.letters.withdraw(@plan, at.letter_id))
+      @paragraphs.retain(it => it.at.letter_id != at.letter_id)
+    }
+  }
+}
+
+fn Model.uncovered(self) -> Int {
+  @paragraphs.count(it => not it.is_marked and not it.is_linked.has(true))
+}
+
+fn Model.check_figures(self) {
+  shown = @lotte.send(Server.publishing.preview(@plan)).report
+  expect shown.totals.uncovered == @uncovered() and shown.totals.paragraphs == @paragraphs.size
+  expect shown.totals.letters * 2 == @paragraphs.size
+  expect shown.totals.residents == [0, 1].count(who => @paragraphs.any(it => it.resident == who))
+  for response, id in @response_ids {
+    raised_by =
+      [0, 1].count(who => @paragraphs.any(it => it.resident == who and it.is_linked[response]))
+    expect (shown.answers.first_where(it => it.id == id)?.residents else 0) == raised_by
+  }
+}
+
+test "the figures, and whether publishing is refused, agree with a plain list" (steps: List<Step>)
+    with scenarios {
+  set_time_limit(5m)
+  play(() => {
+    lotte = lead()
+    plan = open_plan(lotte)
+    response_ids = [tower, parking].map(response => add_response(lotte, plan, response))
+    var model = Model { lotte, residents: [joined("anouk"), joined("bram")], plan, response_ids }
+    for step in steps {
+      match step {
+        :send(resident) => model.send(resident)
+        :change(_, _) if model.paragraphs.is_empty() => continue
+        :change(pick, action) => model.change(Int(pick) % model.paragraphs.size, action)
+      }
+
+      model.check_figures()
+    }
+
+    is_refused = model.lotte.send(publishing_call(model.lotte, model.plan)) fails _
+    expect is_refused == (model.uncovered() > 0)
+  })
+}
