@@ -1,12 +1,17 @@
+import calls { Edit, Seen }
 import server/access_test { Customer }
 import server/request_search
-import server/scenarios { anonymous }
+import server/scenarios { TestClient, anonymous }
 import server/two_worlds
 import ./account { joined, signed_in }
 import ./covering
+import ./letters
 import ./main { play }
 import ./people { invited }
-import ./town { add_response, open_plan, parking, publishing_call, tower, write }
+import ./plans
+import ./records { PlanDetails }
+import ./responses
+import ./town { add_response, harbor, open_plan, parking, publishing_call, tower, write }
 
 // This fails if a user can see or change what's another's, or use what's only for planners. It
 // finds each export by itself, and the list has what's meant to be shared.
@@ -57,15 +62,8 @@ fn set_up_users(name: Str) -> Customer {
   expect signed_out.post("/_calls/sign_out", "").status() == 204
   ((planner, _), (leaver, leaver_id)) =
     (invited("planner-{name}", :planner), invited("left-{name}", :planner))
-  plan = open_plan(admin)
-  published = open_plan(admin)
-  for plan_id in [plan, copy published] {
-    at = write(user, plan_id, ["{name} finds it too tall."], "From {name}")[0]
-    planner.send(Server.covering.link(at, add_response(planner, plan_id, tower)))
-    planner.send(Server.covering.link_to_new(at, parking))
-  }
-
-  admin.send(publishing_call(admin, published))
+  _ = consult(name, user, planner, admin)
+  admin.send(publishing_call(admin, consult(name, user, planner, admin)))
   Customer {
     people: [user],
     staff: [copy admin, copy planner],  // They may see every user's data.
@@ -76,4 +74,23 @@ fn set_up_users(name: Str) -> Customer {
     refused: [(signed_out, "/_calls/account/me"), (planner, only_for_leads)],
     leavers: [(leaver, admin.new_call(Server.people.set_disabled(leaver_id, true)))],
   }
+}
+
+// Takes a plan through each kind of step short of publishing, for the tests above to copy.
+fn consult(name: Str, resident: TestClient, planner: TestClient, lead: TestClient) -> Text {
+  plan = open_plan(lead)
+  with_link = PlanDetails { ..harbor, documents: "https://plans.example/harbor" }
+  _ = lead.send(Server.plans.update(plan, Edit.of(harbor, with_link)))
+  spare = add_response(planner, plan, parking)
+  _ = planner.send(Server.responses.update(plan, spare, Edit.of(parking, tower)))
+  planner.send(Server.responses.delete(plan, spare, Seen.of(tower)))
+  resident.send(Server.letters.withdraw(plan, write(resident, plan, ["From {name}."])[0].letter_id))
+
+  at = write(resident, plan, ["{name} finds it too tall."], "From {name}")[0]
+  (merged, kept) = (add_response(planner, plan, tower), add_response(planner, plan, parking))
+  planner.send(Server.covering.set_needs_none(at, true))
+  planner.send(Server.covering.link(at, merged))
+  planner.send(Server.responses.merge(plan, merged, Seen.of(tower), kept, Seen.of(parking)))
+  planner.send(Server.covering.link_to_new(at, tower))
+  plan
 }
