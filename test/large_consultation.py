@@ -1,0 +1,110 @@
+#!/usr/bin/env python3
+"""Takes a large consultation through the built server, with the longest letter that's allowed."""
+import http.client
+import json
+import os
+import re
+import subprocess
+import time
+from concurrent.futures import ThreadPoolExecutor
+from pathlib import Path
+
+RESIDENTS, LETTERS_EACH, PARAGRAPHS_EACH = 50, 10, 8
+PASSWORD = "a-long-password"
+LOG = Path("server.log")
+
+
+class Client:
+    cookie = ""
+
+    def call(self, route, /, **arguments):
+        connection = http.client.HTTPConnection("127.0.0.1", int(os.environ["PORT"]), timeout=60)
+        headers = {"content-type": "application/json", "cookie": self.cookie}
+        connection.request("POST", f"/_calls/{route}", json.dumps(arguments), headers)
+        reply = connection.getresponse()
+        body = reply.read()
+        connection.close()
+        assert reply.status == 200, (route, reply.status, body)
+        if cookies := reply.headers.get_all("set-cookie"):
+            self.cookie = "; ".join(cookie.split(";")[0] for cookie in cookies)
+        return json.loads(body)
+
+
+def wait_for_log(pattern):
+    for _ in range(1200):
+        if found := re.search(pattern, LOG.read_text()):
+            return found
+        time.sleep(0.05)
+    raise TimeoutError(pattern)
+
+
+def join(name):
+    resident = Client()
+    account = {"name": name, "email": f"{name}@example.com", "password": PASSWORD}
+    resident.call("account/join", **account, code=None)
+    code = wait_for_log(rf'(?s)to "{name}@example.com".*?mail: +(\w+-\w+-\w+)\n')[1]
+    resident.call("account/join", **account, code=code)
+    return resident
+
+
+def send(resident, plan, paragraphs):
+    letter = {"subject": "Objection", "body": "\n\n".join(paragraphs)}
+    letter_id = resident.call("letters/send", plan_id=plan, letter=letter)
+    return [{"plan_id": plan, "letter_id": letter_id, "position": i} for i in range(len(paragraphs))]
+
+
+def timed(client, route, **arguments):
+    start = time.monotonic()
+    result = client.call(route, **arguments)
+    print(f"{route}: {(time.monotonic() - start) * 1000:.0f} ms")
+    return result
+
+
+def consult():
+    lead = Client()
+    lead.call("account/sign_in", email="lead@example.com", password=PASSWORD)
+    details = {"title": "Harbor", "summary": "Homes.", "documents": None, "last_day": "9999-12-31"}
+    plan = lead.call("plans/add", details=details)
+    longest_response = {"text": "x" * 10_000, "outcome": "plan_stays"}
+    responses = [
+        lead.call("responses/add", plan_id=plan, response={"title": f"Point {i}", **longest_response})
+        for i in range(100)
+    ]
+
+    # These come to 50,000 characters, with the empty lines between them.
+    longest_letter = ["🏠" * 498] * 99 + ["🏠" * 500]
+    author = join("author")
+    paragraphs = send(author, plan, longest_letter)
+    for number in range(RESIDENTS):
+        resident = join(f"resident{number}")
+        for _ in range(LETTERS_EACH):
+            paragraphs += send(resident, plan, ["Too tall. " * 50] * PARAGRAPHS_EACH)
+
+    def link(at):
+        lead.call("covering/link", at=at, response_id=responses[at["position"]])
+
+    assert timed(lead, "desk/uncovered", plan_id=plan)["total"] == len(paragraphs)
+    assert len(timed(lead, "desk/letters", plan_id=plan)) == RESIDENTS * LETTERS_EACH + 1
+    with ThreadPoolExecutor(8) as planners:
+        list(planners.map(link, paragraphs))
+
+    edition = timed(lead, "publishing/preview", plan_id=plan)["edition"]
+    timed(lead, "publishing/publish", plan_id=plan, seen=edition)
+    answers = timed(Client(), "report/published", plan_id=plan)["answers"]
+    counts = [RESIDENTS + 1] * PARAGRAPHS_EACH + [1] * (100 - PARAGRAPHS_EACH)
+    assert [answer["residents"] for answer in answers] == counts
+
+    woven = timed(author, "letters/one", plan_id=plan, letter_id=paragraphs[0]["letter_id"])
+    assert [paragraph["text"] for paragraph in woven["paragraphs"]] == longest_letter
+    assert [paragraph["answers"][0]["id"] for paragraph in woven["paragraphs"]] == responses
+
+
+settings = {"SMTP": "log", "ADMIN_EMAIL": "lead@example.com", "ADMIN_PASSWORD": PASSWORD}
+with LOG.open("w") as log:
+    server = subprocess.Popen(os.environ["PROGRAM"], env=os.environ | settings, stdout=log, stderr=log)
+try:
+    wait_for_log("listening on")
+    consult()
+finally:
+    server.terminate()
+    server.wait()
