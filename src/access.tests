@@ -62,7 +62,9 @@ fn set_up_users(name: Str) -> Customer {
   expect signed_out.post("/_calls/sign_out", "").status() == 204
   ((planner, _), (leaver, leaver_id)) =
     (invited("planner-{name}", :planner), invited("left-{name}", :planner))
-  _ = consult(name, user, planner, admin)
+
+  // An uncovered letter keeps one plan open to changes, whatever else the tests try.
+  _ = write(user, consult(name, user, planner, admin), ["Dear council,", "{name} objects."])
   admin.send(publishing_call(admin, consult(name, user, planner, admin)))
   Customer {
     people: [user],
