@@ -31,7 +31,7 @@ What must never go wrong:
 - A response belongs to one plan, where no other may have its title. One that changes the plan has to say how.
 - A response that's linked can't be deleted, but it can be merged into another, which takes over its links. A link replaces a mark that none is needed, and a paragraph that loses its last link is uncovered again.
 - Published responses are numbered by how many residents raised them, and the older comes first in a tie. One that no paragraph is linked to isn't published.
-- Publishing is refused if the responses or the counts have changed since the lead planner saw them.
+- Publishing is refused if the responses, the counts or the last day have changed since the lead planner saw them.
 - In a resident's letter each response is given in full once, and later paragraphs point back to it.
 - Publishing mails a link to each resident who wrote. A disabled account gets no mail, but its letters still count and still have to be covered.
 - A letter that's being written is kept on the device through a reload, and erased when its author signs out or their session expires.

@@ -8,7 +8,7 @@
   --font-heading: var(--font-letter);
   --font-size: 1rem;
   --radius: 6px;
-  --tint: color-mix(in oklab, var(--primary) 7%, var(--card));
+  --tint: color-mix(in oklab, var(--primary-text) 9%, var(--card));
 }
 
 h1 { font-size: 2rem }

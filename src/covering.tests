@@ -81,6 +81,7 @@ test "a planner covers a letter in each of the three ways, and can take each bac
   play(() => {
     lotte = lead()
     plan = open_plan(lotte)
+    _ = add_response(lotte, plan, Response { ..parking, title: "Bats", text: "In the park." })
     _ = add_response(lotte, plan, parking)
     letter = write(joined("anouk"), plan, ["Dear council,", "Too tall."])
     tab = planner("piet").open_tab("/desk/{plan}/letters/{letter[0].letter_id}")
@@ -95,7 +96,7 @@ test "a planner covers a letter in each of the three ways, and can take each bac
     tab.click("Yes, the plan changes")
     tab.type("What changes", "Two floors lower.")
     tab.click("Save response")
-    expect lotte.send(Server.responses.list(plan))[1].response == tower
+    expect lotte.send(Server.responses.list(plan))[2].response == tower
 
     tab.type("Link a response to paragraph 2", "park")
     tab.press("enter")

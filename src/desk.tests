@@ -72,3 +72,15 @@ test "a planner who is made a resident loses the letter that's on their screen" 
       and tab.is_visible("Only planners can open this page.")
   })
 }
+
+test "a search of the letters is still there after Back" with test_tabs {
+  play(() => {
+    Town { lotte, plan, .. } = covered_town()
+    tab = lotte.open_tab("/desk/{plan}/letters")
+    tab.type(css("input[type=search]"), "bram")
+    wait(1s)
+    tab.click("The church")
+    tab.back()
+    expect tab.texts(css("tbody a")) == ["The church"]
+  })
+}

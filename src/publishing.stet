@@ -1,5 +1,6 @@
 // The last look at a plan's answers, and publishing them.
 import calls { Seen }
+import time
 import server/backend { Staff, Tx }
 import ./access
 import ./answer_mail
@@ -8,9 +9,9 @@ import ./report { Report }
 import ./state { ParagraphKey, State }
 import ./tally { Totals }
 
-// This changes whenever a report does. The lead sends it back in place of the report that they
+// What the decision to publish rests on. The lead sends this back in place of the report that they
 // read, which may be too long for a request.
-pub data Edition { totals: Totals, answers: List<AnswerEdition> }
+pub data Edition { last_day: time.Date, totals: Totals, answers: List<AnswerEdition> }
 pub data AnswerEdition { id: Text, revision: Int, residents: Size }
 
 // `unlinked` counts the responses that the report leaves out.
@@ -33,7 +34,7 @@ export mutation publish(
   check_all_covered(db, plan_id)
   seen.check_unchanged(
     preview_of(db, staff, plan_id).edition,
-    "Nothing was published, because the answers have changed since you saw them. Look again first.",
+    "Nothing was published, because the plan or its answers have changed since you saw them. Look again first.",
   )
   db.plans.put(plan_id, Plan { ..plan, published_at: tx.now })
   answer_mail.notify(edit tx, plan_id, tally.residents_who_wrote(db, plan_id))
@@ -63,8 +64,9 @@ fn preview_of(db: State, staff: Staff, plan_id: Str) -> Preview {
     residents: answer.residents,
   })
 
+  last_day = access.plan(db, plan_id).details.last_day
   Preview {
-    edition: Edition { totals: compiled.totals, answers },
+    edition: Edition { last_day, totals: compiled.totals, answers },
     unlinked: responses.size - compiled.answers.size,
     report: compiled,
   }

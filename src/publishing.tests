@@ -7,7 +7,7 @@ import ./covering
 import ./letters
 import ./main { play }
 import ./plans
-import ./records { Response }
+import ./records { PlanDetails, Response }
 import ./responses
 import ./town {
   Town, covered_town, harbor, open_plan, parking, planner, publishing_call, sending, tower, write,
@@ -70,6 +70,16 @@ test "a response that was reworded after the lead's last look isn't published un
     _ = planner("piet").send(Server.responses.update(plan, tower_id, rewording))
     expect lotte.send(call) fails e and e.message.contains("changed since you saw them")
     expect not is_published(lotte, plan)
+  })
+}
+
+test "publishing is stopped if residents have just been given more time" {
+  play(() => {
+    Town { lotte, plan, .. } = covered_town()
+    call = publishing_call(lotte, plan)
+    extended = PlanDetails { ..harbor, last_day: harbor.last_day.with_day(20) }
+    _ = lotte.send(Server.plans.update(plan, Edit.of(harbor, extended)))
+    expect lotte.send(call) fails e and e.code == "changed_elsewhere"
   })
 }
 

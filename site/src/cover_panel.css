@@ -14,6 +14,7 @@
 .suggestion {
   display: flex;
   align-items: center;
+  justify-content: start;
   gap: .5rem;
   padding: .4rem .7rem;
   border: 1px dashed var(--primary-text);

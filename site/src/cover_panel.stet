@@ -79,9 +79,7 @@ view Linker(paragraph: DeskParagraph, unlinked: [ListedResponse]) {
   var search = ""
   var is_writing = false
   live number = paragraph.at.position + 1
-  live found = unlinked.filter(
-    it => text_search.contains("{it.response.title}\n{it.response.text}", @search.trim())
-  )
+  live found = matching(unlinked, @search.trim())
 
   <div class="row linker">
     <combobox.Combobox
@@ -120,4 +118,11 @@ view Linker(paragraph: DeskParagraph, unlinked: [ListedResponse]) {
       <blockquote class="words">{paragraph.text}</blockquote>
     </NewResponseDialog>
   }
+}
+
+// Enter picks the first, so a match in a title comes before one that's only in the text.
+fn matching(choices: [ListedResponse], search: Str) -> List<ListedResponse> {
+  choices
+    .filter(it => text_search.contains("{it.response.title}\n{it.response.text}", search))
+    .sorted_by(it => not text_search.contains(it.response.title, search))
 }

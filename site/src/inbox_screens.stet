@@ -1,6 +1,6 @@
 // A plan's letters, and the paragraphs in them that are still uncovered.
 import fields
-import extra/data_table { DataTable }
+import extra/data_table { DataTable, Query }
 import ../../src/desk { ListedLetter }
 import ./desk_layout { DeskLayout }
 import ./plan_parts { town_date }
@@ -28,7 +28,15 @@ fn LetterRow.new(listed: ListedLetter) -> LetterRow {
   }
 }
 
-view InboxScreen(plan_id: Text) at "/desk/{plan_id}/letters" in DeskLayout {
+// The search, the order and the page are in the address, so Back from a letter returns to them.
+view InboxScreen(
+  plan_id: Text,
+  edit search: Text = "",
+  edit filter: Text = "",
+  edit sort: Text = "",
+  edit page: Int = 1,
+  edit page_size: Int = 25,
+) at "/desk/{plan_id}/letters" in DeskLayout {
   live listed = await Server.desk.letters(plan_id)
   live columns = [
     data_table.column("subject", "Subject"),
@@ -37,7 +45,21 @@ view InboxScreen(plan_id: Text) at "/desk/{plan_id}/letters" in DeskLayout {
     data_table.column("paragraphs", "Paragraphs", numeric: true, searchable: false),
     data_table.column("uncovered", "Still to do", searchable: false),
   ]
-  live table = data_table.table(@listed.map(it => LetterRow(it)), row => row.id, @columns)
+  live query = Query {
+    search: @search,
+    filter: @filter,
+    sort: @sort,
+    page: @page,
+    page_size: @page_size,
+  }
+
+  live table = data_table.table(
+    @listed.map(it => LetterRow(it)),
+    row => row.id,
+    @columns,
+    @query,
+    on.query: (@search, @filter, @sort, @page, @page_size) = value.parts(),
+  )
 
   <DataTable table={@table} label="Letters" empty="No letters have arrived yet.">
     view cell(row, field) {

@@ -13,3 +13,7 @@ li > small { display: block; margin-top: .3rem; font-style: italic }
 }
 .reply > * { margin-block: 0 }
 .reply h2 { font: 600 1rem var(--font-sans); color: var(--primary-text) }
+
+@media (max-width: 34rem) {
+  .reply { margin-inline-start: -2.2rem; padding-inline: .9rem }
+}
