@@ -62,10 +62,13 @@ fn set_up_users(name: Str) -> Customer {
   expect signed_out.post("/_calls/sign_out", "").status() == 204
   ((planner, _), (leaver, leaver_id)) =
     (invited("planner-{name}", :planner), invited("left-{name}", :planner))
+  (finished, plan) = (consult(name, user, planner, admin), consult(name, user, planner, admin))
 
   // An uncovered letter keeps one plan open to changes, whatever else the tests try.
-  _ = write(user, consult(name, user, planner, admin), ["Dear council,", "{name} objects."])
-  admin.send(publishing_call(admin, consult(name, user, planner, admin)))
+  _ = write(user, plan, ["Dear council,", "{name} objects."])
+  with_link = PlanDetails { ..harbor, documents: "https://plans.example/harbor" }
+  _ = admin.send(Server.plans.update(plan, Edit.of(harbor, with_link)))
+  admin.send(publishing_call(admin, finished))
   Customer {
     people: [user],
     staff: [copy admin, copy planner],  // They may see every user's data.
@@ -81,8 +84,6 @@ fn set_up_users(name: Str) -> Customer {
 // Takes a plan through each kind of step short of publishing, for the tests above to copy.
 fn consult(name: Str, resident: TestClient, planner: TestClient, lead: TestClient) -> Text {
   plan = open_plan(lead)
-  with_link = PlanDetails { ..harbor, documents: "https://plans.example/harbor" }
-  _ = lead.send(Server.plans.update(plan, Edit.of(harbor, with_link)))
   spare = add_response(planner, plan, parking)
   _ = planner.send(Server.responses.update(plan, spare, Edit.of(parking, tower)))
   planner.send(Server.responses.delete(plan, spare, Seen.of(tower)))
