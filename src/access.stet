@@ -42,6 +42,7 @@ const no_such_letter = "That letter can't be found. It may have been withdrawn."
 pub fn unseal<T: Copy + Owned>(user: User, sealed: Private<T>) -> T {
   // Residents can never read one another's letters.
   claim if succeeds and user.role == Role.resident.rank() { sealed.owner == user.id }
+  claim succeeds == (sealed.owner == user.id or user.role >= Role.planner.rank())
 
   reads_for = if user.role >= Role.planner.rank() { sealed.owner } else { user.id }
   sealed.read(private_rows.read_as(reads_for)) else fail calls.not_found(no_such_letter)

@@ -17,6 +17,10 @@ pub fn if_published(db: State, plan_id: Str) -> Report? {
 // The points that most residents raised come first, and a response that no paragraph is linked to
 // is left out.
 pub fn compile(db: State, plan_id: Str, responses: [(Text, SavedResponse)]) -> Report {
+  claim every answer in result.answers {
+    answer.residents == tally.residents_who_raised(db, answer.id).size
+  }
+
   var answers = responses.map(((id, saved)) => Answer {
     id,
     number: 0,

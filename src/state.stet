@@ -22,6 +22,7 @@ pub LetterIndexes is store.Indexes<LetterKey, Private<Letter>> {
   fn add_keys(edit self, _key: LetterKey, letter: Private<Letter>) { @author.add(letter.owner) }
 }
 
+// These find a plan's uncovered paragraphs, and those that are linked to a response.
 pub data ParagraphIndexes { uncovered_in: store.Index<Text>, linked_to: store.Index<Text> }
 
 pub ParagraphIndexes is store.Indexes<ParagraphKey, Paragraph> {
@@ -41,9 +42,8 @@ pub ParagraphIndexes is store.Indexes<ParagraphKey, Paragraph> {
 }
 
 pub type State {
-  // By user id. Show these to others, and not email addresses.
-  pub names: store.Table<Text, UserName> = store.Table(),
-  pub plans: store.Table<Text, Plan> = store.Table(),  // by id
+  pub names: store.Table<Text, UserName> = store.Table(),  // by user id
+  pub plans: store.Table<Text, Plan> = store.Table(),      // by id
   pub letters: store.Table<LetterKey, Private<Letter>, store.InMemory, LetterIndexes> =
     store.Table(),
   pub paragraphs: store.Table<ParagraphKey, Paragraph, store.InMemory, ParagraphIndexes> =
