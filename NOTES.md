@@ -4,12 +4,14 @@
 - **May the lead planner publish before the last day for letters?** The brief has letters arriving up to the moment of publishing, so they may, after a warning. That ends the time for letters early. A town that has to keep a legal term will want it refused.
 - **Can a mistake be corrected after publishing?** Not for now. What residents were told stays as it is.
 - **What if a planner lives in the town?** A planner's account can't send letters, so they need a second account. A resident who is made a planner keeps their letters, and can then read everyone's.
+- **Who is a resident?** Anyone who joins with a confirmed email address. Someone with two addresses would count twice.
+- **Should the page be in Dutch?** It's in English, as the brief is. Letters and responses can be in any language.
 
 ## Rules that always hold
 Who may see and do what:
 - **A visitor** sees the plans. Once a plan's answers are published, they see its responses and how many residents raised each point. They never see a letter, or who wrote one.
 - **A resident** also sends letters, and reads and withdraws their own. They see nothing of the planners' work until it's published.
-- **A planner** reads every letter, writes the shared responses, and covers paragraphs.
+- **A planner** reads every letter, writes the shared responses, and covers paragraphs. They can invite and disable residents.
 - **A lead planner** is a planner who also opens plans, gives out roles and publishes.
 
 What must never go wrong:
