@@ -1,8 +1,10 @@
 import test_tabs { css, open_tab }
 import server/scenarios { anonymous, becomes_true }
+import ./covering
 import ./letters
 import ./main { play }
-import ./town { Town, covered_town, lead, open_plan, publishing_call }
+import ./sample { Sample, sample_town }
+import ./town { Town, covered_town, lead, open_plan, parking, publishing_call, write }
 
 with scenarios
 
@@ -61,5 +63,26 @@ test "a plan that nobody wrote about can be published" with test_tabs {
     tab = open_tab("/plans/{plan}")
     expect tab.texts(css(".stats dd")) == ["0", "0", "0", "0"]
     expect tab.is_visible("There are no responses to show.")
+  })
+}
+
+test "each figure is the right one, in a town where no two are equal" with test_tabs {
+  play(() => {
+    Sample { lotte, anouk, plan, letter } = sample_town()
+    more = ["A", "B", "C"].map(subject => write(anouk, plan, ["No."], subject)[0])
+    lotte.send(Server.covering.link_to_new(more[0], Response { ..parking, title: "Noise" }))
+    for at in more[1..] { lotte.send(Server.covering.set_needs_none(at, true)) }
+    lotte.send(publishing_call(lotte, plan))
+
+    tab = anouk.open_tab("/plans/{plan}")
+    expect tab.texts(css(".stats dd")) == ["3", "6", "5", "2"]
+    expect tab.texts(css(".raised b"))
+      == ["3 residents", "2 residents", "1 resident", "1 resident", "1 resident"]
+
+    // In a tie, the older response comes first.
+    expect tab.texts(css(".answer h3"))[2..]
+      == ["3. There won't be enough parking", "4. Keep the lime trees on the quay", "5. Noise"]
+    tab.visit("/letters/{plan}/{letter}")
+    expect tab.texts(css(".summary b")) == ["3 responses", "2 changes to the plan"]
   })
 }
