@@ -53,6 +53,7 @@ fieldset[name=code] { display: contents }
 /* A plan's heading, and the planners' desk */
 .plan-heading { --gap: .5rem; flex: 1 1 20rem }
 .plan-heading .row { gap: .4rem .9rem }
+.plan-documents { margin-top: .75rem }
 .desk-progress { display: grid; gap: .35rem; flex: 0 1 18rem }
 .desk-progress progress { width: 100% }
 .desk-panel { padding-top: 1.5rem }
@@ -64,5 +65,5 @@ fieldset[name=code] { display: contents }
 
 @media print {
   .screen-only { display: none }
-  .paper { padding: 0; border: 0; box-shadow: none }
+  .paper { padding: 0; border: 0; background: none; box-shadow: none }
 }

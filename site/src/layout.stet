@@ -58,7 +58,7 @@ view TopBar(viewer: Me?) {
         </a>
       }
     </nav>
-    <div class="row">
+    <div class="row screen-only">
       if viewer is some(me) {
         <a class="account-link" href="/account" aria-label="Your account">
           <Avatar name={me.name}/>

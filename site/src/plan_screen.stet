@@ -33,7 +33,7 @@ view PlanScreen(plan_id: Text) at "/plans/{plan_id}" in Layout {
   </header>
   <p class="prose">{@plan.details.summary}</p>
   if @plan.details.documents is some(address) and safe_href(address) is some(link) {
-    <p>
+    <p class="plan-documents">
       <a class="with-icon" href={link} target="_blank" rel="noreferrer">
         "Read the draft plan"
         <Icon name={icons.external_link}/>
