@@ -16,7 +16,7 @@ Who may see and do what:
 
 What must never go wrong:
 1. A resident can never read another resident's letter.
-2. Nobody sends a letter in someone else's name, changes its words, or withdraws someone else's.
+2. Nobody sends a letter in someone else's name, changes its words, or withdraws someone else's. Not even its author can add a paragraph to it, or drop one.
 3. A paragraph is covered when it's linked to one or more responses, or is marked as needing none. It's never both.
 4. Only planners write responses and cover paragraphs.
 5. A paragraph is only linked to responses that exist, in its own plan.

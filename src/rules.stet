@@ -52,6 +52,15 @@ pub fn letters_come_in_time(before: State, after: State, tx: Tx) -> Bool {
   })
 }
 
+// A paragraph only comes with a new letter, and only goes when its letter does.
+pub fn sent_letters_stay_whole(before: State, after: State) -> Bool {
+  after.paragraphs.all_changes(before.paragraphs, (key, was, now) => match (was, now) {
+    (none, _) => not before.letters.has((key.0, key.1))
+    (_, none) => not after.letters.has((key.0, key.1))
+    else => true
+  })
+}
+
 // This looks at the plan both before and after, so the change that publishes it can't also slip a
 // letter in.
 pub fn published_work_is_fixed(before: State, after: State) -> Bool {

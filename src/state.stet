@@ -4,6 +4,7 @@ import server/members
 import server/private_rows { Private }
 import server/saved_state
 import server/store
+import ./phases
 import ./records { Letter, Paragraph, Plan, SavedResponse }
 import ./roles { Role }
 import ./rules
@@ -94,6 +95,10 @@ pub State is saved_state.Stored {
     kept_in_time = tx.keeps_rule("a letter is only taken while its plan is open", in_time)
     proved require kept_in_time
 
+    whole = rules.sent_letters_stay_whole(before, after)
+    kept_whole = tx.keeps_rule("a sent letter never gains or loses a paragraph", whole)
+    proved require kept_whole
+
     by_planner = rules.only_planners_answer(before, after, tx)
     kept_by_planner = tx.keeps_rule("only planners answer letters", by_planner)
     proved require kept_by_planner
@@ -101,6 +106,12 @@ pub State is saved_state.Stored {
     fixed = rules.published_work_is_fixed(before, after)
     kept_fixed = tx.keeps_rule("what's published never changes", fixed)
     proved require kept_fixed
+
+    // A rule that allowed too much would be proved too, so these say what the rules are for.
+    if not tx.skips_proof {
+      proved require if before.is_valid() { letters_read_as_sent(before, after) }
+      proved require if before.is_valid() { no_words_come_late(before, after, tx.now) }
+    }
   }
 
   // These are proved too, and a new release tests them on the rows that it starts with.
@@ -142,3 +153,24 @@ spec fn State.is_valid(self) -> Bool {
 }
 
 pub proof fn new_state_is_valid() { claim State {}.is_valid() }
+
+// For as long as a letter is there, it has the same author, subject, date and words.
+spec fn letters_read_as_sent(before: State, after: State) -> Bool {
+  every key: ParagraphKey {
+    if before.letters.row((key.0, key.1)) is some(sent)
+        and after.letters.row((key.0, key.1)) is some(kept) {
+      kept == sent and after.paragraphs.row(key)?.words == before.paragraphs.row(key)?.words
+    }
+  }
+}
+
+// A plan that isn't open gets no new paragraph, whether in a new letter or in an old one.
+spec fn no_words_come_late(before: State, after: State, now: Moment) -> Bool {
+  every key: ParagraphKey {
+    if before.paragraphs.row(key) is none and after.paragraphs.row(key) is not none {
+      before.plans.row(key.0) is some(plan)
+        and plan.published_at is none
+        and phases.today(now) <= plan.details.last_day
+    }
+  }
+}

@@ -93,19 +93,40 @@ test "only its author sends or withdraws a letter, and nobody rewords it" {
     == rule
 }
 
-test "a letter is only taken while its plan is open" {
-  var closed = town()
-  _ = closed.plans.update("harbor", plan => {
+fn town_after_last_day() -> State {
+  var db = town()
+  _ = db.plans.update("harbor", plan => {
     plan.details.last_day = time.Date { year: 1969, month: 12, day: 31 }
   })
 
-  expect broken_by("bram", closed, db => add_letter(edit db, "b", "bram"))
+  db
+}
+
+test "a letter is only taken while its plan is open" {
+  expect broken_by("bram", town_after_last_day(), db => add_letter(edit db, "b", "bram"))
     == "a letter is only taken while its plan is open"
+}
+
+test "not even its author can add a paragraph to a sent letter, or drop one from it" {
+  rule = "a sent letter never gains or loses a paragraph"
+  var before = each(town(), town_after_last_day())
+  second: ParagraphKey = ("harbor", "a", 1)
+  postscript = Paragraph { words: Private("anouk", Text("PS.")) }
+  expect broken_by("anouk", before, db => db.paragraphs.put(second, postscript)) == rule
+
+  before.paragraphs.put(second, postscript)
+  expect broken_by("anouk", before, db => db.paragraphs.remove(("harbor", "a", each(0, 1)))) == rule
+  expect "" == broken_by("anouk", before, db => {
+    withdraw(edit db)
+    db.paragraphs.remove(second)
+  })
 }
 
 test "a letter and its paragraphs come and go together" {
   stray = Paragraph { words: Private("bram", Text("Me too.")) }
-  expect broken_by("bram", town(), db => db.paragraphs.put(("harbor", each("a", "b"), 1), stray))
+  expect broken_by("bram", town(), db => db.paragraphs.put(("harbor", "a", 1), stray))
+    == "a sent letter never gains or loses a paragraph"
+  expect broken_by("bram", town(), db => db.paragraphs.put(("harbor", "b", 1), stray))
     == "a paragraph is part of a letter by its author"
   expect broken_by("anouk", town(), db => db.letters.remove(("harbor", "a")))
     == "a withdrawn letter leaves no paragraphs"
