@@ -6,13 +6,25 @@ pub const max_paragraphs = 100
 
 // Empty lines separate paragraphs. Other line breaks stay, as in an address or a list.
 pub fn paragraphs(text: Str) -> List<Text> {
+  // Nothing is lost, repeated or moved, apart from line breaks and the space around each line.
+  claim result.flat_map(paragraph => without_breaks(paragraph))
+    == text.lines().flat_map(line => without_breaks(unicode.trim(line)))
+
+  lines = text.lines()
   var found = List<Text>(), is_in_paragraph = false
-  for raw_line in text.lines() {
+  for at, raw_line in lines {
+    invariant found.flat_map(paragraph => without_breaks(paragraph))
+      == lines[..at].flat_map(line => without_breaks(unicode.trim(line)))
+
     line = unicode.trim(raw_line)
     if line.is_empty() {
       is_in_paragraph = false
     } else if is_in_paragraph and found.size > 0 {
-      found[found.size - 1].add("\n{line}")
+      last = found.size - 1
+      spec earlier = found[..last]
+      prove found == earlier + [found[last]]
+      found[last].add("\n{line}")
+      prove found == earlier + [found[last]]
     } else {
       found.push(line)
       is_in_paragraph = true
@@ -25,3 +37,5 @@ pub fn paragraphs(text: Str) -> List<Text> {
 pub fn fits(text: Str) -> Bool {
   text.char_count() <= max_characters and 1 <= paragraphs(text).size <= max_paragraphs
 }
+
+spec fn without_breaks(text: [u8]) -> [u8] { text.filter(byte => byte != '\n') }

@@ -49,6 +49,9 @@ pub fn unseal<T: Copy + Owned>(user: User, sealed: Private<T>) -> T {
 }
 
 pub fn own_letter_keys(db: State, user: User) -> List<LetterKey> {
+  claim every key: LetterKey { result.has(key) == (db.letters.row(key)?.owner == user.id) }
+  claim result.all_distinct(key => key)
+
   db.letters.all_with_key(it => it.author, user.id).keys()
 }
 

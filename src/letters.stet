@@ -7,6 +7,7 @@ import ./access
 import ./phases
 import ./records { Letter, Paragraph, Subject }
 import ./report { Answer }
+import ./roles { Role }
 import ./state { ParagraphKey, State }
 
 // Every paragraph holds up publishing, so one account mustn't be able to add them without end.
@@ -64,6 +65,33 @@ export mutation send(
   plan_id: Text,
   letter: NewLetter,
 ) -> Text {
+  // Each paragraph that was written is saved in its place, and begins uncovered.
+  spec written = letter_text.paragraphs(letter.body)
+  claim if succeeds {
+    every position, text in written {
+      db.paragraphs.row((plan_id, result, position))
+        == Paragraph { words: Private(tx.user_id, text), coverage: :uncovered }
+    }
+  }
+
+  claim if succeeds {
+    db.letters.row((plan_id, result))
+      == Private(tx.user_id, Letter { subject: letter.subject, sent_at: tx.now })
+  }
+
+  // A new letter doesn't take the place of an earlier one.
+  claim every key: ParagraphKey {
+    if (old db).paragraphs.row(key) is some(earlier) { db.paragraphs.row(key) == earlier }
+  }
+
+  // A server that refused every letter would lose none, so this says exactly when one is taken.
+  claim succeeds
+    == (user.role < Role.planner.rank()
+      and (old db).plans.row(plan_id) is some(plan)
+      and plan.published_at is none
+      and phases.today(tx.now) <= plan.details.last_day
+      and access.own_letter_keys(old db, user).count(key => key.0 == plan_id) < 10)
+
   access.check_is_resident(user)
   check_takes_letters(db, plan_id, tx.now)
   if access.own_letter_keys(db, user).count(key => key.0 == plan_id) >= max_letters_per_plan {
@@ -102,6 +130,19 @@ fn check_takes_letters(db: State, plan_id: Str, now: Moment) {
 
 // A letter never changes, so its id says all that the resident saw.
 export mutation withdraw(_: User, edit db: State, edit tx: Tx, plan_id: Text, letter_id: Text) {
+  claim succeeds
+    == ((old db).letters.row((plan_id, letter_id))?.owner == tx.user_id
+      and (old db).plans.row(plan_id) is some(plan)
+      and plan.published_at is none)
+
+  // It takes that letter's paragraphs, and none from its author's other letters.
+  claim if succeeds { db.letters.row((plan_id, letter_id)) is none }
+  claim every key: ParagraphKey {
+    if key.0 != plan_id or key.1 != letter_id {
+      db.paragraphs.row(key) == (old db).paragraphs.row(key)
+    }
+  }
+
   _ = access.own_letter(db, tx.user_id, plan_id, letter_id)
   access.unpublished_plan(db, plan_id)
   db.letters.remove((plan_id, letter_id))
