@@ -43,6 +43,7 @@ pub fn unseal<T: Copy + Owned>(user: User, sealed: Private<T>) -> T {
   // Residents can never read one another's letters.
   claim if succeeds and user.role == Role.resident.rank() { sealed.owner == user.id }
   claim succeeds == (sealed.owner == user.id or user.role >= Role.planner.rank())
+  claim if succeeds { identical(Private(sealed.owner, result), sealed) }
 
   reads_for = if user.role >= Role.planner.rank() { sealed.owner } else { user.id }
   sealed.read(private_rows.read_as(reads_for)) else fail calls.not_found(no_such_letter)
@@ -86,5 +87,16 @@ pub fn published_responses(db: State, plan_id: Str) -> List<(Text, SavedResponse
 }
 
 fn responses_of(db: State, plan_id: Str) -> List<(Text, SavedResponse)> {
-  db.responses.all().under(plan_id).map(row => (row.key().1, row.value()))
+  claim every (id, saved) in result { db.responses.row((plan_id, id)) == saved }
+  claim every id: Text {
+    if db.responses.row((plan_id, id)) is not none {
+      any (listed, _) in result { listed == id }
+    }
+  }
+
+  claim every j in 0..result.size {
+    every i in 0..j { result[i].0 < result[j].0 }
+  }
+
+  db.responses.all().under(plan_id).to_list().map(((key, saved)) => (key.1, saved))
 }

@@ -9,6 +9,7 @@ import ./records { Letter, Paragraph, Subject }
 import ./report { Answer }
 import ./roles { Role }
 import ./state { ParagraphKey, State }
+import ./tally
 
 // Every paragraph holds up publishing, so one account mustn't be able to add them without end.
 const max_letters_per_plan = 10
@@ -40,15 +41,68 @@ export query mine(user: User, db: State) -> List<OwnLetter> {
 }
 
 export query one(user: User, db: State, plan_id: Text, letter_id: Text) -> OpenedLetter {
+  // A letter opens for its author, and for nobody else.
+  claim if db.is_valid() {
+    succeeds
+      == (db.letters.row((plan_id, letter_id))?.owner == user.id
+        and db.plans.row(plan_id) is not none)
+  }
+
+  // It has each of its saved paragraphs, in order, with just the responses that each is linked to.
+  spec rows = db.paragraphs.all().under((plan_id, letter_id)).values()
+  claim if succeeds { result.paragraphs.size == rows.size }
+  claim if succeeds and db.is_valid() {
+    every i, shown in result.paragraphs { i < rows.size and shows(db, plan_id, rows[i], shown) }
+  }
+
+  claim if succeeds {
+    result.letter.is_answered == (db.plans.row(plan_id)?.published_at is not none)
+  }
+
   letter = describe(db, user, plan_id, letter_id)
-  published = report.if_published(db, plan_id)?.answers else []
+  published = report.published(db, plan_id)?.answers else []
   saved = db.paragraphs.all().under((plan_id, letter_id)).values()
-  paragraphs = saved.map(paragraph => OwnParagraph {
+
+  // No link is dropped for want of its answer.
+  prove if db.is_valid() and letter.is_answered {
+    every paragraph in saved {
+      paragraph.coverage is not :uncovered and every id in paragraph.coverage.links() {
+        tally.is_raised(db, id) and published.any(it => it.id == id)
+      }
+    }
+  }
+
+  OpenedLetter { letter, paragraphs: saved.map(paragraph => weave(user, paragraph, published)) }
+}
+
+fn weave(user: User, paragraph: Paragraph, published: [Answer]) -> OwnParagraph {
+  spec links = paragraph.coverage.links()
+  claim if succeeds {
+    every answer in result.answers { published.has(answer) }
+  }
+
+  claim if succeeds and every id in links { published.any(it => it.id == id) } {
+    result.answers.map(it => it.id) == links
+      and result.answers.is_empty() == (paragraph.coverage is not :linked(_))
+  }
+
+  OwnParagraph {
     text: access.unseal(user, paragraph.words),
     answers: paragraph.coverage.links().filter_map(id => published.first_where(it => it.id == id)),
-  })
+  }
+}
 
-  OpenedLetter { letter, paragraphs }
+// The page says "needs no response" of a published paragraph that has no answers, so it mustn't
+// have none for any other reason.
+spec fn shows(db: State, plan_id: Text, saved: Paragraph, shown: OwnParagraph) -> Bool {
+  Private(saved.words.owner, shown.text) == saved.words
+    and if db.plans.row(plan_id)?.published_at is none {
+      shown.answers.is_empty()
+    } else {
+      shown.answers.map(answer => answer.id) == saved.coverage.links()
+        and shown.answers.is_empty() == (saved.coverage is :needs_none)
+        and every answer in shown.answers { report.is_true_to(db, plan_id, answer) }
+    }
 }
 
 fn describe(db: State, user: User, plan_id: Str, id: Str) -> OwnLetter {

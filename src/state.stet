@@ -142,7 +142,7 @@ pub State is saved_state.Stored {
 
 // At all times, each paragraph is in a letter by its author, is only linked to responses in its own
 // plan, and is covered if that plan has been published.
-spec fn State.is_valid(self) -> Bool {
+pub spec fn State.is_valid(self) -> Bool {
   every key: ParagraphKey {
     if @paragraphs.row(key) is some(paragraph) {
       @letters.row((key.0, key.1))?.owner == paragraph.words.owner

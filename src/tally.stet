@@ -13,8 +13,16 @@ pub fn residents_who_raised(db: State, response_id: Text) -> Set<Text> {
     }
   }
 
+  claim (result.size > 0) == is_raised(db, response_id)
+
   linked = db.paragraphs.all_with_key(it => it.linked_to, response_id).values()
   Set.of(linked.map(paragraph => paragraph.words.owner))
+}
+
+pub spec fn is_raised(db: State, response_id: Text) -> Bool {
+  any key: ParagraphKey {
+    db.paragraphs.row(key)?.coverage is some(:linked(ids)) and ids.has(response_id)
+  }
 }
 
 pub fn residents_who_wrote(db: State, plan_id: Str) -> Set<Text> {
