@@ -67,7 +67,7 @@ export query one(user: User, db: State, plan_id: Text, letter_id: Text) -> Opene
   prove if db.is_valid() and letter.is_answered {
     every paragraph in saved {
       paragraph.coverage is not :uncovered and every id in paragraph.coverage.links() {
-        tally.is_raised(db, id) and published.any(it => it.id == id)
+        tally.is_raised(db, plan_id, id) and published.any(it => it.id == id)
       }
     }
   }

@@ -18,7 +18,7 @@ export query published(db: State, plan_id: Text) -> Report? by anyone {
   claim if succeeds and result is some(shown) {
     shown.answers.all_distinct(it => it.id) and every id: Text {
       shown.answers.any(it => it.id == id)
-        == (db.responses.row((plan_id, id)) is not none and tally.is_raised(db, id))
+        == (db.responses.row((plan_id, id)) is not none and tally.is_raised(db, plan_id, id))
     }
   }
 
@@ -35,16 +35,16 @@ pub fn compile(db: State, plan_id: Str, responses: [(Text, SavedResponse)]) -> R
   }
 
   claim every answer in result.answers {
-    answer.residents == tally.residents_who_raised(db, answer.id).size
+    answer.residents == tally.residents_who_raised(db, plan_id, answer.id).size
   }
 
   // It has each response that somebody raised, as it was written, and no others.
   claim every (id, _) in responses {
-    if tally.is_raised(db, id) { result.answers.any(it => it.id == id) }
+    if tally.is_raised(db, plan_id, id) { result.answers.any(it => it.id == id) }
   }
 
   claim every answer in result.answers {
-    tally.is_raised(db, answer.id)
+    tally.is_raised(db, plan_id, answer.id)
       and any (id, saved) in responses { answer.id == id and answer.response == saved.response }
   }
 
@@ -54,7 +54,7 @@ pub fn compile(db: State, plan_id: Str, responses: [(Text, SavedResponse)]) -> R
     id,
     number: 0,
     response: saved.response,
-    residents: tally.residents_who_raised(db, id).size,
+    residents: tally.residents_who_raised(db, plan_id, id).size,
   })
 
   Report { totals: tally.totals(db, plan_id), answers: ranked(answers) }
@@ -81,5 +81,5 @@ spec fn is_ranked(answers: [Answer]) -> Bool {
 // Whether an answer has the saved response, and the right count.
 pub spec fn is_true_to(db: State, plan_id: Str, answer: Answer) -> Bool {
   db.responses.row((plan_id, answer.id))?.response == answer.response
-    and answer.residents == tally.residents_who_raised(db, answer.id).size
+    and answer.residents == tally.residents_who_raised(db, plan_id, answer.id).size
 }

@@ -12,19 +12,19 @@ pub data ListedResponse { key id: Text, response: Response, editor: Text, reside
 
 // Gives the oldest first.
 export query list(staff: Staff, db: State, plan_id: Text) -> List<ListedResponse> {
-  access.draft_responses(db, staff, plan_id).map(((id, saved)) => listed(db, id, saved))
+  access.draft_responses(db, staff, plan_id).map(((id, saved)) => listed(db, plan_id, id, saved))
 }
 
 export query one(staff: Staff, db: State, plan_id: Text, response_id: Text) -> ListedResponse {
-  listed(db, response_id, access.draft_response(db, staff, plan_id, response_id))
+  listed(db, plan_id, response_id, access.draft_response(db, staff, plan_id, response_id))
 }
 
-fn listed(db: State, id: Str, saved: SavedResponse) -> ListedResponse {
+fn listed(db: State, plan_id: Str, id: Str, saved: SavedResponse) -> ListedResponse {
   ListedResponse {
     id,
     response: saved.response,
     editor: account.name_of(db, saved.editor_id),
-    residents: tally.residents_who_raised(db, id).size,
+    residents: tally.residents_who_raised(db, plan_id, id).size,
   }
 }
 

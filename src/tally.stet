@@ -1,32 +1,44 @@
 // The figures that the screens show. They're worked out from the paragraphs each time, so they
 // can't fall behind.
-import ./state { ParagraphKey, State }
+import ./state { LetterKey, ParagraphKey, State }
 
 // A resident who raises a point several times is in this set once.
-pub fn residents_who_raised(db: State, response_id: Text) -> Set<Text> {
+pub fn residents_who_raised(db: State, plan_id: Str, response_id: Text) -> Set<Text> {
   claim every resident: Text {
     result.has(resident) == any key: ParagraphKey {
-      db.paragraphs.row(key) is some(paragraph)
+      key.0 == plan_id
+        and db.paragraphs.row(key) is some(paragraph)
         and paragraph.words.owner == resident
         and paragraph.coverage is :linked(ids)
         and ids.has(response_id)
     }
   }
 
-  claim (result.size > 0) == is_raised(db, response_id)
+  claim (result.size > 0) == is_raised(db, plan_id, response_id)
 
-  linked = db.paragraphs.all_with_key(it => it.linked_to, response_id).values()
-  Set.of(linked.map(paragraph => paragraph.words.owner))
+  linked = db.paragraphs.all_with_key(it => it.linked_to, response_id).to_list()
+  Set.of(linked.filter_map(((key, paragraph)) => if key.0 == plan_id {
+    paragraph.words.owner
+  } else {
+    none
+  }))
 }
 
-pub spec fn is_raised(db: State, response_id: Text) -> Bool {
+pub spec fn is_raised(db: State, plan_id: Str, response_id: Text) -> Bool {
   any key: ParagraphKey {
-    db.paragraphs.row(key)?.coverage is some(:linked(ids)) and ids.has(response_id)
+    key.0 == plan_id
+      and db.paragraphs.row(key)?.coverage is some(:linked(ids))
+      and ids.has(response_id)
   }
 }
 
 pub fn residents_who_wrote(db: State, plan_id: Str) -> Set<Text> {
-  Set.of(db.letters.all().under(plan_id).map(row => row.value().owner))
+  claim every resident: Text {
+    result.has(resident)
+      == any key: LetterKey { key.0 == plan_id and db.letters.row(key)?.owner == resident }
+  }
+
+  Set.of(db.letters.all().under(plan_id).values().map(letter => letter.owner))
 }
 
 pub data Totals { residents: Size, letters: Size, paragraphs: Size, uncovered: Size }
