@@ -50,14 +50,17 @@ pub fn compile(db: State, plan_id: Str, responses: [(Text, SavedResponse)]) -> R
 
   claim result.answers.all_distinct(it => it.id) and is_ranked(result.answers)
 
-  answers = responses.map(((id, saved)) => Answer {
+  Report { totals: tally.totals(db, plan_id), answers: ranked(counted(db, plan_id, responses)) }
+}
+
+// Gives each response its count, but no number yet.
+pub fn counted(db: State, plan_id: Str, responses: [(Text, SavedResponse)]) -> List<Answer> {
+  responses.map(((id, saved)) => Answer {
     id,
     number: 0,
     response: saved.response,
     residents: tally.residents_who_raised(db, plan_id, id).size,
   })
-
-  Report { totals: tally.totals(db, plan_id), answers: ranked(answers) }
 }
 
 // Numbers the points that somebody raised, and leaves out the rest.
