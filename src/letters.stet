@@ -49,10 +49,10 @@ export query one(user: User, db: State, plan_id: Text, letter_id: Text) -> Opene
   }
 
   // It has each of its saved paragraphs, in order, with just the responses that each is linked to.
-  spec rows = db.paragraphs.all().under((plan_id, letter_id)).values()
+  spec rows = db.paragraphs.all().under((plan_id, letter_id)).to_list()
   claim if succeeds { result.paragraphs.size == rows.size }
   claim if succeeds and db.is_valid() {
-    every i, shown in result.paragraphs { i < rows.size and shows(db, plan_id, rows[i], shown) }
+    every i, shown in result.paragraphs { i < rows.size and shows(db, plan_id, rows[i].1, shown) }
   }
 
   claim if succeeds {
@@ -61,18 +61,19 @@ export query one(user: User, db: State, plan_id: Text, letter_id: Text) -> Opene
 
   letter = describe(db, user, plan_id, letter_id)
   published = report.published(db, plan_id)?.answers else []
-  saved = db.paragraphs.all().under((plan_id, letter_id)).values()
+  saved = db.paragraphs.all().under((plan_id, letter_id)).to_list()
 
   // No link is dropped for want of its answer.
   prove if db.is_valid() and letter.is_answered {
-    every paragraph in saved {
+    every (_, paragraph) in saved {
       paragraph.coverage is not :uncovered and every id in paragraph.coverage.links() {
         tally.is_raised(db, plan_id, id) and published.any(it => it.id == id)
       }
     }
   }
 
-  OpenedLetter { letter, paragraphs: saved.map(paragraph => weave(user, paragraph, published)) }
+  paragraphs = saved.map(((_, paragraph)) => weave(user, paragraph, published))
+  OpenedLetter { letter, paragraphs }
 }
 
 fn weave(user: User, paragraph: Paragraph, published: [Answer]) -> OwnParagraph {

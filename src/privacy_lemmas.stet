@@ -74,3 +74,34 @@ fn same_size<K: Copy + Owned + Equal>(in_a: [K], in_b: [K]) {
   proof pigeonhole(in_a, key => key, in_b)
   proof pigeonhole(in_b, key => key, in_a)
 }
+
+fn same_own_keys(a: State, b: State, user: User) {
+  proved require look_alike_to_resident(a, b, user.id)
+  claim identical(access.own_letter_keys(a, user), access.own_letter_keys(b, user))
+
+  in_a = access.own_letter_keys(a, user)
+  in_b = access.own_letter_keys(b, user)
+  proof same_members_sorted(in_a, in_b, (x, y) => x < y)
+}
+
+fn same_own_paragraphs(a: State, b: State, user: User, plan_id: Text, id: Text) {
+  proved require look_alike_to_resident(a, b, user.id) and a.is_valid() and b.is_valid()
+  proved require a.letters.row((plan_id, id))?.owner == user.id
+  spec in_a = a.paragraphs.all().under((plan_id, id)).to_list()
+  spec in_b = b.paragraphs.all().under((plan_id, id)).to_list()
+  claim in_a.size == in_b.size and every i in 0..in_a.size {
+    identical(in_a[i].1.words, in_b[i].1.words)
+      and (a.plans.row(plan_id)?.published_at is none or in_a[i].1.coverage == in_b[i].1.coverage)
+  }
+
+  rows_a = a.paragraphs.all().under((plan_id, id)).to_list()
+  rows_b = b.paragraphs.all().under((plan_id, id)).to_list()
+  proof same_members_sorted(rows_a.map(row => row.0), rows_b.map(row => row.0), (x, y) => x < y)
+  prove rows_a.size == rows_b.size and every i in 0..rows_a.size { rows_a[i].0 == rows_b[i].0 }
+  prove every (key, row) in rows_a {
+    key.0 == plan_id and key.1 == id and identical(a.paragraphs.row(key), some(row))
+  }
+
+  prove every (key, row) in rows_b { identical(b.paragraphs.row(key), some(row)) }
+  prove every (_, row) in rows_a { row.words.owner == user.id }
+}
