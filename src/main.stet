@@ -13,6 +13,8 @@ import server/http
 import server/private_rows
 import server/saved_state
 import ./access
+import ./desk
+import ./letters
 import ./people
 import ./privacy  // so that its proofs are checked
 import ./routes
@@ -20,6 +22,18 @@ import ./state { database }
 
 // Only access.unseal can look inside a saved letter.
 claim never uses private_rows.read_as except [access.unseal]
+claim never uses private_rows.Private.read_for_index
+
+// It's only reached through these queries. privacy.stet covers the first two, and the rest take
+// `Staff`. Before you list another, make sure that one of those is true of it.
+claim never uses access.unseal except [
+  letters.mine,
+  letters.one,
+  desk.letters,
+  desk.letter,
+  desk.uncovered,
+  desk.linked_to,
+]
 
 fn main() {
   system.private_file_modes()  // so that this machine's other users can't read what it saves
