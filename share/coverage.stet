@@ -15,6 +15,8 @@ pub fn Coverage.with_link(self, id: Text) -> Coverage {
     result.links().has(other) == (other == id or @links().has(other))
   }
 
+  claim if @links().all_distinct(it => it) { result.links().all_distinct(it => it) }
+
   var ids = @links()
   if not ids.has(id) { ids.push(id) }
   :linked(ids)

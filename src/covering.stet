@@ -5,11 +5,17 @@ import ../share/coverage { Coverage }
 import ./access
 import ./records { Response }
 import ./responses
-import ./state { State }
+import ./state { ParagraphKey, State }
 
 pub data ParagraphId { plan_id: Text, letter_id: Text, position: Int }
 
 export mutation link(staff: Staff, edit db: State, at: ParagraphId, response_id: Text) {
+  claim succeeds
+    == (can_cover(old db, at) and (old db).responses.row((at.plan_id, response_id)) is not none)
+  claim if succeeds {
+    changes_only(old db, db, at, was => was.with_link(response_id))
+  }
+
   access.draft_response(db, staff, at.plan_id, response_id)
   cover(edit db, staff, at, current => current.with_link(response_id))
 }
@@ -21,17 +27,43 @@ export mutation link_to_new(
   at: ParagraphId,
   response: Response,
 ) {
+  claim if succeeds {
+    any id: Text {
+      (old db).responses.row((at.plan_id, id)) is none
+        and db.responses.row((at.plan_id, id))?.response == response
+        and changes_only(old db, db, at, was => was.with_link(id))
+    }
+  }
+
   response_id = responses.create(staff, edit db, edit tx, at.plan_id, response)
   cover(edit db, staff, at, current => current.with_link(response_id))
 }
 
 export mutation unlink(staff: Staff, edit db: State, at: ParagraphId, response_id: Text) {
+  claim succeeds == can_cover(old db, at)
+  claim if succeeds {
+    changes_only(old db, db, at, was => was.without_link(response_id))
+  }
+
   cover(edit db, staff, at, current => current.without_link(response_id))
 }
 
 // The page only offers this for a paragraph with no links, so any that it has now are a
 // colleague's.
 export mutation set_needs_none(staff: Staff, edit db: State, at: ParagraphId, needs_none: Bool) {
+  spec is_linked =
+    (old db).paragraphs.row((at.plan_id, at.letter_id, at.position))?.coverage is some(:linked(_))
+  claim succeeds == (can_cover(old db, at) and not (needs_none and is_linked))
+  claim if succeeds {
+    changes_only(old db, db, at, was => if is_linked {
+      was
+    } else if needs_none {
+      :needs_none
+    } else {
+      :uncovered
+    })
+  }
+
   cover(edit db, staff, at, current => match current {
     :linked(_) if needs_none =>
       fail calls.invalid("Someone has just linked a response to that paragraph.")
@@ -51,4 +83,25 @@ fn cover(
   var paragraph = access.any_paragraph(db, staff, key)
   paragraph.coverage = change(paragraph.coverage)
   db.paragraphs.put(key, paragraph)
+}
+
+spec fn can_cover(db: State, at: ParagraphId) -> Bool {
+  db.plans.row(at.plan_id) is some(plan)
+    and plan.published_at is none
+    and db.paragraphs.row((at.plan_id, at.letter_id, at.position)) is not none
+}
+
+// Whether that paragraph's coverage has had this change, and every other's is as it was.
+spec fn changes_only(
+  before: State,
+  after: State,
+  at: ParagraphId,
+  change: fn(Coverage) -> Coverage,
+) -> Bool {
+  every key: ParagraphKey {
+    if before.paragraphs.row(key)?.coverage is some(was) {
+      after.paragraphs.row(key)?.coverage
+        == if key == (at.plan_id, at.letter_id, at.position) { change(was) } else { was }
+    }
+  }
 }

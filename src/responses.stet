@@ -2,10 +2,11 @@
 import calls { Edit, Seen }
 import unicode
 import server/backend { Staff, Tx }
+import ../share/coverage { Coverage }
 import ./access
 import ./account
 import ./records { Response, SavedResponse }
-import ./state { State }
+import ./state { ParagraphKey, State }
 import ./tally
 
 pub data ListedResponse { key id: Text, response: Response, editor: Text, residents: Size }
@@ -84,12 +85,28 @@ export mutation merge(
   kept_id: Text,
   kept_seen: Seen<Response>,
 ) {
+  // No paragraph loses its answer, or gets one to a point that it didn't raise.
+  claim if succeeds {
+    every key: ParagraphKey {
+      if (old db).paragraphs.row(key)?.coverage is some(was) {
+        db.paragraphs.row(key)?.coverage is some(now) and is_merged(was, now, response_id, kept_id)
+      }
+    }
+  }
+
   access.unpublished_plan(db, plan_id)
   if response_id == kept_id { fail calls.invalid("Choose a different response to keep.") }
   seen.check_unchanged(access.draft_response(db, staff, plan_id, response_id).response)
   kept_seen.check_unchanged(access.draft_response(db, staff, plan_id, kept_id).response)
 
   for key in db.paragraphs.all_with_key(it => it.linked_to, response_id).keys() {
+    invariant every other: ParagraphKey {
+      if (old db).paragraphs.row(other)?.coverage is some(was) {
+        db.paragraphs.row(other)?.coverage is some(now)
+          and (now == was or is_merged(was, now, response_id, kept_id))
+      }
+    }
+
     if key.0 != plan_id { panic("a response is linked from another plan") }
     var paragraph = access.any_paragraph(db, staff, key)
     paragraph.coverage = paragraph.coverage.with_link(kept_id).without_link(response_id)
@@ -97,6 +114,13 @@ export mutation merge(
   }
 
   remove_unlinked(edit db, plan_id, response_id)
+}
+
+spec fn is_merged(was: Coverage, now: Coverage, gone_id: Text, kept_id: Text) -> Bool {
+  if not was.links().has(gone_id) { return now == was }
+  every id: Text {
+    now.links().has(id) == (id == kept_id or (id != gone_id and was.links().has(id)))
+  }
 }
 
 fn remove_unlinked(edit db: State, plan_id: Str, id: Str) {
