@@ -6,6 +6,7 @@ import ./access
 import ./answer_mail
 import ./records { Plan }
 import ./report { Report }
+import ./roles { Role }
 import ./state { ParagraphKey, State }
 import ./tally { Totals }
 
@@ -18,6 +19,8 @@ pub data AnswerEdition { id: Text, revision: Int, residents: Size }
 pub data Preview { report: Report, edition: Edition, unlinked: Int }
 
 export query preview(staff: Staff, db: State, plan_id: Text) -> Preview {
+  claim succeeds == (db.plans.row(plan_id) is not none)
+
   preview_of(db, staff, plan_id)
 }
 
@@ -29,6 +32,20 @@ export mutation publish(
   plan_id: Text,
   seen: Seen<Edition>,
 ) {
+  // The rules would hold if publishing were always refused, so this says exactly when it's done.
+  claim succeeds
+    == (staff.role >= Role.lead.rank()
+      and (old db).plans.row(plan_id) is some(saved)
+      and saved.published_at is none
+      and is_all_covered(old db, plan_id)
+      and preview(staff, old db, plan_id) returns shown
+      and shown.edition == seen.value)
+
+  claim if succeeds {
+    (old db).plans.row(plan_id) is some(saved)
+      and db.plans.row(plan_id) == Plan { details: saved.details, published_at: tx.now }
+  }
+
   access.check_is_lead(staff)
   plan = access.unpublished_plan(db, plan_id)
   check_all_covered(db, plan_id)
@@ -40,11 +57,14 @@ export mutation publish(
   answer_mail.notify(edit tx, plan_id, tally.residents_who_wrote(db, plan_id))
 }
 
-fn check_all_covered(db: State, plan_id: Text) {
-  // The rules would hold if publishing were always refused, so this says exactly when it passes.
-  claim succeeds == every key: ParagraphKey {
+spec fn is_all_covered(db: State, plan_id: Text) -> Bool {
+  every key: ParagraphKey {
     if key.0 == plan_id { db.paragraphs.row(key)?.coverage != :uncovered }
   }
+}
+
+fn check_all_covered(db: State, plan_id: Text) {
+  claim succeeds == is_all_covered(db, plan_id)
 
   uncovered = db.paragraphs.count_by(it => it.uncovered_in, plan_id)
   if uncovered > 0 {

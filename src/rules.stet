@@ -83,6 +83,14 @@ fn stays_unpublished(before: State, after: State, plan_id: Str) -> Bool {
   before.plans.get(plan_id)?.published_at is none and after.plans.get(plan_id)?.published_at is none
 }
 
+// Publishing goes by revisions to tell whether the lead has seen the latest words.
+pub fn edits_raise_revisions(before: State, after: State) -> Bool {
+  after.responses.all_changes(before.responses, (_, was, now) => match (was, now) {
+    (some(earlier), some(edited)) => edited.revision > earlier.revision
+    else => true
+  })
+}
+
 // ## How rows agree with one another
 
 pub fn published_plans_are_covered(before: State, after: State) -> Bool {

@@ -107,6 +107,10 @@ pub State is saved_state.Stored {
     kept_fixed = tx.keeps_rule("what's published never changes", fixed)
     proved require kept_fixed
 
+    revised = rules.edits_raise_revisions(before, after)
+    kept_revised = tx.keeps_rule("each edit of a response raises its revision", revised)
+    proved require kept_revised
+
     // A rule that allowed too much would be proved too, so these say what the rules are for.
     if not tx.skips_proof {
       proved require if before.is_valid() { letters_read_as_sent(before, after) }

@@ -146,6 +146,14 @@ test "only planners answer letters" {
   })
 }
 
+test "each edit of a response raises its revision" {
+  rule = "each edit of a response raises its revision"
+  revision = each(0, 1, 2)
+  edited = SavedResponse { ..tower, response: Response { ..tower.response, text: "No." }, revision }
+  expect broken_by("planner", town(), db => db.responses.put(("harbor", "tower"), edited))
+    == if revision == 2 { "" } else { rule }
+}
+
 test "a link never leads nowhere" {
   var before = answered_town()
   before.responses.insert(("mill", "sails"), tower)
