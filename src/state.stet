@@ -79,7 +79,8 @@ pub State is saved_state.Stored {
     State { names: _, plans: _, letters: _, paragraphs: _, responses: _ } = after
 
     own_names = rules.names_are_own(before, after, tx)
-    tx.guard_rule("only planners can set someone else's name", own_names)
+    kept_own_names = tx.keeps_rule("only planners can set someone else's name", own_names)
+    proved require kept_own_names
 
     by_lead = rules.only_leads_change_plans(before, after, tx)
     kept_by_lead = tx.keeps_rule("only a lead opens, edits or publishes a plan", by_lead)
