@@ -7,7 +7,7 @@ import ./account { joined, signed_in }
 import ./covering
 import ./letters
 import ./main { play }
-import ./people { invited }
+import ./people { invited, open_invitation }
 import ./plans
 import ./records { PlanDetails }
 import ./responses
@@ -69,6 +69,10 @@ fn set_up_users(name: Str) -> Customer {
   with_link = PlanDetails { ..harbor, documents: "https://plans.example/harbor" }
   _ = admin.send(Server.plans.update(plan, Edit.of(harbor, with_link)))
   admin.send(publishing_call(admin, finished))
+
+  // One invitation is left open, so that the search has one to withdraw.
+  admin.send(Server.people.set_role(open_invitation("new-{name}").id, :planner))
+  planner.send(Server.people.withdraw(open_invitation("mistake-{name}").id))
   Customer {
     people: [user],
     staff: [copy admin, copy planner],  // They may see every user's data.

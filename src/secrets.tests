@@ -16,11 +16,13 @@ import ./town { Town, covered_town, publishing_call, sending, tower, write }
 with scenarios
 
 // two_worlds can't try every pair of ids, so this makes the calls that come closest to a secret.
-fn pry(outsider: TestClient, plan: Str, letter_id: Str, response_id: Str) {
-  _ = outsider.post_call(Server.letters.one(plan, letter_id))
-  _ = outsider.post_call(Server.desk.letter(plan, letter_id))
-  _ = outsider.post_call(Server.desk.linked_to(plan, response_id))
-  _ = outsider.post_call(Server.responses.one(plan, response_id))
+fn pry(resident: TestClient, plan: Str, letter_id: Str, response_id: Str) {
+  for outsider in [resident, anonymous()] {
+    _ = outsider.post_call(Server.letters.one(plan, letter_id))
+    _ = outsider.post_call(Server.desk.letter(plan, letter_id))
+    _ = outsider.post_call(Server.desk.linked_to(plan, response_id))
+    _ = outsider.post_call(Server.responses.one(plan, response_id))
+  }
 }
 
 test "a neighbor can't tell what's in a letter" {
