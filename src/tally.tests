@@ -1,17 +1,22 @@
-// Plays random steps against the real server, and compares its figures with a plain list's.
+// Plays random steps against the real server, and compares its figures and answered letters with a
+// plain list's.
 import calls { Seen }
-import server/scenarios { TestClient }
+import server/scenarios { TestClient, anonymous }
 import ./account { joined }
 import ./covering { ParagraphId }
 import ./letters
 import ./main { play }
 import ./publishing
+import ./report
 import ./town { add_response, lead, open_plan, parking, publishing_call, tower, write }
+import ./responses
+
+const points = [tower, parking]
 
 type Which = Int where 0 <= it <= 1
 
 // `paragraph` picks from those that exist at the time.
-type Step = send(resident: Which) | change(paragraph: u8, action: Action)
+type Step = send(resident: Which) | change(paragraph: u8, action: Action) | merge(gone: Which)
 
 type Action = link(Which) | unlink(Which) | mark | withdraw
 
@@ -64,6 +69,25 @@ fn Model.change(edit self, index: Int, action: Action) {
   }
 }
 
+// The merged response is written afresh, so that there are always two.
+fn Model.merge(edit self, gone: Int) {
+  kept = 1 - gone
+  @lotte.send(
+    Server.responses.merge(
+      @plan,
+      @response_ids[gone],
+      Seen.of(points[gone]),
+      @response_ids[kept],
+      Seen.of(points[kept]),
+    )
+  )
+  @response_ids[gone] = add_response(@lotte, @plan, points[gone])
+  for edit paragraph in @paragraphs {
+    paragraph.is_linked[kept] = paragraph.is_linked.has(true)
+    paragraph.is_linked[gone] = false
+  }
+}
+
 fn Model.uncovered(self) -> Int {
   @paragraphs.count(it => not it.is_marked and not it.is_linked.has(true))
 }
@@ -80,17 +104,30 @@ fn Model.check_figures(self) {
   }
 }
 
-test "the figures, and whether publishing is refused, agree with a plain list" (steps: List<Step>)
+fn Model.check_letters(self, is_published: Bool) {
+  for ModelParagraph { at, resident, is_linked, .. } in @paragraphs {
+    opened = @residents[resident].send(Server.letters.one(@plan, at.letter_id))
+    expect opened.paragraphs.map(it => it.text) == ["One.", "Two."]
+    answers = opened.paragraphs[at.position].answers
+    for which, point in points {
+      times = if is_published and is_linked[which] { 1 } else { 0 }
+      expect answers.count(it => it.response == point) == times
+    }
+  }
+}
+
+test "the figures, publishing and the answered letters agree with a plain list" (steps: List<Step>)
     with scenarios {
   set_time_limit(5m)
   play(() => {
     lotte = lead()
     plan = open_plan(lotte)
-    response_ids = [tower, parking].map(response => add_response(lotte, plan, response))
+    response_ids = points.map(response => add_response(lotte, plan, response))
     var model = Model { lotte, residents: [joined("anouk"), joined("bram")], plan, response_ids }
     for step in steps {
       match step {
         :send(resident) => model.send(resident)
+        :merge(gone) => model.merge(gone)
         :change(_, _) if model.paragraphs.is_empty() => continue
         :change(pick, action) => model.change(Int(pick) % model.paragraphs.size, action)
       }
@@ -98,7 +135,17 @@ test "the figures, and whether publishing is refused, agree with a plain list" (
       model.check_figures()
     }
 
+    model.check_letters(is_published: false)
     is_refused = model.lotte.send(publishing_call(model.lotte, model.plan)) fails _
     expect is_refused == (model.uncovered() > 0)
+    if is_refused {
+      for index in 0..model.paragraphs.size { model.change(index, :mark) }
+      model.lotte.send(publishing_call(model.lotte, model.plan))
+    }
+
+    model.check_figures()
+    model.check_letters(is_published: true)
+    expect anonymous().send(Server.report.published(model.plan))
+      == model.lotte.send(Server.publishing.preview(model.plan)).report
   })
 }
