@@ -58,6 +58,24 @@ test "a response can't be deleted while it's linked, or linked once it's deleted
   })
 }
 
+test "when linking races with deleting the response, exactly one of them gets through" {
+  play(() => {
+    (lotte, piet) = (lead(), planner("piet"))
+    plan = open_plan(lotte)
+    (at, id) = (write(joined("anouk"), plan, ["Too tall."])[0], add_response(lotte, plan, tower))
+    simulate(only: [], () => {
+      (linked, deleted) = tasks.all(
+        () => lotte.post_call(Server.covering.link(at, id)),
+        () => piet.post_call(Server.responses.delete(plan, id, Seen.of(tower))),
+      )
+      left = lotte.send(Server.responses.list(plan)).map(it => it.id)
+      expect coverage_of(lotte, at).links() == left
+      expect (linked.status(), deleted.status())
+        == if left.is_empty() { (404, 200) } else { (200, 400) }
+    })
+  })
+}
+
 test "a link takes a planner, a response from the same plan, and a letter that's still there" {
   play(() => {
     (lotte, anouk) = (lead(), joined("anouk"))

@@ -3,7 +3,7 @@ import tasks
 import test_tabs { css }
 import server/scenarios { TestClient, power_loss, start, wait }
 import ./account { joined }
-import ./covering
+import ./covering { ParagraphId }
 import ./letters
 import ./main { play }
 import ./plans
@@ -59,6 +59,38 @@ test "when a letter races with publishing, exactly one of them gets through" {
 
     is_letter_in = anouk.send(Server.letters.mine()).size == 3
     expect is_published(lotte, plan) != is_letter_in
+  })
+}
+
+test "when unlinking races with publishing, exactly one of them gets through" {
+  play(() => {
+    Town { lotte, anouk, plan, tower_id, first_letter, .. } = covered_town()
+    (call, piet, at) = (publishing_call(lotte, plan), planner("piet"), first_letter[2])
+    simulate(only: [], () => {
+      (published, unlinked) = tasks.all(
+        () => lotte.post_call(call),
+        () => piet.post_call(Server.covering.unlink(at, tower_id)),
+      )
+      answers = anouk.send(Server.letters.one(plan, at.letter_id)).paragraphs[2].answers
+      expect (published.status(), unlinked.status(), answers.size)
+        == if is_published(lotte, plan) { (200, 400, 1) } else { (400, 200, 0) }
+    })
+  })
+}
+
+test "publishing is stopped if a count has changed since the lead's last look" {
+  play(() => {
+    Town { lotte, bram, plan, parking_id, .. } = covered_town()
+    call = publishing_call(lotte, plan)
+    at = ParagraphId {
+      plan_id: plan,
+      letter_id: bram.send(Server.letters.mine())[0].id,
+      position: 0,
+    }
+
+    lotte.send(Server.covering.link(at, parking_id))
+    expect lotte.send(call) fails e and e.code == "changed_elsewhere"
+    expect not is_published(lotte, plan)
   })
 }
 
