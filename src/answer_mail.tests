@@ -1,6 +1,9 @@
 import server/scenarios { becomes_true, checkpoint, kill, last_as_reply, set_peer, start, wait }
-import ./account { joined }
+import ./account { joined, signed_in }
+import ./covering
+import ./letters
 import ./main { play }
+import ./people { invited }
 import ./town { Town, covered_town, open_plan, publishing_call, write }
 
 with scenarios
@@ -16,6 +19,28 @@ test "each resident who wrote gets one mail, however many letters they sent" {
     expect since.outgoing_calls("MAIL").size == 2 and to_anouk.size == 1
     expect since.outgoing_calls("MAIL bram@example.com").size == 1
     expect last_as_reply(to_anouk).contains("https://app.example/letters")
+  })
+}
+
+test "a disabled resident gets no mail, but their letter has to be covered, and counts" {
+  play(() => {
+    Town { lotte, plan, tower_id, .. } = covered_town()
+    (cas, cas_id) = invited("cas")
+    at = write(cas, plan, ["Too tall."])[0]
+    lotte.send(Server.people.set_disabled(cas_id, true))
+    expect lotte.send(publishing_call(lotte, plan)) fails e
+      and e.message.contains("1 paragraph is uncovered")
+
+    lotte.send(Server.covering.link(at, tower_id))
+    since = checkpoint()
+    lotte.send(publishing_call(lotte, plan))
+    wait(1m)
+    expect since.outgoing_calls("MAIL").size == 2
+      and since.outgoing_calls("MAIL cas@example.com").is_empty()
+
+    lotte.send(Server.people.set_disabled(cas_id, false))
+    opened = signed_in("cas").send(Server.letters.one(plan, at.letter_id))
+    expect opened.paragraphs[0].answers.map(it => it.residents) == [3]
   })
 }
 

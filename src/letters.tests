@@ -1,7 +1,9 @@
 import test_tabs { BrowserTab, TabStorageArea, css, open_tab }
 import server/scenarios { anonymous, day, kill, move_clock, start, wait }
-import ./account { join_by_form, joined }
+import ./account { join_by_form, joined, sign_in_by_form }
+import ./desk
 import ./main { play }
+import ./people { invited }
 import ./town { Town, covered_town, lead, open_plan, publishing_call, sending }
 
 with scenarios
@@ -59,6 +61,46 @@ test "a resident may send ten letters about each plan" {
       and e.message.contains("You've sent 10 letters")
     _ = anouk.send(sending(open_plan(lotte), ["No."]))
     _ = joined("bram").send(sending(plan, ["No."]))
+  })
+}
+
+test "a letter can be withdrawn after the last day, and planners then no longer see it" {
+  play(() => {
+    Town { lotte, anouk, plan, first_letter, .. } = covered_town()
+    move_clock(day * 2)
+    id = first_letter[0].letter_id
+    anouk.send(Server.letters.withdraw(plan, id))
+    expect lotte.send(Server.desk.letters(plan)).map(it => it.heading.subject)
+      == ["Second", "The church"]
+    expect lotte.send(Server.desk.letter(plan, id)) fails e and e.kind is :not_found
+  })
+}
+
+test "a resident who is made a planner keeps their letters, but can't send more" {
+  play(() => {
+    (lotte, (anouk, anouk_id)) = (lead(), invited("anouk"))
+    plan = open_plan(lotte)
+    id = anouk.send(sending(plan, ["Too tall."]))
+    lotte.send(Server.people.set_role(anouk_id, :planner))
+    expect anouk.send(Server.letters.one(plan, id)).paragraphs[0].text == "Too tall."
+    expect anouk.send(sending(plan, ["And ugly."])) fails e and e.kind is :forbidden
+  })
+}
+
+// A letter with no paragraphs would count as one, with nothing to hold up publishing.
+test "the server refuses an empty or overlong letter that didn't come through the form" {
+  play(() => {
+    (plan, anouk) = (open_plan(lead()), joined("anouk"))
+    (body, status) = each(
+      (Text("No."), 200),
+      (Text(` \n\u00a0`), 400),
+      (`No.\n\n`.repeat(101), 400),
+      ("x".repeat(50_001), 400),
+    )
+    request = `{"plan_id":"PLAN","letter":{"subject":"No","body":"BODY"}}`
+    reply = anouk.post("/_calls/letters/send", request.replace("PLAN", plan).replace("BODY", body))
+    expect reply.status() == status
+    expect anouk.send(Server.letters.mine()).is_empty() == (status == 400)
   })
 }
 
@@ -173,6 +215,36 @@ test "signing out leaves no unsent letter on the device" with test_tabs {
     tab.set_allowed(:dialogs, true)
     tab.click("Sign out")
     expect tab.is_visible("Sign in or join") and not is_on_device(tab, "Too tall.")
+  })
+}
+
+type AfterExpiry = reload | go_on_as_visitor | sign_in(name: Text)
+
+test "once a session has expired, an unsent letter is erased unless its author signs in again"
+    with test_tabs {
+  play(() => {
+    tab = joined("anouk").open_tab("/plans/{open_plan(lead())}/write")
+    move_clock(day * 29)
+    tab.type("Your letter", "Too tall.")
+    wait(2s)
+    expect is_on_device(tab, "Too tall.")
+    move_clock(day + 1h)
+    wait(1m)
+    expect tab.is_visible("Your session has ended.") and not tab.screen().contains("Too tall.")
+
+    _ = joined("bram")
+    tab.set_allowed(:dialogs, true)
+    next: AfterExpiry = each(:reload, :go_on_as_visitor, :sign_in("bram"), :sign_in("anouk"))
+    match next {
+      :reload => tab.reload()
+      :go_on_as_visitor => tab.click("Continue as a visitor")
+      :sign_in(name) => sign_in_by_form(tab, name, "a-password")
+    }
+
+    wait(10s)
+    is_kept = next == :sign_in("anouk")
+    expect is_on_device(tab, "Too tall.") == is_kept
+    expect tab.screen().contains("Too tall.") == is_kept
   })
 }
 
