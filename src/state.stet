@@ -1,5 +1,6 @@
 // What the server saves, and the rules that it follows. Rows are held in memory, and each change is
 // synced to a log on disk before the reply is sent.
+import time
 import server/members
 import server/private_rows { Private }
 import server/saved_state
@@ -175,7 +176,11 @@ spec fn no_words_come_late(before: State, after: State, now: Moment) -> Bool {
     if before.paragraphs.row(key) is none and after.paragraphs.row(key) is not none {
       before.plans.row(key.0) is some(plan)
         and plan.published_at is none
-        and phases.today(now) <= plan.details.last_day
+        and known_date(now) is some(today)
+        and today <= plan.details.last_day
     }
   }
 }
+
+// A proof doesn't know that the time zone loads. To it, this is none if that fails.
+fn known_date(now: Moment) -> time.Date? { phases.today(now) }
