@@ -10,6 +10,9 @@ pub table Role.rank(self) -> Int {
   :lead     => 5
 }
 
+// The rules and their proofs go by these ranks, and anyone who joins gets 0.
+claim 0 == Role.resident.rank() and Role.resident.rank() < Role.planner.rank() < Role.lead.rank()
+
 pub fn with_rank(rank: Int) -> Role {
   Role.all.filter(role => role.rank() <= rank).max_by(role => role.rank()) else :resident
 }
