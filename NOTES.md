@@ -25,6 +25,7 @@ What must never go wrong:
 8. Publishing is refused while any paragraph is uncovered, including one in a letter that has just arrived.
 9. Once a plan's answers are published, its letters, responses and links never change.
 10. A resident who raises a point several times counts once, whether in one letter or in several.
+11. Every paragraph that a resident sends is saved. Once it's published, it shows exactly the responses that it's linked to, and only says that it needs none if a planner marked it so.
 
 ## Other rules that a user would notice
 - Letters are taken through the end of a plan's last day, by the clock in the Netherlands. That day can be moved, but not into the past.

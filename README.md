@@ -9,21 +9,35 @@ Open http://127.0.0.1:8081, sign in with those as the lead planner, and add a pl
 [NOTES.md](NOTES.md) has the rules and the open questions. Leads can demote or disable each other. Nothing checks that an account's owner lives in the town, or has only one account.
 
 ## What's proved
-`stet prove` shows these for the server, taking Stet's own store and sign-in on trust.
+`stet prove` shows these for the server. It takes Stet's own store and sign-in on trust, including that each call is given its real caller. A proof says nothing of a call that panics, or that the store fails to save.
 
-- **No published plan has an uncovered paragraph,** whatever changes are made and in whatever order. The check for that passes exactly when all of the plan's paragraphs are covered. That a letter's paragraphs are all saved, and that publishing then goes through, are only tested.
+Who sees what:
+- **What a resident or a visitor is sent doesn't depend on the subject or words of anyone else's letter,** or on anyone else's name. Until a plan is published, it doesn't depend on who else wrote about it, or on the planners' work, either. That covers refusals too, in all seven queries that they can call, and in sending and withdrawing a letter (src/privacy.stet). It leaves out joining, signing in, passwords, mail and the log. It also leaves out timing, and any export that's added later and not listed there. That a published plan doesn't give away its authors' account ids is only tested.
+- **A saved letter can only be opened for its author or a planner,** and only through the six queries that src/main.stet lists. Nothing stops a planner from quoting a letter in a response.
+
+Letters:
+- **No paragraph is lost on the way in.** Dividing a letter keeps all of its text in order, apart from line breaks and the space around each line, and each paragraph is saved as uncovered. Where the divisions fall is only tested.
+- **A sent letter stays as it was sent.** Nobody can reword it, add a paragraph or drop one, not even its author. Only they can withdraw it, which they can until the plan is published, and that leaves every other letter's paragraphs alone.
+- **A letter is taken exactly when** it's from a resident, its plan is open, and they have fewer than ten letters about that plan. No paragraph gets in at any other time. The limits on its size, and working out when the last day ends, are only tested.
+
+Answering and publishing:
+- **Only a lead opens, edits or publishes a plan, and only planners write responses and cover paragraphs.** Only planners can set someone else's name. Who may invite, disable or give a role is only tested.
+- **A link always leads to a response in the same plan.** Linking, unlinking and marking do what was asked, to that paragraph alone. A merge moves each of a response's links, and changes no others.
+- **No published plan has an uncovered paragraph,** whatever changes are made and in whatever order. Publishing goes through exactly when a lead asks, the plan isn't published yet, all of it is covered, and their preview is up to date. Which changes put a preview out of date is only tested.
 - **What's published never changes:** not the plan, its letters, its responses or its links.
-- **Only one function can open a saved letter's subject or words, and only for its author or a planner.** That each query gives it the real caller, and that nothing else gives away a letter or who wrote it, are only tested. Nothing stops a planner from quoting a letter in a response.
-- **A response's count in the report is the number of different accounts with a paragraph linked to it.** Which responses are listed, their order and the other totals are only tested.
-- **Each change is made by the right person.** Only a lead opens, edits or publishes a plan. Only planners write responses and cover paragraphs. Only its author sends or withdraws a letter, and nobody rewords it.
-- **A link always leads to a response in the same plan.**
-- **A letter is only taken while its plan is open.** Working out when the last day ends is only tested.
+
+What's published:
+- **A resident's letter has each of its paragraphs, with exactly the responses that it's linked to,** as those were written. A paragraph has none only if it was marked as needing none, or if nothing is published yet. How the page draws that is only tested.
+- **The report has each linked response once, and no others,** numbered with the most raised first. Each count is the number of different accounts with a paragraph linked to that response. The totals above the list are only tested.
+
+## What's checked at run time
+The rules in src/state.stet, about who may change what and how rows agree, are proved, and are also checked at every change. One that broke a rule would save nothing. The proofs about a resident's letter rest on those rows agreeing, so a new release checks that of the rows that it starts with. The limits on a text's length are checked as each request is read.
 
 ## What's only tested
-Everything else, including all of the page, is left to `stet test --scripts`. Its scenes open the page for several people at once, with stale screens, races, lost replies and restarts. src/secrets.tests compares all that an outsider is sent with a secret and without it, for letters and for unpublished work. src/tally.tests compares the figures with a plain model, and test/large_consultation.py takes 500 letters through the built server.
+Everything else, including all of the page, is left to `stet test --scripts`. Its scenes open the page for several people at once, with stale screens, races, lost replies and restarts. src/state.tests breaks each rule on purpose. src/secrets.tests compares all that an outsider is sent with a secret and without it, on every route but the one that sets a password. src/tally.tests compares the figures and the answered letters with a plain model, and test/large_consultation.py takes 500 letters through the built server. Nothing checks what the timing of replies or live updates gives away.
 
 ## Finding your way
-- src/ is the server. Start with records.stet for the data, state.stet and rules.stet for its rules, and access.stet for who may see what.
+- src/ is the server. Start with records.stet for the data, state.stet and rules.stet for its rules, and access.stet for who may see what. privacy.stet has the proofs about that.
 - site/src/ is the page, which starts in app.stet. share/ has the plain functions that it can use too.
 - To look at a screen with lifelike data, use `sample_town()` and `screenshot` in `stet eval src/main.stet`.
 
