@@ -64,15 +64,16 @@ fn set_up_users(name: Str) -> Customer {
     (invited("planner-{name}", :planner), invited("left-{name}", :planner))
   (finished, plan) = (consult(name, user, planner, admin), consult(name, user, planner, admin))
 
+  // One invitation is left open, so that the search has one to withdraw.
+  admin.send(Server.people.set_role(open_invitation("new-{name}").id, :planner))
+  mistake = open_invitation("mistake-{name}")
+
   // An uncovered letter keeps one plan open to changes, whatever else the tests try.
   _ = write(user, plan, ["Dear council,", "{name} objects."])
   with_link = PlanDetails { ..harbor, documents: "https://plans.example/harbor" }
   _ = admin.send(Server.plans.update(plan, Edit.of(harbor, with_link)))
   admin.send(publishing_call(admin, finished))
-
-  // One invitation is left open, so that the search has one to withdraw.
-  admin.send(Server.people.set_role(open_invitation("new-{name}").id, :planner))
-  planner.send(Server.people.withdraw(open_invitation("mistake-{name}").id))
+  admin.send(Server.people.withdraw(mistake.id))
   Customer {
     people: [user],
     staff: [copy admin, copy planner],  // They may see every user's data.
