@@ -12,12 +12,12 @@ Open http://127.0.0.1:8081, sign in with those as the lead planner, and add a pl
 `stet prove` shows these for the server. It takes Stet's own store and sign-in on trust, including that each call is given its real caller. A proof says nothing of a call that panics, or that the store fails to save.
 
 Who sees what:
-- **What a resident or a visitor is sent doesn't depend on the subject or words of anyone else's letter,** or on anyone else's name. Until a plan is published, it doesn't depend on who else wrote about it, or on the planners' work, either. That covers refusals too, in all seven queries that they can call, and in sending and withdrawing a letter (src/privacy.stet). It leaves out joining, signing in, passwords, mail and the log. It also leaves out timing, and any export that's added later and not listed there. That a published plan doesn't give away its authors' account ids is only tested.
+- **What a resident or a visitor is sent doesn't depend on the subject or words of anyone else's letter,** or on anyone else's name. Until a plan is published, it doesn't depend on who else wrote about it, or on the planners' work, either. That covers refusals too, in all seven queries that are open to them, and in sending and withdrawing a letter (src/privacy.stet). It leaves out joining, signing in, passwords, mail and the log. It also leaves out timing, and any export that's added later and not listed there. That a published plan doesn't give away its authors' account ids is only tested.
 - **A saved letter can only be opened for its author or a planner,** and only through the six queries that src/main.stet lists. Nothing stops a planner from quoting a letter in a response.
 
 Letters:
 - **No paragraph is lost on the way in.** Dividing a letter keeps all of its text in order, apart from line breaks and the space around each line, and each paragraph is saved as uncovered. Where the divisions fall is only tested.
-- **A sent letter stays as it was sent.** Nobody can reword it, add a paragraph or drop one, not even its author. Only they can withdraw it, which they can until the plan is published, and that leaves every other letter's paragraphs alone.
+- **A sent letter stays as it was sent.** It's in its sender's name, and nobody can reword it, add a paragraph or drop one. Its author alone can withdraw it, until the plan is published, and that leaves every other letter's paragraphs alone.
 - **A letter is taken exactly when** it's from a resident, its plan is open, and they have fewer than ten letters about that plan. No paragraph gets in at any other time. The limits on its size, and working out when the last day ends, are only tested.
 
 Answering and publishing:
