@@ -218,6 +218,15 @@ test "signing out leaves no unsent letter on the device" with test_tabs {
   })
 }
 
+// A browser's history keeps each tab's title after a sign-out.
+test "a letter's subject isn't the title of its tab" with test_tabs {
+  play(() => {
+    tab = covered_town().bram.open_tab("/letters")
+    tab.click("The church")
+    expect tab.texts(css("h1")) == ["The church"] and tab.title() == "Your letter"
+  })
+}
+
 type AfterExpiry = reload | go_on_as_visitor | sign_in(name: Text)
 
 test "once a session has expired, an unsent letter is erased unless its author signs in again"
