@@ -1,7 +1,8 @@
-// Each of these plays a scene twice, changing only a secret, and fails if any route then sends an
+// Most of these play a scene twice, changing only a secret, and fail if any route then sends an
 // outsider something different.
 import calls { Edit }
 import json
+import test_tabs { BrowserTab, css }
 import server/scenarios { TestClient, anonymous }
 import server/two_worlds
 import ./account { joined }
@@ -11,7 +12,7 @@ import ./letters
 import ./main { play }
 import ./records { Response }
 import ./responses
-import ./town { Town, covered_town, publishing_call, sending, tower, write }
+import ./town { Town, covered_town, lead, open_plan, publishing_call, sending, tower, write }
 
 with scenarios
 
@@ -69,4 +70,46 @@ test "residents can't tell what planners are doing until it's published" {
 
     pry(anouk, plan, first_letter[0].letter_id, tower_id)
   })
+}
+
+// A browser's history keeps titles and addresses after a sign-out, for the next person to read.
+test "no screen's title or address has anything from a letter or a response" with test_tabs {
+  play(() => {
+    (lotte, anouk) = (lead(), joined("Secret"))
+    plan = open_plan(lotte)
+    at = write(anouk, plan, ["Secret words."], "Secret subject")[0]
+    lotte.send(Server.covering.link_to_new(at, Response {
+      title: "Secret point",
+      text: "Secret answer.",
+      outcome: :plan_changes("Secret change."),
+    }))
+
+    if each(false, true) { lotte.send(publishing_call(lotte, plan)) }
+
+    // The desk's tabs aren't links.
+    desk_tabs = ["uncovered", "responses", "publish"].map(name => Text("/desk/{plan}/{name}"))
+    var history = List<Text>()
+    for reader in [anouk, lotte] {
+      entries = browse(reader.open_tab("/"), desk_tabs)
+      expect entries.any(entry => entry.ends_with(at.letter_id))
+      history.append(entries)
+    }
+
+    expect history.filter(entry => entry.lower_ascii().contains("secret")) == []
+  })
+}
+
+// Follows every link from the first screen and from `others`, and gives each title and address.
+fn browse(tab: BrowserTab, others: [Text]) -> List<Text> {
+  var opened = Set<Text>(), to_open = others + ["/"], entries = List<Text>()
+  while to_open.pop() is some(path) {
+    if not opened.add(path) { continue }
+    tab.visit(path)
+    entries.push("{tab.title()} at {tab.address()}")
+    for label in tab.texts(css("a[href^='/']")) {
+      to_open.push(tab.attribute(css("a[href^='/']", text: label), "href") else never)
+    }
+  }
+
+  entries
 }
