@@ -37,4 +37,5 @@ What must never go wrong:
 - Publishing is refused if the responses, the counts or the last day have changed since the lead planner saw them.
 - In a resident's letter each response is given in full once, and later paragraphs point back to it.
 - Publishing mails a link to each resident who wrote. A disabled account gets no mail, but its letters still count and still have to be covered.
+- A tab's title has nothing from a letter or a response, since the browser's history keeps it after a sign-out.
 - A letter that's being written is kept on the device through a reload, and erased when its author signs out. If their session expires it's hidden, and they get it back by signing in on that same page. Otherwise it's erased as soon as the page is reloaded or opened again, or someone else signs in.

@@ -26,7 +26,7 @@ pub view Layout(children: view()) {
   <dialog.ConfirmDialog/>
   <toasts.ToastList/>
 
-  // The last title wins, and the screen's may be private.
+  // The last title wins, so this replaces the hidden screen's.
   if Server.session_ended { <title>"Sign in again"</title> }
 }
 

@@ -43,7 +43,8 @@ view LetterScreen(plan_id: Text, letter_id: Text) at "/letters/{plan_id}/{letter
   live opened = await Server.letters.one(plan_id, letter_id)
   live letter = @opened.letter
 
-  <title>{@letter.subject}</title>
+  // The browser's history keeps a title after a sign-out, so this can't be the subject.
+  <title>"Your letter"</title>
   <div class="stack reading">
     <div class="row screen-only">
       <BackLink href="/letters" label="All my letters"/>

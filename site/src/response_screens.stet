@@ -67,7 +67,7 @@ view ResponseScreen(
   live listed = await Server.responses.one(plan_id, response_id)
   live linked = await Server.desk.linked_to(plan_id, response_id)
 
-  <title>{@listed.response.title}</title>
+  <title>"A response about {@plan.details.title}"</title>
   <div class="row">
     <BackLink href="/desk/{plan_id}/responses" label="All responses"/>
     if @plan.phase is not :published { <ResponseActions plan_id={plan_id} listed={@listed}/> }

@@ -19,7 +19,7 @@ view WorkbenchScreen(
   live topics = @all_responses.map(it => Topic(it.response.title, it.response.text))
   live uncovered = @letter.paragraphs.count(it => it.coverage is :uncovered)
 
-  <title>{@letter.heading.subject}</title>
+  <title>"A letter about {@plan.details.title}"</title>
   <div class="row"><BackLink href="/desk/{plan_id}/letters" label="All letters"/></div>
   <div class="row letter-heading">
     <hgroup>
