@@ -1,12 +1,12 @@
 import calls { Seen }
 import tasks
-import test_tabs { css, in_row }
+import test_tabs { BrowserTab, css, in_row }
 import server/scenarios { TestClient, wait }
 import ./account { joined }
 import ./desk
 import ./letters
 import ./main { play }
-import ./town { add_response, lead, open_plan, parking, planner, tower, write }
+import ./town { Town, add_response, covered_town, lead, open_plan, parking, planner, tower, write }
 
 with scenarios
 
@@ -157,4 +157,21 @@ test "a response that shares a paragraph's words is one click away" with test_ta
     tab.click("Link “Tower”")
     expect coverage_of(lotte, at).links() == [tower_id] and tab.count(css(".suggestion")) == 0
   })
+}
+
+// Whenever the responses arrive, the page works out its suggestions again from all of their words.
+test "a colleague's link doesn't send a planner the response again" with test_tabs {
+  play(() => {
+    Town { lotte, bram, plan, parking_id, first_letter, .. } = covered_town()
+    at = write(bram, plan, ["Too many cars."])[0]
+    tab = planner("piet").open_tab("/desk/{plan}/letters/{first_letter[0].letter_id}")
+    lotte.send(Server.covering.link(at, parking_id))
+    wait(5s)
+    expect tab.is_visible("6 of 6 paragraphs covered")
+    expect times_received(tab, parking.text) == 1
+  })
+}
+
+fn times_received(tab: BrowserTab, text: Str) -> Int {
+  tab.received_text().split_text(text).list().size - 1
 }
