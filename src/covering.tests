@@ -172,6 +172,36 @@ test "a colleague's link doesn't send a planner the response again" with test_ta
   })
 }
 
+type OtherWork = link(response: u8) | unlink(response: u8) | mark | send | withdraw
+
+test "no work on letters, whoever does it, sends a planner the responses again" (
+  steps: [OtherWork; 6],
+) with test_tabs {
+  set_time_limit(3m)
+  play(() => {
+    Town { lotte, plan, parking_id, tower_id, first_letter, .. } = covered_town()
+    (cas, ids) = (joined("cas"), [parking_id, tower_id])
+    var at = write(cas, plan, ["No."])[0]
+    tab = planner("piet").open_tab("/desk/{plan}/letters/{first_letter[0].letter_id}")
+    for step in steps {
+      // Some are refused, such as a link to a letter that has been withdrawn.
+      match step {
+        :link(n) => _ = lotte.post_call(Server.covering.link(at, ids[n % 2]))
+        :unlink(n) => _ = lotte.post_call(Server.covering.unlink(at, ids[n % 2]))
+        :mark => _ = lotte.post_call(Server.covering.set_needs_none(at, true))
+        :send => at = write(cas, plan, ["No."])[0]
+        :withdraw => _ = cas.post_call(Server.letters.withdraw(plan, at.letter_id))
+      }
+
+      wait(2s)
+    }
+
+    tab.click("Unlink Parking")
+    expect tab.texts(css("#paragraph-2 summary b")) == ["Tower"]
+    expect times_received(tab, parking.text) == 1
+  })
+}
+
 fn times_received(tab: BrowserTab, text: Str) -> Int {
   tab.received_text().split_text(text).list().size - 1
 }
