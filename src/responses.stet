@@ -29,6 +29,15 @@ fn listed(db: State, plan_id: Str, id: Str, saved: SavedResponse) -> ListedRespo
   }
 }
 
+pub data Choice { key id: Text, response: Response }
+
+// The responses to pick from, oldest first. With counts, this would change at every link, and each
+// planner's page would then go through all of their words again for its suggestions.
+export query choices(staff: Staff, db: State, plan_id: Text) -> List<Choice> {
+  access.draft_responses(db, staff, plan_id)
+    .map(((id, saved)) => Choice { id, response: saved.response })
+}
+
 export mutation add(
   staff: Staff,
   edit db: State,

@@ -5,7 +5,7 @@ import widgets/combobox
 import ../../share/suggestions { Topic }
 import ../../src/covering
 import ../../src/desk { DeskParagraph }
-import ../../src/responses { ListedResponse }
+import ../../src/responses { Choice }
 import ./response_forms { NewResponseDialog }
 import ./response_parts { OutcomeBadge, ResponseBody }
 
@@ -14,7 +14,7 @@ const max_suggestions = 2
 // `topics` has one for each of `all_responses`.
 pub view CoverPanel(
   paragraph: DeskParagraph,
-  all_responses: [ListedResponse],
+  all_responses: [Choice],
   topics: [Topic],
   is_published: Bool,
 ) {
@@ -23,8 +23,8 @@ pub view CoverPanel(
     suggestions.best_for(paragraph.text, topics).filter_map(i => all_responses.get(i))
 
   <div class="cover">
-    for listed in @links.filter_map(id => all_responses.first_where(it => it.id == id)) {
-      <LinkedResponse at={paragraph.at} listed={listed} is_published={is_published}/>
+    for choice in @links.filter_map(id => all_responses.first_where(it => it.id == id)) {
+      <LinkedResponse at={paragraph.at} choice={choice} is_published={is_published}/>
     }
     if paragraph.coverage is :needs_none {
       <div class="row">
@@ -39,13 +39,13 @@ pub view CoverPanel(
         }
       </div>
     } else if not is_published {
-      for rank, listed in @suggested if rank < max_suggestions and not @links.has(listed.id) {
+      for rank, choice in @suggested if rank < max_suggestions and not @links.has(choice.id) {
         <button
           class="plain suggestion"
-          on.click={await Server.covering.link(paragraph.at, listed.id)}
+          on.click={await Server.covering.link(paragraph.at, choice.id)}
         >
           <Icon name={icons.lightbulb}/>
-          "Link “{listed.response.title}”"
+          "Link “{choice.response.title}”"
         </button>
       }
       <Linker paragraph={paragraph} unlinked={all_responses.filter(it => not @links.has(it.id))}/>
@@ -53,21 +53,21 @@ pub view CoverPanel(
   </div>
 }
 
-view LinkedResponse(at: covering.ParagraphId, listed: ListedResponse, is_published: Bool) {
+view LinkedResponse(at: covering.ParagraphId, choice: Choice, is_published: Bool) {
   <div class="linked">
     <details>
       <summary>
         <span>
-          <b>{listed.response.title}</b>" "<OutcomeBadge outcome={listed.response.outcome}/>
+          <b>{choice.response.title}</b>" "<OutcomeBadge outcome={choice.response.outcome}/>
         </span>
       </summary>
-      <div class="stack"><ResponseBody response={listed.response}/></div>
+      <div class="stack"><ResponseBody response={choice.response}/></div>
     </details>
     if not is_published {
       <button
         class="ghost icon small"
-        aria-label="Unlink {listed.response.title}"
-        on.click={await Server.covering.unlink(at, listed.id)}
+        aria-label="Unlink {choice.response.title}"
+        on.click={await Server.covering.unlink(at, choice.id)}
       >
         <Icon name={icons.x}/>
       </button>
@@ -75,7 +75,7 @@ view LinkedResponse(at: covering.ParagraphId, listed: ListedResponse, is_publish
   </div>
 }
 
-view Linker(paragraph: DeskParagraph, unlinked: [ListedResponse]) {
+view Linker(paragraph: DeskParagraph, unlinked: [Choice]) {
   var search = ""
   var is_writing = false
   live number = paragraph.at.position + 1
@@ -94,7 +94,7 @@ view Linker(paragraph: DeskParagraph, unlinked: [ListedResponse]) {
         Server.covering.link(paragraph.at, value.id)
       }
     >
-      view row(listed) { {listed.response.title} }
+      view row(choice) { {choice.response.title} }
     </combobox.Combobox>
     <button class="ghost small" on.click={@is_writing = true}>
       <Icon name={icons.plus}/>"New response"
@@ -121,7 +121,7 @@ view Linker(paragraph: DeskParagraph, unlinked: [ListedResponse]) {
 }
 
 // Enter picks the first, so a match in a title comes before one that's only in the text.
-fn matching(choices: [ListedResponse], search: Str) -> List<ListedResponse> {
+fn matching(choices: [Choice], search: Str) -> List<Choice> {
   choices
     .filter(it => text_search.contains("{it.response.title}\n{it.response.text}", search))
     .sorted_by(it => not text_search.contains(it.response.title, search))

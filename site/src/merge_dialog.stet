@@ -3,11 +3,11 @@ import calls { Seen }
 import router
 import widgets/dialog
 import ../../src/records { Response }
-import ../../src/responses { ListedResponse }
+import ../../src/responses { Choice }
 import ./response_parts { ResponseBody }
 
 pub view MergeDialog(plan_id: Str, response_id: Str, seen: Seen<Response>, on.close) {
-  live all_responses = Server.responses.list(plan_id)
+  live all_responses = Server.responses.choices(plan_id)
   live others = (@all_responses else []).filter(it => it.id != response_id)
   var kept_id = ""
 
@@ -44,7 +44,7 @@ pub view MergeDialog(plan_id: Str, response_id: Str, seen: Seen<Response>, on.cl
   </dialog.Dialog>
 }
 
-view MergeButton(plan_id: Str, response_id: Str, seen: Seen<Response>, kept: ListedResponse) {
+view MergeButton(plan_id: Str, response_id: Str, seen: Seen<Response>, kept: Choice) {
   live decision = calls.deciding_on(kept.response)
 
   <button

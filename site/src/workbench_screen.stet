@@ -15,7 +15,7 @@ view WorkbenchScreen(
 ) at "/desk/{plan_id}/letters/{letter_id}" in DeskLayout {
   live letter = await Server.desk.letter(plan_id, letter_id)
   live plan = await Server.plans.one(plan_id)
-  live all_responses = await Server.responses.list(plan_id)
+  live all_responses = await Server.responses.choices(plan_id)
   live topics = @all_responses.map(it => Topic(it.response.title, it.response.text))
   live uncovered = @letter.paragraphs.count(it => it.coverage is :uncovered)
 
