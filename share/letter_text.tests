@@ -5,6 +5,13 @@ expect not fits("") and not fits(" \n\u{a0}\n")
 expect fits("é".repeat(50_000)) and not fits("é".repeat(50_001))
 expect fits("No.\n\n".repeat(100)) and not fits("No.\n\n".repeat(101))
 
+// Pasted text often has a zero-width space on each of its empty lines.
+test "a line that only has a zero-width space is an empty line" {
+  expect paragraphs("Too tall.\n\u{200b}\nToo busy.") == ["Too tall.", "Too busy."]
+  expect paragraphs("Too tall.\n\n\u{200b}\n\nToo busy.") == ["Too tall.", "Too busy."]
+  expect not fits("\u{200b}")
+}
+
 table Piece | text: Str {
   word      | "quay"
   accented  | "één"
