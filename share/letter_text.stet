@@ -10,6 +10,9 @@ pub fn paragraphs(text: Str) -> List<Text> {
   claim result.flat_map(paragraph => without_breaks(paragraph))
     == text.lines().flat_map(line => without_breaks(unicode.trim(line)))
 
+  // Nobody is asked to answer a paragraph that has nothing to read.
+  claim every paragraph in result { not paragraph.is_blank() }
+
   lines = text.lines()
   var found = List<Text>(), is_in_paragraph = false
   for at, raw_line in lines {

@@ -27,3 +27,29 @@ test "dividing a letter keeps every word, in order" (pieces: List<Piece>) {
   expect joined.words().list() == text.words().list()
   expect divided.all(paragraph => not paragraph.is_blank()) and paragraphs(joined) == divided
 }
+
+// Each character that a form treats as blank, apart from the line feed.
+const blanks = List
+  .filled_by(0x10000, code => Text.from_chars([Char.of(code) else 'x']))
+  .filter(text => text.is_blank() and text != "\n")
+
+// Each paragraph follows one or two empty lines.
+test "a letter divides at its empty lines, whatever can't be seen on them, and nowhere else" (
+  gaps: List<(List<u8>, List<u8>?)>,
+) {
+  var text = "", written = List<Text>()
+  for number, (first, second) in gaps {
+    written.push("Point {number},\nin two lines.")
+    text.add("{empty_line(first)}\n")
+    if second is some(picks) { text.add("{empty_line(picks)}\n") }
+    text.add("{written[number]}\n")
+  }
+
+  expect paragraphs(text) == written
+}
+
+test "a letter with nothing to read is refused" (picks: List<u8>) {
+  expect not fits(empty_line(picks))
+}
+
+fn empty_line(picks: [u8]) -> Text { picks.map(pick => blanks[pick % blanks.size]).join("") }
