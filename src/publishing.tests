@@ -105,6 +105,17 @@ test "a response that was reworded after the lead's last look isn't published un
   })
 }
 
+test "a response that was written after the lead's last look isn't left out unseen" {
+  play(() => {
+    Town { lotte, plan, .. } = covered_town()
+    call = publishing_call(lotte, plan)
+    _ = planner("piet").send(Server.responses.add(plan, Response { ..tower, title: "Shade" }))
+    expect lotte.send(call) fails e and e.code == "changed_elsewhere"
+    expect lotte.send(Server.publishing.preview(plan)).unlinked == 2
+    lotte.send(publishing_call(lotte, plan))
+  })
+}
+
 test "publishing is stopped if residents have just been given more time" {
   play(() => {
     Town { lotte, plan, .. } = covered_town()
