@@ -46,6 +46,9 @@ export mutation publish(
       and db.plans.row(plan_id) == Plan { details: saved.details, published_at: tx.now }
   }
 
+  // The first claim would hold of an edition that left something out.
+  claim if succeeds { is_up_to_date(old db, plan_id, seen.value) }
+
   access.check_is_lead(staff)
   plan = access.unpublished_plan(db, plan_id)
   check_all_covered(db, plan_id)
@@ -55,6 +58,24 @@ export mutation publish(
   )
   db.plans.put(plan_id, Plan { ..plan, published_at: tx.now })
   answer_mail.notify(edit tx, plan_id, tally.residents_who_wrote(db, plan_id))
+}
+
+// Whether it has the plan's last day and totals, and just its responses, each with its latest
+// revision and count.
+spec fn is_up_to_date(db: State, plan_id: Text, edition: Edition) -> Bool {
+  all_listed = every id: Text {
+    if db.responses.row((plan_id, id)) is not none { edition.answers.any(it => it.id == id) }
+  }
+
+  all_current = every listed in edition.answers {
+    db.responses.row((plan_id, listed.id))?.revision == listed.revision
+      and listed.residents == tally.residents_who_raised(db, plan_id, listed.id).size
+  }
+
+  db.plans.row(plan_id)?.details.last_day == edition.last_day
+    and edition.totals == tally.totals(db, plan_id)
+    and all_listed
+    and all_current
 }
 
 spec fn is_all_covered(db: State, plan_id: Text) -> Bool {
