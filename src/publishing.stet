@@ -11,9 +11,9 @@ import ./state { ParagraphKey, State }
 import ./tally { Totals }
 
 // What the decision to publish rests on. The lead sends this back in place of the report that they
-// read, which may be too long for a request.
-pub data Edition { last_day: time.Date, totals: Totals, answers: List<AnswerEdition> }
-pub data AnswerEdition { id: Text, revision: Int, residents: Size }
+// read, which may be too long for a request. It has the responses that would be left out too.
+pub data Edition { last_day: time.Date, totals: Totals, responses: List<ResponseEdition> }
+pub data ResponseEdition { id: Text, revision: Int, residents: Size }
 
 // `unlinked` counts the responses that the report leaves out.
 pub data Preview { report: Report, edition: Edition, unlinked: Int }
@@ -64,10 +64,10 @@ export mutation publish(
 // revision and count.
 spec fn is_up_to_date(db: State, plan_id: Text, edition: Edition) -> Bool {
   all_listed = every id: Text {
-    if db.responses.row((plan_id, id)) is not none { edition.answers.any(it => it.id == id) }
+    if db.responses.row((plan_id, id)) is not none { edition.responses.any(it => it.id == id) }
   }
 
-  all_current = every listed in edition.answers {
+  all_current = every listed in edition.responses {
     db.responses.row((plan_id, listed.id))?.revision == listed.revision
       and listed.residents == tally.residents_who_raised(db, plan_id, listed.id).size
   }
@@ -99,15 +99,15 @@ fn check_all_covered(db: State, plan_id: Text) {
 fn preview_of(db: State, staff: Staff, plan_id: Str) -> Preview {
   responses = access.draft_responses(db, staff, plan_id)
   compiled = report.compile(db, plan_id, responses)
-  answers = compiled.answers.map(answer => AnswerEdition {
-    id: answer.id,
-    revision: access.draft_response(db, staff, plan_id, answer.id).revision,
-    residents: answer.residents,
+  editions = responses.map(((id, saved)) => ResponseEdition {
+    id,
+    revision: saved.revision,
+    residents: compiled.answers.first_where(it => it.id == id)?.residents else 0,
   })
 
   last_day = access.plan(db, plan_id).details.last_day
   Preview {
-    edition: Edition { last_day, totals: compiled.totals, answers },
+    edition: Edition { last_day, totals: compiled.totals, responses: editions },
     unlinked: responses.size - compiled.answers.size,
     report: compiled,
   }
