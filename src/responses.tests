@@ -21,6 +21,16 @@ test "a point has one response in a plan, however its title is typed" {
   })
 }
 
+test "a second space doesn't make a new title" {
+  play(() => {
+    lotte = lead()
+    plan = open_plan(lotte)
+    _ = add_response(lotte, plan, Response { ..tower, title: "Tower height" })
+    expect add_response(lotte, plan, Response { ..tower, title: "Tower  height" }) fails e
+      and e.message == "There's already a response to that point."
+  })
+}
+
 test "a planner whose screen is behind can't overwrite or delete a colleague's edit" {
   play(() => {
     (lotte, piet) = (lead(), planner("piet"))
