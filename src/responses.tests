@@ -31,6 +31,49 @@ test "a second space doesn't make a new title" {
   })
 }
 
+table Word | plain: Str | other: Str {
+  tower    | "tower"    | "TOWER"
+  one      | "één"      | "E\u{301}e\u{301}n"
+  article  | "een"      | "Een"
+}
+
+table Space | text: Str {
+  single    | " "
+  double    | "  "
+  tab       | "\t"
+  no_break  | "\u{a0}"
+}
+
+table Unseen  | text: Str {
+  nothing     | ""
+  soft_hyphen | "\u{ad}"
+  zero_width  | "\u{200b}"
+  direction   | "\u{200e}"
+}
+
+data TypedWord { word: Word, is_plain: Bool, unseen: Unseen, space: Space }
+
+fn as_typed(words: [TypedWord]) -> Text {
+  words
+    .map(
+      it => "{if it.is_plain { it.word.plain } else { it.word.other }}{it.unseen.text}{it.space.text}"
+    )
+    .join("")
+}
+
+test "a title is refused exactly when another reads the same" (titles: [[TypedWord; 2]; 8]) {
+  play(() => {
+    lotte = lead()
+    plan = open_plan(lotte)
+    var taken = Set<(Word, Word)>()
+    for words in titles {
+      adding = Server.responses.add(plan, Response { ..tower, title: as_typed(words) })
+      is_new = taken.add((words[0].word, words[1].word))
+      expect lotte.post_call(adding).status() == if is_new { 200 } else { 400 }
+    }
+  })
+}
+
 test "a planner whose screen is behind can't overwrite or delete a colleague's edit" {
   play(() => {
     (lotte, piet) = (lead(), planner("piet"))
