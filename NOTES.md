@@ -31,7 +31,7 @@ What must never go wrong:
 - Letters are taken through the end of a plan's last day, by the clock in the Netherlands. That day can be moved, but not into the past.
 - Empty lines divide a letter into paragraphs. A letter has up to 100 of them, and 50,000 characters.
 - A letter can't be edited. A resident may send up to 10 about one plan, and may withdraw one until the answers are published. It then no longer counts, and planners no longer see it.
-- A response belongs to one plan, where no other may have its title. One that changes the plan has to say how.
+- A response belongs to one plan, where no other may have its title, even in other capitals or with other spacing. One that changes the plan has to say how.
 - A response that's linked can't be deleted, but it can be merged into another, which takes over its links. A link replaces a mark that none is needed, and a paragraph that loses its last link is uncovered again.
 - Published responses are numbered by how many residents raised them, and the older comes first in a tie. One that no paragraph is linked to isn't published.
 - Publishing is refused if the responses, the counts or the last day have changed since the lead planner saw them.

@@ -142,10 +142,16 @@ fn remove_unlinked(edit db: State, plan_id: Str, id: Str) {
 
 // Planners pick a response by its title, so two in one plan can't share it.
 fn check_title_is_free(db: State, staff: Staff, plan_id: Str, own_id: Str, title: Str) {
-  wanted = unicode.name_key(title)
+  wanted = title_key(title)
   for (id, other) in access.draft_responses(db, staff, plan_id) {
-    if id != own_id and unicode.name_key(other.response.title) == wanted {
+    if id != own_id and title_key(other.response.title) == wanted {
       fail calls.invalid("There's already a response to that point.", field: "title")
     }
   }
+}
+
+// Titles that read the same have the same key, whatever their case, spacing or unseen characters.
+fn title_key(title: Str) -> Text {
+  visible = unicode.split_where(title, unicode.is_default_ignorable).join("")
+  unicode.name_key(unicode.words(visible).join(" "))
 }
