@@ -129,6 +129,15 @@ export mutation send(
     }
   }
 
+  // It saves no words that weren't written.
+  claim if succeeds {
+    every key: ParagraphKey {
+      if (old db).paragraphs.row(key) is none and db.paragraphs.row(key) is not none {
+        key.0 == plan_id and key.1 == result and 0 <= key.2 < written.size
+      }
+    }
+  }
+
   claim if succeeds {
     db.letters.row((plan_id, result))
       == Private(tx.user_id, Letter { subject: letter.subject, sent_at: tx.now })
