@@ -12,29 +12,29 @@ Open http://127.0.0.1:8081, sign in with those as the lead planner, and add a pl
 `stet prove` shows these for the server. It takes Stet's own store and sign-in on trust, including that each call is given its real caller. A proof says nothing of a call that panics, or that the store fails to save.
 
 Who sees what:
-- **What a resident or a visitor is sent doesn't depend on the subject or words of anyone else's letter,** or on anyone else's name. Until a plan is published, it doesn't depend on who else wrote about it, or on the planners' work, either. That covers refusals too, in all seven queries that are open to them, and in sending and withdrawing a letter (src/privacy.stet). It leaves out joining, signing in, passwords, mail and the log. It also leaves out timing, and any export that's added later and not listed there. That a published plan doesn't give away its authors' account ids is only tested.
+- **What a resident or a visitor is sent doesn't depend on the subject or words of anyone else's letter,** or on anyone else's name. Until a plan is published, it doesn't depend on who else wrote about it, or on the planners' work, either. That covers refusals too, in all seven queries that are open to them, and in sending and withdrawing a letter (src/privacy.stet). It leaves out joining, signing in, passwords, mail, the log, and what stays in a browser. It also leaves out timing, and any export that's added later and not listed there. That a published plan doesn't give away its authors' account ids is only tested.
 - **A saved letter can only be opened for its author or a planner,** and only through the six queries that src/main.stet lists. Nothing stops a planner from quoting a letter in a response.
 
 Letters:
-- **No paragraph is lost on the way in.** Dividing a letter keeps all of its text in order, apart from line breaks and the space around each line, and each paragraph is saved as uncovered. Where the divisions fall is only tested.
-- **A sent letter stays as it was sent.** It's in its sender's name, and nobody can reword it, add a paragraph or drop one. Its author alone can withdraw it, until the plan is published, and that leaves every other letter's paragraphs alone.
+- **No paragraph is lost on the way in.** Dividing a letter keeps all of its text in order, apart from line breaks, empty lines and the space around each line. No paragraph is blank. Each is saved as uncovered, and no others are. Where the divisions fall is only tested.
+- **A sent letter stays as it was sent.** It belongs to its sender's account, and nobody can reword it, add a paragraph or drop one. Its author alone can withdraw it, until the plan is published, and that leaves every other letter's paragraphs alone.
 - **A letter is taken exactly when** it's from a resident, its plan is open, and they have fewer than ten letters about that plan. No paragraph gets in at any other time. The limits on its size, and working out when the last day ends, are only tested.
 
 Answering and publishing:
 - **Only a lead opens, edits or publishes a plan, and only planners write responses and cover paragraphs.** Only planners can set someone else's name. Who may invite, disable or give a role is only tested.
-- **A link always leads to a response in the same plan.** Linking, unlinking and marking do what was asked, to that paragraph alone. A merge moves each of a response's links, and changes no others.
-- **No published plan has an uncovered paragraph,** whatever changes are made and in whatever order. Publishing goes through exactly when a lead asks, the plan isn't published yet, all of it is covered, and their preview is up to date. Which changes put a preview out of date is only tested.
+- **A link always leads to a response in the same plan.** Linking, unlinking and marking do what was asked, to that paragraph alone. A merge moves each of a response's links, and changes no others. That a merge goes through, and that a response is saved as it was typed, are only tested.
+- **No published plan has an uncovered paragraph,** whatever changes are made and in whatever order. Publishing goes through exactly when a lead asks, the plan isn't published yet, all of it is covered, and their preview is up to date. It isn't up to date if a response has been added, edited or deleted since, or if a count or the last day is different.
 - **What's published never changes:** not the plan, its letters, its responses or its links.
 
 What's published:
-- **A resident's letter has each of its paragraphs, with exactly the responses that it's linked to,** as those were written. A paragraph has none only if it was marked as needing none, or if nothing is published yet. How the page draws that is only tested.
+- **A resident's letter has each of its paragraphs, with exactly the responses that it's linked to,** as those were saved. A paragraph has none only if it was marked as needing none, or if nothing is published yet. How the page draws that is only tested.
 - **The report has each linked response once, and no others,** numbered with the most raised first. Each count is the number of different accounts with a paragraph linked to that response. The totals above the list are only tested.
 
 ## What's checked at run time
 The rules in src/state.stet, about who may change what and how rows agree, are proved, and are also checked at every change. One that broke a rule would save nothing. The proofs about a resident's letter rest on those rows agreeing, so a new release checks that of the rows that it starts with. The limits on a text's length are checked as each request is read.
 
 ## What's only tested
-Everything else, including all of the page, is left to `stet test --scripts`. Its scenes open the page for several people at once, with stale screens, races, lost replies and restarts. src/state.tests breaks each rule on purpose. src/secrets.tests compares all that an outsider is sent with a secret and without it, on every route but the one that sets a password. src/tally.tests compares the figures and the answered letters with a plain model, and test/large_consultation.py takes 500 letters through the built server. Nothing checks what the timing of replies or live updates gives away.
+Everything else is left to `stet test --scripts`. That includes all of the page, a resident's list of their letters, and the planners' lists of letters and uncovered paragraphs. The scenes open the page for several people at once, with stale screens, races, lost replies and restarts. src/state.tests breaks each rule on purpose. src/secrets.tests compares all that an outsider is sent with a secret and without it, on every route but the one that sets a password. src/tally.tests compares the figures and the answered letters with a plain model, and test/large_consultation.py takes 500 letters through the built server. Nothing checks what the timing of replies or live updates gives away.
 
 ## Finding your way
 - src/ is the server. Start with records.stet for the data, state.stet and rules.stet for its rules, and access.stet for who may see what. privacy.stet has the proofs about that.
@@ -45,6 +45,8 @@ The page uses Stet's look, data_table, combobox, dialog, menus, tabs, toasts and
 
 ## Putting it online
 Stet's pages are experimental.
+
+Opening an answered letter counts its whole plan again, and so does each open letter whenever anyone saves. With 45,000 linked paragraphs that takes 0.1 s. If 300 of those letters are open, two cores stay fully busy, and another letter takes up to 3 s to open. With 300 responses of 2,500 characters, a planner's page takes about a second to open a letter, or to take in a new response.
 
 For a hosting service, run `stet release --verify --target x86_64-linux-gnu` and then `stet deploy docker`, which adds a Dockerfile and out/backup. Ship everything in out/, and give it these settings. `stet doc DEPLOY BACKUPS` has the rest.
 - HOST=0.0.0.0 serves other machines, and PORT is 8080 by default. HOSTS lists the names that people call it by, separated by commas, such as notes.example.com or a router's nas.lan or nas.fritz.box. The server refuses any other, apart from an address or a local name such as localhost.
