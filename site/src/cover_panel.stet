@@ -122,6 +122,9 @@ view Linker(paragraph: DeskParagraph, unlinked: [Choice]) {
 
 // Enter picks the first, so a match in a title comes before one that's only in the text.
 fn matching(choices: [Choice], search: Str) -> List<Choice> {
+  // Every paragraph begins with an empty search, and going through all the text for each is slow.
+  if search.is_empty() { return choices }
+
   choices
     .filter(it => text_search.contains("{it.response.title}\n{it.response.text}", search))
     .sorted_by(it => not text_search.contains(it.response.title, search))
