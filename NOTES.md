@@ -1,15 +1,7 @@
 # Notes
 
 ## Open questions
-- **May the lead planner publish before the last day for letters?** The brief has letters arriving up to the moment of publishing, so they may, after a warning. That ends the time for letters early. A town that has to keep a legal term will want it refused.
-- **Can a mistake be corrected after publishing?** Not for now. What residents were told stays as it is.
-- **What if a planner lives in the town?** A planner's account can't send letters, so they need a second account. A resident who is made a planner keeps their letters, and can then read everyone's.
-- **Who is a resident?** Anyone who joins with a confirmed email address. Someone with two addresses would count twice.
-- **Should planners see which account a letter is from?** They see only the name that its author chose, and two accounts may have the same one. So someone can write under a neighbor's name, and planners can't tell which account to disable.
-- **May planners set junk letters aside?** Not for now. One account can send 1,000 paragraphs about a plan, and each has to be covered by hand, even once that account is disabled.
-- **Should invitations end when their sender is disabled or demoted?** They don't. Whoever removes a lead has to look under People for that lead's invitations too, or a spare address can still become a lead.
-- **Must a withdrawn letter be erased at once?** Nobody can open it, but its words stay in the server's data folder until the store next rewrites its log, and in any backups.
-- **Should the page be in Dutch?** It's in English, as the brief is. Letters and responses can be in any language.
+None.
 
 ## Rules that always hold
 Who may see and do what:
@@ -30,16 +22,25 @@ What must never go wrong:
 9. Once a plan's answers are published, its letters, responses and links never change.
 10. A resident who raises a point several times counts once, whether in one letter or in several.
 11. Every paragraph that a resident sends is saved. Once it's published, it shows exactly the responses that it's linked to, and only says that it needs none if a planner marked it so.
+12. A resident or a visitor is never shown anyone else's email address.
+13. Marking the rest of a letter never removes a link, and never marks a paragraph that the planner wasn't asked about.
 
 ## Other rules that a user would notice
+- A resident is anyone who joins with a confirmed email address, and one account is one resident. So someone with two addresses counts twice, and two accounts may have the same name.
+- A planner's account can't send letters, so a planner who lives in the town needs a second one. A resident who is made a planner keeps their letters, and can then read everyone's.
+- Wherever planners see who wrote a letter, they see that account's address too, and "Disabled" if it is. The search in the list of letters finds an address.
 - Letters are taken through the end of a plan's last day, by the clock in the Netherlands. That day can be moved, but not into the past.
 - Empty lines divide a letter into paragraphs, and so do lines with only spaces, even zero-width ones. A letter has up to 100 of them, and 50,000 characters.
-- A letter can't be edited. A resident may send up to 10 about one plan, and may withdraw one until the answers are published. It then no longer counts, and planners no longer see it.
+- A letter can't be edited. A resident may send up to 10 about one plan, and may withdraw one until the answers are published. It then no longer counts, and planners no longer see it. Its words may stay in the server's data folder, and in backups.
+- No letter is set aside, even as junk. Each is covered, counted and returned to its author.
+- While a letter has an uncovered paragraph, a planner can mark the rest as needing none, after confirming how many that is. One change then marks those that have stayed uncovered since the question was put. So it leaves one that a colleague has covered and uncovered again meanwhile. It's refused wherever a single mark would be, and each mark can be undone singly.
 - A response belongs to one plan, where no other may have its title, even in other capitals or with other spacing. One that changes the plan has to say how.
 - A response that's linked can't be deleted, but it can be merged into another, which takes over its links. A link replaces a mark that none is needed, and a paragraph that loses its last link is uncovered again.
 - Published responses are numbered by how many residents raised them, and the older comes first in a tie. One that no paragraph is linked to isn't published.
+- A lead may publish before the last day, after a warning, which ends the time for letters. Nothing is corrected after publishing.
 - Publishing is refused if the responses, the counts or the last day have changed since the lead planner saw them. That includes a response that isn't linked.
 - In a resident's letter each response is given in full once, and later paragraphs point back to it.
 - Publishing mails a link to each resident who wrote. A disabled account gets no mail, but its letters still count and still have to be covered.
 - A tab's title has nothing from a letter or a response, since the browser's history keeps it after a sign-out.
 - A letter that's being written is kept on the device through a reload, and erased when its author signs out. If their session expires it's hidden, and they get it back by signing in on that same page. Otherwise it's erased as soon as the page is reloaded or opened again, or someone else signs in.
+- The page is in English. Letters and responses can be in any language.

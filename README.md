@@ -6,7 +6,7 @@ A consultation board for a town's draft zoning plans. Residents write letters. P
 
 Open http://127.0.0.1:8081, sign in with those as the lead planner, and add a plan. Invite planners under People. Residents join by themselves, with a mailed code, which `stet run` prints. It needs Node 22.15 or later.
 
-[NOTES.md](NOTES.md) has the rules and the open questions. Leads can demote or disable each other. Nothing checks that an account's owner lives in the town, or has only one account.
+[NOTES.md](NOTES.md) has the rules. Leads can demote or disable each other. Nothing checks that an account's owner lives in the town, or has only one account.
 
 ## What's proved
 `stet prove` shows these for the server. It takes Stet's own store and sign-in on trust, including that each call is given its real caller. A proof says nothing of a call that panics, or that the store fails to save.
@@ -47,6 +47,8 @@ The page uses Stet's look, data_table, combobox, dialog, menus, tabs, toasts and
 Stet's pages are experimental.
 
 Opening an answered letter counts its whole plan again, and so does each open letter whenever anyone saves. With 45,000 linked paragraphs that takes 0.1 s. If 300 of those letters are open, two cores stay fully busy, and another letter takes up to 3 s to open.
+
+Withdrawing a letter doesn't erase it. Nobody can open it in the app, but its words may stay in the data folder until the store next rewrites its log, and in every backup that was made before then. So guard those as you would the letters.
 
 For a hosting service, run `stet release --verify --target x86_64-linux-gnu` and then `stet deploy docker`, which adds a Dockerfile and out/backup. Ship everything in out/, and give it these settings. `stet doc DEPLOY BACKUPS` has the rest.
 - HOST=0.0.0.0 serves other machines, and PORT is 8080 by default. HOSTS lists the names that people call it by, separated by commas, such as notes.example.com or a router's nas.lan or nas.fritz.box. The server refuses any other, apart from an address or a local name such as localhost.
