@@ -17,10 +17,14 @@ pub fn invited(name: Str, role: Role = :resident) -> (TestClient, Text) {
 // An invitation that hasn't been accepted yet: the account's id, and the code that was mailed.
 pub data OpenInvitation { id: Text, code: Text }
 
-pub fn open_invitation(name: Str, role: Role = :resident) -> OpenInvitation {
-  (admin, since) = (signed_in("admin"), checkpoint())
-  admin.send(Server.people.invite(name, address_of(name), role))
-  OpenInvitation { code: mailed_code(name, since), id: id_of(admin, name) }
+pub fn open_invitation(
+  name: Str,
+  role: Role = :resident,
+  by: TestClient? = none,
+) -> OpenInvitation {
+  (sender, since) = (by else signed_in("admin"), checkpoint())
+  sender.send(Server.people.invite(name, address_of(name), role))
+  OpenInvitation { code: mailed_code(name, since), id: id_of(sender, name) }
 }
 
 fn id_of(staff: TestClient, name: Str) -> Text {
@@ -132,5 +136,29 @@ test "when accepting races with withdrawing, exactly one of them gets through" w
       expect (accepted.status(), withdrawn.status()) == if is_in { (200, 409) } else { (400, 200) }
       expect listed_names(admin).has("ann") == is_in
     })
+  })
+}
+
+// ## Removing a lead
+
+// Tries a mailed link, and gives the role that it lets someone in with.
+fn accept(name: Str, code: Str) -> Role? {
+  anonymous().send(Server.reset.set_password(code, "a-password")) catch e {
+    expect e.kind is :invalid
+    return none
+  }
+
+  signed_in(name).send(Server.account.me()).role
+}
+
+test "a lead who is removed can't get back in by an invitation to a spare address"
+    with scenarios, test_tabs {
+  play(() => {
+    spare = open_invitation("spare", :lead, by: invited("bram", :lead).0)
+    office = signed_in("admin").open_tab("/people")
+    office.click("Change bram@example.com")
+    office.click(each("Disable", "Make resident"))
+    if office.count(css("dialog[open]")) > 0 { office.click(css("dialog[open] button:last-child")) }
+    expect accept("spare", spare.code) is none
   })
 }
