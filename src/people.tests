@@ -142,7 +142,7 @@ test "when accepting races with withdrawing, exactly one of them gets through" w
 // ## Removing a lead
 
 // Tries a mailed link, and gives the role that it lets someone in with.
-fn accept(name: Str, code: Str) -> Role? {
+pub fn accept(name: Str, code: Str) -> Role? {
   anonymous().send(Server.reset.set_password(code, "a-password")) catch e {
     expect e.kind is :invalid
     return none
