@@ -24,10 +24,13 @@ What must never go wrong:
 11. Every paragraph that a resident sends is saved. Once it's published, it shows exactly the responses that it's linked to, and only says that it needs none if a planner marked it so.
 12. A resident or a visitor is never shown anyone else's email address.
 13. Marking the rest of a letter never removes a link, and never marks a paragraph that the planner wasn't asked about.
+14. Once an active lead is disabled or demoted, no invitation that was open at that moment can make anyone a planner or a lead. A resident's invitation stays, and its account only gets a higher role if a lead gives it one afterward.
 
 ## Other rules that a user would notice
 - A resident is anyone who joins with a confirmed email address, and one account is one resident. So someone with two addresses counts twice, and two accounts may have the same name.
 - A planner's account can't send letters, so a planner who lives in the town needs a second one. A resident who is made a planner keeps their letters, and can then read everyone's.
+- Disabling or demoting an active lead withdraws, in the same change, every unaccepted invitation whose role is then planner or lead, whoever sent it, and even if it's disabled or has expired. Enabling the lead brings none back, but those addresses can be invited anew. Disabling or demoting anyone else ends no other invitation.
+- If there are such invitations, the lead who does this is shown their addresses first, and confirms. If that list changes before they confirm, as when one is sent or accepted, nothing is done and they have to look again.
 - Wherever planners see who wrote a letter, they see that account's address too, and "Disabled" if it is. The search in the list of letters finds an address.
 - Letters are taken through the end of a plan's last day, by the clock in the Netherlands. That day can be moved, but not into the past.
 - Empty lines divide a letter into paragraphs, and so do lines with only spaces, even zero-width ones. A letter has up to 100 of them, and 50,000 characters.

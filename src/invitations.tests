@@ -50,21 +50,31 @@ fn Model.change(edit self, name: Str, change: Change) {
   }
 
   @accounts[name] = now
-  if was.is_active_lead() and not now.is_active_lead() { @end_staff_invitations() }
+  ending = if was.is_active_lead() and not now.is_active_lead() {
+    @end_staff_invitations()
+  } else {
+    []
+  }
+
   match change {
-    :give(role) => @lotte.send(Server.people.set_role(was.id, role))
-    :disable | :enable => @lotte.send(Server.people.set_disabled(was.id, now.is_disabled))
+    :give(role) => @lotte.send(Server.people.set_role(was.id, role, ending))
+    :disable | :enable => @lotte.send(Server.people.set_disabled(was.id, now.is_disabled, ending))
     else => {}
   }
 }
 
-fn Model.end_staff_invitations(edit self) {
+// Gives their addresses, oldest first.
+fn Model.end_staff_invitations(edit self) -> List<Text> {
+  var addresses = List<Text>()
   for name, account in copy @accounts {
     if account.is_invited and account.role is not :resident {
       if account.code is some(code) { @ended_codes.push((name, code)) }
-      _ = @accounts.swap_remove(name)
+      @accounts.retain((other, _) => other != name)
+      addresses.push(address_of(name))
     }
   }
+
+  addresses
 }
 
 fn Model.check_list(self) {

@@ -10,6 +10,7 @@ import server/compression
 import server/config
 import server/earlier_pages
 import server/http
+import server/members
 import server/private_rows
 import server/saved_state
 import ./access
@@ -34,6 +35,11 @@ claim never uses access.unseal except [
   desk.uncovered,
   desk.linked_to,
 ]
+
+// Only people.set_disabled and people.set_role can disable or demote a lead, and they end the open
+// invitations when they do. Inviting only sets the role of someone who hasn't accepted.
+claim never uses members.disable except [people.set_disabled]
+claim never uses members.set_role except [people.set_role, people.Invitation.save]
 
 fn main() {
   system.private_file_modes()  // so that this machine's other users can't read what it saves

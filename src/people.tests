@@ -1,6 +1,6 @@
 import tasks
-import test_tabs { css, open_tab }
-import server/scenarios { TestClient, anonymous, checkpoint, stored_rows }
+import test_tabs { BrowserTab, css, open_tab }
+import server/scenarios { TestClient, anonymous, checkpoint, stored_rows, wait }
 import ./account { address_of, joined, mailed_code, signed_in }
 import ./main { play }
 import ./people
@@ -157,8 +157,168 @@ test "a lead who is removed can't get back in by an invitation to a spare addres
     spare = open_invitation("spare", :lead, by: invited("bram", :lead).0)
     office = signed_in("admin").open_tab("/people")
     office.click("Change bram@example.com")
-    office.click(each("Disable", "Make resident"))
-    if office.count(css("dialog[open]")) > 0 { office.click(css("dialog[open] button:last-child")) }
+    for step in each(["Disable", "Disable and withdraw"], ["Make resident", "Change role"]) {
+      office.click(step)
+    }
+
     expect accept("spare", spare.code) is none
+  })
+}
+
+data Office {
+  lotte: TestClient,
+  bram: TestClient,
+  bram_id: Text,
+  invitations: List<OpenInvitation>,
+}
+
+const invitees: [Str] = ["spare", "later", "piet", "rosa"]
+const staff_addresses: List<Text> = ["spare@example.com", "later@example.com", "piet@example.com"]
+
+// Lotte and Bram are leads, and nobody has accepted any of the four invitations.
+fn office_with_invitations() -> Office {
+  (lotte, (bram, bram_id)) = (signed_in("admin"), invited("bram", :lead))
+  (spare, later) = (open_invitation("spare", :lead, by: bram), open_invitation("later", by: bram))
+  bram.send(Server.people.set_role(later.id, :planner))
+  invitations = [spare, later, open_invitation("piet", :planner), open_invitation("rosa")]
+  Office { lotte, bram, bram_id, invitations }
+}
+
+fn accept_all(invitations: [OpenInvitation]) -> List<Role?> {
+  List.filled_by(invitees.size, i => accept(invitees[i], invitations[i].code))
+}
+
+fn choose(tab: BrowserTab, name: Str, menu_item: Str) {
+  tab.click("Change {address_of(name)}")
+  tab.click(menu_item)
+}
+
+fn question(tab: BrowserTab) -> Text { tab.texts(css("dialog[open] p")).join(" ") }
+
+test "a lead is shown the invitations that end with another lead, and they don't come back"
+    with scenarios, test_tabs {
+  play(() => {
+    Office { lotte, invitations, .. } = office_with_invitations()
+    (tab, is_disabling) = (lotte.open_tab("/people"), each(true, false))
+    choose(tab, "bram", if is_disabling { "Disable" } else { "Make planner" })
+    expect question(tab).ends_with(": spare@example.com, later@example.com, piet@example.com.")
+    tab.click(if is_disabling { "Disable and withdraw" } else { "Change role" })
+    expect tab.texts(css("tbody td:first-child")) == ["Lead planner", "bram", "rosa"]
+    expect tab.texts(css("tbody tr:nth-child(2) td"))[2..4]
+      == if is_disabling { ["Lead planner", "Disabled"] } else { ["Planner", "Active"] }
+    expect stored_rows("names").size == 3
+    expect accept_all(invitations) == [none, none, none, :resident]
+
+    choose(tab, "bram", if is_disabling { "Enable" } else { "Make lead planner" })
+    if not is_disabling { tab.click("Change role") }
+    expect signed_in("bram").send(Server.account.me()).role == :lead
+    expect accept("spare", invitations[0].code) is none
+    again = open_invitation("piet", :planner)
+    expect accept("piet", invitations[2].code) is none and accept("piet", again.code) == :planner
+  })
+}
+
+test "canceling at the question leaves the lead and the invitations" with scenarios, test_tabs {
+  play(() => {
+    Office { lotte, bram, invitations, .. } = office_with_invitations()
+    tab = lotte.open_tab("/people")
+    choose(tab, "bram", each("Disable", "Make planner"))
+    tab.click("Cancel")
+    expect bram.send(Server.account.me()).role == :lead
+    expect accept_all(invitations) == [:lead, :planner, :planner, :resident]
+  })
+}
+
+test "disabling a planner, or a lead who hasn't accepted, ends no other invitation"
+    with scenarios, test_tabs {
+  play(() => {
+    Office { lotte, invitations, .. } = office_with_invitations()
+    _ = invited("cas", :planner)
+    tab = lotte.open_tab("/people")
+    for name in ["cas", "spare"] { choose(tab, name, "Disable") }
+    expect tab.count(css("td", text: "Disabled")) == 2
+    expect accept_all(invitations) == [none, :planner, :planner, :resident]
+  })
+}
+
+test "a lead is asked again if an invitation was sent or accepted during the question"
+    with scenarios, test_tabs {
+  play(() => {
+    Office { lotte, bram, invitations, .. } = office_with_invitations()
+    (tab, is_accepted) = (lotte.open_tab("/people"), each(true, false))
+    (menu_item, yes) = each(("Disable", "Disable and withdraw"), ("Make planner", "Change role"))
+    choose(tab, "bram", menu_item)
+    if is_accepted {
+      _ = accept("spare", invitations[0].code)
+    } else {
+      _ = open_invitation("extra", :lead, by: bram)
+    }
+
+    wait(each(0s, 5s))
+    tab.click(yes)
+    expect tab.screen().contains("Nothing was changed")
+    expect bram.send(Server.account.me()).role == :lead
+
+    choose(tab, "bram", menu_item)
+    expect question(tab).ends_with(
+      if is_accepted {
+        ": later@example.com, piet@example.com."
+      } else {
+        "piet@example.com, extra@example.com."
+      }
+    )
+    tab.click(yes)
+    expect not lotte.send(Server.people.list()).any(it => it.is_invited and it.role != :resident)
+  })
+}
+
+test "the server doesn't remove a lead unless the invitations were confirmed" with scenarios {
+  play(() => {
+    Office { lotte, bram, bram_id, invitations } = office_with_invitations()
+    removing =
+      each(Server.people.set_disabled(bram_id, true), Server.people.set_role(bram_id, :resident))
+    expect lotte.send(removing) fails e and e.message.starts_with("Nothing was changed")
+    expect bram.send(Server.account.me()).role == :lead
+    expect accept_all(invitations) == [:lead, :planner, :planner, :resident]
+  })
+}
+
+test "a lead who races their own removal gets in first, and stops it, or not at all"
+    with scenarios {
+  play(() => {
+    Office { lotte, bram, bram_id, invitations } = office_with_invitations()
+    removing = each(
+      Server.people.set_disabled(bram_id, true, staff_addresses),
+      Server.people.set_role(bram_id, :planner, staff_addresses),
+    )
+    sneaking = each(
+      Server.people.invite("extra", "extra@example.com", :lead),
+      Server.people.set_role(invitations[3].id, :lead),
+      Server.reset.set_password(invitations[0].code, "a-password"),
+    )
+    simulate(only: [], () => {
+      (removed, sneaked) =
+        tasks.all(() => lotte.post_call(removing), () => bram.post_call(sneaking))
+      expect (removed.status() == 200) != (sneaked.status() == 200)
+      if removed.status() == 200 {
+        expect listed_names(lotte) == ["Lead planner", "bram", "rosa"]
+        expect accept_all(invitations) == [none, none, none, :resident]
+      }
+    })
+  })
+}
+
+test "knowing the addresses doesn't let a planner or a resident remove a lead" with scenarios {
+  play(() => {
+    Office { bram_id, invitations, .. } = office_with_invitations()
+    (outranked, _) = invited("cas", each(:planner, :resident))
+    for removing in [
+      Server.people.set_disabled(bram_id, true, staff_addresses),
+      Server.people.set_role(bram_id, :resident, staff_addresses),
+    ] {
+      expect outranked.send(removing) fails e and e.kind is :forbidden
+    }
+
+    expect accept_all(invitations) == [:lead, :planner, :planner, :resident]
   })
 }

@@ -70,8 +70,27 @@ view PersonMenu(person: Person, is_lead: Bool) {
     skip if running
 
     question = "Make {person.email} a {role_label(role).lower_ascii()}?"
-    if await dialog.confirm(question, role_powers(role), accept: "Change role") {
-      await Server.people.set_role(person.id, role)
+    ending = copy person.ends_invitations
+    var detail = Text(role_powers(role))
+    if not ending.is_empty() { detail.add(" {withdrawal_warning(ending)}") }
+    if await dialog.confirm(question, detail, accept: "Change role") {
+      await Server.people.set_role(person.id, role, ending)
+    }
+  }
+
+  action disable() {
+    skip if running
+
+    question = "Disable {person.email}?"
+    ending = copy person.ends_invitations
+    if ending.is_empty()
+        or await dialog.confirm(
+          question,
+          withdrawal_warning(ending),
+          accept: "Disable and withdraw",
+          is_destructive: true,
+        ) {
+      await Server.people.set_disabled(person.id, true, ending)
     }
   }
 
@@ -80,7 +99,11 @@ view PersonMenu(person: Person, is_lead: Bool) {
     for role in Role.all if is_lead and role != person.role {
       <menus.MenuItem on.click={give(role)}>"Make {role_label(role).lower_ascii()}"</menus.MenuItem>
     }
-    <menus.MenuItem on.click={Server.people.set_disabled(person.id, not person.is_disabled)}>
+    <menus.MenuItem
+      on.click={
+        if person.is_disabled { Server.people.set_disabled(person.id, false) } else { disable() }
+      }
+    >
       if person.is_disabled { "Enable" } else { "Disable" }
     </menus.MenuItem>
     if person.is_invited {
@@ -89,6 +112,10 @@ view PersonMenu(person: Person, is_lead: Bool) {
       </menus.MenuItem>
     }
   </menus.Menu>
+}
+
+fn withdrawal_warning(addresses: [Text]) -> Text {
+  "This also withdraws every open invitation to be a planner or a lead: {addresses.join(", ")}."
 }
 
 view InviteDialog(is_lead: Bool, on.close) {
