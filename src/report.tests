@@ -1,5 +1,6 @@
-import test_tabs { css, open_tab }
-import server/scenarios { anonymous, becomes_true }
+import test_tabs { BrowserTab, css, open_tab }
+import server/scenarios { TestClient, anonymous, becomes_true }
+import ./account { joined }
 import ./covering
 import ./letters
 import ./main { play }
@@ -84,5 +85,54 @@ test "each figure is the right one, in a town where no two are equal" with test_
       == ["3. There won't be enough parking", "4. Keep the lime trees on the quay", "5. Noise"]
     tab.visit("/letters/{plan}/{letter}")
     expect tab.texts(css(".summary b")) == ["3 responses", "2 changes to the plan"]
+  })
+}
+
+// ## Saying that a report is filtered
+
+// Tower and Traffic change the plan, and Parking and Trees don't.
+const four_responses: List<Response> = [
+  Response { title: "Tower", text: "It takes sunlight.", outcome: :plan_changes("Lower.") },
+  Response { title: "Traffic", text: "It's busy.", outcome: :plan_changes("A new road.") },
+  Response { title: "Parking", text: "There's enough.", outcome: :plan_stays },
+  Response { title: "Trees", text: "They stay.", outcome: :plan_stays },
+]
+
+// Gives the plan's id.
+fn publish_responses(lotte: TestClient, responses: [Response]) -> Text {
+  plan = open_plan(lotte)
+  at = write(joined("anouk"), plan, ["No to all of it."])[0]
+  for response in responses { lotte.send(Server.covering.link_to_new(at, response)) }
+  lotte.send(publishing_call(lotte, plan))
+  plan
+}
+
+fn printed(tab: BrowserTab) -> Text {
+  tab.set_printing(true)
+  paper = tab.screen()
+  tab.set_printing(false)
+  paper
+}
+
+test "a filtered report says so, on screen and on paper" with test_tabs {
+  play(() => {
+    tab = open_tab("/plans/{publish_responses(lead(), four_responses)}")
+    tab.click("Only changes to the plan")
+    expect not printed(tab).contains("Only changes to the plan")  // The switch isn't printed.
+    for shown in [printed(tab), tab.screen()] {
+      expect shown.contains("Showing 2 of 4 responses: only changes to the plan.")
+    }
+
+    tab.type("Search the responses", "sunlight")
+    for shown in [printed(tab), tab.screen()] {
+      expect shown.contains(
+        "Showing 1 of 4 responses: only changes to the plan, and only those that mention “sunlight”."
+      )
+    }
+
+    expect tab.texts(css(".stats dd")) == ["1", "1", "4", "2"]
+    tab.type("Search the responses", "")
+    tab.click("Only changes to the plan")
+    for shown in [printed(tab), tab.screen()] { expect not shown.contains("Showing") }
   })
 }
