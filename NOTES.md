@@ -42,6 +42,7 @@ What must never go wrong:
 - Published responses are numbered by how many residents raised them, and the older comes first in a tie. One that no paragraph is linked to isn't published.
 - A lead may publish before the last day, after a warning, which ends the time for letters. Nothing is corrected after publishing.
 - Publishing is refused if the responses, the counts or the last day have changed since the lead planner saw them. That includes a response that isn't linked.
+- While a search or "Only changes to the plan" is on, the report says how many of its responses it's showing, and names those filters, on screen and on paper. That goes for the planners' preview too. Its numbers and totals stay the same, and a search of only spaces is no filter.
 - In a resident's letter each response is given in full once, and later paragraphs point back to it.
 - Publishing mails a link to each resident who wrote. A disabled account gets no mail, but its letters still count and still have to be covered.
 - A tab's title has nothing from a letter or a response, since the browser's history keeps it after a sign-out.

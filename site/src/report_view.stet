@@ -31,12 +31,29 @@ pub view ReportView(shown: Report) {
       <input type="checkbox" role="switch" checked={edit @only_changes}/>"Only changes to the plan"
     </label>
   </div>
+  // Paper has no controls, so without this it would pass for the whole report.
+  if filters_text(@only_changes, @search.trim()) is some(filters) {
+    <p class="alert" role="status">
+      <span>
+        <b>"Showing {@matching.size} of {shown.answers.size.with_noun("response", "responses")}"</b>
+        ": {filters}."
+      </span>
+    </p>
+  }
   if @matching.is_empty() { <p class="empty">"No responses match."</p> }
   <div>
     for answer in @matching {
       <AnswerRow answer={answer} writers={shown.totals.residents}/>
     }
   </div>
+}
+
+// Returns none if no filter is on.
+fn filters_text(only_changes: Bool, search: Str) -> Text? {
+  var filters = List<Text>()
+  if only_changes { filters.push("only changes to the plan") }
+  if not search.is_empty() { filters.push("only those that mention “{search}”") }
+  if filters.is_empty() { none } else { filters.join(", and ") }
 }
 
 fn changes_plan(answer: Answer) -> Bool { answer.response.outcome is :plan_changes(_) }
