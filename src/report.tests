@@ -142,43 +142,53 @@ data Drawn { changes_plan: Bool, has_sunlight: Bool }
 // Every response has "Point" in its title, and none has "bats".
 const searches: List<Text> = ["", "  ", "Point", " sunlight ", "bats"]
 
-test "wherever a report is printed, it has every response or says what it leaves out" (
+test "wherever a report is shown, it has every response or says what it leaves out" (
   drawn: [Drawn; 3],
   how_many: u8,
 ) with test_tabs {
-  set_time_limit(10m)
-  play(() => {
-    (lotte, points) = (lead(), drawn[..how_many % 3 + 1])
-    plan = publish_responses(lotte, List.filled_by(points.size, i => Response {
-      title: "Point {i}",
-      text: if points[i].has_sunlight { "More sunlight." } else { "No." },
-      outcome: if points[i].changes_plan { :plan_changes("Lower.") } else { :plan_stays },
-    }))
-
-    for path in ["/plans/{plan}", "/desk/{plan}/publish"] {
-      tab = lotte.open_tab(path)
-      for only_changes in [false, true] {
-        if only_changes { tab.click("Only changes to the plan") }
-        for search in searches {
-          tab.type("Search the responses", search)
-          check_paper(printed(tab), points, search.trim(), only_changes)
-        }
-      }
-    }
-  })
+  set_time_limit(5m)
+  play(() => try_filters(drawn[..how_many % 3 + 1], tab => tab.screen()))
 }
 
-fn check_paper(paper: Str, points: [Drawn], words: Str, only_changes: Bool) {
+// Printing takes Chromium, which is too slow for drawn reports, so this has one of each kind.
+test "wherever a report is printed, it has every response or says what it leaves out"
+    with test_tabs {
+  set_time_limit(5m)
+  points = List.filled_by(4, i => Drawn { changes_plan: i < 2, has_sunlight: i % 2 == 0 })
+  play(() => try_filters(points, printed))
+}
+
+fn try_filters(points: [Drawn], look_at: fn(BrowserTab) -> Text) {
+  lotte = lead()
+  plan = publish_responses(lotte, List.filled_by(points.size, i => Response {
+    title: "Point {i}",
+    text: if points[i].has_sunlight { "More sunlight." } else { "No." },
+    outcome: if points[i].changes_plan { :plan_changes("Lower.") } else { :plan_stays },
+  }))
+
+  for path in ["/plans/{plan}", "/desk/{plan}/publish"] {
+    tab = lotte.open_tab(path)
+    for only_changes in [false, true] {
+      if only_changes { tab.click("Only changes to the plan") }
+      for search in searches {
+        tab.type("Search the responses", search)
+        check_report(look_at(tab), points, search.trim(), only_changes)
+      }
+    }
+  }
+}
+
+fn check_report(shown: Str, points: [Drawn], words: Str, only_changes: Bool) {
   var count = 0
   for i, point in points {
     is_found = words != "bats" and (words != "sunlight" or point.has_sunlight)
     is_wanted = is_found and (point.changes_plan or not only_changes)
-    expect paper.contains("{i + 1}. Point {i}") == is_wanted
+    expect shown.contains("{i + 1}. Point {i}") == is_wanted
     if is_wanted { count += 1 }
   }
 
-  expect paper.contains("Points answered\n{points.size}\n")
-  note = paper.lines().first_where(line => line.contains("Showing"))
+  expect shown.contains("Points answered\n{points.size}\n")
+  note = shown.lines().first_where(line => line.contains("Showing"))
   expect (note is not none) == (only_changes or words != "")
   if note is some(line) {
     expect line.starts_with("Showing {count} of {points.size} response")
