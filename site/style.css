@@ -60,6 +60,9 @@ fieldset[name=code] { display: contents }
 .response-dialog { width: 42rem }
 .response-dialog textarea { min-height: 8rem }
 .preview-heading { margin-top: 1.5rem }
+.author { white-space: normal; overflow-wrap: anywhere }
+td .author { display: block; min-width: 12rem }
+.author-email { padding: .1em .4em; border-radius: var(--radius); background: var(--tint); font-size: .9em }
 .excerpts li { padding-block: 1rem }
 .excerpts a { font-size: .9rem }
 

@@ -10,15 +10,21 @@ import ./people { invited }
 // the result, or fails as it would on the page. `post_call` returns the whole reply.
 pub fn joined(name: Str) -> TestClient {
   if not anyone_may_join { return invited(name).0 }
+  joined_as(name, name)
+}
+
+// Their address comes from `name`, whatever they call themselves.
+pub fn joined_as(name: Str, calling_themselves: Str) -> TestClient {
   since = checkpoint()
-  _ = post_join(name, none)
-  as_user(name).with_login(post_join(name, mailed_code(name, since)))
+  _ = post_join(name, none, calling_themselves)
+  as_user(name).with_login(post_join(name, mailed_code(name, since), calling_themselves))
 }
 
 pub fn address_of(name: Str) -> Text { "{name.lower_ascii().replace(" ", ".")}@example.com" }
 
-fn post_join(name: Str, code: Text?) -> Reply {
-  anonymous().post_call(Server.account.join(name, address_of(name), "a-password", code))
+fn post_join(name: Str, code: Text?, shown_name: Str? = none) -> Reply {
+  anonymous()
+    .post_call(Server.account.join(shown_name else name, address_of(name), "a-password", code))
 }
 
 // Returns the code in the newest mail to them, which starts with that or with a link that ends in

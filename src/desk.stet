@@ -1,14 +1,20 @@
 // The letters as planners see them, with what's still uncovered.
+import calls
 import server/backend { Staff, User }
+import server/members { Members }
+import server/store
 import ../share/coverage { Coverage }
 import ./access
 import ./account
 import ./covering { ParagraphId }
 import ./records { Letter, Paragraph }
-import ./state { ParagraphKey, State }
+import ./state { database, ParagraphKey, State }
 import ./tally { Totals }
 
-pub data Heading { id: Text, author: Text, subject: Text, sent_at: Moment }
+// Two accounts may have the same name, so it's the address that says whose a letter is.
+pub data Author { name: Text, email: Text, is_disabled: Bool }
+
+pub data Heading { id: Text, author: Author, subject: Text, sent_at: Moment }
 pub data DeskParagraph { at: ParagraphId, text: Text, coverage: Coverage }
 pub data DeskLetter { heading: Heading, paragraphs: List<DeskParagraph>, next_to_cover: Text? }
 
@@ -23,33 +29,54 @@ const max_excerpts = 50
 export query totals(_: Staff, db: State, plan_id: Text) -> Totals { tally.totals(db, plan_id) }
 
 // Gives the oldest first.
-export query letters(staff: Staff, db: State, plan_id: Text) -> List<ListedLetter> {
-  var uncovered_by_letter = Map<Text, Size>()
-  for key in uncovered_keys(db, plan_id) { uncovered_by_letter.get_or_insert(key.1, 0) += 1 }
+export query letters(staff: Staff, plan_id: Text) -> List<ListedLetter> {
+  read_with_accounts(staff, (db, accounts) => {
+    var uncovered_by_letter = Map<Text, Size>()
+    for key in uncovered_keys(db, plan_id) { uncovered_by_letter.get_or_insert(key.1, 0) += 1 }
 
-  db.letters.all().under(plan_id).keys().map(key => ListedLetter {
-    heading: heading_of(db, staff, plan_id, key.1),
-    paragraphs: db.paragraphs.count_under(key),
-    uncovered: uncovered_by_letter.get(key.1) else 0,
+    db.letters.all().under(plan_id).keys().map(key => ListedLetter {
+      heading: heading_of(db, accounts, staff, plan_id, key.1),
+      paragraphs: db.paragraphs.count_under(key),
+      uncovered: uncovered_by_letter.get(key.1) else 0,
+    })
   })
 }
 
-export query uncovered(staff: Staff, db: State, plan_id: Text) -> Excerpts {
-  excerpts(db, staff, uncovered_keys(db, plan_id))
+export query uncovered(staff: Staff, plan_id: Text) -> Excerpts {
+  read_with_accounts(
+    staff,
+    (db, accounts) => excerpts(db, accounts, staff, uncovered_keys(db, plan_id)),
+  )
 }
 
-export query linked_to(staff: Staff, db: State, plan_id: Text, response_id: Text) -> Excerpts {
-  access.draft_response(db, staff, plan_id, response_id)
-  excerpts(db, staff, db.paragraphs.all_with_key(it => it.linked_to, response_id).keys())
+export query linked_to(staff: Staff, plan_id: Text, response_id: Text) -> Excerpts {
+  read_with_accounts(staff, (db, accounts) => {
+    access.draft_response(db, staff, plan_id, response_id)
+    keys = db.paragraphs.all_with_key(it => it.linked_to, response_id).keys()
+    excerpts(db, accounts, staff, keys)
+  })
 }
 
-export query letter(staff: Staff, db: State, plan_id: Text, letter_id: Text) -> DeskLetter {
-  rows = db.paragraphs.all().under((plan_id, letter_id)).to_list()
-  DeskLetter {
-    heading: heading_of(db, staff, plan_id, letter_id),
-    paragraphs: rows.map(((key, paragraph)) => open_paragraph(staff, key, paragraph)),
-    next_to_cover: next_to_cover(db, plan_id, letter_id),
-  }
+export query letter(staff: Staff, plan_id: Text, letter_id: Text) -> DeskLetter {
+  read_with_accounts(staff, (db, accounts) => {
+    rows = db.paragraphs.all().under((plan_id, letter_id)).to_list()
+    DeskLetter {
+      heading: heading_of(db, accounts, staff, plan_id, letter_id),
+      paragraphs: rows.map(((key, paragraph)) => open_paragraph(staff, key, paragraph)),
+      next_to_cover: next_to_cover(db, plan_id, letter_id),
+    }
+  })
+}
+
+// Addresses aren't in the State, and a query that takes that can't ask for them.
+fn read_with_accounts<T: Copy + Owned>(
+  _: Staff,
+  read_from: pure fn(State, Members) -> T fails calls.CallError,
+) -> T {
+  // The accounts come second, so that they have the author of every letter.
+  saved = database.state()
+  accounts = database.members()
+  store.read_state(saved, db => read_from(db, accounts))
 }
 
 // The next letter that has an uncovered paragraph, going round to the oldest after the newest.
@@ -62,19 +89,24 @@ fn uncovered_keys(db: State, plan_id: Str) -> List<ParagraphKey> {
   db.paragraphs.all_with_key(it => it.uncovered_in, plan_id).keys()
 }
 
-fn excerpts(db: State, staff: Staff, keys: [ParagraphKey]) -> Excerpts {
+fn excerpts(db: State, accounts: Members, staff: Staff, keys: [ParagraphKey]) -> Excerpts {
   oldest = keys[..min(keys.size, max_excerpts)].map(key => Excerpt {
-    heading: heading_of(db, staff, key.0, key.1),
+    heading: heading_of(db, accounts, staff, key.0, key.1),
     paragraph: open_paragraph(staff, key, access.any_paragraph(db, staff, key)),
   })
 
   Excerpts { oldest, total: keys.size }
 }
 
-fn heading_of(db: State, staff: Staff, plan_id: Str, id: Str) -> Heading {
+fn heading_of(db: State, accounts: Members, staff: Staff, plan_id: Str, id: Str) -> Heading {
   sealed = access.any_letter(db, staff, plan_id, id)
   Letter { subject, sent_at } = access.unseal(User.of_staff(staff), sealed)
-  Heading { id, author: account.name_of(db, sealed.owner), subject, sent_at }
+  Heading { id, author: author_of(db, accounts, sealed.owner), subject, sent_at }
+}
+
+fn author_of(db: State, accounts: Members, id: Str) -> Author {
+  member = accounts.get(id) else panic("only an unaccepted account is ever removed")
+  Author { name: account.name_of(db, id), email: member.name, is_disabled: member.disabled }
 }
 
 fn open_paragraph(staff: Staff, key: ParagraphKey, paragraph: Paragraph) -> DeskParagraph {

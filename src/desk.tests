@@ -1,10 +1,10 @@
 import test_tabs { css }
 import server/scenarios { wait }
-import ./account { joined }
+import ./account { joined, joined_as }
 import ./covering
 import ./main { play }
-import ./people { invited }
-import ./town { Town, covered_town, lead, open_plan, planner, write }
+import ./people { id_of, invited }
+import ./town { Town, add_response, covered_town, lead, open_plan, planner, tower, write }
 
 with scenarios
 
@@ -27,11 +27,11 @@ test "the desk shows what's uncovered, as a letter arrives" with test_tabs {
     expect tab.texts(css("tbody .badge"))
       == ["All covered", "All covered", "All covered", "2 uncovered"]
     expect tab.texts(css("tbody tr:last-child td"))
-      == ["One more", "bram", "March 1, 2027", "3", "2 uncovered"]
+      == ["One more", "bram bram@example.com", "March 1, 2027", "3", "2 uncovered"]
 
     tab.click("Uncovered 2")
     expect tab.texts(css(".excerpts p")) == ["Noise.", "Dust."]
-    tab.click("bram, “One more”, paragraph 3")
+    tab.click("“One more”, paragraph 3")
     expect tab.texts(css(".uncovered .words")) == ["Noise.", "Dust."]
     expect tab.texts(css(".letter-heading .badge")) == ["2 uncovered"]
     tab.click("All letters")
@@ -82,5 +82,43 @@ test "a search of the letters is still there after Back" with test_tabs {
     tab.click("The church")
     tab.back()
     expect tab.texts(css("tbody a")) == ["The church"]
+  })
+}
+
+test "planners can tell two accounts with one name apart, wherever they see who wrote"
+    with test_tabs {
+  play(() => {
+    lotte = lead()
+    plan = open_plan(lotte)
+    tower_id = add_response(lotte, plan, tower)
+    sent = ["anouk", "other"].map(
+      name => write(joined_as(name, "Anouk de Vries"), plan, ["Too tall.", "No."])[0]
+    )
+    for at in sent { lotte.send(Server.covering.link(at, tower_id)) }
+    (real, other) = ("Anouk de Vries anouk@example.com", "Anouk de Vries other@example.com")
+    (path, is_list) = each(
+      (Text("letters"), true),
+      (Text("uncovered"), true),
+      (Text("responses/{tower_id}"), true),
+      (Text("letters/{sent[1].letter_id}"), false),
+    )
+    tab = planner("piet").open_tab("/desk/{plan}/{path}")
+    expect tab.texts(css(".author")) == if is_list { [real, other] } else { [other] }
+
+    lotte.send(Server.people.set_disabled(id_of(lotte, "other"), true))
+    wait(5s)
+    disabled = "{other} Disabled"
+    expect tab.texts(css(".author")) == if is_list { [real, disabled] } else { [disabled] }
+    expect tab.is_visible("2 letters from 2 residents")
+    tab.visit("/desk/{plan}/letters/{sent[0].letter_id}")
+    expect tab.texts(css(".author")) == [real]
+
+    tab.click("All letters")
+    tab.type(css("input[type=search]"), "other@")
+    wait(1s)
+    expect tab.texts(css(".author")) == [disabled]
+    lotte.send(Server.people.set_disabled(id_of(lotte, "other"), false))
+    wait(5s)
+    expect tab.texts(css(".author")) == [other]
   })
 }

@@ -27,7 +27,7 @@ pub fn open_invitation(
   OpenInvitation { code: mailed_code(name, since), id: id_of(sender, name) }
 }
 
-fn id_of(staff: TestClient, name: Str) -> Text {
+pub fn id_of(staff: TestClient, name: Str) -> Text {
   everyone = staff.send(Server.people.list())
   copy (everyone.first_where(it => it.email == address_of(name)) else panic("not listed")).id
 }

@@ -10,6 +10,7 @@ import ./covering
 import ./desk
 import ./letters
 import ./main { play }
+import ./people { id_of }
 import ./records { Response }
 import ./responses
 import ./town { Town, covered_town, lead, open_plan, publishing_call, sending, tower, write }
@@ -96,6 +97,24 @@ test "no screen's title or address has anything from a letter or a response" wit
     }
 
     expect history.filter(entry => entry.lower_ascii().contains("secret")) == []
+  })
+}
+
+test "no screen sends a resident or a visitor anyone else's address" with test_tabs {
+  set_time_limit(5m)
+  play(() => {
+    Town { lotte, bram, plan, tower_id, first_letter, .. } = covered_town()
+    lotte.send(Server.people.set_disabled(id_of(lotte, "anouk"), each(false, true)))
+    if each(false, true) { lotte.send(publishing_call(lotte, plan)) }
+    desk = ["letters", "uncovered", "responses/{tower_id}", "letters/{first_letter[0].letter_id}"]
+    for_planners = desk.map(path => Text("/desk/{plan}/{path}")) + ["/people"]
+    for (reader, is_planner) in [(bram, false), (anonymous(), false), (lotte, true)] {
+      tab = reader.open_tab("/")
+      _ = browse(tab, for_planners)
+      for address in ["anouk@", "admin@"] {
+        expect tab.received_text().contains(address) == is_planner
+      }
+    }
   })
 }
 

@@ -1,13 +1,15 @@
 // A plan's letters, and the paragraphs in them that are still uncovered.
 import fields
 import extra/data_table { DataTable, Query }
-import ../../src/desk { ListedLetter }
+import ../../src/desk { Author, ListedLetter }
 import ./desk_layout { DeskLayout }
 import ./plan_parts { town_date }
 
 data LetterRow {
   id: Text,
   author: Text,
+  email: Text,
+  is_disabled: Bool,
   subject: Text,
   sent_at: Moment,
   paragraphs: Int,
@@ -20,7 +22,9 @@ fn LetterRow.new(listed: ListedLetter) -> LetterRow {
   desk.Heading { id, author, subject, sent_at } = listed.heading
   LetterRow {
     id,
-    author,
+    author: author.name,
+    email: author.email,
+    is_disabled: author.is_disabled,
     subject,
     sent_at,
     paragraphs: listed.paragraphs,
@@ -40,7 +44,7 @@ view InboxScreen(
   live listed = await Server.desk.letters(plan_id)
   live columns = [
     data_table.column("subject", "Subject"),
-    data_table.column("author", "From"),
+    data_table.column("author", "From", also_shows: ["email"]),
     data_table.column("sent_at", "Received", searchable: false),
     data_table.column("paragraphs", "Paragraphs", numeric: true, searchable: false),
     data_table.column("uncovered", "Still to do", searchable: false),
@@ -65,12 +69,22 @@ view InboxScreen(
     view cell(row, field) {
       match field {
         "subject" => <a class="row-link" href="/desk/{plan_id}/letters/{row.id}">{row.subject}</a>
+        "author" => <AuthorLabel author={Author { name: row.author, email: row.email, is_disabled: row.is_disabled }}/>
         "sent_at" => "{town_date(row.sent_at)}"
         "uncovered" => <UncoveredBadge count={row.uncovered}/>
         else => "{@table.cell_text(row, field)}"
       }
     }
   </DataTable>
+}
+
+// Anyone can put an address in their name, or a mark that reverses what follows it, so the name is
+// set apart.
+pub view AuthorLabel(author: Author) {
+  <span class="author">
+    <bdi>{author.name}</bdi>" "<span class="author-email">{author.email}</span>
+    if author.is_disabled { " "<span class="badge danger">"Disabled"</span> }
+  </span>
 }
 
 pub view UncoveredBadge(count: Int) {
@@ -96,8 +110,9 @@ pub view ExcerptList(excerpts: desk.Excerpts) {
         <div>
           <p class="words prose">{excerpt.paragraph.text}</p>
           <a href="/desk/{at.plan_id}/letters/{at.letter_id}#paragraph-{at.position + 1}">
-            "{excerpt.heading.author}, “{excerpt.heading.subject}”, paragraph {at.position + 1}"
+            "“{excerpt.heading.subject}”, paragraph {at.position + 1}"
           </a>
+          <small>"From " <AuthorLabel author={excerpt.heading.author}/></small>
         </div>
       </li>
     }

@@ -5,7 +5,7 @@ import ../../src/plans
 import ../../src/responses
 import ./cover_panel { CoverPanel }
 import ./desk_layout { DeskLayout }
-import ./inbox_screens { UncoveredBadge }
+import ./inbox_screens { AuthorLabel, UncoveredBadge }
 import ./layout { BackLink }
 import ./plan_parts { town_date }
 
@@ -24,7 +24,7 @@ view WorkbenchScreen(
   <div class="row letter-heading">
     <hgroup>
       <h2>{@letter.heading.subject}</h2>
-      <p>"From {@letter.heading.author}, {town_date(@letter.heading.sent_at)}"</p>
+      <p>"From " <AuthorLabel author={@letter.heading.author}/> ", {town_date(@letter.heading.sent_at)}"</p>
     </hgroup>
     <span class="end">
       <UncoveredBadge count={@uncovered}/>
