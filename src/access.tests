@@ -11,7 +11,9 @@ import ./people { invited, open_invitation }
 import ./plans
 import ./records { PlanDetails }
 import ./responses
-import ./town { add_response, harbor, open_plan, parking, publishing_call, tower, write }
+import ./town {
+  add_response, harbor, marking_call, open_plan, parking, publishing_call, tower, write,
+}
 
 // This fails if a user can see or change what's another's, or use what's only for planners. It
 // finds each export by itself, and the list has what's meant to be shared.
@@ -96,6 +98,9 @@ fn consult(name: Str, resident: TestClient, planner: TestClient, lead: TestClien
 
   at = write(resident, plan, ["{name} finds it too tall."], "From {name}")[0]
   (merged, kept) = (add_response(planner, plan, tower), add_response(planner, plan, parking))
+  planner.send(
+    marking_call(planner, plan, write(resident, plan, ["Junk.", "From {name}."])[0].letter_id)
+  )
   planner.send(Server.covering.set_needs_none(at, true))
   planner.send(Server.covering.link(at, merged))
   planner.send(Server.responses.merge(plan, merged, Seen.of(tower), kept, Seen.of(parking)))

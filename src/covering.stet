@@ -72,6 +72,52 @@ export mutation set_needs_none(staff: Staff, edit db: State, at: ParagraphId, ne
   })
 }
 
+// A paragraph that was uncovered when a planner was asked about the rest of its letter.
+pub data AskedAbout { position: Int, times_uncovered: Int }
+
+// Marks those of `asked` that have stayed uncovered as needing none.
+export mutation mark_rest(
+  staff: Staff,
+  edit db: State,
+  plan_id: Text,
+  letter_id: Text,
+  asked: List<AskedAbout>,
+) {
+  claim succeeds
+    == ((old db).plans.row(plan_id) is some(plan)
+      and plan.published_at is none
+      and (old db).letters.row((plan_id, letter_id)) is not none
+      and every it in asked {
+        (old db).paragraphs.row((plan_id, letter_id, it.position)) is not none
+      })
+
+  claim if succeeds { marks_only(old db, db, plan_id, letter_id, asked) }
+
+  // Whatever it's sent, no link is lost, and no paragraph that wasn't asked about changes.
+  claim every key: ParagraphKey {
+    if (old db).paragraphs.row(key)?.coverage is some(:linked(_))
+        or not asked.any(it => key == (plan_id, letter_id, it.position)) {
+      db.paragraphs.row(key) == (old db).paragraphs.row(key)
+    }
+  }
+
+  access.unpublished_plan(db, plan_id)
+  _ = access.any_letter(db, staff, plan_id, letter_id)
+  for done, AskedAbout { position, times_uncovered } in asked {
+    invariant marks_only(old db, db, plan_id, letter_id, asked[..done])
+    invariant every other: ParagraphKey {
+      db.paragraphs.row(other)?.times_uncovered == (old db).paragraphs.row(other)?.times_uncovered
+    }
+
+    key = (plan_id, letter_id, position)
+    var paragraph = access.any_paragraph(db, staff, key)
+    if paragraph.coverage is :uncovered and paragraph.times_uncovered == times_uncovered {
+      paragraph.coverage = :needs_none
+      db.paragraphs.put(key, paragraph)
+    }
+  }
+}
+
 fn cover(
   edit db: State,
   staff: Staff,
@@ -81,7 +127,9 @@ fn cover(
   access.unpublished_plan(db, at.plan_id)
   key = (at.plan_id, at.letter_id, at.position)
   var paragraph = access.any_paragraph(db, staff, key)
+  was_covered = paragraph.coverage is not :uncovered
   paragraph.coverage = change(paragraph.coverage)
+  if was_covered and paragraph.coverage is :uncovered { paragraph.times_uncovered += 1 }
   db.paragraphs.put(key, paragraph)
 }
 
@@ -102,6 +150,26 @@ spec fn changes_only(
     if before.paragraphs.row(key)?.coverage is some(was) {
       after.paragraphs.row(key)?.coverage
         == if key == (at.plan_id, at.letter_id, at.position) { change(was) } else { was }
+    }
+  }
+}
+
+// Whether each paragraph in `asked` that has stayed uncovered is now marked, and every other's
+// coverage is as it was.
+spec fn marks_only(
+  before: State,
+  after: State,
+  plan_id: Text,
+  letter_id: Text,
+  asked: [AskedAbout],
+) -> Bool {
+  every key: ParagraphKey {
+    if before.paragraphs.row(key) is some(was) {
+      has_stayed = was.coverage is :uncovered and any it in asked {
+        key == (plan_id, letter_id, it.position) and it.times_uncovered == was.times_uncovered
+      }
+
+      after.paragraphs.row(key)?.coverage == if has_stayed { :needs_none } else { was.coverage }
     }
   }
 }

@@ -1,12 +1,15 @@
 import calls { Seen }
 import tasks
 import test_tabs { BrowserTab, css, in_row }
-import server/scenarios { TestClient, wait }
+import server/scenarios { TestClient, stored_rows, wait }
 import ./account { joined }
 import ./desk
 import ./letters
 import ./main { play }
-import ./town { Town, add_response, covered_town, lead, open_plan, parking, planner, tower, write }
+import ./town {
+  Town, add_response, covered_town, lead, marking_call, open_plan, parking, planner,
+  publishing_call, tower, write,
+}
 
 with scenarios
 
@@ -90,6 +93,63 @@ test "a link takes a planner, a response from the same plan, and a letter that's
     expect lotte.send(Server.covering.link_to_new(at, tower)) fails e
       and e.message.contains("withdrawn")
     expect lotte.send(Server.responses.list(plan)).is_empty()
+  })
+}
+
+// ## Marking the rest of a letter
+
+test "marking the rest is refused wherever a single mark is, and then changes nothing" {
+  play(() => {
+    (lotte, anouk) = (lead(), joined("anouk"))
+    plan = open_plan(lotte)
+    letter = write(anouk, plan, ["One.", "Two."])
+    marking = marking_call(lotte, plan, letter[0].letter_id)
+    (caller, reason) = match each("resident", "withdrawn", "published") {
+      "resident" => (copy anouk, "")
+      "withdrawn" => {
+        anouk.send(Server.letters.withdraw(plan, letter[0].letter_id))
+        (copy lotte, "It may have been withdrawn.")
+      }
+      else => {
+        for at in letter { lotte.send(Server.covering.set_needs_none(at, true)) }
+        lotte.send(publishing_call(lotte, plan))
+        (copy lotte, "have been published")
+      }
+    }
+
+    saved = stored_rows("paragraphs")
+    single = caller.post_call(Server.covering.set_needs_none(letter[0], true))
+    expect single.status() != 200 and single.contains(reason)
+    for call in [marking, Server.covering.mark_rest(plan, letter[0].letter_id, [])] {
+      refusal = caller.post_call(call)
+      expect (refusal.status(), refusal.body) == (single.status(), single.body)
+    }
+
+    expect stored_rows("paragraphs") == saved
+  })
+}
+
+test "if one of the paragraphs doesn't exist, none is marked" {
+  play(() => {
+    lotte = lead()
+    at = write(joined("anouk"), open_plan(lotte), ["One."])[0]
+    asked = [0, each(-1, 1)].map(position => AskedAbout { position, times_uncovered: 0 })
+    expect lotte.send(Server.covering.mark_rest(at.plan_id, at.letter_id, asked)) fails e
+      and e.kind is :not_found
+    expect coverage_of(lotte, at) == :uncovered
+  })
+}
+
+test "when two planners mark the rest while a third links, the link stays" {
+  play(() => {
+    planners = [lead(), planner("piet"), planner("rosa")]
+    plan = open_plan(planners[0])
+    (letter, id) =
+      (write(joined("anouk"), plan, ["One.", "Two."]), add_response(planners[0], plan, tower))
+    marking = marking_call(planners[0], plan, letter[0].letter_id)
+    calls = [marking, marking, Server.covering.link(letter[1], id)]
+    simulate(only: [], () => { _ = tasks.map_index(3, i => planners[i].send(calls[i])) })
+    expect letter.map(at => coverage_of(planners[0], at)) == [:needs_none, :linked([id])]
   })
 }
 

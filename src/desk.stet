@@ -15,7 +15,7 @@ import ./tally { Totals }
 pub data Author { name: Text, email: Text, is_disabled: Bool }
 
 pub data Heading { id: Text, author: Author, subject: Text, sent_at: Moment }
-pub data DeskParagraph { at: ParagraphId, text: Text, coverage: Coverage }
+pub data DeskParagraph { at: ParagraphId, text: Text, coverage: Coverage, times_uncovered: Int }
 pub data DeskLetter { heading: Heading, paragraphs: List<DeskParagraph>, next_to_cover: Text? }
 
 pub data ListedLetter { heading: Heading, paragraphs: Size, uncovered: Size }
@@ -115,5 +115,6 @@ fn open_paragraph(staff: Staff, key: ParagraphKey, paragraph: Paragraph) -> Desk
     at: ParagraphId { plan_id, letter_id, position },
     text: access.unseal(User.of_staff(staff), paragraph.words),
     coverage: paragraph.coverage,
+    times_uncovered: paragraph.times_uncovered,
   }
 }

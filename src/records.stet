@@ -29,7 +29,12 @@ pub type Subject = Text
 pub data Letter { subject: Subject, sent_at: Moment }
 
 // The words are sealed, but not the coverage, so rules and counts never have to read a letter.
-pub data Paragraph { words: Private<Text>, coverage: Coverage = :uncovered }
+// `times_uncovered` goes up whenever a planner takes away its mark or its last link.
+pub data Paragraph {
+  words: Private<Text>,
+  coverage: Coverage = :uncovered,
+  times_uncovered: Int = 0,
+}
 
 // ## Responses
 

@@ -91,6 +91,19 @@ pub fn edits_raise_revisions(before: State, after: State) -> Bool {
   })
 }
 
+// Marking the rest of a letter goes by this count to tell whether a paragraph has stayed uncovered.
+pub fn uncovering_is_counted(before: State, after: State) -> Bool {
+  after.paragraphs.all_changes(before.paragraphs, (_, was, now) => match (was, now) {
+    (some(earlier), some(edited)) => if earlier.coverage is not :uncovered
+        and edited.coverage is :uncovered {
+      edited.times_uncovered > earlier.times_uncovered
+    } else {
+      edited.times_uncovered == earlier.times_uncovered
+    }
+    else => true
+  })
+}
+
 // ## How rows agree with one another
 
 pub fn published_plans_are_covered(before: State, after: State) -> Bool {

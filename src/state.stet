@@ -113,6 +113,10 @@ pub State is saved_state.Stored {
     kept_revised = tx.keeps_rule("each edit of a response raises its revision", revised)
     proved require kept_revised
 
+    counted = rules.uncovering_is_counted(before, after)
+    kept_counted = tx.keeps_rule("a paragraph counts the times that it's uncovered", counted)
+    proved require kept_counted
+
     // A rule that allowed too much would be proved too, so these say what the rules are for.
     if not tx.skips_proof {
       proved require if before.is_valid() { letters_read_as_sent(before, after) }

@@ -154,6 +154,18 @@ test "each edit of a response raises its revision" {
     == if revision == 2 { "" } else { rule }
 }
 
+test "a paragraph counts the times that it's uncovered" {
+  rule = "a paragraph counts the times that it's uncovered"
+  (was_covered, is_covered, times) = (each(false, true), each(false, true), each(-1, 0, 1))
+  broken = broken_by("planner", if was_covered { answered_town() } else { town() }, db => {
+    cover(edit db, if is_covered { :needs_none } else { :uncovered })
+    _ = db.paragraphs.update(("harbor", "a", 0), paragraph => { paragraph.times_uncovered = times })
+  })
+
+  right_count = if was_covered and not is_covered { 1 } else { 0 }
+  expect broken == if times == right_count { "" } else { rule }
+}
+
 test "a link never leads nowhere" {
   var before = answered_town()
   before.responses.insert(("mill", "sails"), tower)

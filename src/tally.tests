@@ -8,17 +8,24 @@ import ./letters
 import ./main { play }
 import ./publishing
 import ./report
-import ./town { add_response, lead, open_plan, parking, publishing_call, tower, write }
+import ./town {
+  add_response, lead, marking_call, open_plan, parking, publishing_call, tower, write,
+}
 import ./responses
 
 const points = [tower, parking]
 
 type Which = Int where 0 <= it <= 1
 
-// `paragraph` picks from those that exist at the time.
-type Step = send(resident: Which) | change(paragraph: u8, action: Action) | merge(gone: Which)
+// `paragraph` picks from those that exist at the time. `mark_rest` asks about its letter, and
+// confirms once a colleague has done what's in `meanwhile` to that letter's two paragraphs.
+type Step =
+  | send(resident: Which)
+  | change(paragraph: u8, action: Action)
+  | merge(gone: Which)
+  | mark_rest(paragraph: u8, meanwhile: [(Which, Action?); 3])
 
-type Action = link(Which) | unlink(Which) | mark | withdraw
+type Action = link(Which) | unlink(Which) | mark | undo_mark | withdraw
 
 data ModelParagraph {
   at: ParagraphId,
@@ -26,6 +33,8 @@ data ModelParagraph {
   is_linked: List<Bool> = [false, false],
   is_marked: Bool = false,
 }
+
+fn ModelParagraph.is_uncovered(self) -> Bool { not @is_marked and not @is_linked.has(true) }
 
 data Model {
   lotte: TestClient,
@@ -62,11 +71,33 @@ fn Model.change(edit self, index: Int, action: Action) {
       expect (@lotte.send(Server.covering.set_needs_none(at, true)) fails _) == is_linked.has(true)
       @paragraphs[index].is_marked = not is_linked.has(true)
     }
+    :undo_mark => {
+      @lotte.send(Server.covering.set_needs_none(at, false))
+      @paragraphs[index].is_marked = false
+    }
     :withdraw => {
       @residents[resident].send(Server.letters.withdraw(@plan, at.letter_id))
       @paragraphs.retain(it => it.at.letter_id != at.letter_id)
     }
   }
+}
+
+fn Model.mark_rest(edit self, letter_id: Str, meanwhile: [(Which, Action?)]) {
+  marking = marking_call(@lotte, @plan, letter_id)
+  first = @paragraphs.find_where(it => it.at.letter_id == letter_id) else never
+  var to_mark = [first, first + 1].filter(index => @paragraphs[index].is_uncovered())
+  for (position, action) in meanwhile {
+    @change(first + position, action else continue)
+    if action == :withdraw {
+      expect @lotte.send(marking) fails e and e.kind is :not_found
+      return
+    }
+
+    to_mark.retain(index => @paragraphs[index].is_uncovered())
+  }
+
+  @lotte.send(marking)
+  for index in to_mark { @paragraphs[index].is_marked = true }
 }
 
 // The merged response is written afresh, so that there are always two.
@@ -88,9 +119,7 @@ fn Model.merge(edit self, gone: Int) {
   }
 }
 
-fn Model.uncovered(self) -> Int {
-  @paragraphs.count(it => not it.is_marked and not it.is_linked.has(true))
-}
+fn Model.uncovered(self) -> Int { @paragraphs.count(it => it.is_uncovered()) }
 
 fn Model.check_figures(self) {
   shown = @lotte.send(Server.publishing.preview(@plan)).report
@@ -128,8 +157,12 @@ test "the figures, publishing and the answered letters agree with a plain list" 
       match step {
         :send(resident) => model.send(resident)
         :merge(gone) => model.merge(gone)
-        :change(_, _) if model.paragraphs.is_empty() => continue
+        :change(_, _) | :mark_rest(_, _) if model.paragraphs.is_empty() => continue
         :change(pick, action) => model.change(Int(pick) % model.paragraphs.size, action)
+        :mark_rest(pick, meanwhile) => {
+          letter_id = copy model.paragraphs[Int(pick) % model.paragraphs.size].at.letter_id
+          model.mark_rest(letter_id, meanwhile)
+        }
       }
 
       model.check_figures()

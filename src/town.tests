@@ -3,7 +3,8 @@ import calls { ExportCall, Seen }
 import time
 import server/scenarios { TestClient }
 import ./account { joined, signed_in }
-import ./covering { ParagraphId }
+import ./covering { AskedAbout, ParagraphId }
+import ./desk
 import ./letters { NewLetter }
 import ./people { invited }
 import ./plans
@@ -49,6 +50,14 @@ pub fn write(
 
 pub fn add_response(by: TestClient, plan: Str, response: Response) -> Text {
   by.send(Server.responses.add(plan, response))
+}
+
+// The call that marks the rest of a letter as it is now.
+pub fn marking_call(by: TestClient, plan: Str, letter_id: Str) -> ExportCall<()> {
+  asked = by.send(Server.desk.letter(plan, letter_id)).paragraphs
+    .filter(it => it.coverage is :uncovered)
+    .map(it => AskedAbout { position: it.at.position, times_uncovered: it.times_uncovered })
+  Server.covering.mark_rest(plan, letter_id, asked)
 }
 
 // The call that publishes a plan's answers as they are now.

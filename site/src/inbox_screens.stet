@@ -69,7 +69,9 @@ view InboxScreen(
     view cell(row, field) {
       match field {
         "subject" => <a class="row-link" href="/desk/{plan_id}/letters/{row.id}">{row.subject}</a>
-        "author" => <AuthorLabel author={Author { name: row.author, email: row.email, is_disabled: row.is_disabled }}/>
+        "author" => <AuthorLabel
+          author={Author { name: row.author, email: row.email, is_disabled: row.is_disabled }}
+        />
         "sent_at" => "{town_date(row.sent_at)}"
         "uncovered" => <UncoveredBadge count={row.uncovered}/>
         else => "{@table.cell_text(row, field)}"

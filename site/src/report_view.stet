@@ -31,6 +31,7 @@ pub view ReportView(shown: Report) {
       <input type="checkbox" role="switch" checked={edit @only_changes}/>"Only changes to the plan"
     </label>
   </div>
+
   // Paper has no controls, so without this it would pass for the whole report.
   if filters_text(@only_changes, @search.trim()) is some(filters) {
     <p class="alert" role="status">

@@ -24,7 +24,11 @@ view WorkbenchScreen(
   <div class="row letter-heading">
     <hgroup>
       <h2>{@letter.heading.subject}</h2>
-      <p>"From " <AuthorLabel author={@letter.heading.author}/> ", {town_date(@letter.heading.sent_at)}"</p>
+      <p>
+        "From "
+        <AuthorLabel author={@letter.heading.author}/>
+        ", {town_date(@letter.heading.sent_at)}"
+      </p>
     </hgroup>
     <span class="end">
       <UncoveredBadge count={@uncovered}/>
