@@ -189,6 +189,121 @@ test "a planner covers a letter in each of the three ways, and can take each bac
   })
 }
 
+const mark_the_rest = "Mark the rest as needing none"
+
+fn open_letter(by: TestClient, at: ParagraphId) -> BrowserTab {
+  by.open_tab("/desk/{at.plan_id}/letters/{at.letter_id}")
+}
+
+test "marking the rest leaves what a colleague has linked or uncovered since the question"
+    with test_tabs {
+  play(() => {
+    lotte = lead()
+    plan = open_plan(lotte)
+    (tower_id, parking_id) = (add_response(lotte, plan, tower), add_response(lotte, plan, parking))
+    letter = write(joined("anouk"), plan, ["One.", "Two.", "Three.", "Four.", "Five."])
+    lotte.send(Server.covering.link(letter[0], tower_id))
+    lotte.send(Server.covering.set_needs_none(letter[1], true))
+    tab = open_letter(planner("piet"), letter[0])
+    tab.click(mark_the_rest)
+
+    lotte.send(Server.covering.link(letter[2], parking_id))
+    lotte.send(Server.covering.unlink(letter[0], tower_id))
+    wait(each(0s, 5s))
+    expect tab.is_visible("Mark 3 paragraphs as needing none?")
+    tab.click("Mark as needing none")
+    expect letter.map(at => coverage_of(lotte, at))
+      == [:uncovered, :needs_none, :linked([parking_id]), :needs_none, :needs_none]
+    expect tab.texts(css(".uncovered .words")) == ["One."]
+    expect lotte.send(publishing_call(lotte, plan)) fails e
+      and e.message.contains("1 paragraph is uncovered")
+
+    tab.click(mark_the_rest)
+    expect tab.is_visible("Mark 1 paragraph as needing none?")
+    tab.click("Cancel")
+    expect coverage_of(lotte, letter[0]) == :uncovered
+  })
+}
+
+test "a paragraph that a colleague covers and uncovers during the question stays uncovered"
+    with test_tabs {
+  play(() => {
+    lotte = lead()
+    letter = write(joined("anouk"), open_plan(lotte), ["One.", "Two."])
+    tab = open_letter(planner("piet"), letter[0])
+    tab.click(mark_the_rest)
+    for needs_none in [true, false] {
+      lotte.send(Server.covering.set_needs_none(letter[0], needs_none))
+    }
+
+    lotte.send(Server.covering.set_needs_none(letter[1], false))  // This one changes nothing.
+    wait(5s)
+    tab.click("Mark as needing none")
+    expect tab.texts(css(".uncovered .words")) == ["One."]
+
+    tab.click(mark_the_rest)
+    tab.click("Mark as needing none")
+    expect tab.is_visible("2 of 2 paragraphs covered")
+  })
+}
+
+test "a planner who confirms after a withdrawal or publishing is told why nothing was marked"
+    with test_tabs {
+  play(() => {
+    (lotte, anouk) = (lead(), joined("anouk"))
+    plan = open_plan(lotte)
+    at = write(anouk, plan, ["One."])[0]
+    (tab, is_withdrawn) = (open_letter(planner("piet"), at), each(true, false))
+    tab.click(mark_the_rest)
+    if is_withdrawn {
+      anouk.send(Server.letters.withdraw(plan, at.letter_id))
+    } else {
+      lotte.send(Server.covering.link_to_new(at, tower))
+      lotte.send(publishing_call(lotte, plan))
+    }
+
+    saved = stored_rows("paragraphs")
+    is_behind = each(true, false)
+    if is_behind { tab.click("Mark as needing none") } else { wait(5s) }
+
+    // A screen that has heard the news takes the question back, along with its button.
+    expect not tab.is_visible("Mark as needing none")
+    expect tab.screen().contains(match (is_withdrawn, is_behind) {
+      (true, _) => "may have been withdrawn"
+      (false, true) => "so nothing can change now"
+      (false, false) => "This page changed before you could answer"
+    })
+
+    expect stored_rows("paragraphs") == saved
+  })
+}
+
+test "the most junk that one account can send is covered a letter at a time" with test_tabs {
+  set_time_limit(5m)
+  play(() => {
+    (lotte, piet, junker) = (lead(), planner("piet"), joined("junker"))
+    plan = open_plan(lotte)
+    sent = List.filled_by(10, _ => write(junker, plan, ["Junk."; 100])[0])
+    tab = open_letter(piet, sent[0])
+    for i in 0..10 {
+      if i > 0 { tab.click("Next letter to cover") }
+      tab.click(mark_the_rest)
+      expect tab.is_visible("Mark 100 paragraphs as needing none?")
+      tab.click("Mark as needing none")
+      expect not tab.is_visible(mark_the_rest)
+    }
+
+    expect tab.is_visible("1000 of 1000 paragraphs covered")
+    tab.click(css("#paragraph-57 button", text: "Undo"))
+    expect tab.is_visible("999 of 1000 paragraphs covered")
+    tab.click("Needs none")
+    lotte.send(publishing_call(lotte, plan))
+    tab.visit("/plans/{plan}")
+    expect tab.texts(css(".stats dd")) == ["1", "10", "0", "0"]
+    expect junker.send(Server.letters.one(plan, sent[9].letter_id)).paragraphs.size == 100
+  })
+}
+
 test "the next letter to cover skips those that are done, and goes round" with test_tabs {
   play(() => {
     (lotte, anouk) = (lead(), joined("anouk"))

@@ -1,5 +1,7 @@
 // Where a planner goes through one letter, a paragraph at a time.
+import widgets/dialog
 import ../../share/suggestions { Topic }
+import ../../src/covering { AskedAbout }
 import ../../src/desk
 import ../../src/plans
 import ../../src/responses
@@ -19,6 +21,20 @@ view WorkbenchScreen(
   live topics = @all_responses.map(it => Topic(it.response.title, it.response.text))
   live uncovered = @letter.paragraphs.count(it => it.coverage is :uncovered)
 
+  // The screen follows colleagues' work behind the question, so this keeps what it was about.
+  action mark_rest() {
+    skip if running
+
+    asked = @letter.paragraphs
+      .filter(it => it.coverage is :uncovered)
+      .map(it => AskedAbout { position: it.at.position, times_uncovered: it.times_uncovered })
+    question = "Mark {asked.size.with_noun("paragraph", "paragraphs")} as needing none?"
+    detail = "The author will read that no response is needed. Each mark can be undone until the answers are published."
+    if await dialog.confirm(question, detail, accept: "Mark as needing none") {
+      await Server.covering.mark_rest(plan_id, letter_id, asked)
+    }
+  }
+
   <title>"A letter about {@plan.details.title}"</title>
   <div class="row"><BackLink href="/desk/{plan_id}/letters" label="All letters"/></div>
   <div class="row letter-heading">
@@ -30,9 +46,12 @@ view WorkbenchScreen(
         ", {town_date(@letter.heading.sent_at)}"
       </p>
     </hgroup>
-    <span class="end">
+    <div class="row end">
       <UncoveredBadge count={@uncovered}/>
-    </span>
+      if @uncovered > 0 {
+        <button class="small" on.click={mark_rest()}>"Mark the rest as needing none"</button>
+      }
+    </div>
   </div>
   <ol class="workbench">
     for paragraph in @letter.paragraphs key paragraph.at.position {
