@@ -10,6 +10,7 @@ from concurrent.futures import ThreadPoolExecutor
 from pathlib import Path
 
 RESIDENTS, LETTERS_EACH, PARAGRAPHS_EACH = 50, 10, 8
+INVITATIONS = 500
 PASSWORD = "a-long-password"
 LOG = Path("server.log")
 
@@ -60,6 +61,31 @@ def timed(client, route, **arguments):
     return result
 
 
+def mark_junk(lead, plan):
+    """Covers the most paragraphs that one account can send, a letter at a time."""
+    junker = join("junker")
+    for _ in range(LETTERS_EACH):
+        letter = {"plan_id": plan, "letter_id": send(junker, plan, ["Junk."] * 100)[0]["letter_id"]}
+        asked = [{"position": i, "times_uncovered": 0} for i in range(100)]
+        timed(lead, "covering/mark_rest", **letter, asked=asked)
+    opened = timed(lead, "desk/letter", **letter)
+    assert opened["heading"]["author"]["email"] == "junker@example.com"
+    assert [paragraph["coverage"] for paragraph in opened["paragraphs"]] == ["needs_none"] * 100
+
+
+def remove_lead(lead):
+    """Disables another lead while many invitations are open."""
+    join("leaver")
+    leaver = lead.call("people/list")[-1]["id"]
+    lead.call("people/set_role", id=leaver, role="lead")
+    addresses = [f"spare{number}@example.com" for number in range(INVITATIONS)]
+    for address in addresses:
+        lead.call("people/invite", name="Spare", email=address, role="planner")
+    assert timed(lead, "people/list")[0]["ends_invitations"] == addresses
+    timed(lead, "people/set_disabled", id=leaver, is_disabled=True, confirmed=addresses)
+    assert not any(person["is_invited"] for person in lead.call("people/list"))
+
+
 def consult():
     lead = Client()
     lead.call("account/sign_in", email="lead@example.com", password=PASSWORD)
@@ -87,6 +113,11 @@ def consult():
     assert len(timed(lead, "desk/letters", plan_id=plan)) == RESIDENTS * LETTERS_EACH + 1
     with ThreadPoolExecutor(8) as planners:
         list(planners.map(link, paragraphs))
+
+    linked = timed(lead, "desk/linked_to", plan_id=plan, response_id=responses[0])
+    assert linked["total"] == RESIDENTS * LETTERS_EACH + 1
+    mark_junk(lead, plan)
+    remove_lead(lead)
 
     edition = timed(lead, "publishing/preview", plan_id=plan)["edition"]
     timed(lead, "publishing/publish", plan_id=plan, seen=edition)
