@@ -6,13 +6,13 @@ A consultation board for a town's draft zoning plans. Residents write letters. P
 
 Open http://127.0.0.1:8081, sign in with those as the lead planner, and add a plan. Invite planners under People. Residents join by themselves, with a mailed code, which `stet run` prints. It needs Node 22.15 or later.
 
-[NOTES.md](NOTES.md) has the rules. Leads can demote or disable each other. Nothing checks that an account's owner lives in the town, or has only one account.
+[NOTES.md](NOTES.md) has the rules. Leads can demote or disable each other, which withdraws every open invitation to be a planner or a lead. Nothing checks that an account's owner lives in the town, or has only one account.
 
 ## What's proved
 `stet prove` shows these for the server. It takes Stet's own store and sign-in on trust, including that each call is given its real caller. A proof says nothing of a call that panics, or that the store fails to save.
 
 Who sees what:
-- **What a resident or a visitor is sent doesn't depend on the subject or words of anyone else's letter,** or on anyone else's name. Until a plan is published, it doesn't depend on who else wrote about it, or on the planners' work, either. That covers refusals too, in all seven queries that are open to them, and in sending and withdrawing a letter (src/privacy.stet). It leaves out joining, signing in, passwords, mail, the log, and what stays in a browser. It also leaves out timing, and any export that's added later and not listed there. That a published plan doesn't give away its authors' account ids is only tested.
+- **What a resident or a visitor is sent doesn't depend on the subject or words of anyone else's letter,** or on anyone else's name. Until a plan is published, it doesn't depend on who else wrote about it, or on the planners' work, either. That covers refusals too, in all seven queries that are open to them, and in sending and withdrawing a letter (src/privacy.stet). It leaves out joining, signing in, passwords, mail, the log, and what stays in a browser. It also leaves out timing, and any export that's added later and not listed there. That a published plan doesn't give away its authors' account ids is only tested, and so is that they're never sent anyone else's email address.
 - **A saved letter can only be opened for its author or a planner,** and only through the six queries that src/main.stet lists. Nothing stops a planner from quoting a letter in a response.
 
 Letters:
@@ -21,8 +21,9 @@ Letters:
 - **A letter is taken exactly when** it's from a resident, its plan is open, and they have fewer than ten letters about that plan. No paragraph gets in at any other time. The limits on its size, and working out when the last day ends, are only tested.
 
 Answering and publishing:
-- **Only a lead opens, edits or publishes a plan, and only planners write responses and cover paragraphs.** Only planners can set someone else's name. Who may invite, disable or give a role is only tested.
+- **Only a lead opens, edits or publishes a plan, and only planners write responses and cover paragraphs.** Only planners can set someone else's name. Who may invite, disable or give a role is only tested, and so is that removing a lead ends the invitations.
 - **A link always leads to a response in the same plan.** Linking, unlinking and marking do what was asked, to that paragraph alone. A merge moves each of a response's links, and changes no others. That a merge goes through, and that a response is saved as it was typed, are only tested.
+- **Marking the rest of a letter never removes a link, and changes no paragraph that its request doesn't list.** Of those listed, it marks just the ones that are uncovered, and haven't been uncovered again since the count that the request gives. It goes through exactly when a planner asks, the plan isn't published, and that letter and those paragraphs exist. That the page lists just the paragraphs that it asked about is only tested.
 - **No published plan has an uncovered paragraph,** whatever changes are made and in whatever order. Publishing goes through exactly when a lead asks, the plan isn't published yet, all of it is covered, and their preview is up to date. It isn't up to date if a response has been added, edited or deleted since, or if a count or the last day is different.
 - **What's published never changes:** not the plan, its letters, its responses or its links.
 
@@ -34,7 +35,7 @@ What's published:
 The rules in src/state.stet, about who may change what and how rows agree, are proved, and are also checked at every change. One that broke a rule would save nothing. The proofs about a resident's letter rest on those rows agreeing, so a new release checks that of the rows that it starts with. The limits on a text's length are checked as each request is read.
 
 ## What's only tested
-Everything else is left to `stet test --scripts`. That includes all of the page, a resident's list of their letters, and the planners' lists of letters and uncovered paragraphs. The scenes open the page for several people at once, with stale screens, races, lost replies and restarts. src/state.tests breaks each rule on purpose. src/secrets.tests compares all that an outsider is sent with a secret and without it, on every route but the one that sets a password. src/tally.tests compares the figures and the answered letters with a plain model, and test/large_consultation.py takes 500 letters through the built server. Nothing checks what the timing of replies or live updates gives away.
+Everything else is left to `stet test --scripts`. That includes all of the page, a resident's list of their letters, the planners' lists of letters and uncovered paragraphs, and whose address they show. The scenes open the page for several people at once, with stale screens, races, lost replies and restarts. src/state.tests breaks each rule on purpose. src/secrets.tests compares all that an outsider is sent with a secret and without it, on every route but the one that sets a password. src/tally.tests compares the figures and the answered letters with a plain model, and src/invitations.tests does that for accounts and mailed links. src/report.tests prints the filtered report, which needs Chromium. test/large_consultation.py takes 500 letters through the built server. Nothing checks what the timing of replies or live updates gives away.
 
 ## Finding your way
 - src/ is the server. Start with records.stet for the data, state.stet and rules.stet for its rules, and access.stet for who may see what. privacy.stet has the proofs about that.
