@@ -72,6 +72,8 @@ fn set_up_users(name: Str) -> Customer {
 
   // An uncovered letter keeps one plan open to changes, whatever else the tests try.
   _ = write(user, plan, ["Dear council,", "{name} objects."])
+  junk = write(user, plan, ["Junk.", "More from {name}."])
+  planner.send(marking_call(planner, plan, junk[0].letter_id))
   with_link = PlanDetails { ..harbor, documents: "https://plans.example/harbor" }
   _ = admin.send(Server.plans.update(plan, Edit.of(harbor, with_link)))
   admin.send(publishing_call(admin, finished))
@@ -98,9 +100,6 @@ fn consult(name: Str, resident: TestClient, planner: TestClient, lead: TestClien
 
   at = write(resident, plan, ["{name} finds it too tall."], "From {name}")[0]
   (merged, kept) = (add_response(planner, plan, tower), add_response(planner, plan, parking))
-  planner.send(
-    marking_call(planner, plan, write(resident, plan, ["Junk.", "From {name}."])[0].letter_id)
-  )
   planner.send(Server.covering.set_needs_none(at, true))
   planner.send(Server.covering.link(at, merged))
   planner.send(Server.responses.merge(plan, merged, Seen.of(tower), kept, Seen.of(parking)))
