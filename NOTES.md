@@ -25,6 +25,8 @@ What must never go wrong:
 12. A resident or a visitor is never shown anyone else's email address.
 13. Marking the rest of a letter never removes a link, and never marks a paragraph that the planner wasn't asked about.
 14. Once an active lead is disabled or demoted, no invitation that was open at that moment can make anyone a planner or a lead. A resident's invitation stays, and its account only gets a higher role if a lead gives it one afterward.
+15. Working on a row of copies changes only copies that the planner was shown in it, and that are still covered as it said. Whatever the server is sent, one such change never touches two different texts.
+16. Nothing that a resident or a visitor is sent tells them whether anyone else wrote the same words.
 
 ## Other rules that a user would notice
 - A resident is anyone who joins with a confirmed email address, and one account is one resident. So someone with two addresses counts twice, and two accounts may have the same name.
@@ -37,6 +39,12 @@ What must never go wrong:
 - A letter can't be edited. A resident may send up to 10 about one plan, and may withdraw one until the answers are published. It then no longer counts, and planners no longer see it. Its words may stay in the server's data folder, and in backups.
 - No letter is set aside, even as junk. Each is covered, counted and returned to its author.
 - While a letter has an uncovered paragraph, a planner can mark the rest as needing none, after confirming how many that is. One change then marks those that have stayed uncovered since the question was put. So it leaves one that a colleague has covered and uncovered again meanwhile. It's refused wherever a single mark would be, and each mark can be undone singly.
+- Paragraphs in one plan are copies if they differ only in capitals, in the spaces or line breaks between their words, or in invisible characters, which are those that Unicode calls ignorable. Any other difference counts, even an accent, a comma, or "ß" for "ss". An "é" is the same letter whether it was typed as one character or as two.
+- The Uncovered tab lists each uncovered text once, in the words of its oldest uncovered copy, by letter and then by place in it. The most uncovered copies come first, and the oldest in a tie. Its search finds the texts that have every word typed, whatever their capitals or accents. The tab's number and the totals count paragraphs.
+- A text with several copies, covered or not, has a screen with a row for each way that they're covered: uncovered, needing none, and then each set of responses, in whatever order they were linked. Each row has a single paragraph's controls, until the plan is published. The uncovered row can also take the mark or all the responses that the planner saw in another row.
+- Working on a row is one change. It applies to the copies that the screen had in that row, and that at that moment are covered as the row said, even if they were covered otherwise in between. For a new response, those are the copies that it had when the form was opened. The planner is told how many were changed, and how many left out.
+- That change is refused if no copy is left, or wherever the same step on one paragraph would be. A new response then isn't saved, and stays in its form.
+- Nothing is covered by itself, so a copy that arrives later is uncovered. Each copy can still be changed singly.
 - A response belongs to one plan, where no other may have its title, even in other capitals or with other spacing. One that changes the plan has to say how.
 - A response that's linked can't be deleted, but it can be merged into another, which takes over its links. A link replaces a mark that none is needed, and a paragraph that loses its last link is uncovered again.
 - Published responses are numbered by how many residents raised them, and the older comes first in a tie. One that no paragraph is linked to isn't published.
@@ -45,6 +53,7 @@ What must never go wrong:
 - While a search or "Only changes to the plan" is on, the report says how many of its responses it's showing, and names those filters, on screen and on paper. That goes for the planners' preview too. Its numbers and totals stay the same, and a search of only spaces is no filter.
 - In a resident's letter each response is given in full once, and later paragraphs point back to it.
 - Publishing mails a link to each resident who wrote. A disabled account gets no mail, but its letters still count and still have to be covered.
-- A tab's title has nothing from a letter or a response, since the browser's history keeps it after a sign-out.
+- A tab's title has nothing from a letter or a response, since the browser's history keeps it after a sign-out. Nor does an address have a paragraph's words, or the Uncovered tab's search. The search in the list of letters is in the address.
+- The address of a text's copies names the paragraph that it was opened from. If that letter is withdrawn, a screen that's open goes on with the other copies, but the address no longer opens it.
 - A letter that's being written is kept on the device through a reload, and erased when its author signs out. If their session expires it's hidden, and they get it back by signing in on that same page. Otherwise it's erased as soon as the page is reloaded or opened again, or someone else signs in.
 - The page is in English. Letters and responses can be in any language.
