@@ -1,5 +1,7 @@
 // The letters as planners see them, with what's still uncovered.
 import calls
+import text_search
+import extra/data_table { Query, ServerPage }
 import server/backend { Staff, User }
 import server/members { Members }
 import server/store
@@ -10,6 +12,7 @@ import ./covering { ParagraphId }
 import ./records { Letter, Paragraph }
 import ./state { database, ParagraphKey, State }
 import ./tally { Totals }
+import ./wording
 
 // Two accounts may have the same name, so it's the address that says whose a letter is.
 pub data Author { name: Text, email: Text, is_disabled: Bool }
@@ -23,6 +26,10 @@ pub data ListedLetter { heading: Heading, paragraphs: Size, uncovered: Size }
 // Paragraphs from several letters. `total` counts those that were left out too.
 pub data Excerpts { oldest: List<Excerpt>, total: Size }
 pub data Excerpt { heading: Heading, paragraph: DeskParagraph }
+
+// A text that still has to be covered. `oldest` and `residents` go by its uncovered copies, and
+// `copies` counts the covered ones too.
+pub data UncoveredText { oldest: Excerpt, uncovered: Size, residents: Size, copies: Size }
 
 const max_excerpts = 50
 
@@ -42,11 +49,28 @@ export query letters(staff: Staff, plan_id: Text) -> List<ListedLetter> {
   })
 }
 
-export query uncovered(staff: Staff, plan_id: Text) -> Excerpts {
-  read_with_accounts(
-    staff,
-    (db, accounts) => excerpts(db, accounts, staff, uncovered_keys(db, plan_id)),
-  )
+// The most uncovered copies come first, and the oldest in a tie.
+export query uncovered(staff: Staff, plan_id: Text, query: Query) -> ServerPage<UncoveredText> {
+  read_with_accounts(staff, (db, accounts) => {
+    wanted = query.with_search(wording.of(query.search)).search_words()
+    var found = List<Copies>()
+    for text, copies in copies_by_wording(db, staff, plan_id) {
+      if not copies.uncovered.is_empty() and has_words(text, wanted) { found.push(copies) }
+    }
+
+    found.sort_by(it => (-it.uncovered.size, it.uncovered[0].1[..], it.uncovered[0].2))
+    ServerPage { rows, total, query: answered } = query.page_of(found)
+    texts = rows.map(copies => UncoveredText {
+      oldest: excerpt(db, accounts, staff, copies.uncovered[0]),
+      uncovered: copies.uncovered.size,
+      residents: Set.of(
+        copies.uncovered.map(key => access.any_paragraph(db, staff, key).words.owner)
+      ).size,
+      copies: copies.count,
+    })
+
+    ServerPage { rows: texts, total, query: answered }
+  })
 }
 
 export query linked_to(staff: Staff, plan_id: Text, response_id: Text) -> Excerpts {
@@ -89,13 +113,42 @@ fn uncovered_keys(db: State, plan_id: Str) -> List<ParagraphKey> {
   db.paragraphs.all_with_key(it => it.uncovered_in, plan_id).keys()
 }
 
+// How many copies a text has, and its uncovered ones, oldest first.
+data Copies { count: Size = 0, uncovered: List<ParagraphKey> = [] }
+
+// An index would save reading the whole plan, but any query could then look up a sealed text in it.
+fn copies_by_wording(db: State, staff: Staff, plan_id: Str) -> Map<Text, Copies> {
+  var found = Map<Text, Copies>()
+  for row in db.paragraphs.all().under(plan_id) {
+    paragraph = row.value()
+    edit copies = found.get_or_insert(wording_of(staff, paragraph), Copies {})
+    copies.count += 1
+    if paragraph.coverage is :uncovered { copies.uncovered.push(row.key()) }
+  }
+
+  found
+}
+
+fn wording_of(staff: Staff, paragraph: Paragraph) -> Text {
+  wording.of(access.unseal(User.of_staff(staff), paragraph.words))
+}
+
+fn has_words(text: Str, wanted: [Text]) -> Bool {
+  if wanted.is_empty() { return true }
+  folded = text_search.fold(text)
+  wanted.all(word => folded.contains(word))
+}
+
 fn excerpts(db: State, accounts: Members, staff: Staff, keys: [ParagraphKey]) -> Excerpts {
-  oldest = keys[..min(keys.size, max_excerpts)].map(key => Excerpt {
+  oldest = keys[..min(keys.size, max_excerpts)].map(key => excerpt(db, accounts, staff, key))
+  Excerpts { oldest, total: keys.size }
+}
+
+fn excerpt(db: State, accounts: Members, staff: Staff, key: ParagraphKey) -> Excerpt {
+  Excerpt {
     heading: heading_of(db, accounts, staff, key.0, key.1),
     paragraph: open_paragraph(staff, key, access.any_paragraph(db, staff, key)),
-  })
-
-  Excerpts { oldest, total: keys.size }
+  }
 }
 
 fn heading_of(db: State, accounts: Members, staff: Staff, plan_id: Str, id: Str) -> Heading {

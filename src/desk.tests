@@ -4,7 +4,10 @@ import ./account { joined, joined_as }
 import ./covering
 import ./main { play }
 import ./people { id_of, invited }
-import ./town { Town, add_response, covered_town, lead, open_plan, planner, tower, write }
+import ./town {
+  FormLetters, Town, add_response, covered_town, form_letters, lead, open_plan, planner, too_tall,
+  tower, write,
+}
 
 with scenarios
 
@@ -39,14 +42,93 @@ test "the desk shows what's uncovered, as a letter arrives" with test_tabs {
   })
 }
 
-test "a long list of uncovered paragraphs says how many it leaves out" with test_tabs {
+const search = "Search the uncovered paragraphs"
+
+test "the Uncovered tab lists each text once, with the most copies first" with test_tabs {
+  play(() => {
+    FormLetters { piet, plan, .. } = form_letters()
+    tab = piet.open_tab("/desk/{plan}/letters")
+    tab.click("Uncovered 9")
+    texts: List<Text> = [
+      too_tall,
+      "Geachte raad,",
+      "Er is te weinig parkeerruimte.",
+      "De toren is te hoog!",
+    ]
+    expect tab.texts(css(".excerpts p")) == texts
+    expect tab.texts(css(".excerpts small")) == [
+      "4 uncovered, from 3 residents",
+      "2 uncovered, from 2 residents",
+      "2 uncovered, from 2 residents",
+      "From kees kees@example.com",
+    ]
+
+    _ = write(joined("fatima"), plan, ["Ik heb één tuin.", "Ik heb een tuin."])
+    wait(5s)
+    expect tab.texts(css(".excerpts p")) == texts + ["Ik heb één tuin.", "Ik heb een tuin."]
+    tab.type(search, each("toren", "HOOG to\u{ad}ren"))
+    wait(1s)
+    expect tab.texts(css(".excerpts p")) == [too_tall, "De toren is te hoog!"]
+    expect tab.address() == "/desk/{plan}/uncovered"
+
+    tab.click("“My objection”, paragraph 3")
+    tab.back()
+    wait(1s)
+    expect tab.texts(css(".excerpts p")) == [too_tall, "De toren is te hoog!"]
+    tab.type(search, "toren tuin")
+    wait(1s)
+    expect tab.is_visible("No uncovered paragraph has those words.")
+  })
+}
+
+test "an entry goes by its uncovered copies, for its words, its figures and its place"
+    with test_tabs {
+  play(() => {
+    FormLetters { lotte, plan, by_anouk, by_els, .. } = form_letters()
+    for at in [by_anouk[0], by_anouk[1], by_els[0]] {
+      lotte.send(Server.covering.set_needs_none(at, true))
+    }
+
+    tab = lotte.open_tab("/desk/{plan}/uncovered")
+    expect tab.texts(css(".excerpts p"))
+      == ["Er is te weinig parkeerruimte.", too_tall, "GEACHTE RAAD,", "De toren is te hoog!"]
+    expect tab.texts(css(".excerpts small"))[1..3]
+      == ["2 uncovered, from 2 residents", "From kees kees@example.com"]
+  })
+}
+
+test "every entry of a long list can be reached, by its page or by its words" with test_tabs {
   play(() => {
     (lotte, anouk) = (lead(), joined("anouk"))
     plan = open_plan(lotte)
     tab = lotte.open_tab("/desk/{plan}/uncovered")
     expect tab.is_visible("No paragraphs are uncovered.")
-    _ = write(anouk, plan, ["No."; 53])
+    points = List.filled_by(53, i => Text("Punt {i + 1}."))
+    sent = write(anouk, plan, points.map(it => it[..]))
     wait(5s)
+    expect tab.texts(css(".excerpts p")) == points[..50]
+    tab.type(search, "53")
+    wait(1s)
+    expect tab.texts(css(".excerpts p")) == ["Punt 53."]
+    tab.type(search, "")
+    wait(1s)
+    tab.click("Next page")
+    expect tab.texts(css(".excerpts p")) == points[50..]
+
+    // The page that was open has gone.
+    for at in sent[..3] { lotte.send(Server.covering.set_needs_none(at, true)) }
+    wait(5s)
+    expect tab.texts(css(".excerpts p")) == points[3..]
+  })
+}
+
+test "a long list of a response's paragraphs says how many it leaves out" with test_tabs {
+  play(() => {
+    lotte = lead()
+    plan = open_plan(lotte)
+    id = add_response(lotte, plan, tower)
+    for at in write(joined("anouk"), plan, ["No."; 53]) { lotte.send(Server.covering.link(at, id)) }
+    tab = lotte.open_tab("/desk/{plan}/responses/{id}")
     expect tab.count(css(".excerpts li")) == 50 and tab.is_visible("These are the oldest 50 of 53.")
   })
 }
@@ -92,7 +174,7 @@ test "planners can tell two accounts with one name apart, wherever they see who 
     plan = open_plan(lotte)
     tower_id = add_response(lotte, plan, tower)
     sent = ["anouk", "other"].map(
-      name => write(joined_as(name, "Anouk de Vries"), plan, ["Too tall.", "No."])[0]
+      name => write(joined_as(name, "Anouk de Vries"), plan, ["Too tall.", "No, says {name}."])[0]
     )
     for at in sent { lotte.send(Server.covering.link(at, tower_id)) }
     (real, other) = ("Anouk de Vries anouk@example.com", "Anouk de Vries other@example.com")

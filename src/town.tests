@@ -95,3 +95,44 @@ pub fn covered_town() -> Town {
   lotte.send(Server.covering.link(first_letter[1], parking_id))
   Town { lotte, anouk, bram, plan, tower_id, parking_id, first_letter }
 }
+
+pub const too_tall = "De toren is te hoog."
+pub const traffic = Response { title: "Traffic", text: "It's little.", outcome: :plan_stays }
+
+pub data FormLetters {
+  lotte: TestClient,
+  piet: TestClient,
+  kees: TestClient,
+  els: TestClient,
+  plan: Text,
+  tower_id: Text,
+  traffic_id: Text,
+  parking_id: Text,
+  by_anouk: List<ParagraphId>,
+  by_kees: List<ParagraphId>,
+  by_els: List<ParagraphId>,
+  in_second_plan: ParagraphId,
+}
+
+// Three letters that have paragraphs in common, with nothing covered. Lotte is the lead.
+pub fn form_letters() -> FormLetters {
+  (lotte, piet) = (lead(), planner("piet"))
+  (anouk, kees, els) = (joined("anouk"), joined("kees"), joined("els"))
+  plan = open_plan(lotte)
+  ids = [tower, traffic, parking].map(response => add_response(lotte, plan, response))
+  no_room = "Er is te weinig parkeerruimte."
+  FormLetters {
+    by_anouk: write(anouk, plan, ["Geachte raad,", too_tall, no_room]),
+    by_kees: write(kees, plan, ["GEACHTE  RAAD,", "De toren is\nte hoog.", "De toren is te hoog!"]),
+    by_els: write(els, plan, [too_tall, no_room, "de toren is te hoog."]),
+    in_second_plan: write(anouk, open_plan(lotte), [too_tall])[0],
+    lotte,
+    piet,
+    kees,
+    els,
+    plan,
+    tower_id: ids[0],
+    traffic_id: ids[1],
+    parking_id: ids[2],
+  }
+}

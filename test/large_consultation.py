@@ -109,7 +109,8 @@ def consult():
     def link(at):
         lead.call("covering/link", at=at, response_id=responses[at["position"]])
 
-    assert timed(lead, "desk/uncovered", plan_id=plan)["total"] == len(paragraphs)
+    texts = timed(lead, "desk/uncovered", plan_id=plan, query={})["rows"]
+    assert [text["uncovered"] for text in texts] == [len(paragraphs) - 100, 99, 1]
     assert len(timed(lead, "desk/letters", plan_id=plan)) == RESIDENTS * LETTERS_EACH + 1
     with ThreadPoolExecutor(8) as planners:
         list(planners.map(link, paragraphs))

@@ -14,6 +14,7 @@ import ./publish_screen
 import ./reset_screens
 import ./response_screens
 import ./sign_in { SignInForm }
+import ./uncovered_screen
 import ./workbench_screen
 import ./write_screen
 

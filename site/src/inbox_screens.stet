@@ -1,6 +1,7 @@
-// A plan's letters, and the paragraphs in them that are still uncovered.
+// A plan's letters, and how other screens refer to them.
 import fields
 import extra/data_table { DataTable, Query }
+import ../../src/covering { ParagraphId }
 import ../../src/desk { Author, ListedLetter }
 import ./desk_layout { DeskLayout }
 import ./plan_parts { town_date }
@@ -97,24 +98,13 @@ pub view UncoveredBadge(count: Int) {
   }
 }
 
-view UncoveredScreen(plan_id: Text) at "/desk/{plan_id}/uncovered" in DeskLayout {
-  live found = await Server.desk.uncovered(plan_id)
-
-  if @found.total == 0 { <p class="empty">"No paragraphs are uncovered."</p> }
-  <ExcerptList excerpts={@found}/>
-}
-
 pub view ExcerptList(excerpts: desk.Excerpts) {
   <ul class="list excerpts">
     for excerpt in excerpts.oldest key "{excerpt.heading.id}/{excerpt.paragraph.at.position}" {
-      at = excerpt.paragraph.at
       <li>
         <div>
           <p class="words prose">{excerpt.paragraph.text}</p>
-          <a href="/desk/{at.plan_id}/letters/{at.letter_id}#paragraph-{at.position + 1}">
-            "“{excerpt.heading.subject}”, paragraph {at.position + 1}"
-          </a>
-          <small>"From " <AuthorLabel author={excerpt.heading.author}/></small>
+          <ParagraphSource at={excerpt.paragraph.at} heading={excerpt.heading}/>
         </div>
       </li>
     }
@@ -122,4 +112,12 @@ pub view ExcerptList(excerpts: desk.Excerpts) {
   if excerpts.total > excerpts.oldest.size {
     <p class="muted">"These are the oldest {excerpts.oldest.size} of {excerpts.total}."</p>
   }
+}
+
+// Leads to a paragraph in its letter, and says who wrote it.
+pub view ParagraphSource(at: ParagraphId, heading: desk.Heading) {
+  <a href="/desk/{at.plan_id}/letters/{at.letter_id}#paragraph-{at.position + 1}">
+    "“{heading.subject}”, paragraph {at.position + 1}"
+  </a>
+  <small>"From " <AuthorLabel author={heading.author}/></small>
 }
