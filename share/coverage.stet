@@ -9,6 +9,10 @@ pub fn Coverage.links(self) -> List<Text> {
   if self is :linked(ids) { ids } else { [] }
 }
 
+// Copies of a paragraph are in one row if they have the same key. The order of their links doesn't
+// count.
+pub fn Coverage.row_key(self) -> (Bool, List<Text>) { (self is not :uncovered, @links().sorted()) }
+
 // A link takes the place of a mark that no response is needed.
 pub fn Coverage.with_link(self, id: Text) -> Coverage {
   claim every other: Text {

@@ -64,7 +64,8 @@ fieldset[name=code] { display: contents }
 td .author { display: block; min-width: 12rem }
 .author-email { padding: .1em .4em; border-radius: var(--radius); background: var(--tint); font-size: .9em }
 .excerpts li { padding-block: 1rem }
-.excerpts a { font-size: .9rem }
+.excerpts a, .copies-link { font-size: .9rem }
+.copies-link { white-space: nowrap }
 
 @media print {
   .screen-only { display: none }

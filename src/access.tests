@@ -83,7 +83,7 @@ fn set_up_users(name: Str) -> Customer {
     staff: [copy admin, copy planner],  // They may see every user's data.
     staff_only: [
       "/_calls/people/*", "/_calls/plans/add", "/_calls/plans/update", "/_calls/responses/*",
-      "/_calls/covering/*", "/_calls/desk/*", "/_calls/publishing/*",
+      "/_calls/covering/*", "/_calls/copy_rows/*", "/_calls/desk/*", "/_calls/publishing/*",
     ],
     refused: [(signed_out, "/_calls/account/me"), (planner, only_for_leads)],
     leavers: [(leaver, admin.new_call(Server.people.set_disabled(leaver_id, true)))],

@@ -19,7 +19,14 @@ pub data Author { name: Text, email: Text, is_disabled: Bool }
 
 pub data Heading { id: Text, author: Author, subject: Text, sent_at: Moment }
 pub data DeskParagraph { at: ParagraphId, text: Text, coverage: Coverage, times_uncovered: Int }
-pub data DeskLetter { heading: Heading, paragraphs: List<DeskParagraph>, next_to_cover: Text? }
+
+// `copies` says how many each of the paragraphs has in its plan, counting itself.
+pub data DeskLetter {
+  heading: Heading,
+  paragraphs: List<DeskParagraph>,
+  copies: List<Size>,
+  next_to_cover: Text?,
+}
 
 pub data ListedLetter { heading: Heading, paragraphs: Size, uncovered: Size }
 
@@ -53,20 +60,20 @@ export query letters(staff: Staff, plan_id: Text) -> List<ListedLetter> {
 export query uncovered(staff: Staff, plan_id: Text, query: Query) -> ServerPage<UncoveredText> {
   read_with_accounts(staff, (db, accounts) => {
     wanted = query.with_search(wording.of(query.search)).search_words()
-    var found = List<Copies>()
-    for text, copies in copies_by_wording(db, staff, plan_id) {
-      if not copies.uncovered.is_empty() and has_words(text, wanted) { found.push(copies) }
+    var found = List<Group>()
+    for text, group in copies_by_wording(db, staff, plan_id) {
+      if not group.uncovered.is_empty() and has_words(text, wanted) { found.push(group) }
     }
 
     found.sort_by(it => (-it.uncovered.size, it.uncovered[0].1[..], it.uncovered[0].2))
     ServerPage { rows, total, query: answered } = query.page_of(found)
-    texts = rows.map(copies => UncoveredText {
-      oldest: excerpt(db, accounts, staff, copies.uncovered[0]),
-      uncovered: copies.uncovered.size,
+    texts = rows.map(group => UncoveredText {
+      oldest: excerpt(db, accounts, staff, group.uncovered[0]),
+      uncovered: group.uncovered.size,
       residents: Set.of(
-        copies.uncovered.map(key => access.any_paragraph(db, staff, key).words.owner)
+        group.uncovered.map(key => access.any_paragraph(db, staff, key).words.owner)
       ).size,
-      copies: copies.count,
+      copies: group.count,
     })
 
     ServerPage { rows: texts, total, query: answered }
@@ -84,16 +91,20 @@ export query linked_to(staff: Staff, plan_id: Text, response_id: Text) -> Excerp
 export query letter(staff: Staff, plan_id: Text, letter_id: Text) -> DeskLetter {
   read_with_accounts(staff, (db, accounts) => {
     rows = db.paragraphs.all().under((plan_id, letter_id)).to_list()
+    texts = copies_by_wording(db, staff, plan_id)
     DeskLetter {
       heading: heading_of(db, accounts, staff, plan_id, letter_id),
       paragraphs: rows.map(((key, paragraph)) => open_paragraph(staff, key, paragraph)),
+      copies: rows.map(
+        ((_, paragraph)) => texts.get(wording_of(staff, paragraph))?.count else never
+      ),
       next_to_cover: next_to_cover(db, plan_id, letter_id),
     }
   })
 }
 
 // Addresses aren't in the State, and a query that takes that can't ask for them.
-fn read_with_accounts<T: Copy + Owned>(
+pub fn read_with_accounts<T: Copy + Owned>(
   _: Staff,
   read_from: pure fn(State, Members) -> T fails calls.CallError,
 ) -> T {
@@ -114,22 +125,22 @@ fn uncovered_keys(db: State, plan_id: Str) -> List<ParagraphKey> {
 }
 
 // How many copies a text has, and its uncovered ones, oldest first.
-data Copies { count: Size = 0, uncovered: List<ParagraphKey> = [] }
+data Group { count: Size = 0, uncovered: List<ParagraphKey> = [] }
 
 // An index would save reading the whole plan, but any query could then look up a sealed text in it.
-fn copies_by_wording(db: State, staff: Staff, plan_id: Str) -> Map<Text, Copies> {
-  var found = Map<Text, Copies>()
+fn copies_by_wording(db: State, staff: Staff, plan_id: Str) -> Map<Text, Group> {
+  var found = Map<Text, Group>()
   for row in db.paragraphs.all().under(plan_id) {
     paragraph = row.value()
-    edit copies = found.get_or_insert(wording_of(staff, paragraph), Copies {})
-    copies.count += 1
-    if paragraph.coverage is :uncovered { copies.uncovered.push(row.key()) }
+    edit group = found.get_or_insert(wording_of(staff, paragraph), Group {})
+    group.count += 1
+    if paragraph.coverage is :uncovered { group.uncovered.push(row.key()) }
   }
 
   found
 }
 
-fn wording_of(staff: Staff, paragraph: Paragraph) -> Text {
+pub fn wording_of(staff: Staff, paragraph: Paragraph) -> Text {
   wording.of(access.unseal(User.of_staff(staff), paragraph.words))
 }
 
@@ -144,7 +155,7 @@ fn excerpts(db: State, accounts: Members, staff: Staff, keys: [ParagraphKey]) ->
   Excerpts { oldest, total: keys.size }
 }
 
-fn excerpt(db: State, accounts: Members, staff: Staff, key: ParagraphKey) -> Excerpt {
+pub fn excerpt(db: State, accounts: Members, staff: Staff, key: ParagraphKey) -> Excerpt {
   Excerpt {
     heading: heading_of(db, accounts, staff, key.0, key.1),
     paragraph: open_paragraph(staff, key, access.any_paragraph(db, staff, key)),

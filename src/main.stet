@@ -14,6 +14,7 @@ import server/members
 import server/private_rows
 import server/saved_state
 import ./access
+import ./copy_rows
 import ./desk
 import ./letters
 import ./people
@@ -34,6 +35,8 @@ claim never uses access.unseal except [
   desk.letter,
   desk.uncovered,
   desk.linked_to,
+  copy_rows.words_at,
+  copy_rows.list,
 ]
 
 // Only people.set_disabled and people.set_role can disable or demote a lead, and they end the open

@@ -4,6 +4,7 @@ import server/http
 import ./account
 import ./account_mail
 import ./answer_mail
+import ./copy_rows
 import ./covering
 import ./desk
 import ./letters
@@ -25,6 +26,7 @@ pub fn config() -> http.Config {
 // A file's add_routes serves its queries and mutations.
 pub fn add(edit router: backend.Router) {
   account.add_routes(edit router)
+  copy_rows.add_routes(edit router)
   covering.add_routes(edit router)
   desk.add_routes(edit router)
   letters.add_routes(edit router)

@@ -4,6 +4,7 @@ import calls { CallError }
 import site
 import ./account_screen
 import ./board_screen
+import ./copies_screen
 import ./inbox_screens
 import ./layout { Layout }
 import ./letter_screens

@@ -1,5 +1,6 @@
 // A plan's letters, and how other screens refer to them.
 import fields
+import icons { Icon }
 import extra/data_table { DataTable, Query }
 import ../../src/covering { ParagraphId }
 import ../../src/desk { Author, ListedLetter }
@@ -116,8 +117,26 @@ pub view ExcerptList(excerpts: desk.Excerpts) {
 
 // Leads to a paragraph in its letter, and says who wrote it.
 pub view ParagraphSource(at: ParagraphId, heading: desk.Heading) {
-  <a href="/desk/{at.plan_id}/letters/{at.letter_id}#paragraph-{at.position + 1}">
-    "“{heading.subject}”, paragraph {at.position + 1}"
-  </a>
+  <ParagraphLink at={at} subject={heading.subject}/>
   <small>"From " <AuthorLabel author={heading.author}/></small>
+}
+
+pub view ParagraphLink(at: ParagraphId, subject: Str) {
+  <a href="/desk/{at.plan_id}/letters/{at.letter_id}#paragraph-{at.position + 1}">
+    "“{subject}”, paragraph {at.position + 1}"
+  </a>
+}
+
+pub fn copies_text(count: Int) -> Text { count.with_noun("copy", "copies") }
+
+// Leads to a paragraph's copies, if it has any but itself.
+pub view CopiesLink(at: ParagraphId, count: Int) {
+  if count > 1 {
+    <a
+      class="with-icon copies-link"
+      href="/desk/{at.plan_id}/copies/{at.letter_id}/{at.position + 1}"
+    >
+      <Icon name={icons.files}/>{copies_text(count)}
+    </a>
+  }
 }

@@ -4,7 +4,7 @@ import fields
 import extra/data_table { Query }
 import ../../src/desk { UncoveredText }
 import ./desk_layout { DeskLayout }
-import ./inbox_screens { ParagraphSource }
+import ./inbox_screens { CopiesLink, ParagraphSource }
 import ./response_parts { residents_text }
 
 data Entry { id: Text, text: UncoveredText }
@@ -63,5 +63,6 @@ view UncoveredEntry(text: UncoveredText) {
         </small>
       }
     </div>
+    <CopiesLink at={@paragraph.at} count={text.copies}/>
   </li>
 }

@@ -13,7 +13,7 @@
   scroll-margin-top: 5rem;
 }
 .workbench > li.uncovered { --amber: #e9a100; border-inline-start-color: var(--amber); background: color-mix(in oklab, var(--amber) 7%, var(--card)) }
-.workbench .badge { margin-top: .5rem }
+.paragraph-notes:not(:empty) { margin-top: .5rem }
 
 @media (max-width: 48rem) {
   .workbench > li { grid-template-columns: minmax(0, 1fr) }

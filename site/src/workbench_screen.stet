@@ -7,7 +7,7 @@ import ../../src/plans
 import ../../src/responses
 import ./cover_panel { CoverPanel }
 import ./desk_layout { DeskLayout }
-import ./inbox_screens { AuthorLabel, UncoveredBadge }
+import ./inbox_screens { AuthorLabel, CopiesLink, UncoveredBadge }
 import ./layout { BackLink }
 import ./plan_parts { town_date }
 
@@ -60,7 +60,10 @@ view WorkbenchScreen(
         <span class="muted">{number}</span>
         <div>
           <p class="words">{paragraph.text}</p>
-          if paragraph.coverage is :uncovered { <span class="badge warning">"Uncovered"</span> }
+          <div class="row paragraph-notes">
+            if paragraph.coverage is :uncovered { <span class="badge warning">"Uncovered"</span> }
+            <CopiesLink at={paragraph.at} count={@letter.copies[paragraph.at.position]}/>
+          </div>
         </div>
         <CoverPanel
           paragraph={paragraph}
