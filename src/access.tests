@@ -4,7 +4,8 @@ import server/request_search
 import server/scenarios { TestClient, anonymous }
 import server/two_worlds
 import ./account { joined, signed_in }
-import ./covering
+import ./copy_rows
+import ./covering { ParagraphId }
 import ./letters
 import ./main { play }
 import ./people { invited, open_invitation }
@@ -12,7 +13,8 @@ import ./plans
 import ./records { PlanDetails }
 import ./responses
 import ./town {
-  add_response, harbor, marking_call, open_plan, parking, publishing_call, tower, write,
+  add_response, harbor, marking_call, open_plan, parking, pry_into_copies, publishing_call,
+  shown_rows, tower, traffic, write,
 }
 
 // This fails if a user can see or change what's another's, or use what's only for planners. It
@@ -42,6 +44,7 @@ test "only planners can tell what a resident's email address is" with scenarios 
       () => admin.post_call(Server.people.invite("Ann", "ann@example.com", :resident)),
       () => admin.post_call(Server.people.invite("Ann", "amy@example.com", :resident)),
     )
+    pry_into_copies(bo, ParagraphId { plan_id: "", letter_id: "", position: 0 }, "ann@example.com")
   })
 }
 
@@ -72,8 +75,11 @@ fn set_up_users(name: Str) -> Customer {
 
   // An uncovered letter keeps one plan open to changes, whatever else the tests try.
   _ = write(user, plan, ["Dear council,", "{name} objects."])
-  junk = write(user, plan, ["Junk.", "More from {name}."])
+  junk = write(user, plan, ["Junk.", "JUNK.", "More from {name}."])
   planner.send(marking_call(planner, plan, junk[0].letter_id))
+  junk_row = shown_rows(planner, plan, "Junk.")[0]
+  _ = planner.send(Server.copy_rows.cover(junk_row, :set_needs_none(false)))
+  _ = planner.send(Server.copy_rows.link_to_new(shown_rows(planner, plan, "Junk.")[0], traffic))
   with_link = PlanDetails { ..harbor, documents: "https://plans.example/harbor" }
   _ = admin.send(Server.plans.update(plan, Edit.of(harbor, with_link)))
   admin.send(publishing_call(admin, finished))

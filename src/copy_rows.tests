@@ -1,11 +1,140 @@
+import calls { Seen }
+import tasks
 import test_tabs { BrowserTab, css, in_row }
-import server/scenarios { TestClient, wait }
+import server/scenarios { TestClient, anonymous, stored_rows, wait }
 import ./covering { ParagraphId }
 import ./letters
 import ./main { play }
-import ./town { FormLetters, form_letters }
+import ./town {
+  FormLetters, add_response, form_letters, marking_call, publishing_call, shown_rows, too_tall,
+  tower, traffic, parking, write,
+}
 
 with scenarios
+
+fn coverage_of(by: TestClient, at: ParagraphId) -> Coverage {
+  by.send(Server.desk.letter(at.plan_id, at.letter_id)).paragraphs[at.position].coverage
+}
+
+const garage = Response { ..parking, title: "Garage" }
+
+test "residents and visitors can neither read a text's copies nor cover them, even their own" {
+  play(() => {
+    FormLetters { piet, els, plan, by_els, .. } = form_letters()
+    whole = shown_rows(piet, plan, too_tall)[0]
+    saved = stored_rows("paragraphs")
+    for (outsider, kind) in [
+      (els, calls.CallErrorKind.forbidden),
+      (anonymous(), calls.CallErrorKind.signed_out),
+    ] {
+      expect outsider.send(Server.copy_rows.list(plan, too_tall)) fails e and e.kind == kind
+      expect outsider.send(Server.copy_rows.words_at(by_els[0])) fails e and e.kind == kind
+      for row in [whole, ShownRow { ..whole, copies: [by_els[0], by_els[2]] }] {
+        expect outsider.send(Server.copy_rows.cover(row, :set_needs_none(true))) fails e
+          and e.kind == kind
+        expect outsider.send(Server.copy_rows.link_to_new(row, garage)) fails e and e.kind == kind
+      }
+    }
+
+    expect stored_rows("paragraphs") == saved
+  })
+}
+
+test "a request leaves out another text and another plan, and counts a repeated copy once" {
+  play(() => {
+    FormLetters { piet, plan, tower_id, by_kees, in_second_plan, .. } = form_letters()
+    row = shown_rows(piet, plan, too_tall)[0]
+    strays: List<ParagraphId> = [by_kees[2], in_second_plan]
+    copies = each(strays + row.copies, row.copies + strays + row.copies + strays)
+    step = each(Step.set_needs_none(true), :link(tower_id))
+    expect piet.send(Server.copy_rows.cover(ShownRow { ..row, copies }, step))
+      == Counts { changed: 4, left_out: 2 }
+    expect piet.send(Server.copy_rows.cover(ShownRow { ..row, copies: strays }, step)) fails _
+    expect strays.all(at => coverage_of(piet, at) == :uncovered)
+  })
+}
+
+test "a step on a row is refused as it would be on one paragraph, and then changes nothing" {
+  play(() => {
+    FormLetters { lotte, plan, tower_id, traffic_id, by_anouk, in_second_plan, .. } = form_letters()
+    at = by_anouk[1]
+    _ = lotte.send(Server.copy_rows.cover(shown_rows(lotte, plan, too_tall)[0], :link(tower_id)))
+    row = shown_rows(lotte, plan, too_tall)[0]
+    elsewhere = add_response(lotte, in_second_plan.plan_id, tower)
+    lotte.send(Server.responses.delete(plan, traffic_id, Seen.of(traffic)))
+    case = each("deleted", "another plan's", "linked", "same title", "published")
+    if case == "published" {
+      for listed in lotte.send(Server.desk.letters(plan)) {
+        lotte.send(marking_call(lotte, plan, listed.heading.id))
+      }
+
+      lotte.send(publishing_call(lotte, plan))
+    }
+
+    saved = (stored_rows("paragraphs"), stored_rows("responses"))
+    (single, whole) = match case {
+      "deleted" => (
+        lotte.post_call(Server.covering.link(at, traffic_id)),
+        lotte.post_call(Server.copy_rows.cover(row, :link(traffic_id))),
+      )
+      "another plan's" => (
+        lotte.post_call(Server.covering.link(at, elsewhere)),
+        lotte.post_call(Server.copy_rows.cover(row, :link(elsewhere))),
+      )
+      "linked" => (
+        lotte.post_call(Server.covering.set_needs_none(at, true)),
+        lotte.post_call(Server.copy_rows.cover(row, :set_needs_none(true))),
+      )
+      "same title" => (
+        lotte.post_call(Server.covering.link_to_new(at, tower)),
+        lotte.post_call(Server.copy_rows.link_to_new(row, tower)),
+      )
+      else => (
+        lotte.post_call(Server.covering.unlink(at, tower_id)),
+        lotte.post_call(Server.copy_rows.cover(row, :unlink(tower_id))),
+      )
+    }
+
+    expect single.status() is 400 | 404 and whole.status() == single.status()
+    expect whole.text_at("message") == single.text_at("message") or case == "linked"
+    expect (stored_rows("paragraphs"), stored_rows("responses")) == saved
+  })
+}
+
+test "only the uncovered row can be covered like another" {
+  play(() => {
+    FormLetters { piet, plan, tower_id, .. } = form_letters()
+    row = shown_rows(piet, plan, too_tall)[0]
+    expect piet.send(Server.copy_rows.cover(row, :cover_like(:uncovered))) fails e
+      and e.kind is :invalid
+    _ = piet.send(Server.copy_rows.cover(row, :cover_like(:linked([tower_id, tower_id]))))
+    linked = shown_rows(piet, plan, too_tall)[0]
+    expect linked.coverage == :linked([tower_id])
+    expect piet.send(Server.copy_rows.cover(linked, :cover_like(:needs_none))) fails e
+      and e.kind is :invalid
+  })
+}
+
+test "when two planners cover one row as a letter is withdrawn, one of them gets all that's left" {
+  play(() => {
+    FormLetters { lotte, piet, kees, plan, tower_id, by_kees, .. } = form_letters()
+    row = shown_rows(piet, plan, too_tall)[0]
+    simulate(only: [], () => {
+      (linked, written, _) = tasks.all(
+        () => lotte.post_call(Server.copy_rows.cover(row, :link(tower_id))),
+        () => piet.post_call(Server.copy_rows.link_to_new(row, garage)),
+        () => kees.send(Server.letters.withdraw(plan, by_kees[0].letter_id)),
+      )
+      added = lotte.send(Server.responses.list(plan)).get(3)?.id
+      expect (linked.status(), written.status())
+        == if added is none { (200, 400) } else { (400, 200) }
+      expect shown_rows(piet, plan, too_tall).map(it => (it.coverage.links(), it.copies.size))
+        == [([added else tower_id], 3)]
+    })
+  })
+}
+
+// ## Through the page
 
 fn open_copies(by: TestClient, at: ParagraphId) -> BrowserTab {
   by.open_tab("/desk/{at.plan_id}/copies/{at.letter_id}/{at.position + 1}")

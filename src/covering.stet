@@ -118,7 +118,7 @@ export mutation mark_rest(
   }
 }
 
-fn cover(
+pub fn cover(
   edit db: State,
   staff: Staff,
   at: ParagraphId,

@@ -26,7 +26,7 @@ import ./state { database }
 claim never uses private_rows.read_as except [access.unseal]
 claim never uses private_rows.Private.read_for_index
 
-// It's only reached through these queries. privacy.stet covers the first two, and the rest take
+// It's only reached through these exports. privacy.stet covers the first two, and the rest take
 // `Staff`. Before you list another, make sure that one of those is true of it.
 claim never uses access.unseal except [
   letters.mine,
@@ -37,6 +37,8 @@ claim never uses access.unseal except [
   desk.linked_to,
   copy_rows.words_at,
   copy_rows.list,
+  copy_rows.cover,
+  copy_rows.link_to_new,
 ]
 
 // Only people.set_disabled and people.set_role can disable or demote a lead, and they end the open

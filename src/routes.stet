@@ -26,7 +26,9 @@ pub fn config() -> http.Config {
 // A file's add_routes serves its queries and mutations.
 pub fn add(edit router: backend.Router) {
   account.add_routes(edit router)
-  copy_rows.add_routes(edit router)
+
+  // A change to a row names each of its copies, so the usual 2 MB would limit a row's size.
+  router.with(http.Options { max_body: 64 << 20 }, group => copy_rows.add_routes(edit group))
   covering.add_routes(edit router)
   desk.add_routes(edit router)
   letters.add_routes(edit router)

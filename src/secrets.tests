@@ -3,17 +3,22 @@
 import calls { Edit }
 import json
 import test_tabs { BrowserTab, css }
+import extra/data_table { Query }
 import server/scenarios { TestClient, anonymous }
 import server/two_worlds
 import ./account { joined }
-import ./covering
+import ./copy_rows
+import ./covering { ParagraphId }
 import ./desk
 import ./letters
 import ./main { play }
 import ./people { id_of }
 import ./records { Response }
 import ./responses
-import ./town { Town, covered_town, lead, open_plan, publishing_call, sending, tower, write }
+import ./town {
+  Town, add_response, covered_town, lead, open_plan, pry_into_copies, publishing_call, sending,
+  shown_rows, tower, write,
+}
 
 with scenarios
 
@@ -25,6 +30,8 @@ fn pry(resident: TestClient, plan: Str, letter_id: Str, response_id: Str) {
     _ = outsider.post_call(Server.desk.linked_to(plan, response_id))
     _ = outsider.post_call(Server.responses.one(plan, response_id))
   }
+
+  pry_into_copies(resident, ParagraphId { plan_id: plan, letter_id, position: 0 }, "All is well.")
 }
 
 test "a neighbor can't tell what's in a letter" {
@@ -59,6 +66,34 @@ test "publishing doesn't tell a neighbor what was in a letter, or who wrote it" 
   })
 }
 
+test "a resident can't tell whether a neighbor wrote the same words" {
+  set_time_limit(5m)
+  is_published = each(false, true)
+  two_worlds.run(play, worlds => {
+    (lotte, anouk, bram) = (lead(), joined("anouk"), joined("bram"))
+    plan = open_plan(lotte)
+    tower_id = add_response(lotte, plan, tower)
+    _ = worlds.secretly_either(
+      owner: anouk,
+      outsiders: [bram, anonymous()],
+      () => anouk.post_call(sending(plan, ["Too tall."])),
+      () => anouk.post_call(sending(plan, ["Too wide."])),
+    )
+    at = write(bram, plan, ["Too tall."])[0]
+    if is_published {
+      for text in lotte.send(Server.desk.uncovered(plan, Query {})).rows {
+        row = shown_rows(lotte, plan, text.oldest.paragraph.text)[0]
+        _ = lotte.send(Server.copy_rows.cover(row, :link(tower_id)))
+      }
+
+      lotte.send(publishing_call(lotte, plan))
+    }
+
+    pry(bram, plan, at.letter_id, tower_id)
+    pry_into_copies(bram, at, "Too tall.")
+  })
+}
+
 test "residents can't tell what planners are doing until it's published" {
   set_time_limit(5m)
   two_worlds.run(play, worlds => {
@@ -79,6 +114,8 @@ test "no screen's title or address has anything from a letter or a response" wit
     (lotte, anouk) = (lead(), joined("Secret"))
     plan = open_plan(lotte)
     at = write(anouk, plan, ["Secret words."], "Secret subject")[0]
+    again = write(anouk, plan, ["SECRET words."], "Secret again")[0]
+    lotte.send(Server.covering.set_needs_none(again, true))
     lotte.send(Server.covering.link_to_new(at, Response {
       title: "Secret point",
       text: "Secret answer.",
@@ -96,6 +133,7 @@ test "no screen's title or address has anything from a letter or a response" wit
       history.append(entries)
     }
 
+    expect history.any(entry => entry.contains("/copies/"))
     expect history.filter(entry => entry.lower_ascii().contains("secret")) == []
   })
 }
@@ -106,7 +144,14 @@ test "no screen sends a resident or a visitor anyone else's address" with test_t
     Town { lotte, bram, plan, tower_id, first_letter, .. } = covered_town()
     lotte.send(Server.people.set_disabled(id_of(lotte, "anouk"), each(false, true)))
     if each(false, true) { lotte.send(publishing_call(lotte, plan)) }
-    desk = ["letters", "uncovered", "responses/{tower_id}", "letters/{first_letter[0].letter_id}"]
+    letter_id = first_letter[0].letter_id
+    desk = [
+      "letters",
+      "uncovered",
+      "responses/{tower_id}",
+      "letters/{letter_id}",
+      "copies/{letter_id}/1",
+    ]
     for_planners = desk.map(path => Text("/desk/{plan}/{path}")) + ["/people"]
     for (reader, is_planner) in [(bram, false), (anonymous(), false), (lotte, true)] {
       tab = reader.open_tab("/")

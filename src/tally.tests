@@ -1,15 +1,18 @@
 // Plays random steps against the real server, and compares its figures and answered letters with a
 // plain list's.
 import calls { Seen }
+import extra/data_table { Query }
 import server/scenarios { TestClient, anonymous }
 import ./account { joined }
+import ./copy_rows { Counts, ShownRow }
 import ./covering { ParagraphId }
+import ./desk
 import ./letters
 import ./main { play }
 import ./publishing
 import ./report
 import ./town {
-  add_response, lead, marking_call, open_plan, parking, publishing_call, tower, write,
+  add_response, lead, marking_call, open_plan, parking, publishing_call, shown_rows, tower, write,
 }
 import ./responses
 
@@ -19,13 +22,17 @@ type Which = Int where 0 <= it <= 1
 
 // `paragraph` picks from those that exist at the time. `mark_rest` asks about its letter, and
 // confirms once a colleague has done what's in `meanwhile` to that letter's two paragraphs.
+// `cover_row` works on its row of copies, after those changes to any paragraphs, and a `late`
+// letter.
 type Step =
   | send(resident: Which)
   | change(paragraph: u8, action: Action)
   | merge(gone: Which)
   | mark_rest(paragraph: u8, meanwhile: [(Which, Action?); 3])
+  | cover_row(paragraph: u8, action: RowAction, meanwhile: [(u8, Action?); 2], late: Which?)
 
 type Action = link(Which) | unlink(Which) | mark | undo_mark | withdraw
+type RowAction = link(Which) | unlink(Which) | mark | undo_mark | cover_like(paragraph: u8)
 
 data ModelParagraph {
   at: ParagraphId,
@@ -35,6 +42,15 @@ data ModelParagraph {
 }
 
 fn ModelParagraph.is_uncovered(self) -> Bool { not @is_marked and not @is_linked.has(true) }
+
+// Every letter has the same two texts, so copies are the paragraphs in the same place.
+fn ModelParagraph.is_in_row_of(self, other: ModelParagraph) -> Bool {
+  @at.position == other.at.position
+    and @is_linked == other.is_linked
+    and @is_marked == other.is_marked
+}
+
+const texts: [Str] = ["One.", "Two."]
 
 data Model {
   lotte: TestClient,
@@ -100,6 +116,61 @@ fn Model.mark_rest(edit self, letter_id: Str, meanwhile: [(Which, Action?)]) {
   for index in to_mark { @paragraphs[index].is_marked = true }
 }
 
+fn Model.pick(self, pick: u8) -> Int { Int(pick) % @paragraphs.size }
+
+fn Model.row_of(self, paragraph: ModelParagraph) -> ShownRow {
+  rows = shown_rows(@lotte, @plan, texts[paragraph.at.position])
+  rows.first_where(row => row.copies.has(paragraph.at)) else never
+}
+
+fn Model.cover_row(edit self, pick: u8, action: RowAction, meanwhile: [(u8, Action?)], late: Int?) {
+  chosen = copy @paragraphs[@pick(pick)]
+  like = copy @paragraphs[if action is :cover_like(other) { @pick(other) } else { 0 }]
+  (row, shown) =
+    (@row_of(chosen), @paragraphs.filter(it => it.is_in_row_of(chosen)).map(it => it.at))
+  expect row.copies == shown
+  (step, is_allowed) = match action {
+    :link(response) => (copy_rows.Step.link(@response_ids[response]), true)
+    :unlink(response) => (copy_rows.Step.unlink(@response_ids[response]), true)
+    :mark => (copy_rows.Step.set_needs_none(true), not chosen.is_linked.has(true))
+    :undo_mark => (copy_rows.Step.set_needs_none(false), true)
+    :cover_like(_) => (
+      copy_rows.Step.cover_like(@row_of(like).coverage),
+      chosen.is_uncovered() and not like.is_uncovered(),
+    )
+  }
+
+  for (other, done) in meanwhile {
+    if done is some(single) and not @paragraphs.is_empty() { @change(@pick(other), single) }
+  }
+
+  if late is some(resident) { @send(resident) }
+  changed = @paragraphs.count(it => shown.has(it.at) and it.is_in_row_of(chosen))
+  if changed == 0 or not is_allowed {
+    expect @lotte.send(Server.copy_rows.cover(row, step)) fails e and e.kind is :invalid
+    return
+  }
+
+  expect @lotte.send(Server.copy_rows.cover(row, step))
+    == Counts { changed, left_out: shown.size - changed }
+  for edit paragraph in @paragraphs {
+    if not shown.has(paragraph.at) or not paragraph.is_in_row_of(chosen) { continue }
+    match action {
+      :link(response) => {
+        paragraph.is_linked[response] = true
+        paragraph.is_marked = false
+      }
+      :unlink(response) => paragraph.is_linked[response] = false
+      :mark | :undo_mark => paragraph.is_marked = action is :mark
+      :cover_like(_) => paragraph = ModelParagraph {
+        ..like,
+        at: paragraph.at,
+        resident: paragraph.resident,
+      }
+    }
+  }
+}
+
 // The merged response is written afresh, so that there are always two.
 fn Model.merge(edit self, gone: Int) {
   kept = 1 - gone
@@ -133,6 +204,22 @@ fn Model.check_figures(self) {
   }
 }
 
+fn Model.check_uncovered_texts(self) {
+  var expected = List<(ParagraphId, Int, Int, Int)>()
+  for paragraph in @paragraphs {
+    copies = @paragraphs.filter(it => it.at.position == paragraph.at.position)
+    uncovered = copies.filter(it => it.is_uncovered())
+    if uncovered.first()?.at != paragraph.at { continue }
+    residents = [0, 1].count(who => uncovered.any(it => it.resident == who))
+    expected.push((paragraph.at, uncovered.size, residents, copies.size))
+  }
+
+  listed = @lotte.send(Server.desk.uncovered(@plan, Query {})).rows
+  expect listed.map(
+    it => (it.oldest.paragraph.at, Int(it.uncovered), Int(it.residents), Int(it.copies))
+  ) == expected.sorted_by(it => -it.1)
+}
+
 fn Model.check_letters(self, is_published: Bool) {
   for ModelParagraph { at, resident, is_linked, .. } in @paragraphs {
     opened = @residents[resident].send(Server.letters.one(@plan, at.letter_id))
@@ -157,15 +244,18 @@ test "the figures, publishing and the answered letters agree with a plain list" 
       match step {
         :send(resident) => model.send(resident)
         :merge(gone) => model.merge(gone)
-        :change(_, _) | :mark_rest(_, _) if model.paragraphs.is_empty() => continue
-        :change(pick, action) => model.change(Int(pick) % model.paragraphs.size, action)
+        :change(_, _) | :mark_rest(_, _) | :cover_row(_, _, _, _) if model.paragraphs.is_empty() =>
+          continue
+        :change(pick, action) => model.change(model.pick(pick), action)
+        :cover_row(pick, action, meanwhile, late) => model.cover_row(pick, action, meanwhile, late)
         :mark_rest(pick, meanwhile) => {
-          letter_id = copy model.paragraphs[Int(pick) % model.paragraphs.size].at.letter_id
+          letter_id = copy model.paragraphs[model.pick(pick)].at.letter_id
           model.mark_rest(letter_id, meanwhile)
         }
       }
 
       model.check_figures()
+      model.check_uncovered_texts()
     }
 
     model.check_letters(is_published: false)

@@ -1,8 +1,10 @@
 // The people and the steps that scenes are made of.
 import calls { ExportCall, Seen }
 import time
-import server/scenarios { TestClient }
+import extra/data_table { Query }
+import server/scenarios { TestClient, anonymous }
 import ./account { joined, signed_in }
+import ./copy_rows { ShownRow }
 import ./covering { AskedAbout, ParagraphId }
 import ./desk
 import ./letters { NewLetter }
@@ -58,6 +60,28 @@ pub fn marking_call(by: TestClient, plan: Str, letter_id: Str) -> ExportCall<()>
     .filter(it => it.coverage is :uncovered)
     .map(it => AskedAbout { position: it.at.position, times_uncovered: it.times_uncovered })
   Server.covering.mark_rest(plan, letter_id, asked)
+}
+
+// The rows of a text's copies as they are now, as a screen would send them back.
+pub fn shown_rows(by: TestClient, plan_id: Str, text: Str) -> List<ShownRow> {
+  by.send(Server.copy_rows.list(plan_id, text)).rows.map(row => ShownRow {
+    plan_id,
+    text,
+    coverage: row.coverage,
+    copies: row.copies.map(it => it.at),
+  })
+}
+
+// Has a resident and a visitor make each call about a text's copies, for two_worlds to compare.
+pub fn pry_into_copies(resident: TestClient, at: ParagraphId, text: Str) {
+  row = ShownRow { plan_id: at.plan_id, text, coverage: :uncovered, copies: [at] }
+  for outsider in [resident, anonymous()] {
+    _ = outsider.post_call(Server.desk.uncovered(at.plan_id, Query { search: text }))
+    _ = outsider.post_call(Server.copy_rows.words_at(at))
+    _ = outsider.post_call(Server.copy_rows.list(at.plan_id, text))
+    _ = outsider.post_call(Server.copy_rows.cover(row, :set_needs_none(true)))
+    _ = outsider.post_call(Server.copy_rows.link_to_new(row, traffic))
+  }
 }
 
 // The call that publishes a plan's answers as they are now.
