@@ -189,6 +189,43 @@ test "a planner covers a letter in each of the three ways, and can take each bac
   })
 }
 
+test "a new response's form closes when a colleague marks its paragraph, and keeps its draft"
+    with test_tabs {
+  play(() => {
+    lotte = lead()
+    at = write(joined("anouk"), open_plan(lotte), ["Too tall."])[0]
+    tab = open_letter(planner("piet"), at)
+    tab.click("New response")
+    tab.type("The point that's raised", "Tower")
+    for needs_none in [true, false] {
+      lotte.send(Server.covering.set_needs_none(at, needs_none))
+      wait(5s)
+      expect not tab.is_visible("Save response")
+    }
+
+    tab.click("New response")
+    expect tab.value("The point that's raised") == "Tower"
+  })
+}
+
+test "a second response can be picked while the first is still on its way" with test_tabs {
+  play(() => {
+    lotte = lead()
+    plan = open_plan(lotte)
+    ids = [tower, parking].map(response => add_response(lotte, plan, response))
+    at = write(joined("anouk"), plan, ["No."])[0]
+    tab = open_letter(lotte, at)
+    tab.set_network(:late_request(1500ms))
+    for title in ["Tower", "Parking"] {
+      tab.type("Link a response to paragraph 1", title)
+      tab.press("enter")
+    }
+
+    wait(5s)
+    expect coverage_of(lotte, at).links() == ids
+  })
+}
+
 const mark_the_rest = "Mark the rest as needing none"
 
 fn open_letter(by: TestClient, at: ParagraphId) -> BrowserTab {

@@ -1,59 +1,66 @@
-// The controls beside a paragraph, by which a planner covers it.
+// The controls beside a paragraph or a row of its copies, by which a planner covers it.
 import icons { Icon }
 import text_search
 import widgets/combobox
+import ../../share/coverage { Coverage }
 import ../../share/suggestions { Topic }
-import ../../src/covering
-import ../../src/desk { DeskParagraph }
 import ../../src/responses { Choice }
-import ./response_forms { NewResponseDialog }
 import ./response_parts { OutcomeBadge, ResponseBody }
 
 const max_suggestions = 2
 
-// `topics` has one for each of `all_responses`.
+// `name` says what's being covered, as in "paragraph 2". `topics` has one for each of
+// `all_responses`.
 pub view CoverPanel(
-  paragraph: DeskParagraph,
+  name: Str,
+  text: Str,
+  coverage: Coverage,
   all_responses: [Choice],
   topics: [Topic],
   is_published: Bool,
+  on.link: Text,
+  on.unlink: Text,
+  on.set_needs_none: Bool,
+  on.write,
 ) {
-  live links = paragraph.coverage.links()
-  live suggested =
-    suggestions.best_for(paragraph.text, topics).filter_map(i => all_responses.get(i))
+  live links = coverage.links()
+  live suggested = suggestions.best_for(text, topics).filter_map(i => all_responses.get(i))
 
   <div class="cover">
     for choice in @links.filter_map(id => all_responses.first_where(it => it.id == id)) {
-      <LinkedResponse at={paragraph.at} choice={choice} is_published={is_published}/>
+      <LinkedResponse
+        choice={choice}
+        is_published={is_published}
+        on.unlink={await on.unlink(choice.id)}
+      />
     }
-    if paragraph.coverage is :needs_none {
+    if coverage is :needs_none {
       <div class="row">
         <span class="with-icon muted"><Icon name={icons.check}/>"No response needed"</span>
         if not is_published {
-          <button
-            class="ghost small"
-            on.click={await Server.covering.set_needs_none(paragraph.at, false)}
-          >
-            "Undo"
-          </button>
+          <button class="ghost small" on.click={await on.set_needs_none(false)}>"Undo"</button>
         }
       </div>
     } else if not is_published {
       for rank, choice in @suggested if rank < max_suggestions and not @links.has(choice.id) {
-        <button
-          class="plain suggestion"
-          on.click={await Server.covering.link(paragraph.at, choice.id)}
-        >
+        <button class="plain suggestion" on.click={await on.link(choice.id)}>
           <Icon name={icons.lightbulb}/>
           "Link “{choice.response.title}”"
         </button>
       }
-      <Linker paragraph={paragraph} unlinked={all_responses.filter(it => not @links.has(it.id))}/>
+      <Linker
+        name={name}
+        coverage={coverage}
+        unlinked={all_responses.filter(it => not @links.has(it.id))}
+        on.link={await on.link(value)}
+        on.set_needs_none={await on.set_needs_none(value)}
+        on.write={on.write()}
+      />
     }
   </div>
 }
 
-view LinkedResponse(at: covering.ParagraphId, choice: Choice, is_published: Bool) {
+view LinkedResponse(choice: Choice, is_published: Bool, on.unlink) {
   <div class="linked">
     <details>
       <summary>
@@ -67,7 +74,7 @@ view LinkedResponse(at: covering.ParagraphId, choice: Choice, is_published: Bool
       <button
         class="ghost icon small"
         aria-label="Unlink {choice.response.title}"
-        on.click={await Server.covering.unlink(at, choice.id)}
+        on.click={await on.unlink()}
       >
         <Icon name={icons.x}/>
       </button>
@@ -75,15 +82,20 @@ view LinkedResponse(at: covering.ParagraphId, choice: Choice, is_published: Bool
   </div>
 }
 
-view Linker(paragraph: DeskParagraph, unlinked: [Choice]) {
+view Linker(
+  name: Str,
+  coverage: Coverage,
+  unlinked: [Choice],
+  on.link: Text,
+  on.set_needs_none: Bool,
+  on.write,
+) {
   var search = ""
-  var is_writing = false
-  live number = paragraph.at.position + 1
   live found = matching(unlinked, @search.trim())
 
   <div class="row linker">
     <combobox.Combobox
-      aria-label="Link a response to paragraph {@number}"
+      aria-label="Link a response to {name}"
       placeholder="Link a response…"
       text={@search}
       options={@found}
@@ -91,33 +103,21 @@ view Linker(paragraph: DeskParagraph, unlinked: [Choice]) {
       on.input={@search = value}
       on.pick={
         @search = ""
-        Server.covering.link(paragraph.at, value.id)
+        on.link(value.id)
       }
     >
       view row(choice) { {choice.response.title} }
     </combobox.Combobox>
-    <button class="ghost small" on.click={@is_writing = true}>
+    <button class="ghost small" on.click={on.write()}>
       <Icon name={icons.plus}/>"New response"
     </button>
-    if paragraph.coverage is :uncovered {
-      <button
-        class="ghost small"
-        on.click={await Server.covering.set_needs_none(paragraph.at, true)}
-      >
+    if coverage is :uncovered {
+      <button class="ghost small" on.click={await on.set_needs_none(true)}>
         <Icon name={icons.check}/>
         "Needs none"
       </button>
     }
   </div>
-  if @is_writing {
-    <NewResponseDialog
-      name="response to paragraph {@number}"
-      on.save={await Server.covering.link_to_new(paragraph.at, value)}
-      on.close={@is_writing = false}
-    >
-      <blockquote class="words">{paragraph.text}</blockquote>
-    </NewResponseDialog>
-  }
 }
 
 // Enter picks the first, so a match in a title comes before one that's only in the text.

@@ -2,14 +2,15 @@
 import widgets/dialog
 import ../../share/suggestions { Topic }
 import ../../src/covering { AskedAbout }
-import ../../src/desk
+import ../../src/desk { DeskParagraph }
 import ../../src/plans
-import ../../src/responses
+import ../../src/responses { Choice }
 import ./cover_panel { CoverPanel }
 import ./desk_layout { DeskLayout }
 import ./inbox_screens { AuthorLabel, CopiesLink, UncoveredBadge }
 import ./layout { BackLink }
 import ./plan_parts { town_date }
+import ./response_forms { NewResponseDialog }
 
 view WorkbenchScreen(
   plan_id: Text,
@@ -65,7 +66,7 @@ view WorkbenchScreen(
             <CopiesLink at={paragraph.at} count={@letter.copies[paragraph.at.position]}/>
           </div>
         </div>
-        <CoverPanel
+        <ParagraphPanel
           paragraph={paragraph}
           all_responses={@all_responses}
           topics={@topics}
@@ -84,5 +85,45 @@ view WorkbenchScreen(
         "Next letter to cover"
       </a>
     </div>
+  }
+}
+
+view ParagraphPanel(
+  paragraph: DeskParagraph,
+  all_responses: [Choice],
+  topics: [Topic],
+  is_published: Bool,
+) {
+  var is_writing = false
+  live name = "paragraph {paragraph.at.position + 1}"
+  live takes_links = not is_published and paragraph.coverage is not :needs_none
+
+  // The form goes when its button does, so that saving it can't replace a colleague's mark unseen.
+  task close_form {
+    restart on @takes_links
+
+    @is_writing = false
+  }
+
+  <CoverPanel
+    name={@name}
+    text={paragraph.text}
+    coverage={paragraph.coverage}
+    all_responses={all_responses}
+    topics={topics}
+    is_published={is_published}
+    on.link={await Server.covering.link(paragraph.at, value)}
+    on.unlink={await Server.covering.unlink(paragraph.at, value)}
+    on.set_needs_none={await Server.covering.set_needs_none(paragraph.at, value)}
+    on.write={@is_writing = true}
+  />
+  if @is_writing and @takes_links {
+    <NewResponseDialog
+      name="response to {@name}"
+      on.save={await Server.covering.link_to_new(paragraph.at, value)}
+      on.close={@is_writing = false}
+    >
+      <blockquote class="words">{paragraph.text}</blockquote>
+    </NewResponseDialog>
   }
 }
