@@ -1,14 +1,16 @@
 import calls { Seen }
 import tasks
-import test_tabs { BrowserTab, css, in_row }
+import test_tabs { BrowserTab, becomes_true, css }
 import server/scenarios { TestClient, anonymous, stored_rows, wait }
+import ./account { joined }
 import ./covering { ParagraphId }
 import ./letters
 import ./main { play }
 import ./town {
-  FormLetters, add_response, form_letters, marking_call, publishing_call, shown_rows, too_tall,
-  tower, traffic, parking, write,
+  FormLetters, add_response, form_letters, lead, marking_call, open_plan, publishing_call,
+  shown_rows, too_tall, tower, traffic, parking, write,
 }
+import ./report
 
 with scenarios
 
@@ -150,17 +152,31 @@ test "a paragraph leads to its copies, and a row to each one's letter" with test
     expect [1, 2, 3].map(n => tab.texts(css("#paragraph-{n} a")).join(""))
       == ["2 copies", "4 copies", ""]
     tab.click("4 copies")
-    expect tab.texts(css("blockquote")) == ["De toren is te hoog."]
+    expect tab.texts(css(".words")) == ["De toren is te hoog."]
     expect rows(tab) == ["3 uncovered", "1 needing none"]
 
-    tab.click("Who sent them")
-    expect tab.texts(css(".uncovered tbody td")) == [
-      "“My objection”, paragraph 2", "anouk anouk@example.com",
-      "“My objection”, paragraph 2", "kees kees@example.com",
-      "“My objection”, paragraph 3", "els els@example.com",
+    expect tab.texts(css(".uncovered .list :is(a, small)")) == [
+      "“My objection”, paragraph 2", "From anouk anouk@example.com",
+      "“My objection”, paragraph 2", "From kees kees@example.com",
+      "“My objection”, paragraph 3", "From els els@example.com",
     ]
     tab.click("“My objection”, paragraph 3")
     expect tab.address() == "/desk/{plan}/letters/{by_els[0].letter_id}#paragraph-3"
+  })
+}
+
+test "every letter of a long row can be reached, as the row shrinks" with test_tabs {
+  play(() => {
+    lotte = lead()
+    sent = write(joined("anouk"), open_plan(lotte), ["No."; 6])
+    tab = open_copies(lotte, sent[0])
+    links = List.filled_by(6, i => Text("“My objection”, paragraph {i + 1}"))
+    expect tab.texts(css(".uncovered .list a")) == links[..5]
+    tab.click("Next page")
+    expect tab.texts(css(".uncovered .list a")) == links[5..]
+    lotte.send(Server.covering.set_needs_none(sent[0], true))
+    wait(5s)
+    expect tab.texts(css(".uncovered .list a")) == links[1..]
   })
 }
 
@@ -198,5 +214,188 @@ test "the screen goes on when the copy that it was opened from is withdrawn" wit
 
     greeting.reload()
     expect greeting.is_visible("That paragraph can't be found. Its letter may have been withdrawn.")
+  })
+}
+
+fn link_row(tab: BrowserTab, row: Str, title: Str) {
+  tab.type("Link a response to the {row}", title)
+  tab.press("enter")
+}
+
+fn uncovered_in(by: TestClient, plan: Str) -> Int { by.send(Server.desk.totals(plan)).uncovered }
+
+fn raised_by(by: TestClient, plan: Str, response_id: Str) -> Int {
+  by.send(Server.responses.one(plan, response_id)).residents
+}
+
+test "a planner links a row to two responses, and takes each back" with test_tabs {
+  play(() => {
+    FormLetters { piet, plan, in_second_plan, .. } = form_letters()
+    tab = piet.open_tab("/desk/{plan}/uncovered")
+    tab.click("4 copies")
+    link_row(tab, "4 uncovered", "Tower")
+    expect tab.is_visible("4 copies changed, 0 left out.")
+    link_row(tab, "4 linked to “Tower”", "Traffic")
+    expect rows(tab) == ["4 linked to “Tower”, “Traffic”"] and uncovered_in(piet, plan) == 5
+    expect coverage_of(piet, in_second_plan) == :uncovered
+
+    tab.click("Unlink Traffic")
+    expect rows(tab) == ["4 linked to “Tower”"]
+    tab.click("Unlink Tower")
+    expect rows(tab) == ["4 uncovered"] and tab.is_visible("Uncovered 9")
+  })
+}
+
+test "a row has a paragraph's other controls too: a mark, its undo, a suggestion and a new response"
+    with test_tabs {
+  play(() => {
+    FormLetters { piet, by_anouk, .. } = form_letters()
+    tab = open_copies(piet, by_anouk[2])
+    tab.click("Needs none")
+    expect rows(tab) == ["2 needing none"]
+    tab.click("Undo")
+    begin_garage(tab)
+    tab.click("Save response")
+    expect rows(tab) == ["2 linked to “Parkeergarage”"] and not tab.is_visible("Save response")
+    tab.click("Unlink Parkeergarage")
+    tab.click("Link “Parkeergarage”")
+    expect rows(tab) == ["2 linked to “Parkeergarage”"]
+  })
+}
+
+fn begin_garage(tab: BrowserTab, title: Str = "Parkeergarage") {
+  tab.click("New response")
+  tab.type("The point that's raised", title)
+  tab.type("The town's response", "There will be one.")
+  tab.click("No, the plan stays as it is")
+}
+
+test "the uncovered row is covered like another in one step" with test_tabs {
+  play(() => {
+    town = form_letters()
+    cover_singly(town)
+    tab = open_copies(town.piet, town.by_els[2])
+    if each(true, false) {
+      tab.click("Cover like the 2 linked to “Tower”, “Traffic”")
+      expect rows(tab) == ["1 needing none", "3 linked to “Tower”, “Traffic”"]
+    } else {
+      tab.click("Cover like the 1 needing none")
+      expect rows(tab) == ["2 needing none", "2 linked to “Tower”, “Traffic”"]
+    }
+
+    expect coverage_of(town.piet, town.by_els[0]) == :needs_none
+    expect tab.is_visible("1 copy changed, 0 left out.") and tab.count(css(".cover-like")) == 0
+  })
+}
+
+test "a change leaves out what was covered or withdrawn on its way, and what has arrived"
+    with test_tabs {
+  play(() => {
+    FormLetters { lotte, piet, kees, plan, tower_id, by_anouk, by_kees, by_els, .. } =
+      form_letters()
+    fatima = joined("fatima")
+    tab = open_copies(piet, each(by_anouk[1], by_kees[1]))
+    tab.set_network(:late_request(1500ms))
+    link_row(tab, "4 uncovered", "Tower")
+    lotte.send(Server.covering.set_needs_none(by_anouk[1], true))
+    kees.send(Server.letters.withdraw(plan, by_kees[0].letter_id))
+    late = write(fatima, plan, [too_tall])[0]
+    wait(1m)
+    expect tab.screen().contains("2 copies changed, 2 left out.")
+    expect rows(tab) == ["1 uncovered", "1 needing none", "2 linked to “Tower”"]
+    expect [by_els[0], by_els[2], by_anouk[1], late].map(at => coverage_of(piet, at))
+      == [:linked([tower_id]), :linked([tower_id]), :needs_none, :uncovered]
+    expect raised_by(piet, plan, tower_id) == 1
+  })
+}
+
+test "a change whose reply is lost is made once, and reported as it was made" with test_tabs {
+  play(() => {
+    FormLetters { piet, by_anouk, .. } = form_letters()
+    tab = open_copies(piet, by_anouk[1])
+    tab.set_network(:lost_reply(1))
+    tab.click("Needs none")
+    expect becomes_true(30s, () => tab.is_visible("4 copies changed, 0 left out."))
+    expect rows(tab) == ["4 needing none"]
+  })
+}
+
+test "a new response for a row that has gone isn't saved, and stays in its form" with test_tabs {
+  play(() => {
+    FormLetters { lotte, piet, plan, parking_id, by_anouk, .. } = form_letters()
+    tab = open_copies(piet, by_anouk[2])
+    begin_garage(tab, "Garage")
+    row = shown_rows(lotte, plan, "Er is te weinig parkeerruimte.")[0]
+    _ = lotte.send(Server.copy_rows.cover(row, :link(parking_id)))
+    wait(each(0s, 5s))
+    tab.click("Save response")
+    expect tab.screen().contains("Nothing was changed")
+    expect lotte.send(Server.responses.list(plan)).map(it => it.response)
+      == [tower, traffic, parking]
+    expect tab.value("The point that's raised") == "Garage"
+      and tab.value("The town's response") == "There will be one."
+  })
+}
+
+test "a new response doesn't go to a copy that arrives behind its form" with test_tabs {
+  play(() => {
+    FormLetters { piet, kees, plan, by_anouk, .. } = form_letters()
+    tab = open_copies(piet, by_anouk[1])
+    begin_garage(tab, "Garage")
+    _ = write(kees, plan, [too_tall])
+    wait(5s)
+    expect tab.is_visible("It will be linked to 4 copies.")
+    tab.click("Save response")
+    expect rows(tab) == ["1 uncovered", "4 linked to “Garage”"]
+  })
+}
+
+test "covering like another row is refused if one of its responses has been merged away"
+    with test_tabs {
+  play(() => {
+    FormLetters { lotte, piet, plan, tower_id, traffic_id, parking_id, by_anouk, .. } =
+      form_letters()
+    for id in [tower_id, traffic_id] { lotte.send(Server.covering.link(by_anouk[1], id)) }
+    tab = open_copies(piet, by_anouk[1])
+    tab.set_network(:late_request(1500ms))
+    tab.click("Cover like the 1 linked to “Tower”, “Traffic”")
+    lotte.send(
+      Server.responses.merge(plan, traffic_id, Seen.of(traffic), parking_id, Seen.of(parking))
+    )
+    wait(5s)
+    expect tab.screen().contains("That response no longer exists.")
+    expect rows(tab) == ["3 uncovered", "1 linked to “Tower”, “Parking”"]
+  })
+}
+
+test "a late copy holds up publishing until it's covered, and then the screen is only read"
+    with test_tabs {
+  play(() => {
+    FormLetters { lotte, piet, kees, plan, tower_id, parking_id, by_anouk, by_kees, .. } =
+      form_letters()
+    open_copies(piet, by_anouk[0]).click("Needs none")
+    link_row(open_copies(piet, by_anouk[2]), "2 uncovered", "Parking")
+    tab = open_copies(piet, by_anouk[1])
+    link_row(tab, "4 uncovered", "Tower")
+    piet.send(Server.covering.link(by_kees[2], tower_id))
+    publishing = publishing_call(lotte, plan)
+    _ = write(joined("fatima"), plan, [too_tall])
+    expect lotte.send(publishing) fails e and e.message.contains("1 paragraph is uncovered")
+
+    wait(5s)
+    tab.click("Cover like the 4 linked to “Tower”")
+    lotte.send(publishing_call(lotte, plan))
+    answers = anonymous().send(Server.report.published(plan))?.answers else never
+    expect answers.map(it => (it.id, it.residents)) == [(tower_id, 4), (parking_id, 2)]
+    woven = kees.send(Server.letters.one(plan, by_kees[0].letter_id)).paragraphs
+    expect woven.map(it => it.text)
+      == ["GEACHTE  RAAD,", "De toren is\nte hoog.", "De toren is te hoog!"]
+
+    wait(10s)
+    expect rows(tab) == ["5 linked to “Tower”"]
+      and tab.count(css(".copy-rows :is(button, input)")) == 0
+    expect piet.send(
+      Server.copy_rows.cover(shown_rows(piet, plan, too_tall)[0], :unlink(tower_id))
+    ) fails e and e.message.contains("have been published")
   })
 }

@@ -1,14 +1,16 @@
 // Where a planner covers all the copies of one text, a row at a time.
-import fields
-import extra/data_table { DataTable }
-import ../../src/copy_rows { CopyRow, ListedCopy }
+import extra/data_table/pagination { Pagination }
+import widgets/toasts
+import ../../share/suggestions { Topic }
+import ../../src/copy_rows { CopiedText, CopyRow, Counts, ListedCopy, ShownRow, Step }
 import ../../src/covering { ParagraphId }
-import ../../src/desk
 import ../../src/plans
 import ../../src/responses { Choice }
+import ./cover_panel { CoverPanel }
 import ./desk_layout { DeskLayout }
-import ./inbox_screens { AuthorLabel, ParagraphLink, copies_text }
+import ./inbox_screens { ParagraphSource, copies_text }
 import ./layout { BackLink }
+import ./response_forms { NewResponseDialog }
 
 // The address names one of the copies, since it mustn't have anything of their words.
 view CopiesScreen(
@@ -27,31 +29,111 @@ view CopiesScreen(
   <title>"Copies of a paragraph about {@plan.details.title}"</title>
   <div class="row"><BackLink href="/desk/{plan_id}/uncovered" label="All that's uncovered"/></div>
   if @opened is some(words) {
-    <Copies plan_id={plan_id} words={words} all_responses={@all_responses}/>
+    <Copies
+      plan_id={plan_id}
+      words={words}
+      all_responses={@all_responses}
+      is_published={@plan.phase is :published}
+    />
   } else {
     <p class="empty">"That paragraph can't be found. Its letter may have been withdrawn."</p>
   }
 }
 
-view Copies(plan_id: Text, words: Text, all_responses: [Choice]) {
+view Copies(plan_id: Text, words: Text, all_responses: [Choice], is_published: Bool) {
   live found = Server.copy_rows.list(plan_id, words)
+  live topics = all_responses.map(it => Topic(it.response.title, it.response.text))
+
+  // The row as it was when its form opened. The form isn't in the row, which a colleague's work may
+  // take away.
+  var writing_for: ShownRow? = none
+
+  fn as_shown(row: CopyRow) -> ShownRow {
+    ShownRow { plan_id, text: words, coverage: row.coverage, copies: row.copies.map(it => it.at) }
+  }
 
   if @found is some(copied) {
     if copied.rows.is_empty() {
       <p class="empty">"Every copy of this text has been withdrawn."</p>
     } else {
       <h2>"{copies_text(copied.rows.sum(row => row.copies.size))} of this text"</h2>
-      <blockquote class="words prose">{copied.text}</blockquote>
+      <p class="words prose">{copied.text}</p>
       <ul class="copy-rows">
         for row in copied.rows key row.coverage.row_key() {
-          <li class.uncovered={row.coverage is :uncovered}>
-            <h3>{row_title(row, all_responses)}</h3>
-            <RowLetters copies={row.copies}/>
-          </li>
+          <RowOfCopies
+            row={row}
+            copied={copied}
+            all_responses={all_responses}
+            topics={@topics}
+            is_published={is_published}
+            on.step={tell(await Server.copy_rows.cover(as_shown(row), value))}
+            on.write={@writing_for = as_shown(row)}
+          />
         }
       </ul>
     }
   }
+  if @writing_for is some(shown) and not is_published {
+    <NewResponseDialog
+      name="response to these copies"
+      on.save={tell(await Server.copy_rows.link_to_new(shown, value))}
+      on.close={@writing_for = none}
+    >
+      <blockquote class="words">{words}</blockquote>
+      <p class="muted">"It will be linked to {copies_text(shown.copies.size)}."</p>
+    </NewResponseDialog>
+  }
+}
+
+fn tell(counts: Counts) {
+  figures = "{copies_text(counts.changed)} changed, {counts.left_out.with_commas()} left out."
+  if counts.left_out == 0 { return toasts.show(figures, kind: :success) }
+
+  // The planner expected something else, so this stays until it's dismissed.
+  toasts.show(
+    "{figures} A copy is left out if it was withdrawn, or is now covered otherwise.",
+    kind: :warning,
+    duration: 0s,
+  )
+}
+
+view RowOfCopies(
+  row: CopyRow,
+  copied: CopiedText,
+  all_responses: [Choice],
+  topics: [Topic],
+  is_published: Bool,
+  on.step: Step,
+  on.write,
+) {
+  live title = row_title(row, all_responses)
+
+  <li class.uncovered={row.coverage is :uncovered}>
+    <h3>{@title}</h3>
+    <div class="stack row-controls">
+      <CoverPanel
+        name="the {@title}"
+        text={copied.text}
+        coverage={row.coverage}
+        all_responses={all_responses}
+        topics={topics}
+        is_published={is_published}
+        on.link={await on.step(:link(value))}
+        on.unlink={await on.step(:unlink(value))}
+        on.set_needs_none={await on.step(:set_needs_none(value))}
+        on.write={on.write()}
+      />
+      if row.coverage is :uncovered and not is_published {
+        for other in copied.rows key other.coverage.row_key() {
+          if other.coverage is :uncovered { continue }
+          <button class="small cover-like" on.click={await on.step(:cover_like(other.coverage))}>
+            "Cover like the {row_title(other, all_responses)}"
+          </button>
+        }
+      }
+    </div>
+    <RowLetters row_title={@title} copies={row.copies}/>
+  </li>
 }
 
 fn row_title(row: CopyRow, all_responses: [Choice]) -> Text {
@@ -70,38 +152,31 @@ fn titles(ids: [Text], all_responses: [Choice]) -> Text {
     .join(", ")
 }
 
-data LetterRow { id: Text, subject: Text, author: Text, email: Text, listed: ListedCopy }
+const letters_per_page = 5
 
-LetterRow is fields.Fields
+view RowLetters(row_title: Str, copies: [ListedCopy]) {
+  var chosen_page = 1
+  live page_count = copies.size.ceil_div(letters_per_page)
 
-fn LetterRow.new(listed: ListedCopy) -> LetterRow {
-  desk.Heading { id, author, subject, .. } = listed.heading
-  LetterRow {
-    id: "{id}/{listed.at.position}",
-    subject,
-    author: author.name,
-    email: author.email,
-    listed,
-  }
-}
+  // The row may have shrunk since that page was chosen.
+  live page = min(@chosen_page, @page_count)
 
-view RowLetters(copies: [ListedCopy]) {
-  live columns = [
-    data_table.column("subject", "Letter"),
-    data_table.column("author", "From", also_shows: ["email"]),
-  ]
-  live table = data_table.table(copies.map(it => LetterRow(it)), row => row.id, @columns)
-
-  <details>
-    <summary>"Who sent {if copies.size == 1 { "it" } else { "them" }}"</summary>
-    <DataTable table={@table} label="Copies in this row">
-      view cell(row, field) {
-        if field == "subject" {
-          <ParagraphLink at={row.listed.at} subject={row.subject}/>
-        } else {
-          <AuthorLabel author={row.listed.heading.author}/>
-        }
+  <div class="stack row-letters">
+    <ul class="list">
+      for listed in copies[
+        (@page - 1) * letters_per_page..min(@page * letters_per_page, copies.size)
+      ]
+          key listed.at {
+        <li><div><ParagraphSource at={listed.at} heading={listed.heading}/></div></li>
       }
-    </DataTable>
-  </details>
+    </ul>
+    if @page_count > 1 {
+      <Pagination
+        page={@page}
+        page_count={@page_count}
+        label="Pages of the {row_title}"
+        on.change={@chosen_page = value}
+      />
+    }
+  </div>
 }

@@ -117,14 +117,10 @@ pub view ExcerptList(excerpts: desk.Excerpts) {
 
 // Leads to a paragraph in its letter, and says who wrote it.
 pub view ParagraphSource(at: ParagraphId, heading: desk.Heading) {
-  <ParagraphLink at={at} subject={heading.subject}/>
-  <small>"From " <AuthorLabel author={heading.author}/></small>
-}
-
-pub view ParagraphLink(at: ParagraphId, subject: Str) {
   <a href="/desk/{at.plan_id}/letters/{at.letter_id}#paragraph-{at.position + 1}">
-    "“{subject}”, paragraph {at.position + 1}"
+    "“{heading.subject}”, paragraph {at.position + 1}"
   </a>
+  <small>"From " <AuthorLabel author={heading.author}/></small>
 }
 
 pub fn copies_text(count: Int) -> Text { count.with_noun("copy", "copies") }
