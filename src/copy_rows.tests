@@ -399,3 +399,32 @@ test "a late copy holds up publishing until it's covered, and then the screen is
     ) fails e and e.message.contains("have been published")
   })
 }
+
+test "one link covers 2,004 copies, and the list still reaches its last entry" with test_tabs {
+  set_time_limit(10m)
+  play(() => {
+    FormLetters { piet, plan, tower_id, .. } = form_letters()
+    for number in 0..200 {
+      resident = joined("resident{number}")
+      for _ in 0..10 { _ = write(resident, plan, [too_tall]) }
+    }
+
+    points = List.filled_by(60, i => Text("Punt {i + 1}."))
+    _ = write(joined("fatima"), plan, points.map(it => it[..]))
+    tab = piet.open_tab("/desk/{plan}/uncovered")
+    expect tab.texts(css(".excerpts li:first-child small"))
+      == ["2,004 uncovered, from 203 residents"]
+    tab.click("Next page")
+    expect tab.texts(css(".excerpts li:last-child p")) == ["Punt 60."]
+    tab.type("Search the uncovered paragraphs", "punt 60")
+    wait(1s)
+    expect tab.texts(css(".excerpts p")) == ["Punt 60."]
+    tab.type("Search the uncovered paragraphs", "")
+    wait(1s)
+
+    tab.click("2,004 copies")
+    link_row(tab, "2,004 uncovered", "Tower")
+    expect tab.is_visible("2,004 copies changed, 0 left out.")
+    expect raised_by(piet, plan, tower_id) == 203 and uncovered_in(piet, plan) == 65
+  })
+}

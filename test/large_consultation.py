@@ -73,6 +73,30 @@ def mark_junk(lead, plan):
     assert [paragraph["coverage"] for paragraph in opened["paragraphs"]] == ["needs_none"] * 100
 
 
+def cover_form_letter(lead, plan_details, residents):
+    """Covers a row whose request is over the server's usual limit of 2 MB, and takes it back."""
+    plan = lead.call("plans/add", details=plan_details)
+    text = "Too tall. " * 49
+    for resident in residents:
+        for _ in range(LETTERS_EACH):
+            at = send(resident, plan, [text, text.upper()] * 50)[0]
+    count = len(residents) * LETTERS_EACH * 100
+    assert timed(lead, "desk/letter", plan_id=plan, letter_id=at["letter_id"])["copies"] == [count] * 100
+
+    def shown_row():
+        (row,) = timed(lead, "copy_rows/list", plan_id=plan, text=text)["rows"]
+        return {**row, "plan_id": plan, "text": text, "copies": [copy["at"] for copy in row["copies"]]}
+
+    row, every_copy = shown_row(), {"changed": count, "left_out": 0}
+    assert len(json.dumps(row)) > 2_000_000
+    response = {"title": "Tower", "text": "No.", "outcome": "plan_stays"}
+    assert timed(lead, "copy_rows/link_to_new", row=row, response=response) == every_copy
+    (linked,) = lead.call("responses/list", plan_id=plan)
+    assert linked["residents"] == len(residents)
+    assert timed(lead, "copy_rows/cover", row=shown_row(), step={"unlink": linked["id"]}) == every_copy
+    assert lead.call("desk/totals", plan_id=plan)["uncovered"] == count
+
+
 def remove_lead(lead):
     """Disables another lead while many invitations are open."""
     join("leaver")
@@ -101,8 +125,8 @@ def consult():
     longest_letter = ["🏠" * 498] * 99 + ["🏠" * 500]
     author = join("author")
     paragraphs = send(author, plan, longest_letter)
-    for number in range(RESIDENTS):
-        resident = join(f"resident{number}")
+    residents = [join(f"resident{number}") for number in range(RESIDENTS)]
+    for resident in residents:
         for _ in range(LETTERS_EACH):
             paragraphs += send(resident, plan, ["Too tall. " * 50] * PARAGRAPHS_EACH)
 
@@ -118,6 +142,7 @@ def consult():
     linked = timed(lead, "desk/linked_to", plan_id=plan, response_id=responses[0])
     assert linked["total"] == RESIDENTS * LETTERS_EACH + 1
     mark_junk(lead, plan)
+    cover_form_letter(lead, details, residents)
     remove_lead(lead)
 
     edition = timed(lead, "publishing/preview", plan_id=plan)["edition"]
