@@ -1,7 +1,7 @@
 // A text's copies in one plan, in a row for each way that they're covered. Planners can cover a
 // whole row in one change.
 import calls
-import server/backend { Staff, Tx, User }
+import server/backend { Staff, Tx }
 import ../share/coverage { Coverage }
 import ./access
 import ./covering { ParagraphId }
@@ -19,16 +19,16 @@ pub data ListedCopy { at: ParagraphId, heading: Heading }
 // Gives none if there's no such paragraph, as when its letter has been withdrawn.
 export query words_at(staff: Staff, db: State, at: ParagraphId) -> Text? {
   paragraph = try db.paragraphs.get((at.plan_id, at.letter_id, at.position))
-  access.unseal(User.of_staff(staff), paragraph.words)
+  desk.words_of(staff, paragraph)
 }
 
 // There are no rows if the plan has no copy of `text`. Each row has its oldest copy first.
 export query list(staff: Staff, plan_id: Text, text: Text) -> CopiedText {
   desk.read_with_accounts(staff, (db, accounts) => {
-    wanted = wording.of(text)
+    finder = wording.Finder([text])
     var oldest: Text? = none, rows = Map<(Bool, List<Text>), CopyRow>()
     for saved in db.paragraphs.all().under(plan_id) {
-      if desk.wording_of(staff, saved.value()) != wanted { continue }
+      if finder.find(desk.words_of(staff, saved.value())) is none { continue }
       Excerpt { heading, paragraph } = desk.excerpt(db, accounts, staff, saved.key())
       if oldest is none { oldest = paragraph.text }
       coverage = paragraph.coverage
@@ -91,7 +91,8 @@ fn change_row(edit db: State, staff: Staff, row: ShownRow, step: Step) -> Counts
   for at in row.copies {
     if at.plan_id != row.plan_id or changed.has(at) { continue }
     paragraph = db.paragraphs.get((at.plan_id, at.letter_id, at.position)) else continue
-    if paragraph.coverage.row_key() == row_key and desk.wording_of(staff, paragraph) == wanted {
+    if paragraph.coverage.row_key() == row_key
+        and wording.of(desk.words_of(staff, paragraph)) == wanted {
       covering.cover(edit db, staff, at, current => after(step, current))
       _ = changed.add(at)
     }

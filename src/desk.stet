@@ -91,13 +91,11 @@ export query linked_to(staff: Staff, plan_id: Text, response_id: Text) -> Excerp
 export query letter(staff: Staff, plan_id: Text, letter_id: Text) -> DeskLetter {
   read_with_accounts(staff, (db, accounts) => {
     rows = db.paragraphs.all().under((plan_id, letter_id)).to_list()
-    texts = copies_by_wording(db, staff, plan_id)
+    paragraphs = rows.map(((key, paragraph)) => open_paragraph(staff, key, paragraph))
     DeskLetter {
       heading: heading_of(db, accounts, staff, plan_id, letter_id),
-      paragraphs: rows.map(((key, paragraph)) => open_paragraph(staff, key, paragraph)),
-      copies: rows.map(
-        ((_, paragraph)) => texts.get(wording_of(staff, paragraph))?.count else never
-      ),
+      copies: count_copies(db, staff, plan_id, paragraphs.map(it => it.text)),
+      paragraphs,
       next_to_cover: next_to_cover(db, plan_id, letter_id),
     }
   })
@@ -132,7 +130,7 @@ fn copies_by_wording(db: State, staff: Staff, plan_id: Str) -> Map<Text, Group> 
   var found = Map<Text, Group>()
   for row in db.paragraphs.all().under(plan_id) {
     paragraph = row.value()
-    edit group = found.get_or_insert(wording_of(staff, paragraph), Group {})
+    edit group = found.get_or_insert(wording.of(words_of(staff, paragraph)), Group {})
     group.count += 1
     if paragraph.coverage is :uncovered { group.uncovered.push(row.key()) }
   }
@@ -140,8 +138,20 @@ fn copies_by_wording(db: State, staff: Staff, plan_id: Str) -> Map<Text, Group> 
   found
 }
 
-pub fn wording_of(staff: Staff, paragraph: Paragraph) -> Text {
-  wording.of(access.unseal(User.of_staff(staff), paragraph.words))
+fn count_copies(db: State, staff: Staff, plan_id: Str, texts: [Text]) -> List<Size> {
+  finder = wording.Finder(texts)
+  var counts = Map<Text, Size>()
+  for row in db.paragraphs.all().under(plan_id) {
+    if finder.find(words_of(staff, row.value())) is some(found) {
+      counts.get_or_insert(found, 0) += 1
+    }
+  }
+
+  texts.map(text => counts.get(wording.of(text)) else panic("a paragraph is a copy of itself"))
+}
+
+pub fn words_of(staff: Staff, paragraph: Paragraph) -> Text {
+  access.unseal(User.of_staff(staff), paragraph.words)
 }
 
 fn has_words(text: Str, wanted: [Text]) -> Bool {
@@ -177,7 +187,7 @@ fn open_paragraph(staff: Staff, key: ParagraphKey, paragraph: Paragraph) -> Desk
   (plan_id, letter_id, position) = key
   DeskParagraph {
     at: ParagraphId { plan_id, letter_id, position },
-    text: access.unseal(User.of_staff(staff), paragraph.words),
+    text: words_of(staff, paragraph),
     coverage: paragraph.coverage,
     times_uncovered: paragraph.times_uncovered,
   }
