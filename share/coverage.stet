@@ -11,7 +11,12 @@ pub fn Coverage.links(self) -> List<Text> {
 
 // Copies of a paragraph are in one row if they have the same key. The order of their links doesn't
 // count.
-pub fn Coverage.row_key(self) -> (Bool, List<Text>) { (self is not :uncovered, @links().sorted()) }
+pub fn Coverage.row_key(self) -> (Bool, List<Text>) {
+  claim result.0 == (self is not :uncovered)
+  claim every id: Text { result.1.has(id) == @links().has(id) }
+
+  (self is not :uncovered, @links().sorted())
+}
 
 // A link takes the place of a mark that no response is needed.
 pub fn Coverage.with_link(self, id: Text) -> Coverage {

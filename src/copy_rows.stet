@@ -2,13 +2,15 @@
 // whole row in one change.
 import calls
 import server/backend { Staff, Tx }
+import server/private_rows { Private }
 import ../share/coverage { Coverage }
 import ./access
 import ./covering { ParagraphId }
 import ./desk { Excerpt, Heading }
-import ./records { Response }
+import ./records { Paragraph, Response }
 import ./responses
-import ./state { State }
+import ./roles { Role }
+import ./state { ParagraphKey, State }
 import ./wording
 
 // A text in the words of its oldest copy, with a row for each way that its copies are covered.
@@ -58,19 +60,15 @@ pub type Step =
 pub data Counts { changed: Size, left_out: Size }
 
 export mutation cover(staff: Staff, edit db: State, row: ShownRow, step: Step) -> Counts {
-  access.unpublished_plan(db, row.plan_id)
-  match step {
-    :link(id) => access.draft_response(db, staff, row.plan_id, id)
-    :set_needs_none(true) if row.coverage is :linked(_) =>
-      fail calls.invalid("Those copies are linked to a response.")
-    :cover_like(other) if row.coverage is not :uncovered or other is :uncovered =>
-      fail calls.invalid("Only uncovered copies can be covered like others.")
-    :cover_like(other) => for id in other.links() {
-      access.draft_response(db, staff, row.plan_id, id)
-    }
-    else => {}
+  // The server only gives a planner a `Staff`, but a proof doesn't know that.
+  claim if staff.role >= Role.planner.rank() {
+    succeeds == (allows(old db, row, step) and any at in row.copies { is_left(old db, row, at) })
   }
 
+  claim if succeeds { changes_just(old db, db, row, step) }
+  claim keeps_to_the_row(old db, db, row) and keeps_to_one_text(old db, db)
+
+  check_step(db, staff, row, step)
   change_row(edit db, staff, row, step)
 }
 
@@ -81,33 +79,98 @@ export mutation link_to_new(
   row: ShownRow,
   response: Response,
 ) -> Counts {
+  claim if succeeds {
+    any id: Text {
+      (old db).responses.row((row.plan_id, id)) is none
+        and db.responses.row((row.plan_id, id))?.response == response
+        and changes_just(old db, db, row, :link(id))
+    }
+  }
+
+  claim if succeeds {
+    any at in row.copies { is_left(old db, row, at) }
+  }
+
+  claim keeps_to_the_row(old db, db, row) and keeps_to_one_text(old db, db)
+
   response_id = responses.create(staff, edit db, edit tx, row.plan_id, response)
   change_row(edit db, staff, row, :link(response_id))
 }
 
-fn change_row(edit db: State, staff: Staff, row: ShownRow, step: Step) -> Counts {
-  (wanted, row_key) = (wording.of(row.text), row.coverage.row_key())
-  var changed = Set<ParagraphId>()
-  for at in row.copies {
-    if at.plan_id != row.plan_id or changed.has(at) { continue }
-    paragraph = db.paragraphs.get((at.plan_id, at.letter_id, at.position)) else continue
-    if paragraph.coverage.row_key() == row_key
-        and wording.of(desk.words_of(staff, paragraph)) == wanted {
-      covering.cover(edit db, staff, at, current => after(step, current))
-      _ = changed.add(at)
-    }
-  }
+fn check_step(db: State, staff: Staff, row: ShownRow, step: Step) {
+  claim succeeds == allows(db, row, step)
 
-  if changed.is_empty() {
+  access.unpublished_plan(db, row.plan_id)
+  match step {
+    :link(id) => access.draft_response(db, staff, row.plan_id, id)
+    :set_needs_none(true) if row.coverage is :linked(_) =>
+      fail calls.invalid("Those copies are linked to a response.")
+    :cover_like(other) if row.coverage is not :uncovered or other is :uncovered =>
+      fail calls.invalid("Only uncovered copies can be covered like others.")
+    :cover_like(other) => for done, id in other.links() {
+      invariant every earlier in other.links()[..done] {
+        db.responses.row((row.plan_id, earlier)) is not none
+      }
+
+      access.draft_response(db, staff, row.plan_id, id)
+    }
+    else => {}
+  }
+}
+
+fn change_row(edit db: State, staff: Staff, row: ShownRow, step: Step) -> Counts {
+  left = copies_left(db, staff, row)
+  if left.is_empty() {
     fail calls.invalid(
       "Nothing was changed, because those copies have all been withdrawn or are now covered otherwise."
     )
   }
 
-  Counts { changed: changed.size, left_out: Set.of(row.copies).size - changed.size }
+  for at in left {
+    invariant every key: ParagraphKey {
+      if left.has(id_of(key)) and not _rest.has(id_of(key)) {
+        has_had(step, (old db).paragraphs.row(key), db.paragraphs.row(key))
+      } else {
+        db.paragraphs.row(key) == (old db).paragraphs.row(key)
+      }
+    }
+
+    covering.cover(edit db, staff, at, current => after(step, current))
+  }
+
+  Counts { changed: left.size, left_out: Set.of(row.copies).size - left.size }
+}
+
+// The request could name any paragraph, so each one's plan and words are checked too.
+fn copies_left(db: State, staff: Staff, row: ShownRow) -> Set<ParagraphId> {
+  claim if staff.role >= Role.planner.rank() { succeeds }
+  claim if succeeds {
+    every at: ParagraphId {
+      result.has(at) == (row.copies.has(at) and is_left(db, row, at))
+    }
+  }
+
+  (wanted, row_key) = (wording.of(row.text), row.coverage.row_key())
+  var left = Set<ParagraphId>()
+  for done, at in row.copies {
+    invariant every other: ParagraphId {
+      left.has(other) == (row.copies[..done].has(other) and is_left(db, row, other))
+    }
+
+    if at.plan_id == row.plan_id
+        and db.paragraphs.get((at.plan_id, at.letter_id, at.position)) is some(paragraph)
+        and paragraph.coverage.row_key() == row_key
+        and wording.of(desk.words_of(staff, paragraph)) == wanted {
+      _ = left.add(at)
+    }
+  }
+
+  left
 }
 
 fn after(step: Step, current: Coverage) -> Coverage {
+  claim does(step, current, result)
+
   match step {
     :link(id) => current.with_link(id)
     :unlink(id) => current.without_link(id)
@@ -115,9 +178,107 @@ fn after(step: Step, current: Coverage) -> Coverage {
     :set_needs_none(needs_none) => if needs_none { :needs_none } else { :uncovered }
     :cover_like(:linked(ids)) => {
       var linked = Coverage.uncovered
-      for id in ids { linked = linked.with_link(id) }
+      for done, id in ids {
+        invariant every other: Text { linked.links().has(other) == ids[..done].has(other) }
+        invariant linked is not :needs_none
+
+        linked = linked.with_link(id)
+      }
+
       linked
     }
     :cover_like(other) => other
   }
+}
+
+// ## What the claims mean
+
+// Whether the step can be taken, if any copy is left.
+spec fn allows(db: State, row: ShownRow, step: Step) -> Bool {
+  db.plans.row(row.plan_id) is some(plan) and plan.published_at is none and match step {
+    :link(id) => db.responses.row((row.plan_id, id)) is not none
+    :unlink(_) => true
+    :set_needs_none(needs_none) => not (needs_none and row.coverage is :linked(_))
+    :cover_like(other) => row.coverage is :uncovered
+      and other is not :uncovered
+      and every id in other.links() { db.responses.row((row.plan_id, id)) is not none }
+  }
+}
+
+// Whether that paragraph is a copy of the row's text, in its plan, and covered as it said.
+spec fn is_left(db: State, row: ShownRow, at: ParagraphId) -> Bool {
+  at.plan_id == row.plan_id
+    and db.paragraphs.row((at.plan_id, at.letter_id, at.position)) is some(paragraph)
+    and has_wording(paragraph, wording.of(row.text))
+    and paragraph.coverage.row_key() == row.coverage.row_key()
+}
+
+spec fn does(step: Step, was: Coverage, now: Coverage) -> Bool {
+  match step {
+    :link(id) => now == was.with_link(id)
+    :unlink(id) => now == was.without_link(id)
+    :set_needs_none(_) if was is :linked(_) => now == was
+    :set_needs_none(needs_none) => now == if needs_none { :needs_none } else { :uncovered }
+    :cover_like(other) => are_alike(now, other)
+  }
+}
+
+spec fn has_had(step: Step, before: Paragraph?, now: Paragraph?) -> Bool {
+  (some(was), some(changed)) = (before, now) else return false
+  is_uncovered_again = was.coverage is not :uncovered and changed.coverage is :uncovered
+  does(step, was.coverage, changed.coverage)
+    and changed.words == was.words
+    and changed.times_uncovered == was.times_uncovered + if is_uncovered_again { 1 } else { 0 }
+}
+
+// Whether each listed copy that's left has had the step, and every other paragraph is as it was.
+spec fn changes_just(before: State, now: State, row: ShownRow, step: Step) -> Bool {
+  every key: ParagraphKey {
+    if row.copies.has(id_of(key)) and is_left(before, row, id_of(key)) {
+      has_had(step, before.paragraphs.row(key), now.paragraphs.row(key))
+    } else {
+      now.paragraphs.row(key) == before.paragraphs.row(key)
+    }
+  }
+}
+
+// No paragraph changes unless the request lists it, and it was covered as the row said.
+spec fn keeps_to_the_row(before: State, now: State, row: ShownRow) -> Bool {
+  every key: ParagraphKey {
+    if now.paragraphs.row(key) != before.paragraphs.row(key) {
+      row.copies.has(id_of(key))
+        and before.paragraphs.row(key)?.coverage is some(was)
+        and are_alike(was, row.coverage)
+    }
+  }
+}
+
+// Any two paragraphs that change are copies of each other. This doesn't depend on the request.
+spec fn keeps_to_one_text(before: State, now: State) -> Bool {
+  every a: ParagraphKey {
+    every b: ParagraphKey {
+      if now.paragraphs.row(a) != before.paragraphs.row(a)
+          and now.paragraphs.row(b) != before.paragraphs.row(b) {
+        a.0 == b.0
+          and before.paragraphs.row(a) is some(first)
+          and before.paragraphs.row(b) is some(second)
+          and any shared: Text { has_wording(first, shared) and has_wording(second, shared) }
+      }
+    }
+  }
+}
+
+spec fn are_alike(a: Coverage, b: Coverage) -> Bool {
+  (a is :needs_none) == (b is :needs_none)
+    and every id: Text { a.links().has(id) == b.links().has(id) }
+}
+
+spec fn has_wording(paragraph: Paragraph, wanted: Text) -> Bool {
+  any words: Text {
+    Private(paragraph.words.owner, words) == paragraph.words and wording.of(words) == wanted
+  }
+}
+
+spec fn id_of(key: ParagraphKey) -> ParagraphId {
+  ParagraphId { plan_id: key.0, letter_id: key.1, position: key.2 }
 }
