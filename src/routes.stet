@@ -1,4 +1,5 @@
 // The server's routes.
+import system
 import server/backend
 import server/http
 import ./account
@@ -23,12 +24,15 @@ pub fn config() -> http.Config {
   }
 }
 
+// A change to a row names each of its copies and saves each again, so the usual limits would keep
+// planners from covering a large one. Only a planner's request gets this far.
+const for_rows = http.Options { max_body: 64 << 20, memory: system.no_limit, cpu: 60s }
+
 // A file's add_routes serves its queries and mutations.
 pub fn add(edit router: backend.Router) {
   account.add_routes(edit router)
 
-  // A change to a row names each of its copies, so the usual 2 MB would limit a row's size.
-  router.with(http.Options { max_body: 64 << 20 }, group => copy_rows.add_routes(edit group))
+  router.with(for_rows, group => copy_rows.add_routes(edit group))
   covering.add_routes(edit router)
   desk.add_routes(edit router)
   letters.add_routes(edit router)

@@ -1,5 +1,6 @@
 // What the server saves, and the rules that it follows. Rows are held in memory, and each change is
 // synced to a log on disk before the reply is sent.
+import system
 import time
 import server/members
 import server/private_rows { Private }
@@ -66,6 +67,7 @@ pub const store_options: saved_state.Options = saved_state.Options {
     // the rest, so say that in your README.
     top_role: Role.lead.rank(),
   },
+  max_change_bytes: system.no_limit,  // A row of copies is one change, however many it has.
 }
 
 pub State is saved_state.Stored {

@@ -73,22 +73,21 @@ def mark_junk(lead, plan):
     assert [paragraph["coverage"] for paragraph in opened["paragraphs"]] == ["needs_none"] * 100
 
 
-def cover_form_letter(lead, plan_details, residents):
-    """Covers a row whose request is over the server's usual limit of 2 MB, and takes it back."""
+def cover_form_letter(lead, plan_details, residents, text, per_letter):
+    """Links a row of copies to a new response, and takes that back."""
     plan = lead.call("plans/add", details=plan_details)
-    text = "Too tall. " * 49
     for resident in residents:
-        for _ in range(LETTERS_EACH):
-            at = send(resident, plan, [text, text.upper()] * 50)[0]
-    count = len(residents) * LETTERS_EACH * 100
-    assert timed(lead, "desk/letter", plan_id=plan, letter_id=at["letter_id"])["copies"] == [count] * 100
+        for number in range(LETTERS_EACH):
+            at = send(resident, plan, [text.upper() if number % 2 else text] * per_letter)[0]
+    count = len(residents) * LETTERS_EACH * per_letter
+    opened = timed(lead, "desk/letter", plan_id=plan, letter_id=at["letter_id"])
+    assert opened["copies"] == [count] * per_letter
 
     def shown_row():
         (row,) = timed(lead, "copy_rows/list", plan_id=plan, text=text)["rows"]
         return {**row, "plan_id": plan, "text": text, "copies": [copy["at"] for copy in row["copies"]]}
 
     row, every_copy = shown_row(), {"changed": count, "left_out": 0}
-    assert len(json.dumps(row)) > 2_000_000
     response = {"title": "Tower", "text": "No.", "outcome": "plan_stays"}
     assert timed(lead, "copy_rows/link_to_new", row=row, response=response) == every_copy
     (linked,) = lead.call("responses/list", plan_id=plan)
@@ -142,7 +141,10 @@ def consult():
     linked = timed(lead, "desk/linked_to", plan_id=plan, response_id=responses[0])
     assert linked["total"] == RESIDENTS * LETTERS_EACH + 1
     mark_junk(lead, plan)
-    cover_form_letter(lead, details, residents)
+
+    # The first row's request is over the usual 2 MB, and the second saves over the usual 64 MiB.
+    cover_form_letter(lead, details, residents, "Too tall. " * 49, per_letter=100)
+    cover_form_letter(lead, details, residents, "🏠" * 50_000, per_letter=1)
     remove_lead(lead)
 
     edition = timed(lead, "publishing/preview", plan_id=plan)["edition"]
