@@ -204,7 +204,7 @@ test "copies have a row for each way that they're covered, in whatever order the
 
 test "the screen goes on when the copy that it was opened from is withdrawn" with test_tabs {
   play(() => {
-    FormLetters { piet, kees, plan, by_kees, .. } = form_letters()
+    FormLetters { piet, kees, plan, by_kees, by_els, .. } = form_letters()
     (greeting, only_his) = (open_copies(piet, by_kees[0]), open_copies(piet, by_kees[2]))
     kees.send(Server.letters.withdraw(plan, by_kees[0].letter_id))
     wait(5s)
@@ -213,7 +213,10 @@ test "the screen goes on when the copy that it was opened from is withdrawn" wit
     expect not only_his.screen().contains("toren")
 
     greeting.reload()
-    expect greeting.is_visible("That paragraph can't be found. Its letter may have been withdrawn.")
+    not_found = "That paragraph can't be found. Its letter may have been withdrawn."
+    expect greeting.is_visible(not_found)
+    greeting.visit("/desk/{plan}/copies/{by_els[0].letter_id}/{each(0, 4)}")
+    expect greeting.is_visible(not_found)
   })
 }
 

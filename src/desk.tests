@@ -1,4 +1,4 @@
-import test_tabs { css }
+import test_tabs { TabStorageArea, css }
 import server/scenarios { wait }
 import ./account { joined, joined_as }
 import ./covering
@@ -70,6 +70,9 @@ test "the Uncovered tab lists each text once, with the most copies first" with t
     wait(1s)
     expect tab.texts(css(".excerpts p")) == [too_tall, "De toren is te hoog!"]
     expect tab.address() == "/desk/{plan}/uncovered"
+    for area in [TabStorageArea.local, :session, :device, :tab, :unsent] {
+      expect not tab.stored_keys(area).any(key => (tab.stored(area, key) else "").contains("ren"))
+    }
 
     tab.click("“My objection”, paragraph 3")
     tab.back()
