@@ -40,11 +40,11 @@ What must never go wrong:
 - No letter is set aside, even as junk. Each is covered, counted and returned to its author.
 - While a letter has an uncovered paragraph, a planner can mark the rest as needing none, after confirming how many that is. One change then marks those that have stayed uncovered since the question was put. So it leaves one that a colleague has covered and uncovered again meanwhile. It's refused wherever a single mark would be, and each mark can be undone singly.
 - Paragraphs in one plan are copies if they differ only in capitals, in the spaces or line breaks between their words, or in invisible characters, which are those that Unicode calls ignorable. Any other difference counts, even an accent, a comma, or "ß" for "ss". An "é" is the same letter whether it was typed as one character or as two.
-- The Uncovered tab lists each uncovered text once, in the words of its oldest uncovered copy, by letter and then by place in it. The most uncovered copies come first, and the oldest in a tie. Its search finds the texts that have every word typed, whatever their capitals or accents. The tab's number and the totals count paragraphs.
+- The Uncovered tab lists each uncovered text once, in the words of its oldest uncovered copy, by letter and then by place in it. The most uncovered copies come first, and the oldest in a tie. Its search finds the texts that have every word typed, whatever their capitals or accents. The search is kept until the page is reloaded. The tab's number and the totals count paragraphs.
 - A text with several copies, covered or not, has a screen with a row for each way that they're covered: uncovered, needing none, and then each set of responses, in whatever order they were linked. Each row has a single paragraph's controls, until the plan is published. The uncovered row can also take the mark or all the responses that the planner saw in another row.
 - Working on a row is one change. It applies to the copies that the screen had in that row, and that at that moment are covered as the row said, even if they were covered otherwise in between. For a new response, those are the copies that it had when the form was opened. The planner is told how many were changed, and how many left out.
 - That change is refused if no copy is left, or wherever the same step on one paragraph would be. A new response then isn't saved, and stays in its form.
-- Nothing is covered by itself, so a copy that arrives later is uncovered. Each copy can still be changed singly.
+- Nothing is covered by itself, so a copy that arrives later is uncovered. Each copy can still be changed singly. Copies that come to be covered alike are one row from then on, so a step that joined two rows can only be taken back for all of them, or singly.
 - A response belongs to one plan, where no other may have its title, even in other capitals or with other spacing. One that changes the plan has to say how.
 - A response that's linked can't be deleted, but it can be merged into another, which takes over its links. A link replaces a mark that none is needed, and a paragraph that loses its last link is uncovered again.
 - Published responses are numbered by how many residents raised them, and the older comes first in a tie. One that no paragraph is linked to isn't published.

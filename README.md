@@ -1,6 +1,6 @@
 # Every Objection Gets Its Answer
 
-A consultation board for a town's draft zoning plans. Residents write letters. Planners answer each recurring point once, and link it to every paragraph that raises it. When the lead planner publishes, each resident gets their own letter back with the answers between its paragraphs, and visitors see the responses and how many residents raised each point.
+A consultation board for a town's draft zoning plans. Residents write letters. Planners answer each recurring point once, and link it to every paragraph that raises it. They can cover all the copies of a form letter's paragraph at once. When the lead planner publishes, each resident gets their own letter back with the answers between its paragraphs, and visitors see the responses and how many residents raised each point.
 
     ADMIN_EMAIL=you@example.com ADMIN_PASSWORD=a-long-password stet run --watch
 
@@ -12,8 +12,8 @@ Open http://127.0.0.1:8081, sign in with those as the lead planner, and add a pl
 `stet prove` shows these for the server. It takes Stet's own store and sign-in on trust, including that each call is given its real caller. A proof says nothing of a call that panics, or that the store fails to save.
 
 Who sees what:
-- **What a resident or a visitor is sent doesn't depend on the subject or words of anyone else's letter,** or on anyone else's name. Until a plan is published, it doesn't depend on who else wrote about it, or on the planners' work, either. That covers refusals too, in all seven queries that are open to them, and in sending and withdrawing a letter (src/privacy.stet). It leaves out joining, signing in, passwords, mail, the log, and what stays in a browser. It also leaves out timing, and any export that's added later and not listed there. That a published plan doesn't give away its authors' account ids is only tested, and so is that they're never sent anyone else's email address.
-- **A saved letter can only be opened for its author or a planner,** and only through the six queries that src/main.stet lists. Nothing stops a planner from quoting a letter in a response.
+- **What a resident or a visitor is sent doesn't depend on the subject or words of anyone else's letter,** or on anyone else's name. So it can't tell them whether anyone wrote the same words. Until a plan is published, it doesn't depend on who else wrote about it, or on the planners' work, either. That covers refusals too, in all seven queries that are open to them, and in sending and withdrawing a letter (src/privacy.stet). It leaves out joining, signing in, passwords, mail, the log, and what stays in a browser. It also leaves out timing, and any export that's added later and not listed there. That a published plan doesn't give away its authors' account ids is only tested, and so is that they're never sent anyone else's email address.
+- **A saved letter can only be opened for its author or a planner,** and only through the ten exports that src/main.stet lists. Nothing stops a planner from quoting a letter in a response.
 
 Letters:
 - **No paragraph is lost on the way in.** Dividing a letter keeps all of its text in order, apart from line breaks, empty lines and the space around each line. No paragraph is blank. Each is saved as uncovered, and no others are. Where the divisions fall is only tested.
@@ -24,6 +24,7 @@ Answering and publishing:
 - **Only a lead opens, edits or publishes a plan, and only planners write responses and cover paragraphs.** Only planners can set someone else's name. Who may invite, disable or give a role is only tested, and so is that removing a lead ends the invitations.
 - **A link always leads to a response in the same plan.** Linking, unlinking and marking do what was asked, to that paragraph alone. A merge moves each of a response's links, and changes no others. That a merge goes through, and that a response is saved as it was typed, are only tested.
 - **Marking the rest of a letter never removes a link, and changes no paragraph that its request doesn't list.** Of those listed, it marks just the ones that are uncovered, and haven't been uncovered again since the count that the request gives. It goes through exactly when a planner asks, the plan isn't published, and that letter and those paragraphs exist. That the page lists just the paragraphs that it asked about is only tested.
+- **Working on a row of copies changes only paragraphs that its request lists, and that are still covered as it says.** Whatever the server is sent, any two that it changes are in one plan and are copies of each other. Each listed copy that's left gets the step. A link, an unlink, a mark, an undo or covering like another row goes through exactly when a planner asks, the plan isn't published, the step suits the row, any responses that it links exist, and a copy is left. Which texts count as copies is only tested. So is that the page lists the copies that it showed, that the numbers told to the planner are right, and that a refused new response isn't saved.
 - **No published plan has an uncovered paragraph,** whatever changes are made and in whatever order. Publishing goes through exactly when a lead asks, the plan isn't published yet, all of it is covered, and their preview is up to date. It isn't up to date if a response has been added, edited or deleted since, or if a count or the last day is different.
 - **What's published never changes:** not the plan, its letters, its responses or its links.
 
@@ -35,19 +36,21 @@ What's published:
 The rules in src/state.stet, about who may change what and how rows agree, are proved, and are also checked at every change. One that broke a rule would save nothing. The proofs about a resident's letter rest on those rows agreeing, so a new release checks that of the rows that it starts with. The limits on a text's length are checked as each request is read.
 
 ## What's only tested
-Everything else is left to `stet test --scripts`. That includes all of the page, a resident's list of their letters, the planners' lists of letters and uncovered paragraphs, and whose address they show. The scenes open the page for several people at once, with stale screens, races, lost replies and restarts. src/state.tests breaks each rule on purpose. src/secrets.tests compares all that an outsider is sent with a secret and without it, on every route but the one that sets a password. src/tally.tests compares the figures and the answered letters with a plain model, and src/invitations.tests does that for accounts and mailed links. src/report.tests prints the filtered report, which needs Chromium. test/large_consultation.py takes 500 letters through the built server. Nothing checks what the timing of replies or live updates gives away.
+Everything else is left to `stet test --scripts`. That includes all of the page, a resident's list of their letters, the planners' lists of letters, uncovered texts and copies, and whose address they show. The scenes open the page for several people at once, with stale screens, races, lost replies and restarts. src/state.tests breaks each rule on purpose. src/secrets.tests compares all that an outsider is sent with a secret and without it, on every route but the one that sets a password. src/tally.tests compares the figures, the work on rows of copies and the answered letters with a plain model, and src/invitations.tests does that for accounts and mailed links. src/report.tests prints the filtered report, which needs Chromium. test/large_consultation.py takes 500 letters, and a row of 50,000 copies, through the built server. Nothing checks what the timing of replies or live updates gives away.
 
 ## Finding your way
-- src/ is the server. Start with records.stet for the data, state.stet and rules.stet for its rules, and access.stet for who may see what. privacy.stet has the proofs about that.
+- src/ is the server. Start with records.stet for the data, state.stet and rules.stet for its rules, and access.stet for who may see what. privacy.stet has the proofs about that. wording.stet says which paragraphs are copies, and copy_rows.stet covers them.
 - site/src/ is the page, which starts in app.stet. share/ has the plain functions that it can use too.
 - To look at a screen with lifelike data, use `sample_town()` and `screenshot` in `stet eval src/main.stet`.
 
-The page uses Stet's look, data_table, combobox, dialog, menus, tabs, toasts and icons. It leaves out three parts that might have fitted. A paragraph's links use Combobox and not MultiSelect, since each unfolds to show its whole response, which a chip has no room for. A letter and its links aren't in panes, since each paragraph has to stay level with its own. There are no shortcuts, since the focus is mostly in a text field there.
+The page uses Stet's look, data_table, combobox, dialog, menus, tabs, toasts and icons. It leaves out three parts that might have fitted. A paragraph's links use Combobox and not MultiSelect, since each unfolds to show its whole response, which a chip has no room for. A letter and its links aren't in panes, since each paragraph has to stay level with its own. The uncovered texts and a row's letters are lists, with only data_table's search and paging, since they have one order and no columns. There are no shortcuts, since the focus is mostly in a text field there.
 
 ## Putting it online
 Stet's pages are experimental.
 
 Opening an answered letter counts its whole plan again, and so does each open letter whenever anyone saves. With 45,000 linked paragraphs that takes 0.1 s. If 300 of those letters are open, two cores stay fully busy, and another letter takes up to 3 s to open.
+
+Copies are found by reading the whole plan, since an index of their words would be open to any query. With 3,000 paragraphs of 400 characters, the Uncovered tab takes 15 ms and a letter's screen 4 ms. With 45,000 they take 0.2 s and up to 0.2 s, and each planner's open screen asks again every two seconds. A change to a row saves each of its copies again, which takes 1.5 s for 50,000 of them, or for 100 MB of text, and other changes wait meanwhile. Its request can hold about 500,000 copies.
 
 Withdrawing a letter doesn't erase it. Nobody can open it in the app, but its words may stay in the data folder until the store next rewrites its log, and in every backup that was made before then. So guard those as you would the letters.
 
