@@ -27,6 +27,8 @@ What must never go wrong:
 14. Once an active lead is disabled or demoted, no invitation that was open at that moment can make anyone a planner or a lead. A resident's invitation stays, and its account only gets a higher role if a lead gives it one afterward.
 15. Working on a row of copies changes only copies that the planner was shown in it, and that are still covered as it said. Whatever the server is sent, one such change never touches two different texts.
 16. Nothing that a resident or a visitor is sent tells them whether anyone else wrote the same words.
+17. When a choice under "Reuse a response" goes through, the response that it links has exactly the text that the town published.
+18. A refused choice adds no response and covers nothing.
 
 ## Other rules that a user would notice
 - A resident is anyone who joins with a confirmed email address, and one account is one resident. So someone with two addresses counts twice, and two accounts may have the same name.
@@ -42,10 +44,14 @@ What must never go wrong:
 - Paragraphs in one plan are copies if they differ only in capitals, in the spaces or line breaks between their words, or in invisible characters, which are those that Unicode calls ignorable. Any other difference counts, even an accent, a comma, or "ß" for "ss". An "é" is the same letter whether it was typed as one character or as two.
 - The Uncovered tab lists each uncovered text once, in the words of its oldest uncovered copy, by letter and then by place in it. The most uncovered copies come first, and the oldest in a tie. Its search finds the texts that have every word typed, whatever their capitals or accents. The search is kept until the page is reloaded. The tab's number and the totals count paragraphs.
 - A text with several copies, covered or not, has a screen with a row for each way that they're covered: uncovered, needing none, and then each set of responses, in whatever order they were linked. Each row has a single paragraph's controls, until the plan is published. The uncovered row can also take the mark or all the responses that the planner saw in another row.
-- Working on a row is one change. It applies to the copies that the screen had in that row, and that at that moment are covered as the row said, even if they were covered otherwise in between. For a new response, those are the copies that it had when the form was opened. The planner is told how many were changed, and how many left out.
+- Working on a row is one change. It applies to the copies that the screen had in that row, and that at that moment are covered as the row said, even if they were covered otherwise in between. For a new or a reused response, those are the copies that it had when the form or the list was opened. The planner is told how many were changed, and how many left out.
 - That change is refused if no copy is left, or wherever the same step on one paragraph would be. A new response then isn't saved, and stays in its form.
 - Nothing is covered by itself, so a copy that arrives later is uncovered. Each copy can still be changed singly. Copies that come to be covered alike are one row from then on, so a step that joined two rows can only be taken back for all of them, or singly.
 - A response belongs to one plan, where no other may have its title, even in other capitals or with other spacing. One that changes the plan has to say how.
+- Wherever a paragraph or a row can be linked, "Reuse a response" lists the responses in the other plans' published reports, apart from those that changed their plan. The most recently published plan comes first, or the newer in a tie, with its responses in its report's order. The list is as it was when it was opened. Its search works like the report's, on a response's title and text, and not on its plan's title.
+- Choosing one adds a copy of it to this plan and links that, in one change. The copy is like any other response: it's as old as that choice, it was last edited by whoever chose it, and rewording it leaves the published one alone.
+- If this plan has a response with that title, nothing is added. The link goes to that one if it leaves the plan unchanged and has exactly the same text, down to its capitals and spaces. Otherwise the choice is refused because the title is taken, as it is once a reused response has been reworded under the same title.
+- A choice is also refused wherever an ordinary link would be, or if the list doesn't offer it. The list stays open after a refusal.
 - A response that's linked can't be deleted, but it can be merged into another, which takes over its links. A link replaces a mark that none is needed, and a paragraph that loses its last link is uncovered again.
 - Published responses are numbered by how many residents raised them, and the older comes first in a tie. One that no paragraph is linked to isn't published.
 - A lead may publish before the last day, after a warning, which ends the time for letters. Nothing is corrected after publishing.
