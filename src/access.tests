@@ -90,6 +90,7 @@ fn set_up_users(name: Str) -> Customer {
     staff_only: [
       "/_calls/people/*", "/_calls/plans/add", "/_calls/plans/update", "/_calls/responses/*",
       "/_calls/covering/*", "/_calls/copy_rows/*", "/_calls/desk/*", "/_calls/publishing/*",
+      "/_calls/reuse/*",
     ],
     refused: [(signed_out, "/_calls/account/me"), (planner, only_for_leads)],
     leavers: [(leaver, admin.new_call(Server.people.set_disabled(leaver_id, true)))],

@@ -15,6 +15,7 @@ import ./publishing
 import ./report
 import ./reset
 import ./responses
+import ./reuse
 import ./state { database }
 
 // To keep one user from filling the server, add `calls_per_tenant` (`stet doc OVERLOAD`).
@@ -42,6 +43,7 @@ pub fn add(edit router: backend.Router) {
   report.add_routes(edit router)
   reset.add_routes(edit router)
   responses.add_routes(edit router)
+  reuse.add_routes(edit router)
   backend.add_sign_out(edit router, database)
   router.background(() => account_mail.send_codes(database))
   router.background(() => account_mail.send_links(database))

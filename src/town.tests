@@ -2,7 +2,7 @@
 import calls { ExportCall, Seen }
 import time
 import extra/data_table { Query }
-import server/scenarios { TestClient, anonymous }
+import server/scenarios { TestClient, anonymous, wait }
 import ./account { joined, signed_in }
 import ./copy_rows { ShownRow }
 import ./covering { AskedAbout, ParagraphId }
@@ -13,6 +13,7 @@ import ./plans
 import ./publishing
 import ./records { PlanDetails, Response }
 import ./responses
+import ./reuse { Source }
 
 // A scene starts on March 1, so this plan takes letters until the end of the next day.
 pub const harbor = PlanDetails {
@@ -158,5 +159,100 @@ pub fn form_letters() -> FormLetters {
     tower_id: ids[0],
     traffic_id: ids[1],
     parking_id: ids[2],
+  }
+}
+
+pub fn open_plan_titled(by: TestClient, title: Str) -> Text {
+  by.send(Server.plans.add(PlanDetails { ..harbor, title }))
+}
+
+// Adds a response that each of `residents` raises, in a letter of their own.
+pub fn add_raised(
+  by: TestClient,
+  plan_id: Str,
+  response: Response,
+  residents: [TestClient],
+) -> Source {
+  response_id = add_response(by, plan_id, response)
+  for resident in residents {
+    by.send(Server.covering.link(write(resident, plan_id, ["I object."])[0], response_id))
+  }
+
+  Source { plan_id, response_id }
+}
+
+pub const house_prices = Response {
+  title: "House prices",
+  text: "Owners can claim compensation.",
+  outcome: :plan_stays,
+}
+
+pub const working_hours = Response {
+  title: "Noise",
+  text: "Work stops at 19:00.",
+  outcome: :plan_stays,
+}
+
+pub const screwed_piles = Response {
+  title: "Noise",
+  text: "Piles are screwed, not driven.",
+  outcome: :plan_stays,
+}
+
+pub const worth_less = "Mijn huis wordt minder waard."
+
+pub data Sources {
+  tower: Source,
+  prices: Source,
+  harbor_noise: Source,
+  bats: Source,
+  station_noise: Source,
+  trees: Source,
+}
+
+pub data EarlierPlans {
+  lotte: TestClient,
+  piet: TestClient,
+  anouk: TestClient,
+  els: TestClient,
+  sources: Sources,
+  mill: Text,
+  by_anouk: List<ParagraphId>,
+  by_kees: List<ParagraphId>,
+  by_els: List<ParagraphId>,
+}
+
+// Harbor is published, and Station a week later, though it was opened first. Harbor's responses are
+// written in the opposite order to its report's, and nobody raises the bats. Park isn't published.
+// Mill is open, with three letters and no responses. Lotte is the lead.
+pub fn earlier_plans() -> EarlierPlans {
+  (lotte, piet) = (lead(), planner("piet"))
+  (anouk, kees, els) = (joined("anouk"), joined("kees"), joined("els"))
+  [station, harbor_id, park] =
+    ["Station", "Harbor", "Park"].map(title => open_plan_titled(lotte, title)) else never
+  sources = Sources {
+    bats: add_raised(lotte, harbor_id, Response { ..parking, title: "Bats" }, []),
+    harbor_noise: add_raised(lotte, harbor_id, working_hours, [anouk]),
+    prices: add_raised(lotte, harbor_id, house_prices, [anouk, kees]),
+    tower: add_raised(lotte, harbor_id, tower, [anouk, kees, els]),
+    station_noise: add_raised(lotte, station, screwed_piles, [kees]),
+    trees: add_raised(lotte, park, Response { ..parking, title: "Trees" }, [els]),
+  }
+
+  lotte.send(publishing_call(lotte, harbor_id))
+  wait(168h)
+  lotte.send(publishing_call(lotte, station))
+  last_day = time.Date { year: 2027, month: 4, day: 1 }
+  mill = lotte.send(Server.plans.add(PlanDetails { ..harbor, title: "Mill", last_day }))
+  EarlierPlans {
+    by_anouk: write(anouk, mill, [worth_less, "Ik vrees bouwlawaai."]),
+    by_kees: write(kees, mill, [worth_less, "Wie betaalt de waardedaling?"]),
+    by_els: write(els, mill, ["Wie vergoedt mijn schade?"]),
+    lotte,
+    piet,
+    anouk,
+    els,
+    sources,
+    mill,
   }
 }
