@@ -5,6 +5,7 @@ import ../share/coverage { Coverage }
 import ./access
 import ./records { Response }
 import ./responses
+import ./reuse { Source }
 import ./state { ParagraphKey, State }
 
 pub data ParagraphId { plan_id: Text, letter_id: Text, position: Int }
@@ -36,6 +37,19 @@ export mutation link_to_new(
   }
 
   response_id = responses.create(staff, edit db, edit tx, at.plan_id, response)
+  cover(edit db, staff, at, current => current.with_link(response_id))
+}
+
+export mutation link_to_reused(
+  staff: Staff,
+  edit db: State,
+  edit tx: Tx,
+  at: ParagraphId,
+  source: Source,
+) {
+  // The paragraph is looked up first, so that nothing can refuse the call once a response is added.
+  _ = access.any_paragraph(db, staff, (at.plan_id, at.letter_id, at.position))
+  response_id = reuse.adopt(staff, edit db, edit tx, at.plan_id, source)
   cover(edit db, staff, at, current => current.with_link(response_id))
 }
 

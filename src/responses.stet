@@ -142,12 +142,15 @@ fn remove_unlinked(edit db: State, plan_id: Str, id: Str) {
 
 // Planners pick a response by its title, so two in one plan can't share it.
 fn check_title_is_free(db: State, staff: Staff, plan_id: Str, own_id: Str, title: Str) {
-  wanted = title_key(title)
-  for (id, other) in access.draft_responses(db, staff, plan_id) {
-    if id != own_id and title_key(other.response.title) == wanted {
-      fail calls.invalid("There's already a response to that point.", field: "title")
-    }
+  if with_title(db, staff, plan_id, title).any(it => it.id != own_id) {
+    fail calls.invalid("There's already a response to that point.", field: "title")
   }
+}
+
+// There can be several only if they were saved before titles were compared as they read.
+pub fn with_title(db: State, staff: Staff, plan_id: Str, title: Str) -> List<Choice> {
+  wanted = title_key(title)
+  choices(staff, db, plan_id).filter(it => title_key(it.response.title) == wanted)
 }
 
 // Titles that read the same have the same key, whatever their case, spacing or unseen characters.

@@ -1,11 +1,15 @@
-import calls
-import server/scenarios { anonymous }
+import calls { Edit }
+import server/scenarios { TestClient, anonymous, stored_rows }
 import ./account { joined }
+import ./covering
+import ./letters
 import ./main { play }
+import ./records { Outcome }
 import ./town {
-  EarlierPlans, add_raised, earlier_plans, house_prices, lead, open_plan, parking, publishing_call,
-  screwed_piles, traffic, working_hours,
+  EarlierPlans, add_raised, add_response, marking_call, earlier_plans, house_prices, lead,
+  open_plan, parking, publishing_call, screwed_piles, traffic, working_hours,
 }
+import ./desk
 
 with scenarios
 
@@ -39,5 +43,131 @@ test "only planners get the list" {
     EarlierPlans { els, mill, .. } = earlier_plans()
     expect els.send(Server.reuse.offers(mill)) fails e and e.kind is :forbidden
     expect anonymous().send(Server.reuse.offers(mill)) fails e and e.kind is :signed_out
+  })
+}
+
+// ## Choosing one
+
+// Each of the plan's responses, with how many residents raised it.
+fn responses_in(by: TestClient, plan: Str) -> List<(Response, Int)> {
+  by.send(Server.responses.list(plan)).map(it => (it.response, Int(it.residents)))
+}
+
+fn uncovered_in(by: TestClient, plan: Str) -> Int { by.send(Server.desk.totals(plan)).uncovered }
+
+test "a response is added once, however often it's chosen" {
+  play(() => {
+    EarlierPlans { piet, mill, sources, by_kees, by_els, .. } = earlier_plans()
+    for at in [by_els[0], by_kees[1], by_els[0]] {
+      piet.send(Server.covering.link_to_reused(at, sources.prices))
+    }
+
+    expect responses_in(piet, mill) == [(house_prices, 2)] and uncovered_in(piet, mill) == 3
+    expect piet.send(Server.responses.list(mill))[0].editor == "piet"
+  })
+}
+
+test "a response with the same title is only linked if it says just the same" {
+  play(() => {
+    EarlierPlans { lotte, piet, mill, sources, by_els, .. } = earlier_plans()
+    own = Response {
+      title: each("House prices", " HOUSE \u{200B} prices"),
+      text: each(
+        house_prices.text[..],
+        "Owners can claim compensation. ",
+        "owners can claim compensation.",
+      ),
+      outcome: each(Outcome.plan_stays, :plan_changes("A fund.")),
+    }
+
+    _ = add_response(lotte, mill, own)
+    choosing = Server.covering.link_to_reused(by_els[0], sources.prices)
+    if own.text == house_prices.text and own.outcome is :plan_stays {
+      piet.send(choosing)
+      expect responses_in(piet, mill) == [(own, 1)] and uncovered_in(piet, mill) == 4
+    } else {
+      expect piet.send(choosing) fails e and e.message.contains("That title is taken.")
+      expect responses_in(piet, mill) == [(own, 0)] and uncovered_in(piet, mill) == 5
+    }
+  })
+}
+
+test "rewording a reused response leaves the published one alone, and it no longer stands in for it" {
+  play(() => {
+    EarlierPlans { piet, mill, sources, by_kees, by_els, .. } = earlier_plans()
+    harbor_report = Server.report.published(sources.prices.plan_id)
+    before = anonymous().send(harbor_report)
+    piet.send(Server.covering.link_to_reused(by_els[0], sources.prices))
+    id = piet.send(Server.responses.list(mill))[0].id
+    reworded = Response { ..house_prices, text: "Owners near the mill can." }
+    _ = piet.send(Server.responses.update(mill, id, Edit.of(house_prices, reworded)))
+    expect anonymous().send(harbor_report) == before
+
+    choosing = Server.covering.link_to_reused(by_kees[1], sources.prices)
+    expect piet.send(choosing) fails e and e.message.contains("That title is taken.")
+    renamed = Response { ..reworded, title: "Near the mill" }
+    _ = piet.send(Server.responses.update(mill, id, Edit.of(reworded, renamed)))
+    piet.send(choosing)
+    expect responses_in(piet, mill) == [(renamed, 1), (house_prices, 1)]
+  })
+}
+
+test "a choice replaces a mark, and adds to other links" {
+  play(() => {
+    EarlierPlans { piet, mill, sources, by_els, .. } = earlier_plans()
+    piet.send(Server.covering.set_needs_none(by_els[0], true))
+    for source in [sources.prices, sources.harbor_noise] {
+      piet.send(Server.covering.link_to_reused(by_els[0], source))
+    }
+
+    expect responses_in(piet, mill) == [(house_prices, 1), (working_hours, 1)]
+  })
+}
+
+test "what the list doesn't offer is refused, and so is anyone but a planner" {
+  play(() => {
+    EarlierPlans { piet, els, mill, sources, by_els, .. } = earlier_plans()
+    own = Source { plan_id: mill, response_id: add_response(piet, mill, parking) }
+    piet.send(Server.covering.link(by_els[0], own.response_id))
+    mixed_up = Source { ..sources.prices, plan_id: sources.station_noise.plan_id }
+    saved = (stored_rows("paragraphs"), stored_rows("responses"))
+    attempts: List<(TestClient, Source, calls.CallErrorKind)> = [
+      (piet, sources.tower, :invalid),
+      (piet, sources.bats, :invalid),
+      (piet, sources.trees, :invalid),
+      (piet, own, :invalid),
+      (piet, mixed_up, :invalid),
+      (piet, Source { ..sources.prices, plan_id: "" }, :not_found),
+      (els, sources.prices, :forbidden),
+      (anonymous(), sources.prices, :signed_out),
+    ]
+    for (by, source, kind) in attempts {
+      expect by.send(Server.covering.link_to_reused(by_els[0], source)) fails e and e.kind == kind
+    }
+
+    expect (stored_rows("paragraphs"), stored_rows("responses")) == saved
+  })
+}
+
+test "a choice is refused as an ordinary link is, and then adds nothing" {
+  play(() => {
+    EarlierPlans { lotte, piet, els, mill, sources, by_els, .. } = earlier_plans()
+    own_id = add_response(piet, mill, each(parking, house_prices))
+    if each("withdrawn", "published") == "withdrawn" {
+      els.send(Server.letters.withdraw(mill, by_els[0].letter_id))
+    } else {
+      for listed in lotte.send(Server.desk.letters(mill)) {
+        lotte.send(marking_call(lotte, mill, listed.heading.id))
+      }
+
+      lotte.send(publishing_call(lotte, mill))
+    }
+
+    saved = (stored_rows("paragraphs"), stored_rows("responses"))
+    ordinary = piet.post_call(Server.covering.link(by_els[0], own_id))
+    reused = piet.post_call(Server.covering.link_to_reused(by_els[0], sources.prices))
+    expect ordinary.status() is 400 | 404 and reused.status() == ordinary.status()
+    expect reused.text_at("message") == ordinary.text_at("message")
+    expect (stored_rows("paragraphs"), stored_rows("responses")) == saved
   })
 }
