@@ -13,7 +13,7 @@ Open http://127.0.0.1:8081, sign in with those as the lead planner, and add a pl
 
 Who sees what:
 - **What a resident or a visitor is sent doesn't depend on the subject or words of anyone else's letter,** or on anyone else's name. So it can't tell them whether anyone wrote the same words. Until a plan is published, it doesn't depend on who else wrote about it, or on the planners' work, either. That covers refusals too, in all seven queries that are open to them, and in sending and withdrawing a letter (src/privacy.stet). It leaves out joining, signing in, passwords, mail, the log, and what stays in a browser. It also leaves out timing, and any export that's added later and not listed there. That a published plan doesn't give away its authors' account ids is only tested, and so is that they're never sent anyone else's email address.
-- **A saved letter can only be opened for its author or a planner,** and only through the ten exports that src/main.stet lists. Nothing stops a planner from quoting a letter in a response.
+- **A saved letter can only be opened for its author or a planner,** and only through the eleven exports that src/main.stet lists. Nothing stops a planner from quoting a letter in a response.
 
 Letters:
 - **No paragraph is lost on the way in.** Dividing a letter keeps all of its text in order, apart from line breaks, empty lines and the space around each line. No paragraph is blank. Each is saved as uncovered, and no others are. Where the divisions fall is only tested.

@@ -9,6 +9,7 @@ import ./covering { ParagraphId }
 import ./desk { Excerpt, Heading }
 import ./records { Paragraph, Response }
 import ./responses
+import ./reuse { Source }
 import ./roles { Role }
 import ./state { ParagraphKey, State }
 import ./wording
@@ -69,7 +70,8 @@ export mutation cover(staff: Staff, edit db: State, row: ShownRow, step: Step) -
   claim keeps_to_the_row(old db, db, row) and keeps_to_one_text(old db, db)
 
   check_step(db, staff, row, step)
-  change_row(edit db, staff, row, step)
+  left = copies_left(db, staff, row)
+  change_row(edit db, staff, row, left, step)
 }
 
 export mutation link_to_new(
@@ -94,7 +96,22 @@ export mutation link_to_new(
   claim keeps_to_the_row(old db, db, row) and keeps_to_one_text(old db, db)
 
   response_id = responses.create(staff, edit db, edit tx, row.plan_id, response)
-  change_row(edit db, staff, row, :link(response_id))
+  left = copies_left(db, staff, row)
+  change_row(edit db, staff, row, left, :link(response_id))
+}
+
+export mutation link_to_reused(
+  staff: Staff,
+  edit db: State,
+  edit tx: Tx,
+  row: ShownRow,
+  source: Source,
+) -> Counts {
+  // The copies are found first, so that nothing can refuse the call once a response is added.
+  access.unpublished_plan(db, row.plan_id)
+  left = copies_left(db, staff, row)
+  response_id = reuse.adopt(staff, edit db, edit tx, row.plan_id, source)
+  change_row(edit db, staff, row, left, :link(response_id))
 }
 
 fn check_step(db: State, staff: Staff, row: ShownRow, step: Step) {
@@ -118,14 +135,13 @@ fn check_step(db: State, staff: Staff, row: ShownRow, step: Step) {
   }
 }
 
-fn change_row(edit db: State, staff: Staff, row: ShownRow, step: Step) -> Counts {
-  left = copies_left(db, staff, row)
-  if left.is_empty() {
-    fail calls.invalid(
-      "Nothing was changed, because those copies have all been withdrawn or are now covered otherwise."
-    )
-  }
-
+fn change_row(
+  edit db: State,
+  staff: Staff,
+  row: ShownRow,
+  left: Set<ParagraphId>,
+  step: Step,
+) -> Counts {
   for at in left {
     invariant every key: ParagraphKey {
       if left.has(id_of(key)) and not _rest.has(id_of(key)) {
@@ -141,9 +157,13 @@ fn change_row(edit db: State, staff: Staff, row: ShownRow, step: Step) -> Counts
   Counts { changed: left.size, left_out: Set.of(row.copies).size - left.size }
 }
 
-// The request could name any paragraph, so each one's plan and words are checked too.
+// Fails if there are none. The request could name any paragraph, so each one's plan and words are
+// checked too.
 fn copies_left(db: State, staff: Staff, row: ShownRow) -> Set<ParagraphId> {
-  claim if staff.role >= Role.planner.rank() { succeeds }
+  claim if staff.role >= Role.planner.rank() {
+    succeeds == any at in row.copies { is_left(db, row, at) }
+  }
+
   claim if succeeds {
     every at: ParagraphId {
       result.has(at) == (row.copies.has(at) and is_left(db, row, at))
@@ -163,6 +183,12 @@ fn copies_left(db: State, staff: Staff, row: ShownRow) -> Set<ParagraphId> {
         and wording.of(desk.words_of(staff, paragraph)) == wanted {
       _ = left.add(at)
     }
+  }
+
+  if left.is_empty() {
+    fail calls.invalid(
+      "Nothing was changed, because those copies have all been withdrawn or are now covered otherwise."
+    )
   }
 
   left

@@ -39,6 +39,7 @@ claim never uses access.unseal except [
   copy_rows.list,
   copy_rows.cover,
   copy_rows.link_to_new,
+  copy_rows.link_to_reused,
 ]
 
 // Only people.set_disabled and people.set_role can disable or demote a lead, and they end the open

@@ -1,13 +1,16 @@
 import calls { Edit }
+import tasks
 import server/scenarios { TestClient, anonymous, stored_rows }
 import ./account { joined }
+import ./copy_rows { Counts, ShownRow }
 import ./covering
 import ./letters
 import ./main { play }
 import ./records { Outcome }
 import ./town {
   EarlierPlans, add_raised, add_response, marking_call, earlier_plans, house_prices, lead,
-  open_plan, parking, publishing_call, screwed_piles, traffic, working_hours,
+  open_plan, parking, publishing_call, screwed_piles, shown_rows, traffic, working_hours,
+  worth_less, write,
 }
 import ./desk
 
@@ -130,6 +133,7 @@ test "what the list doesn't offer is refused, and so is anyone but a planner" {
     own = Source { plan_id: mill, response_id: add_response(piet, mill, parking) }
     piet.send(Server.covering.link(by_els[0], own.response_id))
     mixed_up = Source { ..sources.prices, plan_id: sources.station_noise.plan_id }
+    row = shown_rows(piet, mill, worth_less)[0]
     saved = (stored_rows("paragraphs"), stored_rows("responses"))
     attempts: List<(TestClient, Source, calls.CallErrorKind)> = [
       (piet, sources.tower, :invalid),
@@ -143,6 +147,7 @@ test "what the list doesn't offer is refused, and so is anyone but a planner" {
     ]
     for (by, source, kind) in attempts {
       expect by.send(Server.covering.link_to_reused(by_els[0], source)) fails e and e.kind == kind
+      expect by.send(Server.copy_rows.link_to_reused(row, source)) fails e and e.kind == kind
     }
 
     expect (stored_rows("paragraphs"), stored_rows("responses")) == saved
@@ -153,6 +158,7 @@ test "a choice is refused as an ordinary link is, and then adds nothing" {
   play(() => {
     EarlierPlans { lotte, piet, els, mill, sources, by_els, .. } = earlier_plans()
     own_id = add_response(piet, mill, each(parking, house_prices))
+    row = shown_rows(piet, mill, "Wie vergoedt mijn schade?")[0]
     if each("withdrawn", "published") == "withdrawn" {
       els.send(Server.letters.withdraw(mill, by_els[0].letter_id))
     } else {
@@ -164,10 +170,56 @@ test "a choice is refused as an ordinary link is, and then adds nothing" {
     }
 
     saved = (stored_rows("paragraphs"), stored_rows("responses"))
-    ordinary = piet.post_call(Server.covering.link(by_els[0], own_id))
-    reused = piet.post_call(Server.covering.link_to_reused(by_els[0], sources.prices))
-    expect ordinary.status() is 400 | 404 and reused.status() == ordinary.status()
-    expect reused.text_at("message") == ordinary.text_at("message")
+    for (link, choice) in [
+      (
+        piet.post_call(Server.covering.link(by_els[0], own_id)),
+        piet.post_call(Server.covering.link_to_reused(by_els[0], sources.prices)),
+      ),
+      (
+        piet.post_call(Server.copy_rows.cover(row, :link(own_id))),
+        piet.post_call(Server.copy_rows.link_to_reused(row, sources.prices)),
+      ),
+    ] {
+      expect link.status() is 400 | 404 and choice.status() == link.status()
+      expect choice.text_at("message") == link.text_at("message")
+    }
+
     expect (stored_rows("paragraphs"), stored_rows("responses")) == saved
+  })
+}
+
+test "a choice for a row leaves out the copies that any other step would" {
+  play(() => {
+    EarlierPlans { lotte, piet, anouk, mill, sources, by_anouk, by_els, .. } = earlier_plans()
+    shown = shown_rows(piet, mill, worth_less)[0]
+    row = ShownRow { ..shown, copies: shown.copies + [by_els[0]] }
+    lotte.send(Server.covering.set_needs_none(by_anouk[0], true))
+    _ = write(anouk, mill, [worth_less])
+    expect piet.send(Server.copy_rows.link_to_reused(row, sources.prices))
+      == Counts { changed: 1, left_out: 2 }
+    expect responses_in(piet, mill) == [(house_prices, 1)] and uncovered_in(piet, mill) == 4
+  })
+}
+
+test "when two planners choose at once, as a letter is withdrawn, a title still has one response" {
+  play(() => {
+    EarlierPlans { lotte, piet, anouk, mill, sources, by_anouk, by_els, .. } = earlier_plans()
+    row = shown_rows(piet, mill, worth_less)[0]
+    source = each(sources.harbor_noise, sources.station_noise)
+    simulate(only: [], () => {
+      (single, whole, _) = tasks.all(
+        () => lotte.post_call(Server.covering.link_to_reused(by_els[0], source)),
+        () => piet.post_call(Server.copy_rows.link_to_reused(row, sources.harbor_noise)),
+        () => anouk.send(Server.letters.withdraw(mill, by_anouk[0].letter_id)),
+      )
+      outcome =
+        (single.status(), whole.status(), responses_in(piet, mill), uncovered_in(piet, mill))
+      if source == sources.harbor_noise {
+        expect outcome == (200, 200, [(working_hours, 2)], 1)
+      } else {
+        expect outcome == (200, 400, [(screwed_piles, 1)], 2)
+          or outcome == (400, 200, [(working_hours, 1)], 2)
+      }
+    })
   })
 }

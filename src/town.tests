@@ -82,6 +82,10 @@ pub fn pry_into_copies(resident: TestClient, at: ParagraphId, text: Str) {
     _ = outsider.post_call(Server.copy_rows.list(at.plan_id, text))
     _ = outsider.post_call(Server.copy_rows.cover(row, :set_needs_none(true)))
     _ = outsider.post_call(Server.copy_rows.link_to_new(row, traffic))
+    _ = outsider.post_call(Server.copy_rows.link_to_reused(row, Source {
+      plan_id: at.plan_id,
+      response_id: "",
+    }))
   }
 }
 
