@@ -59,6 +59,7 @@ fieldset[name=code] { display: contents }
 .desk-panel { padding-top: 1.5rem }
 .response-dialog { width: 42rem }
 .response-dialog textarea { min-height: 8rem }
+.reuse-dialog { margin-top: 1rem }  /* so that its search stays put as the list shrinks */
 .preview-heading { margin-top: 1.5rem }
 .author { white-space: normal; overflow-wrap: anywhere }
 td .author { display: block; min-width: 12rem }

@@ -11,6 +11,7 @@ import ./desk_layout { DeskLayout }
 import ./inbox_screens { ParagraphSource, copies_text }
 import ./layout { BackLink }
 import ./response_forms { NewResponseDialog }
+import ./reuse_dialog { ReuseDialog }
 
 // The address names one of the copies, since it mustn't have anything of their words.
 view CopiesScreen(
@@ -44,9 +45,10 @@ view Copies(plan_id: Text, words: Text, all_responses: [Choice], is_published: B
   live found = Server.copy_rows.list(plan_id, words)
   live topics = all_responses.map(it => Topic(it.response.title, it.response.text))
 
-  // The row as it was when its form opened. The form isn't in the row, which a colleague's work may
-  // take away.
+  // The row as it was when its dialog opened. The dialog isn't in the row, which a colleague's work
+  // may take away.
   var writing_for: ShownRow? = none
+  var reusing_for: ShownRow? = none
 
   fn as_shown(row: CopyRow) -> ShownRow {
     ShownRow { plan_id, text: words, coverage: row.coverage, copies: row.copies.map(it => it.at) }
@@ -68,6 +70,7 @@ view Copies(plan_id: Text, words: Text, all_responses: [Choice], is_published: B
             is_published={is_published}
             on.step={tell(await Server.copy_rows.cover(as_shown(row), value))}
             on.write={@writing_for = as_shown(row)}
+            on.reuse={@reusing_for = as_shown(row)}
           />
         }
       </ul>
@@ -82,6 +85,16 @@ view Copies(plan_id: Text, words: Text, all_responses: [Choice], is_published: B
       <blockquote class="words">{words}</blockquote>
       <p class="muted">"It will be linked to {copies_text(shown.copies.size)}."</p>
     </NewResponseDialog>
+  }
+  if @reusing_for is some(shown) and not is_published {
+    <ReuseDialog
+      plan_id={plan_id}
+      on.choose={tell(await Server.copy_rows.link_to_reused(shown, value))}
+      on.close={@reusing_for = none}
+    >
+      <blockquote class="words">{words}</blockquote>
+      <p class="muted">"It will be linked to {copies_text(shown.copies.size)}."</p>
+    </ReuseDialog>
   }
 }
 
@@ -105,6 +118,7 @@ view RowOfCopies(
   is_published: Bool,
   on.step: Step,
   on.write,
+  on.reuse,
 ) {
   live title = row_title(row, all_responses)
 
@@ -122,6 +136,7 @@ view RowOfCopies(
         on.unlink={await on.step(:unlink(value))}
         on.set_needs_none={await on.step(:set_needs_none(value))}
         on.write={on.write()}
+        on.reuse={on.reuse()}
       />
       if row.coverage is :uncovered and not is_published {
         for other in copied.rows key other.coverage.row_key() {

@@ -22,6 +22,7 @@ pub view CoverPanel(
   on.unlink: Text,
   on.set_needs_none: Bool,
   on.write,
+  on.reuse,
 ) {
   live links = coverage.links()
   live suggested = suggestions.best_for(text, topics).filter_map(i => all_responses.get(i))
@@ -55,6 +56,7 @@ pub view CoverPanel(
         on.link={await on.link(value)}
         on.set_needs_none={await on.set_needs_none(value)}
         on.write={on.write()}
+        on.reuse={on.reuse()}
       />
     }
   </div>
@@ -89,6 +91,7 @@ view Linker(
   on.link: Text,
   on.set_needs_none: Bool,
   on.write,
+  on.reuse,
 ) {
   var search = ""
   live found = matching(unlinked, @search.trim())
@@ -110,6 +113,9 @@ view Linker(
     </combobox.Combobox>
     <button class="ghost small" on.click={on.write()}>
       <Icon name={icons.plus}/>"New response"
+    </button>
+    <button class="ghost small" on.click={on.reuse()}>
+      <Icon name={icons.history}/>"Reuse a response"
     </button>
     if coverage is :uncovered {
       <button class="ghost small" on.click={await on.set_needs_none(true)}>

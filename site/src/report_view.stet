@@ -1,13 +1,12 @@
 // A plan's responses, with how many residents raised each point.
-import text_search
 import ../../src/report { Answer, Report }
-import ./response_parts { OutcomeBadge, ResponseBody, residents_text }
+import ./response_parts { OutcomeBadge, ResponseBody, mentions, residents_text }
 
 pub view ReportView(shown: Report) {
   var search = ""
   var only_changes = false
   live matching = shown.answers.filter(answer => {
-    (changes_plan(answer) or not @only_changes) and mentions(answer, @search.trim())
+    (changes_plan(answer) or not @only_changes) and mentions(answer.response, @search.trim())
   })
 
   <dl class="stats">
@@ -58,11 +57,6 @@ fn filters_text(only_changes: Bool, search: Str) -> Text? {
 }
 
 fn changes_plan(answer: Answer) -> Bool { answer.response.outcome is :plan_changes(_) }
-
-fn mentions(answer: Answer, search: Str) -> Bool {
-  how = if answer.response.outcome is :plan_changes(text) { text } else { "" }
-  text_search.contains("{answer.response.title}\n{answer.response.text}\n{how}", search)
-}
 
 // The bar is this point's share of all the residents who wrote.
 view AnswerRow(answer: Answer, writers: Size) {

@@ -1,7 +1,13 @@
 // How a response is shown, to planners, residents and visitors alike.
+import text_search
 import ../../src/records { Outcome, Response }
 
 pub fn residents_text(count: Int) -> Text { count.with_noun("resident", "residents") }
+
+pub fn mentions(response: Response, search: Str) -> Bool {
+  how = if response.outcome is :plan_changes(text) { text } else { "" }
+  text_search.contains("{response.title}\n{response.text}\n{how}", search)
+}
 
 pub view OutcomeBadge(outcome: Outcome) {
   <ChangeBadge changes_plan={outcome is :plan_changes(_)}/>

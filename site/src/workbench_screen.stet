@@ -11,6 +11,7 @@ import ./inbox_screens { AuthorLabel, CopiesLink, UncoveredBadge }
 import ./layout { BackLink }
 import ./plan_parts { town_date }
 import ./response_forms { NewResponseDialog }
+import ./reuse_dialog { ReuseDialog }
 
 view WorkbenchScreen(
   plan_id: Text,
@@ -95,14 +96,16 @@ view ParagraphPanel(
   is_published: Bool,
 ) {
   var is_writing = false
+  var is_reusing = false
   live name = "paragraph {paragraph.at.position + 1}"
   live takes_links = not is_published and paragraph.coverage is not :needs_none
 
-  // The form goes when its button does, so that saving it can't replace a colleague's mark unseen.
-  task close_form {
+  // A dialog goes when its button does, so that its link can't replace a colleague's mark unseen.
+  task close_dialogs {
     restart on @takes_links
 
     @is_writing = false
+    @is_reusing = false
   }
 
   <CoverPanel
@@ -116,6 +119,7 @@ view ParagraphPanel(
     on.unlink={await Server.covering.unlink(paragraph.at, value)}
     on.set_needs_none={await Server.covering.set_needs_none(paragraph.at, value)}
     on.write={@is_writing = true}
+    on.reuse={@is_reusing = true}
   />
   if @is_writing and @takes_links {
     <NewResponseDialog
@@ -125,5 +129,14 @@ view ParagraphPanel(
     >
       <blockquote class="words">{paragraph.text}</blockquote>
     </NewResponseDialog>
+  }
+  if @is_reusing and @takes_links {
+    <ReuseDialog
+      plan_id={paragraph.at.plan_id}
+      on.choose={await Server.covering.link_to_reused(paragraph.at, value)}
+      on.close={@is_reusing = false}
+    >
+      <blockquote class="words">{paragraph.text}</blockquote>
+    </ReuseDialog>
   }
 }

@@ -1,0 +1,112 @@
+// Choosing a response that the town has published for another plan.
+import extra/data_table/pagination { Pagination }
+import widgets/dialog
+import ../../src/reuse { Offer, Source }
+import ./response_parts { ResponseBody, mentions }
+
+// `children` is shown above the list.
+pub view ReuseDialog(plan_id: Text, children: view(), on.choose: Source, on.close) {
+  var offers: List<Offer>? = none
+  var failure: Text? = none
+
+  // It's read once, since a live query would count every published plan again whenever anyone
+  // saves.
+  task load {
+    @offers = await Server.reuse.offers(plan_id) catch e {
+      @failure = e.message
+      return
+    }
+  }
+
+  <dialog.Dialog
+    aria-label="Reuse a response"
+    class="response-dialog reuse-dialog"
+    on.close={on.close()}
+  >
+    <div class="stack">
+      <div class="row">
+        <h2>"Reuse a response"</h2>
+        <button class="end" on.click={on.close()}>"Cancel"</button>
+      </div>
+      children()
+      if @failure is some(message) {
+        <p class="alert danger" role="alert">{message}</p>
+      } else {
+        <OfferList
+          offers={@offers}
+          on.choose={
+            await on.choose(value)
+            await on.close()
+          }
+        />
+      }
+    </div>
+  </dialog.Dialog>
+}
+
+const offers_per_page = 10
+
+// `offers` is none until they've come.
+view OfferList(offers: List<Offer>?, on.choose: Source) {
+  var search = ""
+  var page = 1
+  live matching = (offers else []).filter(it => mentions(it.response, @search.trim()))
+  live page_count = @matching.size.ceil_div(offers_per_page)
+
+  action choose(source: Source) {
+    skip if running
+
+    await on.choose(source)
+  }
+
+  // A planner may search for words from a letter.
+  <input
+    type="search"
+    aria-label="Search the published responses"
+    placeholder="Search the published responses"
+    autofocus
+    data-never-store=""
+    value={@search}
+    on.input={(@search, @page) = (value, 1)}
+  />
+  if offers is none {
+    <p class="muted" role="status">"Loading…"</p>
+  } else if offers?.size == 0 {
+    <p class="empty" role="status">"No other plan has a published response to reuse."</p>
+  } else if @matching.is_empty() {
+    <p class="empty" role="status">"No responses match."</p>
+  } else {
+    <ul class="list offers">
+      for offer in @matching[
+        (@page - 1) * offers_per_page..min(@page * offers_per_page, @matching.size)
+      ] {
+        <li>
+          <details>
+            <summary>
+              <span>
+                <b>{offer.response.title}</b><small class="muted">{offer.plan_title}</small>
+              </span>
+            </summary>
+            <ResponseBody response={offer.response}/>
+          </details>
+          <button
+            class="small"
+            aria-label="Reuse “{offer.response.title}” from {offer.plan_title}"
+            disabled={choose.running}
+            on.click={choose(offer.source)}
+          >
+            "Reuse"
+          </button>
+        </li>
+      }
+    </ul>
+    if @page_count > 1 {
+      <Pagination
+        page={@page}
+        page_count={@page_count}
+        label="Pages of responses"
+        on.change={@page = value}
+      />
+    }
+  }
+}
