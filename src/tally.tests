@@ -10,29 +10,43 @@ import ./desk
 import ./letters
 import ./main { play }
 import ./publishing
+import ./records { Response }
 import ./report
+import ./reuse { Source }
 import ./town {
-  add_response, lead, marking_call, open_plan, parking, publishing_call, shown_rows, tower, write,
+  add_raised, add_response, lead, marking_call, open_plan, parking, publishing_call, shown_rows,
+  tower, write,
 }
 import ./responses
 
 const points = [tower, parking]
+
+// What an earlier plan published. The first has a title that's taken, and the second is the same.
+const earlier_points = [Response { ..tower, outcome: :plan_stays }, parking]
 
 type Which = Int where 0 <= it <= 1
 
 // `paragraph` picks from those that exist at the time. `mark_rest` asks about its letter, and
 // confirms once a colleague has done what's in `meanwhile` to that letter's two paragraphs.
 // `cover_row` works on its row of copies, after those changes to any paragraphs, and a `late`
-// letter.
+// letter. `reuse_anew` merges the second response away, and gets it back by reusing it.
 type Step =
   | send(resident: Which)
   | change(paragraph: u8, action: Action)
   | merge(gone: Which)
+  | reuse_anew(paragraph: u8)
   | mark_rest(paragraph: u8, meanwhile: [(Which, Action?); 3])
   | cover_row(paragraph: u8, action: RowAction, meanwhile: [(u8, Action?); 2], late: Which?)
 
-type Action = link(Which) | unlink(Which) | mark | undo_mark | withdraw
-type RowAction = link(Which) | unlink(Which) | mark | undo_mark | cover_like(paragraph: u8)
+type Action = link(Which) | reuse(Which) | unlink(Which) | mark | undo_mark | withdraw
+
+type RowAction =
+  | link(Which)
+  | reuse(Which)
+  | unlink(Which)
+  | mark
+  | undo_mark
+  | cover_like(paragraph: u8)
 
 data ModelParagraph {
   at: ParagraphId,
@@ -57,6 +71,7 @@ data Model {
   residents: List<TestClient>,
   plan: Text,
   response_ids: List<Text>,
+  sources: List<Source>,
   paragraphs: List<ModelParagraph> = [],
 }
 
@@ -76,6 +91,13 @@ fn Model.change(edit self, index: Int, action: Action) {
   match action {
     :link(response) => {
       @lotte.send(Server.covering.link(at, @response_ids[response]))
+      @paragraphs[index].is_linked[response] = true
+      @paragraphs[index].is_marked = false
+    }
+    :reuse(response) => {
+      choosing = Server.covering.link_to_reused(at, @sources[response])
+      expect (@lotte.send(choosing) fails _) == (response == 0)
+      if response == 0 { return }
       @paragraphs[index].is_linked[response] = true
       @paragraphs[index].is_marked = false
     }
@@ -129,13 +151,14 @@ fn Model.cover_row(edit self, pick: u8, action: RowAction, meanwhile: [(u8, Acti
   (row, shown) =
     (@row_of(chosen), @paragraphs.filter(it => it.is_in_row_of(chosen)).map(it => it.at))
   expect row.copies == shown
-  (step, is_allowed) = match action {
-    :link(response) => (copy_rows.Step.link(@response_ids[response]), true)
-    :unlink(response) => (copy_rows.Step.unlink(@response_ids[response]), true)
-    :mark => (copy_rows.Step.set_needs_none(true), not chosen.is_linked.has(true))
-    :undo_mark => (copy_rows.Step.set_needs_none(false), true)
+  (call, is_allowed) = match action {
+    :link(response) => (Server.copy_rows.cover(row, :link(@response_ids[response])), true)
+    :reuse(response) => (Server.copy_rows.link_to_reused(row, @sources[response]), response == 1)
+    :unlink(response) => (Server.copy_rows.cover(row, :unlink(@response_ids[response])), true)
+    :mark => (Server.copy_rows.cover(row, :set_needs_none(true)), not chosen.is_linked.has(true))
+    :undo_mark => (Server.copy_rows.cover(row, :set_needs_none(false)), true)
     :cover_like(_) => (
-      copy_rows.Step.cover_like(@row_of(like).coverage),
+      Server.copy_rows.cover(row, :cover_like(@row_of(like).coverage)),
       chosen.is_uncovered() and not like.is_uncovered(),
     )
   }
@@ -147,16 +170,15 @@ fn Model.cover_row(edit self, pick: u8, action: RowAction, meanwhile: [(u8, Acti
   if late is some(resident) { @send(resident) }
   changed = @paragraphs.count(it => shown.has(it.at) and it.is_in_row_of(chosen))
   if changed == 0 or not is_allowed {
-    expect @lotte.send(Server.copy_rows.cover(row, step)) fails e and e.kind is :invalid
+    expect @lotte.send(call) fails e and e.kind is :invalid
     return
   }
 
-  expect @lotte.send(Server.copy_rows.cover(row, step))
-    == Counts { changed, left_out: shown.size - changed }
+  expect @lotte.send(call) == Counts { changed, left_out: shown.size - changed }
   for edit paragraph in @paragraphs {
     if not shown.has(paragraph.at) or not paragraph.is_in_row_of(chosen) { continue }
     match action {
-      :link(response) => {
+      :link(response) | :reuse(response) => {
         paragraph.is_linked[response] = true
         paragraph.is_marked = false
       }
@@ -171,7 +193,7 @@ fn Model.cover_row(edit self, pick: u8, action: RowAction, meanwhile: [(u8, Acti
   }
 }
 
-// The merged response is written afresh, so that there are always two.
+// The caller puts the merged response back, so that there are always two.
 fn Model.merge(edit self, gone: Int) {
   kept = 1 - gone
   @lotte.send(
@@ -183,7 +205,6 @@ fn Model.merge(edit self, gone: Int) {
       Seen.of(points[kept]),
     )
   )
-  @response_ids[gone] = add_response(@lotte, @plan, points[gone])
   for edit paragraph in @paragraphs {
     paragraph.is_linked[kept] = paragraph.is_linked.has(true)
     paragraph.is_linked[gone] = false
@@ -193,6 +214,7 @@ fn Model.merge(edit self, gone: Int) {
 fn Model.uncovered(self) -> Int { @paragraphs.count(it => it.is_uncovered()) }
 
 fn Model.check_figures(self) {
+  expect @lotte.send(Server.responses.list(@plan)).size == points.size
   shown = @lotte.send(Server.publishing.preview(@plan)).report
   expect shown.totals.uncovered == @uncovered() and shown.totals.paragraphs == @paragraphs.size
   expect shown.totals.letters * 2 == @paragraphs.size
@@ -239,14 +261,25 @@ test "the figures, publishing and the answered letters agree with a plain list" 
     lotte = lead()
     plan = open_plan(lotte)
     response_ids = points.map(response => add_response(lotte, plan, response))
-    var model = Model { lotte, residents: [joined("anouk"), joined("bram")], plan, response_ids }
+    (anouk, bram, earlier) = (joined("anouk"), joined("bram"), open_plan(lotte))
+    sources = earlier_points.map(response => add_raised(lotte, earlier, response, [anouk]))
+    lotte.send(publishing_call(lotte, earlier))
+    var model = Model { lotte, residents: [anouk, bram], plan, response_ids, sources }
     for step in steps {
       match step {
         :send(resident) => model.send(resident)
-        :merge(gone) => model.merge(gone)
-        :change(_, _) | :mark_rest(_, _) | :cover_row(_, _, _, _) if model.paragraphs.is_empty() =>
-          continue
+        :merge(gone) => {
+          model.merge(gone)
+          model.response_ids[gone] = add_response(model.lotte, plan, points[gone])
+        }
+        :change(_, _) | :reuse_anew(_) | :mark_rest(_, _) | :cover_row(_, _, _, _)
+          if model.paragraphs.is_empty() => continue
         :change(pick, action) => model.change(model.pick(pick), action)
+        :reuse_anew(pick) => {
+          model.merge(1)
+          model.change(model.pick(pick), :reuse(1))
+          model.response_ids[1] = model.lotte.send(Server.responses.list(plan))[1].id
+        }
         :cover_row(pick, action, meanwhile, late) => model.cover_row(pick, action, meanwhile, late)
         :mark_rest(pick, meanwhile) => {
           letter_id = copy model.paragraphs[model.pick(pick)].at.letter_id
