@@ -73,8 +73,8 @@ def mark_junk(lead, plan):
     assert [paragraph["coverage"] for paragraph in opened["paragraphs"]] == ["needs_none"] * 100
 
 
-def cover_form_letter(lead, plan_details, residents, text, per_letter):
-    """Links a row of copies to a new response, and takes that back."""
+def cover_form_letter(lead, plan_details, residents, text, per_letter, offer):
+    """Links a row of copies to a new response, takes that back, and publishes it with a reused one."""
     plan = lead.call("plans/add", details=plan_details)
     for resident in residents:
         for number in range(LETTERS_EACH):
@@ -94,6 +94,13 @@ def cover_form_letter(lead, plan_details, residents, text, per_letter):
     assert linked["residents"] == len(residents)
     assert timed(lead, "copy_rows/cover", row=shown_row(), step={"unlink": linked["id"]}) == every_copy
     assert lead.call("desk/totals", plan_id=plan)["uncovered"] == count
+
+    assert timed(lead, "copy_rows/link_to_reused", row=row, source=offer["source"]) == every_copy
+    timed(lead, "covering/link_to_reused", at=at, source=offer["source"])
+    edition = lead.call("publishing/preview", plan_id=plan)["edition"]
+    lead.call("publishing/publish", plan_id=plan, seen=edition)
+    (answer,) = lead.call("report/published", plan_id=plan)["answers"]
+    assert (answer["response"], answer["residents"]) == (offer["response"], len(residents))
 
 
 def remove_lead(lead):
@@ -141,10 +148,6 @@ def consult():
     linked = timed(lead, "desk/linked_to", plan_id=plan, response_id=responses[0])
     assert linked["total"] == RESIDENTS * LETTERS_EACH + 1
     mark_junk(lead, plan)
-
-    # The first row's request is over the usual 2 MB, and the second saves over the usual 64 MiB.
-    cover_form_letter(lead, details, residents, "Too tall. " * 49, per_letter=100)
-    cover_form_letter(lead, details, residents, "🏠" * 50_000, per_letter=1)
     remove_lead(lead)
 
     edition = timed(lead, "publishing/preview", plan_id=plan)["edition"]
@@ -156,6 +159,16 @@ def consult():
     woven = timed(author, "letters/one", plan_id=plan, letter_id=paragraphs[0]["letter_id"])
     assert [paragraph["text"] for paragraph in woven["paragraphs"]] == longest_letter
     assert [paragraph["answers"][0]["id"] for paragraph in woven["paragraphs"]] == responses
+
+    # The first row's request is over the usual 2 MB, and the second saves over the usual 64 MiB.
+    # Each reuses a response from the plan that was published before it.
+    next_plan = lead.call("plans/add", details=details)
+    for text, per_letter in [("Too tall. " * 49, 100), ("🏠" * 50_000, 1)]:
+        latest = timed(lead, "reuse/offers", plan_id=next_plan)[0]
+        cover_form_letter(lead, details, residents, text, per_letter, latest)
+    offers = timed(lead, "reuse/offers", plan_id=next_plan)
+    assert [offer["source"]["response_id"] for offer in offers[2:]] == responses
+    timed(lead, "covering/link_to_reused", at=send(author, next_plan, ["No."])[0], source=offers[0]["source"])
 
 
 settings = {"SMTP": "log", "ADMIN_EMAIL": "lead@example.com", "ADMIN_PASSWORD": PASSWORD}
