@@ -1,6 +1,6 @@
 import calls { Edit }
 import tasks
-import test_tabs { BrowserTab, becomes_true, css }
+import test_tabs { BrowserTab, TabStorageArea, becomes_true, css }
 import server/scenarios { TestClient, anonymous, stored_rows, wait }
 import ./account { joined }
 import ./copy_rows { Counts, ShownRow }
@@ -267,6 +267,11 @@ test "a planner reads and searches the list, and closing it changes nothing" wit
     expect listed(tab) == everything
     tab.type(search, "bats")
     expect listed(tab) == [] and tab.is_visible("No responses match.")
+    wait(5s)
+    for area in [TabStorageArea.local, :session, :device, :tab, :unsent] {
+      expect not tab.stored_keys(area).any(key => (tab.stored(area, key) else "").contains("bats"))
+    }
+
     tab.click("Cancel")
     expect not tab.is_visible(search)
     expect responses_in(piet, mill) == [] and uncovered_in(piet, mill) == 5

@@ -1,12 +1,14 @@
 // A plan's responses, with how many residents raised each point.
+import text_search
 import ../../src/report { Answer, Report }
-import ./response_parts { OutcomeBadge, ResponseBody, mentions, residents_text }
+import ./response_parts { OutcomeBadge, ResponseBody, residents_text, searched_text }
 
 pub view ReportView(shown: Report) {
   var search = ""
   var only_changes = false
   live matching = shown.answers.filter(answer => {
-    (changes_plan(answer) or not @only_changes) and mentions(answer.response, @search.trim())
+    (changes_plan(answer) or not @only_changes)
+      and text_search.contains(searched_text(answer.response), @search.trim())
   })
 
   <dl class="stats">

@@ -1,12 +1,12 @@
 // How a response is shown, to planners, residents and visitors alike.
-import text_search
 import ../../src/records { Outcome, Response }
 
 pub fn residents_text(count: Int) -> Text { count.with_noun("resident", "residents") }
 
-pub fn mentions(response: Response, search: Str) -> Bool {
+// What a search of published responses looks through.
+pub fn searched_text(response: Response) -> Text {
   how = if response.outcome is :plan_changes(text) { text } else { "" }
-  text_search.contains("{response.title}\n{response.text}\n{how}", search)
+  "{response.title}\n{response.text}\n{how}"
 }
 
 pub view OutcomeBadge(outcome: Outcome) {

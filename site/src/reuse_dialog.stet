@@ -1,8 +1,9 @@
 // Choosing a response that the town has published for another plan.
+import text_search
 import extra/data_table/pagination { Pagination }
 import widgets/dialog
 import ../../src/reuse { Offer, Source }
-import ./response_parts { ResponseBody, mentions }
+import ./response_parts { ResponseBody, searched_text }
 
 // `children` is shown above the list.
 pub view ReuseDialog(plan_id: Text, children: view(), on.choose: Source, on.close) {
@@ -50,7 +51,17 @@ const offers_per_page = 10
 view OfferList(offers: List<Offer>?, on.choose: Source) {
   var search = ""
   var page = 1
-  live matching = (offers else []).filter(it => mentions(it.response, @search.trim()))
+  live all = offers else []
+  live wanted = text_search.fold(@search.trim())
+
+  // Every plan's text is too much to fold at each keystroke, so that's done once.
+  live folded = @all.map(it => (text_search.fold(searched_text(it.response)), it))
+  live matching = if @wanted.is_empty() {
+    @all
+  } else {
+    @folded.filter_map(((text, offer)) => if text.contains(@wanted) { offer } else { none })
+  }
+
   live page_count = @matching.size.ceil_div(offers_per_page)
 
   action choose(source: Source) {
