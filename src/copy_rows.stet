@@ -107,6 +107,25 @@ export mutation link_to_reused(
   row: ShownRow,
   source: Source,
 ) -> Counts {
+  claim if staff.role >= Role.planner.rank() {
+    succeeds
+      == ((old db).plans.row(row.plan_id) is some(plan)
+        and plan.published_at is none
+        and reuse.can_reuse(old db, row.plan_id, source)
+        and any at in row.copies { is_left(old db, row, at) })
+  }
+
+  claim if fails { identical(db, old db) }
+  claim if succeeds {
+    any id: Text {
+      reuse.is_reused(old db, db, row.plan_id, source, id)
+        and changes_just(old db, db, row, :link(id))
+    }
+  }
+
+  claim keeps_to_the_row(old db, db, row) and keeps_to_one_text(old db, db)
+  claim reuse.links_only_published_text(old db, db, source)
+
   // The copies are found first, so that nothing can refuse the call once a response is added.
   access.unpublished_plan(db, row.plan_id)
   left = copies_left(db, staff, row)
@@ -142,6 +161,13 @@ fn change_row(
   left: Set<ParagraphId>,
   step: Step,
 ) -> Counts {
+  proved require every at: ParagraphId {
+    left.has(at) == (row.copies.has(at) and is_left(db, row, at))
+  }
+
+  claim if (old db).plans.row(row.plan_id) is some(plan) and plan.published_at is none { succeeds }
+  claim if succeeds { changes_just(old db, db, row, step) }
+
   for at in left {
     invariant every key: ParagraphKey {
       if left.has(id_of(key)) and not _rest.has(id_of(key)) {
@@ -160,9 +186,8 @@ fn change_row(
 // Fails if there are none. The request could name any paragraph, so each one's plan and words are
 // checked too.
 fn copies_left(db: State, staff: Staff, row: ShownRow) -> Set<ParagraphId> {
-  claim if staff.role >= Role.planner.rank() {
-    succeeds == any at in row.copies { is_left(db, row, at) }
-  }
+  spec is_any_left = any at in row.copies { is_left(db, row, at) }
+  claim if succeeds { is_any_left } else { not is_any_left or staff.role < Role.planner.rank() }
 
   claim if succeeds {
     every at: ParagraphId {

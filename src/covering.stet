@@ -47,6 +47,17 @@ export mutation link_to_reused(
   at: ParagraphId,
   source: Source,
 ) {
+  claim succeeds == (can_cover(old db, at) and reuse.can_reuse(old db, at.plan_id, source))
+  claim if fails { identical(db, old db) }
+  claim if succeeds {
+    any id: Text {
+      reuse.is_reused(old db, db, at.plan_id, source, id)
+        and changes_only(old db, db, at, was => was.with_link(id))
+    }
+  }
+
+  claim reuse.links_only_published_text(old db, db, source)
+
   // The paragraph is looked up first, so that nothing can refuse the call once a response is added.
   _ = access.any_paragraph(db, staff, (at.plan_id, at.letter_id, at.position))
   response_id = reuse.adopt(staff, edit db, edit tx, at.plan_id, source)

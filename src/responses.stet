@@ -149,12 +149,29 @@ fn check_title_is_free(db: State, staff: Staff, plan_id: Str, own_id: Str, title
 
 // There can be several only if they were saved before titles were compared as they read.
 pub fn with_title(db: State, staff: Staff, plan_id: Str, title: Str) -> List<Choice> {
+  claim succeeds == (db.plans.row(plan_id) is not none)
+  claim if succeeds {
+    every found in result {
+      db.responses.row((plan_id, found.id))?.response == found.response
+        and title_key(found.response.title) == title_key(title)
+    }
+  }
+
+  claim if succeeds {
+    every id: Text {
+      if db.responses.row((plan_id, id)) is some(saved)
+          and title_key(saved.response.title) == title_key(title) {
+        result.has(Choice { id, response: saved.response })
+      }
+    }
+  }
+
   wanted = title_key(title)
   choices(staff, db, plan_id).filter(it => title_key(it.response.title) == wanted)
 }
 
 // Titles that read the same have the same key, whatever their case, spacing or unseen characters.
-fn title_key(title: Str) -> Text {
+pub fn title_key(title: Str) -> Text {
   visible = unicode.split_where(title, unicode.is_default_ignorable).join("")
   unicode.name_key(unicode.words(visible).join(" "))
 }
