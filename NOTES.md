@@ -48,10 +48,10 @@ What must never go wrong:
 - That change is refused if no copy is left, or wherever the same step on one paragraph would be. A new response then isn't saved, and stays in its form.
 - Nothing is covered by itself, so a copy that arrives later is uncovered. Each copy can still be changed singly. Copies that come to be covered alike are one row from then on, so a step that joined two rows can only be taken back for all of them, or singly.
 - A response belongs to one plan, where no other may have its title, even in other capitals or with other spacing. One that changes the plan has to say how.
-- Wherever a paragraph or a row can be linked, "Reuse a response" lists the responses in the other plans' published reports, apart from those that changed their plan. The most recently published plan comes first, or the newer in a tie, with its responses in its report's order. The list is as it was when it was opened. Its search works like the report's, on a response's title and text, and not on its plan's title.
+- Wherever a paragraph or a row can be linked, "Reuse a response" lists the responses in the other plans' published reports, apart from those that changed their plan. The most recently published plan comes first, or the newer in a tie, with its responses in its report's order. The list is as it was when it was opened, in pages of ten. Its search works like the report's, on a response's title and text, and not on its plan's title. It isn't kept once the list is closed.
 - Choosing one adds a copy of it to this plan and links that, in one change. The copy is like any other response: it's as old as that choice, it was last edited by whoever chose it, and rewording it leaves the published one alone.
 - If this plan has a response with that title, nothing is added. The link goes to that one if it leaves the plan unchanged and has exactly the same text, down to its capitals and spaces. Otherwise the choice is refused because the title is taken, as it is once a reused response has been reworded under the same title.
-- A choice is also refused wherever an ordinary link would be, or if the list doesn't offer it. The list stays open after a refusal.
+- A choice is also refused wherever an ordinary link would be, or if the list doesn't offer it. The list stays open after a refusal. It closes if the plan is published, or its paragraph is marked as needing none.
 - A response that's linked can't be deleted, but it can be merged into another, which takes over its links. A link replaces a mark that none is needed, and a paragraph that loses its last link is uncovered again.
 - Published responses are numbered by how many residents raised them, and the older comes first in a tie. One that no paragraph is linked to isn't published.
 - A lead may publish before the last day, after a warning, which ends the time for letters. Nothing is corrected after publishing.

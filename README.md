@@ -1,6 +1,6 @@
 # Every Objection Gets Its Answer
 
-A consultation board for a town's draft zoning plans. Residents write letters. Planners answer each recurring point once, and link it to every paragraph that raises it. They can cover all the copies of a form letter's paragraph at once. When the lead planner publishes, each resident gets their own letter back with the answers between its paragraphs, and visitors see the responses and how many residents raised each point.
+A consultation board for a town's draft zoning plans. Residents write letters. Planners answer each recurring point once, and link it to every paragraph that raises it. They can cover all the copies of a form letter's paragraph at once, and reuse a response that was published for another plan. When the lead planner publishes, each resident gets their own letter back with the answers between its paragraphs, and visitors see the responses and how many residents raised each point.
 
     ADMIN_EMAIL=you@example.com ADMIN_PASSWORD=a-long-password stet run --watch
 
@@ -25,6 +25,7 @@ Answering and publishing:
 - **A link always leads to a response in the same plan.** Linking, unlinking and marking do what was asked, to that paragraph alone. A merge moves each of a response's links, and changes no others. That a merge goes through, and that a response is saved as it was typed, are only tested.
 - **Marking the rest of a letter never removes a link, and changes no paragraph that its request doesn't list.** Of those listed, it marks just the ones that are uncovered, and haven't been uncovered again since the count that the request gives. It goes through exactly when a planner asks, the plan isn't published, and that letter and those paragraphs exist. That the page lists just the paragraphs that it asked about is only tested.
 - **Working on a row of copies changes only paragraphs that its request lists, and that are still covered as it says.** Whatever the server is sent, any two that it changes are in one plan and are copies of each other. Each listed copy that's left gets the step. A link, an unlink, a mark, an undo or covering like another row goes through exactly when a planner asks, the plan isn't published, the step suits the row, any responses that it links exist, and a copy is left. Which texts count as copies is only tested. So is that the page lists the copies that it showed, that the numbers told to the planner are right, and that a refused new response isn't saved.
+- **A reused response has exactly the text that the town published, and a refused choice adds and covers nothing.** The list has just the responses in the other plans' published reports that left their plan unchanged, each as it was published and with its plan's title. A choice goes through exactly when an ordinary link would, the list offers it, and its title is either free or belongs to a response that has the same text and changes nothing. It adds a response only if the title was free, and changes no other. It links just that paragraph, or the copies that any other step on that row would. The list's order and search are only tested. So is which titles count as the same, and that the page sends the response that was chosen.
 - **No published plan has an uncovered paragraph,** whatever changes are made and in whatever order. Publishing goes through exactly when a lead asks, the plan isn't published yet, all of it is covered, and their preview is up to date. It isn't up to date if a response has been added, edited or deleted since, or if a count or the last day is different.
 - **What's published never changes:** not the plan, its letters, its responses or its links.
 
@@ -36,14 +37,14 @@ What's published:
 The rules in src/state.stet, about who may change what and how rows agree, are proved, and are also checked at every change. One that broke a rule would save nothing. The proofs about a resident's letter rest on those rows agreeing, so a new release checks that of the rows that it starts with. The limits on a text's length are checked as each request is read.
 
 ## What's only tested
-Everything else is left to `stet test --scripts`. That includes all of the page, a resident's list of their letters, the planners' lists of letters, uncovered texts and copies, and whose address they show. The scenes open the page for several people at once, with stale screens, races, lost replies and restarts. src/state.tests breaks each rule on purpose. src/secrets.tests compares all that an outsider is sent with a secret and without it, on every route but the one that sets a password. src/tally.tests compares the figures, the work on rows of copies and the answered letters with a plain model, and src/invitations.tests does that for accounts and mailed links. src/report.tests prints the filtered report, which needs Chromium. test/large_consultation.py takes 500 letters, and a row of 50,000 copies, through the built server. Nothing checks what the timing of replies or live updates gives away.
+Everything else is left to `stet test --scripts`. That includes all of the page, a resident's list of their letters, the planners' lists of letters, uncovered texts and copies, and whose address they show. The scenes open the page for several people at once, with stale screens, races, lost replies and restarts. src/state.tests breaks each rule on purpose. src/secrets.tests compares all that an outsider is sent with a secret and without it, on every route but the one that sets a password. src/tally.tests compares the figures, the work on rows of copies, reused responses and the answered letters with a plain model, and src/invitations.tests does that for accounts and mailed links. src/report.tests prints the filtered report, which needs Chromium. test/large_consultation.py takes 500 letters, and a row of 50,000 copies, through the built server. Nothing checks what the timing of replies or live updates gives away.
 
 ## Finding your way
-- src/ is the server. Start with records.stet for the data, state.stet and rules.stet for its rules, and access.stet for who may see what. privacy.stet has the proofs about that. wording.stet says which paragraphs are copies, and copy_rows.stet covers them.
+- src/ is the server. Start with records.stet for the data, state.stet and rules.stet for its rules, and access.stet for who may see what. privacy.stet has the proofs about that. wording.stet says which paragraphs are copies, and copy_rows.stet covers them. reuse.stet finds and copies other plans' responses.
 - site/src/ is the page, which starts in app.stet. share/ has the plain functions that it can use too.
 - To look at a screen with lifelike data, use `sample_town()` and `screenshot` in `stet eval src/main.stet`.
 
-The page uses Stet's look, data_table, combobox, dialog, menus, tabs, toasts and icons. It leaves out three parts that might have fitted. A paragraph's links use Combobox and not MultiSelect, since each unfolds to show its whole response, which a chip has no room for. A letter and its links aren't in panes, since each paragraph has to stay level with its own. The uncovered texts and a row's letters are lists, with only data_table's search and paging, since they have one order and no columns. There are no shortcuts, since the focus is mostly in a text field there.
+The page uses Stet's look, data_table, combobox, dialog, menus, tabs, toasts and icons. It leaves out three parts that might have fitted. A paragraph's links use Combobox and not MultiSelect, since each unfolds to show its whole response, which a chip has no room for. A letter and its links aren't in panes, since each paragraph has to stay level with its own. The uncovered texts, a row's letters and the responses to reuse are lists, with only data_table's search or paging, since they have one order and no columns. There are no shortcuts, since the focus is mostly in a text field there.
 
 ## Putting it online
 Stet's pages are experimental.
@@ -51,6 +52,8 @@ Stet's pages are experimental.
 Opening an answered letter counts its whole plan again, and so does each open letter whenever anyone saves. With 45,000 linked paragraphs that takes 0.1 s. If 300 of those letters are open, two cores stay fully busy, and another letter takes up to 3 s to open.
 
 Copies are found by reading the whole plan, since an index of their words would be open to any query. With 3,000 paragraphs of 400 characters, the Uncovered tab takes 15 ms and a letter's screen 4 ms. With 45,000 they take 0.2 s and up to 0.2 s, and each planner's open screen asks again every two seconds. A change to a row saves each of its copies again, which takes 1.5 s for 50,000 of them, or for 100 MB of text, and other changes wait meanwhile. Its request can hold about 500,000 copies.
+
+Opening "Reuse a response" counts every published plan again, which takes 0.1 s for 50,000 linked paragraphs, and sends the page all of their responses. With 12,000 of the longest, or 120 MB, that takes 1 s. With 16,000 it's over a request's memory limit, and is refused.
 
 Withdrawing a letter doesn't erase it. Nobody can open it in the app, but its words may stay in the data folder until the store next rewrites its log, and in every backup that was made before then. So guard those as you would the letters.
 
