@@ -12,6 +12,7 @@ import ./people { invited, open_invitation }
 import ./plans
 import ./records { PlanDetails }
 import ./responses
+import ./reuse
 import ./town {
   add_response, harbor, marking_call, open_plan, parking, pry_into_copies, publishing_call,
   shown_rows, tower, traffic, write,
@@ -83,6 +84,9 @@ fn set_up_users(name: Str) -> Customer {
   with_link = PlanDetails { ..harbor, documents: "https://plans.example/harbor" }
   _ = admin.send(Server.plans.update(plan, Edit.of(harbor, with_link)))
   admin.send(publishing_call(admin, finished))
+  published = admin.send(Server.reuse.offers(plan))[0].source
+  admin.send(Server.covering.link_to_reused(junk[2], published))
+  _ = admin.send(Server.copy_rows.link_to_reused(shown_rows(admin, plan, "Junk.")[0], published))
   admin.send(Server.people.withdraw(mistake.id))
   Customer {
     people: [user],
