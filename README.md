@@ -9,28 +9,38 @@ Open http://127.0.0.1:8081, sign in with those as the lead planner, and add a pl
 [NOTES.md](NOTES.md) has the rules. Leads can demote or disable each other, which withdraws every open invitation to be a planner or a lead. Nothing checks that an account's owner lives in the town, or has only one account.
 
 ## What's proved
-`stet prove` shows these for the server. It takes Stet's own store and sign-in on trust, including that each call is given its real caller. A proof says nothing of a call that panics, or that the store fails to save.
+`stet prove` shows these for the server. Nothing about the page is proved, so it's only tested that the page sends what a person saw and chose, and draws what it's sent. The proofs trust Stet's own store and sign-in, including that each call is given its real caller. They say nothing of a call that panics, runs out of time or memory, or can't be saved.
 
 Who sees what:
-- **What a resident or a visitor is sent doesn't depend on the subject or words of anyone else's letter,** or on anyone else's name. So it can't tell them whether anyone wrote the same words. Until a plan is published, it doesn't depend on who else wrote about it, or on the planners' work, either. That covers refusals too, in all seven queries that are open to them, and in sending and withdrawing a letter (src/privacy.stet). It leaves out joining, signing in, passwords, mail, the log, and what stays in a browser. It also leaves out timing, and any export that's added later and not listed there. That a published plan doesn't give away its authors' account ids is only tested, and so is that they're never sent anyone else's email address.
-- **A saved letter can only be opened for its author or a planner,** and only through the eleven exports that src/main.stet lists. Nothing stops a planner from quoting a letter in a response.
+- **What a resident or a visitor is sent doesn't depend on anyone else's name, or on the subject or words of anyone else's letter.** So it can't tell them whether anyone wrote the same words, beyond what the published counts suggest. Until a plan is published, it doesn't depend on who else wrote about it, or on the planners' work, either.
+  - That's proved of the replies and refusals of the seven queries that are open to them, and of sending and withdrawing a letter (src/privacy.stet). That the planners' queries are closed to them is only tested.
+  - It's also only tested that they're never sent anyone else's email address, and that a published plan doesn't give away its authors' account ids.
+  - The proof leaves out joining, signing in, passwords, mail, the log, timing, and what stays in a browser.
+- **A saved letter can only be opened for its author or a planner,** and only through the eleven calls that src/main.stet lists. Nothing stops a planner from quoting a letter in a response.
 
 Letters:
-- **No paragraph is lost on the way in.** Dividing a letter keeps all of its text in order, apart from line breaks, empty lines and the space around each line. No paragraph is blank. Each is saved as uncovered, and no others are. Where the divisions fall is only tested.
+- **No paragraph is lost on the way in.** Dividing a letter keeps all of its text in order, apart from line breaks, empty lines and the space around each line. Just those paragraphs are saved, and each begins uncovered. None is blank. Where the divisions fall is only tested.
 - **A sent letter stays as it was sent.** It belongs to its sender's account, and nobody can reword it, add a paragraph or drop one. Its author alone can withdraw it, until the plan is published, and that leaves every other letter's paragraphs alone.
 - **A letter is taken exactly when** it's from a resident, its plan is open, and they have fewer than ten letters about that plan. No paragraph gets in at any other time. The limits on its size, and working out when the last day ends, are only tested.
 
 Answering and publishing:
 - **Only a lead opens, edits or publishes a plan, and only planners write responses and cover paragraphs.** Only planners can set someone else's name. Who may invite, disable or give a role is only tested, and so is that removing a lead ends the invitations.
 - **A link always leads to a response in the same plan.** Linking, unlinking and marking do what was asked, to that paragraph alone. A merge moves each of a response's links, and changes no others. That a merge goes through, and that a response is saved as it was typed, are only tested.
-- **Marking the rest of a letter never removes a link, and changes no paragraph that its request doesn't list.** Of those listed, it marks just the ones that are uncovered, and haven't been uncovered again since the count that the request gives. It goes through exactly when a planner asks, the plan isn't published, and that letter and those paragraphs exist. That the page lists just the paragraphs that it asked about is only tested.
-- **Working on a row of copies changes only paragraphs that its request lists, and that are still covered as it says.** Whatever the server is sent, any two that it changes are in one plan and are copies of each other. Each listed copy that's left gets the step. A link, an unlink, a mark, an undo or covering like another row goes through exactly when a planner asks, the plan isn't published, the step suits the row, any responses that it links exist, and a copy is left. Which texts count as copies is only tested. So is that the page lists the copies that it showed, that the numbers told to the planner are right, and that a refused new response isn't saved.
-- **A reused response has exactly the text that the town published, and a refused choice adds and covers nothing.** The list has just the responses in the other plans' published reports that left their plan unchanged, each as it was published and with its plan's title. A choice goes through exactly when an ordinary link would, the list offers it, and its title is either free or belongs to a response that has the same text and changes nothing. It adds a response only if the title was free, and changes no other. It links just that paragraph, or the copies that any other step on that row would. The list's order and search are only tested. So is which titles count as the same, and that the page sends the response that was chosen.
-- **No published plan has an uncovered paragraph,** whatever changes are made and in whatever order. Publishing goes through exactly when a lead asks, the plan isn't published yet, all of it is covered, and their preview is up to date. It isn't up to date if a response has been added, edited or deleted since, or if a count or the last day is different.
-- **What's published never changes:** not the plan, its letters, its responses or its links.
+- **Marking the rest of a letter never removes a link, and only changes paragraphs that the request lists.** Of those, it marks just the ones that have stayed uncovered since the planner was asked. It goes through exactly when a planner asks, the plan isn't published, and that letter and those paragraphs exist.
+- **A step on a row of copies changes just the copies that the request lists, and that are still covered as it says.** Whatever the server is sent, one step never touches two different texts, or two plans.
+  - A link, an unlink, a mark, an undo or covering like another row goes through exactly when a planner asks, the plan isn't published, the step suits the row, the responses that it links exist, and a copy is left.
+  - Only tested: which texts count as copies, that the order of a copy's links doesn't matter, the numbers told to the planner, and that a refused new response isn't saved.
+- **Reusing a response links exactly the text that the town published, and a refused choice adds and covers nothing.** Planners can reword it afterward.
+  - The list has just the responses in the other plans' published reports that left their plan unchanged, each as it was published and with its plan's title.
+  - A choice goes through exactly when an ordinary link would, the list offers it, and its title is free or belongs to a response that has the same text and leaves the plan unchanged.
+  - It adds a response only if the title was free, and changes no other. It links just that paragraph, or the copies that any other step on that row would.
+  - Only tested: the list's order, and which titles count as the same.
+- **No published plan has an uncovered paragraph,** whatever changes are made and in whatever order.
+- **Publishing goes through exactly when** a lead asks, the plan isn't published yet, all of it is covered, and their preview is up to date. A preview is out of date once a response is added, edited or deleted, or if a count or the last day is different. Links that have moved without changing a count don't stop it.
 
 What's published:
-- **A resident's letter has each of its paragraphs, with exactly the responses that it's linked to,** as those were saved. A paragraph has none only if it was marked as needing none, or if nothing is published yet. How the page draws that is only tested.
+- **It never changes:** not the plan, its letters, its responses or its links.
+- **A resident's letter has each of its paragraphs, with exactly the responses that it's linked to,** as those were saved. A paragraph has none only if it was marked as needing none, or if nothing is published yet.
 - **The report has each linked response once, and no others,** numbered with the most raised first. Each count is the number of different accounts with a paragraph linked to that response. The totals above the list are only tested.
 
 ## What's checked at run time
