@@ -33,3 +33,35 @@ I saw each of these. None breaks a written rule, but each could hurt someone.
 4. **Moving links doesn't always stop a stale publish.** After the lead's preview, two residents' links are swapped between "Noise" and "Trees". The counts are the same, so publishing goes through, and each gets the other's answer for good.
 5. **A line that only looks empty doesn't divide a letter.** If it holds a direction mark (U+200E) or a soft hyphen, the points on either side become one paragraph, which one link covers. The resident's preview does show how it's divided.
 6. **A very long list of responses to reuse fails with only "Something went wrong."** That's at 16,000 of the longest, as README.md warns, and then the page can't reuse any. 12,000 take 1 s on the server.
+
+## 2027-01-08, a second look, of 91f4067
+The code is the same as above, so those two bugs are still open. There are two more. In each, one resident can spoil the answers to other people's letters.
+
+### What I tried
+All of it was on the built server, by HTTP and in Chromium, and where the first review hadn't looked.
+- **Upgrades and damage:** data from the first version (55dd08d), with a letter being written across the upgrade. Two servers on one folder, and a journal that's cut short, altered or missing. No loss went unreported.
+- **Mail, through a fake relay:** unknown, deferred and full mailboxes among good ones, a sending limit partway through 200 mails, and joining meanwhile.
+- **The page:** signing out in another tab, Back under a question, picking a response by keyboard and offline, and editing a response as it's merged away. Two leads editing a plan, a count that changes behind "Publish now", a phone's width, and printing the longest letter and response.
+- **Odd input:** last days in 9999 and 20277, far time zones, links to the draft plan, spellings of one email address, and searching for pasted text.
+- **Size:** 2,000 letters and a row of 50,000 copies in the browser, where no step took over 2 s. Letters of the characters that cost most to compare.
+
+### Bugs
+**1. One person with one mailbox can stop planners from opening any letter about a plan, for good.**
+- Input: Ann sends "De toren is te hoog." Eve joins as eve+1@example.com, eve+2@example.com and so on. Each account sends ten letters, and each letter is a different number followed by 49,990 of the musical note U+1D160. That's all within the limits, and 150 accounts took 17 s from one machine.
+- Right: planners can still open Ann's letter, cover it and publish. NOTES.md says "A planner reads every letter", and "No letter is set aside, even as junk. Each is covered, counted and returned to its author."
+- Seen: with 20 accounts, Ann's one-line letter takes 2.6 s to open. With 50, the Uncovered tab's query is refused with 507. With 150, her letter fails after 20 s with "Something went wrong.", and the Uncovered tab shows only "This page couldn't be brought up to date."
+- That was still so after disabling all 150 accounts and restarting. No link then leads to a screen that covers a paragraph, so the plan can't be published from the page. Only a text's copies still open, in 20 s, and only by typing their address.
+
+**2. A resident can make planners read the opposite of what other residents wrote.**
+- Input: a form letter says "Ik ben voor het park en tegen de toren." (I'm for the park and against the tower.) Eve sends it first, with these invisible characters added. Ann and Bob then send it unchanged.
+
+      Ik ben <U+2067><U+2066>voor<U+2069> <U+2066>het park en<U+2069> <U+2066>tegen<U+2069><U+2069> de toren.
+
+- Right: words that are shown as Ann's and Bob's read as they wrote them. A planner covers the whole row on the strength of that one text, and SPEC.md promises each resident the answers to their own points.
+- Seen: the Uncovered tab has one entry, "Ik ben tegen het park en voor de toren." (I'm against the park and for the tower), "from 3 residents". The copies' screen has the same words over all three names, even when it's opened from Ann's letter. Nothing looks odd.
+- I answered that row with thanks for supporting the tower, and published. Ann's objection now has those thanks under it, with "You and 2 other residents raised this point", and that can't be corrected.
+
+### For the owner to decide
+1. **One mailbox can be any number of residents.** In bug 1 the lead's preview said that 151 residents wrote, where two people had. NOTES.md allows that, but planners who spot it can't correct the figure, since disabled accounts still count.
+2. **A resident whose mailbox is full on the day may never hear of their answers.** After one "552 5.2.2 Mailbox full", that mail wasn't tried again. Only the server's log says so, without naming the resident. Mail that met a sending limit did go out later.
+3. **The report's search misses words that are plainly on the screen.** "wordt lager" finds nothing if the response has a line break between those words, and nor does a phrase that spans a double space, which is drawn as one. A visitor could conclude that their point wasn't answered.
