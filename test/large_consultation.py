@@ -1,64 +1,11 @@
 #!/usr/bin/env python3
 """Takes a large consultation through the built server, with the longest letter that's allowed."""
-import http.client
-import json
-import os
-import re
-import subprocess
-import time
 from concurrent.futures import ThreadPoolExecutor
-from pathlib import Path
+
+from served import PLAN, Client, join, send, server, sign_in_lead, timed
 
 RESIDENTS, LETTERS_EACH, PARAGRAPHS_EACH = 50, 10, 8
 INVITATIONS = 500
-PASSWORD = "a-long-password"
-LOG = Path("server.log")
-
-
-class Client:
-    cookie = ""
-
-    def call(self, route, /, **arguments):
-        connection = http.client.HTTPConnection("127.0.0.1", int(os.environ["PORT"]), timeout=60)
-        headers = {"content-type": "application/json", "cookie": self.cookie}
-        connection.request("POST", f"/_calls/{route}", json.dumps(arguments), headers)
-        reply = connection.getresponse()
-        body = reply.read()
-        connection.close()
-        assert reply.status == 200, (route, reply.status, body)
-        if cookies := reply.headers.get_all("set-cookie"):
-            self.cookie = "; ".join(cookie.split(";")[0] for cookie in cookies)
-        return json.loads(body)
-
-
-def wait_for_log(pattern):
-    for _ in range(1200):
-        if found := re.search(pattern, LOG.read_text()):
-            return found
-        time.sleep(0.05)
-    raise TimeoutError(pattern)
-
-
-def join(name):
-    resident = Client()
-    account = {"name": name, "email": f"{name}@example.com", "password": PASSWORD}
-    resident.call("account/join", **account, code=None)
-    code = wait_for_log(rf'(?s)to "{name}@example.com".*?mail: +(\w+-\w+-\w+)\n')[1]
-    resident.call("account/join", **account, code=code)
-    return resident
-
-
-def send(resident, plan, paragraphs):
-    letter = {"subject": "Objection", "body": "\n\n".join(paragraphs)}
-    letter_id = resident.call("letters/send", plan_id=plan, letter=letter)
-    return [{"plan_id": plan, "letter_id": letter_id, "position": i} for i in range(len(paragraphs))]
-
-
-def timed(client, route, **arguments):
-    start = time.monotonic()
-    result = client.call(route, **arguments)
-    print(f"{route}: {(time.monotonic() - start) * 1000:.0f} ms")
-    return result
 
 
 def mark_junk(lead, plan):
@@ -73,9 +20,9 @@ def mark_junk(lead, plan):
     assert [paragraph["coverage"] for paragraph in opened["paragraphs"]] == ["needs_none"] * 100
 
 
-def cover_form_letter(lead, plan_details, residents, text, per_letter, offer):
+def cover_form_letter(lead, residents, text, per_letter, offer):
     """Links a row of copies to a new response, takes that back, and publishes it with a reused one."""
-    plan = lead.call("plans/add", details=plan_details)
+    plan = lead.call("plans/add", details=PLAN)
     for resident in residents:
         for number in range(LETTERS_EACH):
             at = send(resident, plan, [text.upper() if number % 2 else text] * per_letter)[0]
@@ -117,10 +64,8 @@ def remove_lead(lead):
 
 
 def consult():
-    lead = Client()
-    lead.call("account/sign_in", email="lead@example.com", password=PASSWORD)
-    details = {"title": "Harbor", "summary": "Homes.", "documents": None, "last_day": "9999-12-31"}
-    plan = lead.call("plans/add", details=details)
+    lead = sign_in_lead()
+    plan = lead.call("plans/add", details=PLAN)
     longest_response = {"text": "x" * 10_000, "outcome": "plan_stays"}
     responses = [
         lead.call("responses/add", plan_id=plan, response={"title": f"Point {i}", **longest_response})
@@ -162,21 +107,14 @@ def consult():
 
     # The first row's request is over the usual 2 MB, and the second saves over the usual 64 MiB.
     # Each reuses a response from the plan that was published before it.
-    next_plan = lead.call("plans/add", details=details)
+    next_plan = lead.call("plans/add", details=PLAN)
     for text, per_letter in [("Too tall. " * 49, 100), ("🏠" * 50_000, 1)]:
         latest = timed(lead, "reuse/offers", plan_id=next_plan)[0]
-        cover_form_letter(lead, details, residents, text, per_letter, latest)
+        cover_form_letter(lead, residents, text, per_letter, latest)
     offers = timed(lead, "reuse/offers", plan_id=next_plan)
     assert [offer["source"]["response_id"] for offer in offers[2:]] == responses
     timed(lead, "covering/link_to_reused", at=send(author, next_plan, ["No."])[0], source=offers[0]["source"])
 
 
-settings = {"SMTP": "log", "ADMIN_EMAIL": "lead@example.com", "ADMIN_PASSWORD": PASSWORD}
-with LOG.open("w") as log:
-    server = subprocess.Popen(os.environ["PROGRAM"], env=os.environ | settings, stdout=log, stderr=log)
-try:
-    wait_for_log("listening on")
+with server():
     consult()
-finally:
-    server.terminate()
-    server.wait()
