@@ -1,0 +1,42 @@
+#!/usr/bin/env python3
+"""Measures the order in which Chromium draws what people have typed."""
+from chromium import chromium
+from served import PLAN, join, send, server, sign_in_lead
+
+
+def reads(selector, *expected):
+    """Checks what each match has from the left, apart from its spaces."""
+    drawn = tab.from_the_left(selector)
+    assert drawn == [text.replace(" ", "") for text in expected], (selector, drawn, expected)
+
+
+def forged_copy(forged, honest):
+    """Eve sends a form letter first, with invisible characters in it."""
+    plan = lead.call("plans/add", details=PLAN)
+    letter_id = send(eve, plan, [forged])[0]["letter_id"]
+    for resident in [ann, bob]:
+        send(resident, plan, [honest])
+
+    tab.open(lead, f"/desk/{plan}/uncovered", ".excerpts .words")
+    reads(".excerpts li > div > *", honest, "3 uncovered, from 3 residents")
+    for reader, path in [
+        (lead, f"/desk/{plan}/copies/{letter_id}/1"),
+        (lead, f"/desk/{plan}/letters/{letter_id}"),
+        (eve, f"/letters/{plan}/{letter_id}"),
+    ]:
+        tab.open(reader, path, ".words")
+        reads(".words", honest)
+    tab.open(eve, f"/plans/{plan}/write", "textarea")
+    tab.type("textarea", forged)
+    reads(".words", honest)
+    assert eve.call("letters/one", plan_id=plan, letter_id=letter_id)["paragraphs"][0]["text"] == forged
+
+
+with chromium() as tab, server():
+    lead, eve, ann, bob = sign_in_lead(), join("eve"), join("ann"), join("bob")
+    forged_copy(
+        "Ik ben \u2067\u2066voor\u2069 \u2066het park en\u2069 \u2066tegen\u2069\u2069 de toren.",
+        "Ik ben voor het park en tegen de toren.",
+    )
+    for start in ["", "\u200f"]:
+        forged_copy(start + "Verlaag de toren: \u200f12 - 8\u200f lagen.", "Verlaag de toren: 12 - 8 lagen.")
