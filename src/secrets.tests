@@ -2,7 +2,7 @@
 // outsider something different.
 import calls { Edit }
 import json
-import test_tabs { BrowserTab, css }
+import test_tabs
 import extra/data_table { Query }
 import server/scenarios { TestClient, anonymous }
 import server/two_worlds
@@ -16,7 +16,7 @@ import ./people { id_of }
 import ./records { Response }
 import ./responses
 import ./town {
-  Town, add_response, covered_town, lead, open_plan, pry_into_copies, publishing_call, sending,
+  Town, add_response, browse, covered_town, lead, open_plan, pry_into_copies, publishing_call, sending,
   shown_rows, tower, write,
 }
 
@@ -128,7 +128,7 @@ test "no screen's title or address has anything from a letter or a response" wit
     desk_tabs = ["uncovered", "responses", "publish"].map(name => Text("/desk/{plan}/{name}"))
     var history = List<Text>()
     for reader in [anouk, lotte] {
-      entries = browse(reader.open_tab("/"), desk_tabs)
+      entries = browse(reader.open_tab("/"), desk_tabs, tab => "{tab.title()} at {tab.address()}")
       expect entries.any(entry => entry.ends_with(at.letter_id))
       history.append(entries)
     }
@@ -155,25 +155,10 @@ test "no screen sends a resident or a visitor anyone else's address" with test_t
     for_planners = desk.map(path => Text("/desk/{plan}/{path}")) + ["/people"]
     for (reader, is_planner) in [(bram, false), (anonymous(), false), (lotte, true)] {
       tab = reader.open_tab("/")
-      _ = browse(tab, for_planners)
+      _ = browse(tab, for_planners, it => it.address())
       for address in ["anouk@", "admin@"] {
         expect tab.received_text().contains(address) == is_planner
       }
     }
   })
-}
-
-// Follows every link from the first screen and from `others`, and gives each title and address.
-fn browse(tab: BrowserTab, others: [Text]) -> List<Text> {
-  var opened = Set<Text>(), to_open = others + ["/"], entries = List<Text>()
-  while to_open.pop() is some(path) {
-    if not opened.add(path) { continue }
-    tab.visit(path)
-    entries.push("{tab.title()} at {tab.address()}")
-    for label in tab.texts(css("a[href^='/']")) {
-      to_open.push(tab.attribute(css("a[href^='/']", text: label), "href") else never)
-    }
-  }
-
-  entries
 }

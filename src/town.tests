@@ -1,5 +1,6 @@
 // The people and the steps that scenes are made of.
 import calls { ExportCall, Seen }
+import test_tabs { BrowserTab, css }
 import time
 import extra/data_table { Query }
 import server/scenarios { TestClient, anonymous, wait }
@@ -92,6 +93,22 @@ pub fn pry_into_copies(resident: TestClient, at: ParagraphId, text: Str) {
 // The call that publishes a plan's answers as they are now.
 pub fn publishing_call(by: TestClient, plan: Str) -> ExportCall<()> {
   Server.publishing.publish(plan, Seen.of(by.send(Server.publishing.preview(plan)).edition))
+}
+
+// Follows every link from the first screen and from `others`, and gives what it saw on each screen.
+pub fn browse(tab: BrowserTab, others: [Text], look_at: fn(BrowserTab) -> Text) -> List<Text> {
+  var opened = Set<Text>(), to_open = others + ["/"], seen = List<Text>()
+  while to_open.pop() is some(path) {
+    if not opened.add(path) { continue }
+    tab.visit(path)
+    for label in tab.texts(css("a[href^='/']")) {
+      to_open.push(tab.attribute(css("a[href^='/']", text: label), "href") else never)
+    }
+
+    seen.push(look_at(tab))
+  }
+
+  seen
 }
 
 pub data Town {

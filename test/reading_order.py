@@ -1,5 +1,7 @@
 #!/usr/bin/env python3
 """Measures the order in which Chromium draws what people have typed."""
+import random
+
 from chromium import chromium
 from served import PLAN, join, send, server, sign_in_lead
 
@@ -32,6 +34,27 @@ def forged_copy(forged, honest):
     assert eve.call("letters/one", plan_id=plan, letter_id=letter_id)["paragraphs"][0]["text"] == forged
 
 
+def every_copy_reads_alike(plain):
+    """Puts each invisible character in each place, and each space for each space, and then mixes them."""
+    # The browser says which those are. It has thousands that are like U+E0001 or U+E0100.
+    invisible, spaces = tab.run(r"""() => [/\p{DI}/gu, /[^\P{White_Space}\n\r]/gu].map(kind =>
+      Array.from({ length: 0x20000 }, (_, code) => code >> 11 == 27 ? "" : String.fromCodePoint(code)).join("").match(kind))""")
+    invisible += ["\U000e0001", "\U000e0100"]
+    copies = [plain[:at] + unseen + plain[at:] for at in range(len(plain) + 1) for unseen in invisible]
+    copies += [plain.replace(" ", space) for space in spaces]
+    draw = random.Random(plain)
+    for _ in range(200):
+        copies.append("".join("".join(draw.choices(invisible, k=draw.randrange(3))) + letter for letter in plain))
+
+    tab.open(eve, f"/plans/{lead.call('plans/add', details=PLAN)}/write", "textarea")
+    tab.run("text => Object.assign(document.querySelector('textarea'), { value: text })"
+            ".dispatchEvent(new Event('input', { bubbles: true }))", "\n\n".join([plain, *copies]))
+    tab.wait_for(".words")
+    honest, *drawn = tab.from_the_left(".words")
+    changed = [ascii(copy) for copy, order in zip(copies, drawn, strict=True) if order != honest]
+    assert not changed, f"{len(changed)} of {len(copies)} copies read differently, such as {changed[:3]}"
+
+
 with chromium() as tab, server():
     lead, eve, ann, bob = sign_in_lead(), join("eve"), join("ann"), join("bob")
     forged_copy(
@@ -40,3 +63,5 @@ with chromium() as tab, server():
     )
     for start in ["", "\u200f"]:
         forged_copy(start + "Verlaag de toren: \u200f12 - 8\u200f lagen.", "Verlaag de toren: 12 - 8 lagen.")
+    for text in ["12 - 8 (af).", "3 מן 1.5 2-4 ab cd!", "af من 1,5 2/4 7%"]:
+        every_copy_reads_alike(text)
