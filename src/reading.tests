@@ -1,6 +1,7 @@
 // Scenes have no layout, so these check what each screen gives the browser to draw.
 // test/reading_order.py measures what it then does with that.
 import test_tabs { BrowserTab, css }
+import server/scenarios
 import ./account { joined }
 import ./covering
 import ./main { play }

@@ -16,8 +16,8 @@ import ./people { id_of }
 import ./records { Response }
 import ./responses
 import ./town {
-  Town, add_response, browse, covered_town, lead, open_plan, pry_into_copies, publishing_call, sending,
-  shown_rows, tower, write,
+  Town, add_response, browse, covered_town, lead, open_plan, pry_into_copies, publishing_call,
+  sending, shown_rows, tower, write,
 }
 
 with scenarios

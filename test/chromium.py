@@ -2,6 +2,7 @@
 import json
 import os
 import shutil
+import signal
 import subprocess
 import sys
 import tempfile
@@ -26,19 +27,25 @@ FROM_THE_LEFT = r"""selector => [...document.querySelectorAll(selector)].map(ele
 })"""
 
 
+def give_up(*_):
+    raise TimeoutError("Chromium did not answer")
+
+
 class Tab:
     def __init__(self, requests, replies):
         self.requests, self.replies, self.count, self.session = requests, replies, 0, {}
-        target = self.ask("Target.createTarget", url="about:blank")
-        self.session = self.ask("Target.attachToTarget", **target, flatten=True)
-        self.ask("Emulation.setDeviceMetricsOverride", width=1400, height=900, deviceScaleFactor=1, mobile=False)
+
+    def receive(self):
+        return json.loads("".join(iter(lambda: self.replies.read(1) or sys.exit("Chromium quit"), "\0")))
 
     def ask(self, method, **params):
         self.count += 1
         self.requests.write(json.dumps({"id": self.count, "method": method, "params": params, **self.session}) + "\0")
         self.requests.flush()
-        while (reply := json.loads("".join(iter(lambda: self.replies.read(1) or sys.exit("Chromium quit"), "\0")))).get("id") != self.count:
+        signal.alarm(60)
+        while (reply := self.receive()).get("id") != self.count:
             pass
+        signal.alarm(0)
         assert "result" in reply, (method, reply)
         return reply["result"]
 
@@ -49,10 +56,15 @@ class Tab:
         return reply["result"].get("value")
 
     def open(self, client, path, selector):
-        """Opens a screen as that person, and waits until it has drawn `selector`."""
+        """Opens a screen as that person, in a fresh browser, and waits until it has drawn `selector`."""
         address = f"http://127.0.0.1:{os.environ['PORT']}"
-        self.ask("Page.navigate", url="about:blank")
-        self.ask("Network.clearBrowserCookies")
+        if self.session:
+            self.session = {}
+            self.ask("Target.disposeBrowserContext", **self.context)
+        self.context = self.ask("Target.createBrowserContext")
+        target = self.ask("Target.createTarget", url="about:blank", **self.context)
+        self.session = self.ask("Target.attachToTarget", **target, flatten=True)
+        self.ask("Emulation.setDeviceMetricsOverride", width=1400, height=900, deviceScaleFactor=1, mobile=False)
         for cookie in filter(None, client.cookie.split("; ")):
             name, value = cookie.split("=", 1)
             self.ask("Network.setCookie", name=name, value=value, url=address)
@@ -84,6 +96,8 @@ def chromium():
     if not program:
         Path(os.environ["SKIP_FILE"]).write_text("Chromium isn't installed.")
         sys.exit()
+
+    signal.signal(signal.SIGALRM, give_up)
 
     # Chromium reads its requests from descriptor 3, and replies on 4.
     with tempfile.TemporaryDirectory(ignore_cleanup_errors=True) as profile:

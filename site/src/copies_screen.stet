@@ -10,6 +10,7 @@ import ./cover_panel { CoverPanel }
 import ./desk_layout { DeskLayout }
 import ./inbox_screens { ParagraphSource, copies_text }
 import ./layout { BackLink }
+import ./reading { Words }
 import ./response_forms { NewResponseDialog }
 import ./reuse_dialog { ReuseDialog }
 
@@ -59,7 +60,7 @@ view Copies(plan_id: Text, words: Text, all_responses: [Choice], is_published: B
       <p class="empty">"Every copy of this text has been withdrawn."</p>
     } else {
       <h2>"{copies_text(copied.rows.sum(row => row.copies.size))} of this text"</h2>
-      <p class="words prose">{copied.text}</p>
+      <Words class="prose" text={copied.text}/>
       <ul class="copy-rows">
         for row in copied.rows key row.coverage.row_key() {
           <RowOfCopies
@@ -82,7 +83,7 @@ view Copies(plan_id: Text, words: Text, all_responses: [Choice], is_published: B
       on.save={tell(await Server.copy_rows.link_to_new(shown, value))}
       on.close={@writing_for = none}
     >
-      <blockquote class="words">{words}</blockquote>
+      <blockquote><Words text={words}/></blockquote>
       <p class="muted">"It will be linked to {copies_text(shown.copies.size)}."</p>
     </NewResponseDialog>
   }
@@ -92,7 +93,7 @@ view Copies(plan_id: Text, words: Text, all_responses: [Choice], is_published: B
       on.choose={tell(await Server.copy_rows.link_to_reused(shown, value))}
       on.close={@reusing_for = none}
     >
-      <blockquote class="words">{words}</blockquote>
+      <blockquote><Words text={words}/></blockquote>
       <p class="muted">"It will be linked to {copies_text(shown.copies.size)}."</p>
     </ReuseDialog>
   }

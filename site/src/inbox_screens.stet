@@ -6,6 +6,7 @@ import ../../src/covering { ParagraphId }
 import ../../src/desk { Author, ListedLetter }
 import ./desk_layout { DeskLayout }
 import ./plan_parts { town_date }
+import ./reading { Words }
 
 data LetterRow {
   id: Text,
@@ -104,7 +105,7 @@ pub view ExcerptList(excerpts: desk.Excerpts) {
     for excerpt in excerpts.oldest key "{excerpt.heading.id}/{excerpt.paragraph.at.position}" {
       <li>
         <div>
-          <p class="words prose">{excerpt.paragraph.text}</p>
+          <Words class="prose" text={excerpt.paragraph.text}/>
           <ParagraphSource at={excerpt.paragraph.at} heading={excerpt.heading}/>
         </div>
       </li>

@@ -5,6 +5,7 @@ import widgets/toasts
 import ../../src/letters { OwnLetter }
 import ./layout { BackLink, Layout, PrintButton }
 import ./plan_parts { town_date }
+import ./reading { Words }
 import ./woven_letter { WovenLetter }
 
 view MyLettersScreen() at "/letters" in Layout {
@@ -67,7 +68,7 @@ view LetterScreen(plan_id: Text, letter_id: Text) at "/letters/{plan_id}/{letter
         </p>
         <ol class="paragraphs">
           for i, paragraph in @opened.paragraphs key i {
-            <li><p class="words">{paragraph.text}</p></li>
+            <li><Words text={paragraph.text}/></li>
           }
         </ol>
       }

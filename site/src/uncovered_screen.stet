@@ -5,6 +5,7 @@ import extra/data_table { Query }
 import ../../src/desk { UncoveredText }
 import ./desk_layout { DeskLayout }
 import ./inbox_screens { CopiesLink, ParagraphSource }
+import ./reading { Words }
 import ./response_parts { residents_text }
 
 data Entry { id: Text, text: UncoveredText }
@@ -54,7 +55,7 @@ view UncoveredEntry(text: UncoveredText) {
 
   <li>
     <div>
-      <p class="words prose">{@paragraph.text}</p>
+      <Words class="prose" text={@paragraph.text}/>
       if text.uncovered == 1 {
         <ParagraphSource at={@paragraph.at} heading={text.oldest.heading}/>
       } else {

@@ -10,6 +10,7 @@ import ./desk_layout { DeskLayout }
 import ./inbox_screens { AuthorLabel, CopiesLink, UncoveredBadge }
 import ./layout { BackLink }
 import ./plan_parts { town_date }
+import ./reading { Words }
 import ./response_forms { NewResponseDialog }
 import ./reuse_dialog { ReuseDialog }
 
@@ -61,7 +62,7 @@ view WorkbenchScreen(
       <li id="paragraph-{number}" tabindex="-1" class.uncovered={paragraph.coverage is :uncovered}>
         <span class="muted">{number}</span>
         <div>
-          <p class="words">{paragraph.text}</p>
+          <Words text={paragraph.text}/>
           <div class="row paragraph-notes">
             if paragraph.coverage is :uncovered { <span class="badge warning">"Uncovered"</span> }
             <CopiesLink at={paragraph.at} count={@letter.copies[paragraph.at.position]}/>
@@ -127,7 +128,7 @@ view ParagraphPanel(
       on.save={await Server.covering.link_to_new(paragraph.at, value)}
       on.close={@is_writing = false}
     >
-      <blockquote class="words">{paragraph.text}</blockquote>
+      <blockquote><Words text={paragraph.text}/></blockquote>
     </NewResponseDialog>
   }
   if @is_reusing and @takes_links {
@@ -136,7 +137,7 @@ view ParagraphPanel(
       on.choose={await Server.covering.link_to_reused(paragraph.at, value)}
       on.close={@is_reusing = false}
     >
-      <blockquote class="words">{paragraph.text}</blockquote>
+      <blockquote><Words text={paragraph.text}/></blockquote>
     </ReuseDialog>
   }
 }

@@ -1,6 +1,7 @@
 // A letter with the town's answers between its paragraphs.
 import ../../src/letters { OwnParagraph }
 import ../../src/report { Answer }
+import ./reading { Words }
 import ./response_parts { OutcomeBadge, ResponseBody }
 
 pub view WovenLetter(paragraphs: [OwnParagraph]) {
@@ -17,7 +18,7 @@ pub view WovenLetter(paragraphs: [OwnParagraph]) {
   <ol class="paragraphs">
     for position, paragraph in paragraphs key position {
       <li id="paragraph-{position + 1}">
-        <p class="words">{paragraph.text}</p>
+        <Words text={paragraph.text}/>
         if paragraph.answers.is_empty() {
           <small class="muted">"Read, and needs no response."</small>
         }

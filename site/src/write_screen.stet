@@ -10,6 +10,7 @@ import ../../src/letters { NewLetter }
 import ../../src/plans
 import ./layout { Field, Layout }
 import ./plan_parts { PlanDate }
+import ./reading { Words }
 
 view WriteScreen(plan_id: Text) at "/plans/{plan_id}/write" in Layout {
   live me = await Server.account.me()
@@ -78,7 +79,7 @@ view Preview(text: Str) {
     </p>
     if @paragraphs.is_empty() { <p class="muted">"They appear here as you type."</p> }
     <ol class="paragraphs">
-      for i, paragraph in @paragraphs key i { <li><p class="words">{paragraph}</p></li> }
+      for i, paragraph in @paragraphs key i { <li><Words text={paragraph}/></li> }
     </ol>
   </aside>
 }

@@ -1,0 +1,19 @@
+test in_plain_order {
+  "Verlaag: \u{200f}12 - 8\u{200f} lagen." => "Verlaag: 12 - 8 lagen."
+  "een\nlijst\u{2029}van\u{a0}drie"        => "een\nlijst van drie"
+  "1.\u{200d}\u{fe0f}5"                    => "1.\u{200d}5"
+  "\u{200e}"                               => ""
+}
+
+test "the invisible characters that shape a word or an emoji stay" {
+  text = each("می\u{200c}خواهم", "parkeer\u{ad}ruimte", "👩\u{200d}🌾", "‼\u{fe0f}3", "葛\u{e0100}")
+  expect in_plain_order(text) == text
+}
+
+test "nothing that's visible is lost or moved" (text: Text) {
+  expect visible(in_plain_order(text)) == visible(text)
+}
+
+fn visible(text: Str) -> List<Char> {
+  text.chars.filter(c => c > ' ' and not c.is_space() and not unicode.is_default_ignorable(c))
+}
