@@ -27,10 +27,12 @@ def server(program=None):
 
 
 class Client:
-    cookie = ""
+    def __init__(self, network=0):
+        """One network can only make 600 accounts in an hour."""
+        self.cookie, self.source = "", (f"127.0.0.{network + 1}", 0)
 
     def call(self, route, /, **arguments):
-        connection = http.client.HTTPConnection("127.0.0.1", int(os.environ["PORT"]), timeout=60)
+        connection = http.client.HTTPConnection("127.0.0.1", int(os.environ["PORT"]), 60, self.source)
         headers = {"content-type": "application/json", "cookie": self.cookie}
         connection.request("POST", f"/_calls/{route}", json.dumps(arguments), headers)
         reply = connection.getresponse()
@@ -56,8 +58,8 @@ def sign_in_lead():
     return lead
 
 
-def join(name, email=None):
-    resident = Client()
+def join(name, email=None, network=0):
+    resident = Client(network)
     email = email or f"{name}@example.com"
     account = {"name": name, "email": email, "password": PASSWORD}
     resident.call("account/join", **account, code=None)
