@@ -30,6 +30,7 @@ What must never go wrong:
 17. When a choice under "Reuse a response" goes through, the response that it links has exactly the text that the town published.
 18. A refused choice adds no response and covers nothing.
 19. Nothing that one resident types changes how another's words, or anyone's address, read to a planner.
+20. Other people's letters never stop a planner from opening a letter and covering it.
 
 ## Other rules that a user would notice
 - A resident is anyone who joins with a confirmed email address, and one account is one resident. So someone with two addresses counts twice, and two accounts may have the same name.
@@ -45,6 +46,7 @@ What must never go wrong:
 - Paragraphs in one plan are copies if they differ only in capitals, in the spaces or line breaks between their words, or in invisible characters, which are those that Unicode calls ignorable. Any other difference counts, even an accent, a comma, or "ß" for "ss". An "é" is the same letter whether it was typed as one character or as two.
 - Invisible characters never change the order in which a letter or its preview is shown, though they stay in the saved text. Those that only shape a word or an emoji still do that. A no-break space is shown as an ordinary one, since it too can swap two numbers in a right-to-left text.
 - The Uncovered tab lists each uncovered text once, in the words of its oldest uncovered copy, by letter and then by place in it. The most uncovered copies come first, and the oldest in a tie. Its search finds the texts that have every word typed, whatever their capitals or accents. The search is kept until the page is reloaded. The tab's number and the totals count paragraphs.
+- In a plan with over a million paragraphs, a letter's screen doesn't count their copies. Each paragraph has "Look for copies" instead.
 - A text with several copies, covered or not, has a screen with a row for each way that they're covered: uncovered, needing none, and then each set of responses, in whatever order they were linked. Each row has a single paragraph's controls, until the plan is published. The uncovered row can also take the mark or all the responses that the planner saw in another row.
 - Working on a row is one change. It applies to the copies that the screen had in that row, and that at that moment are covered as the row said, even if they were covered otherwise in between. For a new or a reused response, those are the copies that it had when the form or the list was opened. The planner is told how many were changed, and how many left out.
 - That change is refused if no copy is left, or wherever the same step on one paragraph would be. A new response then isn't saved, and stays in its form.

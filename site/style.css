@@ -64,6 +64,8 @@ fieldset[name=code] { display: contents }
 .author { white-space: normal; overflow-wrap: anywhere }
 td .author { display: block; min-width: 12rem }
 .author-email { padding: .1em .4em; border-radius: var(--radius); background: var(--tint); font-size: .9em }
+/* Laying out a page of the longest paragraphs takes seconds, so each waits until it's scrolled to. */
+.excerpts .long { content-visibility: auto; contain-intrinsic-height: auto 100vh }
 .excerpts li { padding-block: 1rem }
 .excerpts a, .copies-link { font-size: .9rem }
 .copies-link { white-space: nowrap }

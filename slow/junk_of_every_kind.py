@@ -20,6 +20,7 @@ COSTLY = {
     "the letters that are searched for": lambda number: "ţöŕèñ"[::-1] * 9_998 + str(number),
     "syllables": lambda number: "".join(map(chr, range(0xAC00, 0xAC00 + 9_998))) * 5 + str(number),
     "marks to sort": lambda number: f"{number}" + "\u0e48\u0e38" * 24_995,
+    "joiners": lambda number: f"{number}ب" + "\u200d" * 49_990 + "ب",
     "spaces": lambda number: "a\u2003" * 24_995 + str(number),
 }
 
@@ -66,6 +67,9 @@ def saved_by_old_program(tab):
     with server():
         lead = sign_in_lead()
         look(tab, lead, plan, by_ann, by_eve)
+    with quickly("The next start"), server():
+        pass
+    with server():
         answer(lead, plan, by_eve)
 
 

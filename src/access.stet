@@ -39,11 +39,13 @@ pub fn unpublished_plan(db: State, id: Str) -> ignorable Plan {
 const no_such_letter = "That letter can't be found. It may have been withdrawn."
 
 // This is the only way to a letter's subject or its words, as the claim in main.stet shows.
-pub fn unseal<T: Copy + Owned>(user: User, sealed: Private<T>) -> T {
+pub fn unseal<T: Copy + Owned>(user: User, sealed: Private<T>) -> read T {
+  from sealed
+
   // Residents can never read one another's letters.
   claim if succeeds and user.role == Role.resident.rank() { sealed.owner == user.id }
   claim succeeds == (sealed.owner == user.id or user.role >= Role.planner.rank())
-  claim if succeeds { identical(Private(sealed.owner, result), sealed) }
+  claim if succeeds { identical(Private<T>(sealed.owner, result), sealed) }
 
   reads_for = if user.role >= Role.planner.rank() { sealed.owner } else { user.id }
   sealed.read(private_rows.read_as(reads_for)) else fail calls.not_found(no_such_letter)

@@ -7,7 +7,7 @@ import ../share/coverage { Coverage }
 import ./access
 import ./covering { ParagraphId }
 import ./desk { Excerpt, Heading }
-import ./records { Paragraph, Response }
+import ./records { Paragraph, Response, Words }
 import ./responses
 import ./reuse { Source }
 import ./roles { Role }
@@ -28,10 +28,10 @@ export query words_at(staff: Staff, db: State, at: ParagraphId) -> Text? {
 // There are no rows if the plan has no copy of `text`. Each row has its oldest copy first.
 export query list(staff: Staff, plan_id: Text, text: Text) -> CopiedText {
   desk.read_with_accounts(staff, (db, accounts) => {
-    finder = wording.Finder([text])
+    wanted = wording.fingerprint(text)
     var oldest: Text? = none, rows = Map<(Bool, List<Text>), CopyRow>()
     for saved in db.paragraphs.all().under(plan_id) {
-      if finder.find(desk.words_of(staff, saved.value())) is none { continue }
+      if saved.read(it => desk.fingerprint_of(staff, it)) != wanted { continue }
       Excerpt { heading, paragraph } = desk.excerpt(db, accounts, staff, saved.key())
       if oldest is none { oldest = paragraph.text }
       coverage = paragraph.coverage
@@ -325,8 +325,8 @@ spec fn are_alike(a: Coverage, b: Coverage) -> Bool {
 }
 
 spec fn has_wording(paragraph: Paragraph, wanted: Text) -> Bool {
-  any words: Text {
-    Private(paragraph.words.owner, words) == paragraph.words and wording.of(words) == wanted
+  any words: Words {
+    Private(paragraph.words.owner, words) == paragraph.words and wording.of(words.text) == wanted
   }
 }
 

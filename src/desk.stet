@@ -1,6 +1,5 @@
 // The letters as planners see them, with what's still uncovered.
 import calls
-import text_search
 import extra/data_table { Query, ServerPage }
 import server/backend { Staff, User }
 import server/members { Members }
@@ -12,7 +11,8 @@ import ./covering { ParagraphId }
 import ./records { Letter, Paragraph }
 import ./state { database, ParagraphKey, State }
 import ./tally { Totals }
-import ./wording
+import ./word_search { Search }
+import ./wording { Fingerprint }
 
 // Two accounts may have the same name, so it's the address that says whose a letter is.
 pub data Author { name: Text, email: Text, is_disabled: Bool }
@@ -20,11 +20,12 @@ pub data Author { name: Text, email: Text, is_disabled: Bool }
 pub data Heading { id: Text, author: Author, subject: Text, sent_at: Moment }
 pub data DeskParagraph { at: ParagraphId, text: Text, coverage: Coverage, times_uncovered: Int }
 
-// `copies` says how many each of the paragraphs has in its plan, counting itself.
+// `copies` says how many each of the paragraphs has in its plan, counting itself. It's none in a
+// plan that's too large to count them.
 pub data DeskLetter {
   heading: Heading,
   paragraphs: List<DeskParagraph>,
-  copies: List<Size>,
+  copies: List<Size>?,
   next_to_cover: Text?,
 }
 
@@ -40,18 +41,18 @@ pub data UncoveredText { oldest: Excerpt, uncovered: Size, residents: Size, copi
 
 const max_excerpts = 50
 
+// Opening a letter goes through at most this many paragraphs, however many other people send.
+const max_compared = 1_000_000
+
 export query totals(_: Staff, db: State, plan_id: Text) -> Totals { tally.totals(db, plan_id) }
 
 // Gives the oldest first.
 export query letters(staff: Staff, plan_id: Text) -> List<ListedLetter> {
   read_with_accounts(staff, (db, accounts) => {
-    var uncovered_by_letter = Map<Text, Size>()
-    for key in uncovered_keys(db, plan_id) { uncovered_by_letter.get_or_insert(key.1, 0) += 1 }
-
     db.letters.all().under(plan_id).keys().map(key => ListedLetter {
       heading: heading_of(db, accounts, staff, plan_id, key.1),
       paragraphs: db.paragraphs.count_under(key),
-      uncovered: uncovered_by_letter.get(key.1) else 0,
+      uncovered: db.paragraphs.all_with_key(it => it.uncovered_in, plan_id).under(key).count(),
     })
   })
 }
@@ -59,10 +60,14 @@ export query letters(staff: Staff, plan_id: Text) -> List<ListedLetter> {
 // The most uncovered copies come first, and the oldest in a tie.
 export query uncovered(staff: Staff, plan_id: Text, query: Query) -> ServerPage<UncoveredText> {
   read_with_accounts(staff, (db, accounts) => {
-    wanted = query.with_search(wording.of(query.search)).search_words()
+    var search = Search(query.with_search(wording.of(query.search)).search_words())
     var found = List<Group>()
-    for text, group in copies_by_wording(db, staff, plan_id) {
-      if not group.uncovered.is_empty() and has_words(text, wanted) { found.push(group) }
+    for _, group in group_copies(db, staff, plan_id) {
+      oldest = group.uncovered.first() else continue
+      if search.is_empty()
+          or search.finds(words_of(staff, access.any_paragraph(db, staff, oldest))) {
+        found.push(group)
+      }
     }
 
     found.sort_by(it => (-it.uncovered.size, it.uncovered[0].1[..], it.uncovered[0].2))
@@ -94,7 +99,7 @@ export query letter(staff: Staff, plan_id: Text, letter_id: Text) -> DeskLetter 
     paragraphs = rows.map(((key, paragraph)) => open_paragraph(staff, key, paragraph))
     DeskLetter {
       heading: heading_of(db, accounts, staff, plan_id, letter_id),
-      copies: count_copies(db, staff, plan_id, paragraphs.map(it => it.text)),
+      copies: count_copies(db, staff, plan_id, rows.map(row => fingerprint_of(staff, row.1))),
       paragraphs,
       next_to_cover: next_to_cover(db, plan_id, letter_id),
     }
@@ -114,50 +119,47 @@ pub fn read_with_accounts<T: Copy + Owned>(
 
 // The next letter that has an uncovered paragraph, going round to the oldest after the newest.
 fn next_to_cover(db: State, plan_id: Str, letter_id: Str) -> Text? {
-  others = uncovered_keys(db, plan_id).map(key => key.1).filter(id => id != letter_id)
-  others.first_where(id => id > letter_id) else others.first()
-}
-
-fn uncovered_keys(db: State, plan_id: Str) -> List<ParagraphKey> {
-  db.paragraphs.all_with_key(it => it.uncovered_in, plan_id).keys()
+  last: ParagraphKey = (plan_id, letter_id, Int.max_value())
+  later = db.paragraphs.all_with_key(it => it.uncovered_in, plan_id).after(last).limit(1).keys()
+  oldest = db.paragraphs.all_with_key(it => it.uncovered_in, plan_id).limit(1).keys()
+  (later + oldest).map(key => key.1).first_where(id => id != letter_id)
 }
 
 // How many copies a text has, and its uncovered ones, oldest first.
 data Group { count: Size = 0, uncovered: List<ParagraphKey> = [] }
 
-// An index would save reading the whole plan, but any query could then look up a sealed text in it.
-fn copies_by_wording(db: State, staff: Staff, plan_id: Str) -> Map<Text, Group> {
-  var found = Map<Text, Group>()
+// An index would save going through the plan, but any query could then look up a sealed text in it.
+fn group_copies(db: State, staff: Staff, plan_id: Str) -> Map<Fingerprint, Group> {
+  var found = Map<Fingerprint, Group>()
   for row in db.paragraphs.all().under(plan_id) {
-    paragraph = row.value()
-    edit group = found.get_or_insert(wording.of(words_of(staff, paragraph)), Group {})
+    (fingerprint, is_uncovered) =
+      row.read(it => (fingerprint_of(staff, it), it.coverage is :uncovered))
+    edit group = found.get_or_insert(fingerprint, Group {})
     group.count += 1
-    if paragraph.coverage is :uncovered { group.uncovered.push(row.key()) }
+    if is_uncovered { group.uncovered.push(row.key()) }
   }
 
   found
 }
 
-fn count_copies(db: State, staff: Staff, plan_id: Str, texts: [Text]) -> List<Size> {
-  finder = wording.Finder(texts)
-  var counts = Map<Text, Size>()
+fn count_copies(db: State, staff: Staff, plan_id: Str, wanted: [Fingerprint]) -> List<Size>? {
+  if db.paragraphs.count_under(plan_id) > max_compared { return none }
+  var counts = Map.of(wanted, it => (it, Size(0)))
   for row in db.paragraphs.all().under(plan_id) {
-    if finder.find(words_of(staff, row.value())) is some(found) {
-      counts.get_or_insert(found, 0) += 1
-    }
+    if edit counts.get(row.read(it => fingerprint_of(staff, it))) is some(count) { count += 1 }
   }
 
-  texts.map(text => counts.get(wording.of(text)) else panic("a paragraph is a copy of itself"))
+  wanted.map(it => counts.get(it) else panic("each has a count"))
 }
 
 pub fn words_of(staff: Staff, paragraph: Paragraph) -> Text {
-  access.unseal(User.of_staff(staff), paragraph.words)
+  access.unseal(User.of_staff(staff), paragraph.words).text
 }
 
-fn has_words(text: Str, wanted: [Text]) -> Bool {
-  if wanted.is_empty() { return true }
-  folded = text_search.fold(text)
-  wanted.all(word => folded.contains(word))
+pub fn fingerprint_of(staff: Staff, paragraph: Paragraph) -> Fingerprint {
+  access.unseal(User.of_staff(staff), paragraph.words).fingerprint catch _ {
+    panic("a planner can read every letter")
+  }
 }
 
 fn excerpts(db: State, accounts: Members, staff: Staff, keys: [ParagraphKey]) -> Excerpts {

@@ -5,7 +5,7 @@ import server/private_rows { Private }
 import ../share/letter_text
 import ./access
 import ./phases
-import ./records { Letter, Paragraph, Subject }
+import ./records { Letter, Paragraph, Subject, Words }
 import ./report { Answer }
 import ./roles { Role }
 import ./state { ParagraphKey, State }
@@ -88,7 +88,7 @@ fn weave(user: User, paragraph: Paragraph, published: [Answer]) -> OwnParagraph 
   }
 
   OwnParagraph {
-    text: access.unseal(user, paragraph.words),
+    text: access.unseal(user, paragraph.words).text,
     answers: paragraph.coverage.links().filter_map(id => published.first_where(it => it.id == id)),
   }
 }
@@ -96,7 +96,7 @@ fn weave(user: User, paragraph: Paragraph, published: [Answer]) -> OwnParagraph 
 // The page says "needs no response" of a published paragraph that has no answers, so it mustn't
 // have none for any other reason.
 spec fn shows(db: State, plan_id: Text, saved: Paragraph, shown: OwnParagraph) -> Bool {
-  Private(saved.words.owner, shown.text) == saved.words
+  has_text(saved, shown.text)
     and if db.plans.row(plan_id)?.published_at is none {
       shown.answers.is_empty()
     } else {
@@ -104,6 +104,12 @@ spec fn shows(db: State, plan_id: Text, saved: Paragraph, shown: OwnParagraph) -
         and shown.answers.is_empty() == (saved.coverage is :needs_none)
         and every answer in shown.answers { report.is_true_to(db, plan_id, answer) }
     }
+}
+
+spec fn has_text(saved: Paragraph, text: Text) -> Bool {
+  any words: Words {
+    Private(saved.words.owner, words) == saved.words and words.text == text
+  }
 }
 
 fn describe(db: State, user: User, plan_id: Str, id: Str) -> OwnLetter {
@@ -125,7 +131,7 @@ export mutation send(
   claim if succeeds {
     every position, text in written {
       db.paragraphs.row((plan_id, result, position))
-        == Paragraph { words: Private(tx.user_id, text), coverage: :uncovered }
+        == Paragraph { words: Private(tx.user_id, Words(text)), coverage: :uncovered }
     }
   }
 
@@ -176,7 +182,9 @@ export mutation send(
       if (old db).paragraphs.row(key) is not none { db.paragraphs.row(key) is not none }
     }
 
-    db.paragraphs.insert((plan_id, id, position), Paragraph { words: Private(tx.user_id, text) })
+    db.paragraphs.insert((plan_id, id, position), Paragraph {
+      words: Private(tx.user_id, Words(text)),
+    })
   }
 
   id

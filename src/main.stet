@@ -2,6 +2,7 @@
 // STET_BEHIND_PROXY, ADMIN_EMAIL, ADMIN_PASSWORD and those in mail_settings.stet.
 
 import cores
+import logging
 import settings
 import system
 import server/backend
@@ -53,7 +54,10 @@ fn main() {
   port = settings.port("PORT") else 8080
   routes.config().validate(host)  // so that a bad setting stops it before it upgrades the data
   var page = built_page.load()
+  began = Clock.monotonic()
   with saved_state.Store = database.open(state.store_options) {
+    if Clock.monotonic() - began > 2s { save_upgraded_rows() }
+
     // After a deploy, a returning visitor then downloads only what has changed in the scripts.
     earlier_pages.remember(edit page, database.upload_folder().path)
     people.add_first_lead()
@@ -78,4 +82,10 @@ fn main() {
       )
     })
   }
+}
+
+// A slow start may have gone into upgrading rows. A large store would do that again at every start,
+// until it next rewrote its log.
+fn save_upgraded_rows() {
+  database.erase_removed_data() catch e { logging.warn("the store couldn't be rewritten: {e}") }
 }

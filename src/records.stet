@@ -1,7 +1,9 @@
 // The rows that are saved. A form shows the message that follows each `where`.
 import time
 import server/private_rows { Private }
+import server/store
 import ../share/coverage { Coverage }
+import ./wording { Fingerprint }
 
 // ## Plans
 
@@ -28,10 +30,21 @@ pub type Subject = Text
 
 pub data Letter { subject: Subject, sent_at: Moment }
 
+// A wording can be costly to work out, so that's done once, as a paragraph arrives. If what counts
+// as a copy ever changes, give this a new version whose `upgrade` does it again.
+pub type Words { pub readonly text: Text, pub readonly fingerprint: Fingerprint }
+
+pub fn Words.new(text: Str) -> Words { Words { text, fingerprint: wording.fingerprint(text) } }
+
+pub Words is store.Row {
+  version = 2
+  fn upgrade(take old: Text) -> Words { Words(old) }
+}
+
 // The words are sealed, but not the coverage, so rules and counts never have to read a letter.
 // `times_uncovered` goes up whenever a planner takes away its mark or its last link.
 pub data Paragraph {
-  words: Private<Text>,
+  words: Private<Words>,
   coverage: Coverage = :uncovered,
   times_uncovered: Int = 0,
 }

@@ -2,7 +2,7 @@
 // rule were weakened or removed.
 import time
 import ../share/coverage { Coverage }
-import ./records { PlanDetails, Response }
+import ./records { PlanDetails, Response, Words }
 
 fn harbor_plan(published_at: Moment? = none) -> Plan {
   last_day = time.Date { year: 2027, month: 4, day: 12 }
@@ -30,7 +30,7 @@ fn add_letter(edit db: State, id: Str, author_id: Str, text: Str = "Too tall.") 
     sent_at: Moment.epoch(),
   }))
 
-  db.paragraphs.put(("harbor", id, 0), Paragraph { words: Private(author_id, Text(text)) })
+  db.paragraphs.put(("harbor", id, 0), Paragraph { words: Private(author_id, Words(text)) })
 }
 
 fn withdraw(edit db: State) {
@@ -111,7 +111,7 @@ test "not even its author can add a paragraph to a sent letter, or drop one from
   rule = "a sent letter never gains or loses a paragraph"
   var before = each(town(), town_after_last_day())
   second: ParagraphKey = ("harbor", "a", 1)
-  postscript = Paragraph { words: Private("anouk", Text("PS.")) }
+  postscript = Paragraph { words: Private("anouk", Words("PS.")) }
   expect broken_by("anouk", before, db => db.paragraphs.put(second, postscript)) == rule
 
   before.paragraphs.put(second, postscript)
@@ -123,7 +123,7 @@ test "not even its author can add a paragraph to a sent letter, or drop one from
 }
 
 test "a letter and its paragraphs come and go together" {
-  stray = Paragraph { words: Private("bram", Text("Me too.")) }
+  stray = Paragraph { words: Private("bram", Words("Me too.")) }
   expect broken_by("bram", town(), db => db.paragraphs.put(("harbor", "a", 1), stray))
     == "a sent letter never gains or loses a paragraph"
   expect broken_by("bram", town(), db => db.paragraphs.put(("harbor", "b", 1), stray))

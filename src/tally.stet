@@ -16,9 +16,10 @@ pub fn residents_who_raised(db: State, plan_id: Str, response_id: Text) -> Set<T
 
   claim (result.size > 0) == is_raised(db, plan_id, response_id)
 
-  linked = db.paragraphs.all_with_key(it => it.linked_to, response_id).to_list()
-  Set.of(linked.filter_map(((key, paragraph)) => if key.0 == plan_id {
-    paragraph.words.owner
+  // A list of the paragraphs themselves would hold all of their words at once.
+  linked = db.paragraphs.all_with_key(it => it.linked_to, response_id).keys()
+  Set.of(linked.filter_map(key => if key.0 == plan_id {
+    db.paragraphs.get(key)?.words.owner
   } else {
     none
   }))
@@ -38,7 +39,21 @@ pub fn residents_who_wrote(db: State, plan_id: Str) -> Set<Text> {
       == any key: LetterKey { key.0 == plan_id and db.letters.row(key)?.owner == resident }
   }
 
-  Set.of(db.letters.all().under(plan_id).values().map(letter => letter.owner))
+  // Every screen of the desk waits for this, so it doesn't hold all of the letters at once.
+  var found = Set<Text>()
+  for row in db.letters.all().under(plan_id) {
+    invariant every resident: Text {
+      found.has(resident) == any key: LetterKey {
+        key.0 == plan_id
+          and db.letters.row(key)?.owner == resident
+          and not _rest.rows_left().has(key)
+      }
+    }
+
+    _ = found.add(row.value().owner)
+  }
+
+  found
 }
 
 pub data Totals { residents: Size, letters: Size, paragraphs: Size, uncovered: Size }

@@ -56,7 +56,7 @@ test "two texts are copies exactly when they have the same letters in the same w
   expect are_copies(spelled(a), spelled(b)) == (words_of(a) == words_of(b))
 }
 
-test "a Finder finds just the copies, however long a text is and wherever it differs" (
+test "just the copies have a text's fingerprint, however long it is and wherever they differ" (
   a: [(Letter, u8); 60],
   other_ways: [u8; 60],
   size: u8,
@@ -65,8 +65,5 @@ test "a Finder finds just the copies, however long a text is and wherever it dif
   var b = List.filled_by(1 + Int(size) % 60, i => (a[i].0, other_ways[i]))
   if changed is some((at, letter)) { b[Int(at) % b.size].0 = letter }
   (wanted, other) = (spelled(a[..b.size]), spelled(b))
-  finder = Finder([wanted, "Something else."])
-  expect finder.find(wanted) == of(wanted)
-  expect finder.find(other) == if are_copies(wanted, other) { some(of(wanted)) } else { none }
-  expect opening(other) == of(other).first_bytes(opening_bytes)
+  expect (fingerprint(wanted) == fingerprint(other)) == are_copies(wanted, other)
 }

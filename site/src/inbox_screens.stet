@@ -126,14 +126,15 @@ pub view ParagraphSource(at: ParagraphId, heading: desk.Heading) {
 
 pub fn copies_text(count: Int) -> Text { count.with_noun("copy", "copies") }
 
-// Leads to a paragraph's copies, if it has any but itself.
-pub view CopiesLink(at: ParagraphId, count: Int) {
-  if count > 1 {
+// Leads to a paragraph's copies, if it has any but itself. `count` is none if they weren't counted.
+pub view CopiesLink(at: ParagraphId, count: Size?) {
+  if count != 1 {
     <a
       class="with-icon copies-link"
       href="/desk/{at.plan_id}/copies/{at.letter_id}/{at.position + 1}"
     >
-      <Icon name={icons.files}/>{copies_text(count)}
+      <Icon name={icons.files}/>
+      if count is some(known) { {copies_text(known)} } else { "Look for copies" }
     </a>
   }
 }

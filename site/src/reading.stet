@@ -2,7 +2,31 @@
 import unicode
 
 // A paragraph from a letter. One resident's is often shown for all of its copies.
-pub view Words(text: Str, ...p) {<p class="words" ...>{in_plain_order(text)}</p>}
+pub view Words(text: Str, ...p) {
+  <p class="words" class.long={text.size > 5_000} ...>
+    for i, piece in pieces(in_plain_order(text)) key i {
+      if i > 0 { <wbr/> }
+      {piece}
+    }
+  </p>
+}
+
+// A browser can take minutes over one endless word, such as a letter with 50,000 joiners on it. So
+// that's drawn in pieces, each of which begins with a letter if it can.
+fn pieces(text: Str) -> List<Text> {
+  var found = List<Text>(), piece = "", unbroken = 0
+  for c in text.chars {
+    if unbroken >= 200 or (unbroken >= 150 and unicode.is_letter(c)) {
+      found.push(replace(edit piece, ""))
+      unbroken = 0
+    }
+
+    piece.push_char(c)
+    unbroken = if c is ' ' | '\n' { 0 } else { unbroken + 1 }
+  }
+
+  found + [piece]
+}
 
 // Leaves out whatever could reorder a text unseen. The invisible characters that only shape a word
 // or an emoji stay.

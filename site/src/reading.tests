@@ -17,3 +17,11 @@ test "nothing that's visible is lost or moved" (text: Text) {
 fn visible(text: Str) -> List<Char> {
   text.chars.filter(c => c > ' ' and not c.is_space() and not unicode.is_default_ignorable(c))
 }
+
+test "only an endless word is cut, and nothing is lost" {
+  sentences = "De toren is te hoog. ".repeat(100)
+  expect pieces(sentences) == [sentences]
+  word = each("\u{200d}", "\u{301}", "กิ", "🏻").repeat(1_000)
+  expect pieces(word).join("") == word and pieces(word).all(it => it.char_count() <= 200)
+  expect pieces("a" + "กิ".repeat(1_000))[1..].all(it => it.starts_with("ก"))
+}

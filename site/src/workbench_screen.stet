@@ -65,7 +65,10 @@ view WorkbenchScreen(
           <Words text={paragraph.text}/>
           <div class="row paragraph-notes">
             if paragraph.coverage is :uncovered { <span class="badge warning">"Uncovered"</span> }
-            <CopiesLink at={paragraph.at} count={@letter.copies[paragraph.at.position]}/>
+            <CopiesLink
+              at={paragraph.at}
+              count={@letter.copies.map(it => it[paragraph.at.position])}
+            />
           </div>
         </div>
         <ParagraphPanel
