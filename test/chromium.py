@@ -86,6 +86,9 @@ class Tab:
         self.ask("Input.insertText", text=text)
         self.wait_for_paint()
 
+    def texts(self, selector):
+        return self.run("selector => [...document.querySelectorAll(selector)].map(it => it.innerText)", selector)
+
     def from_the_left(self, selector):
         return self.run(FROM_THE_LEFT, selector)
 

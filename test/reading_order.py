@@ -55,6 +55,26 @@ def every_copy_reads_alike(plain):
     assert not changed, f"{len(changed)} of {len(copies)} copies read differently, such as {changed[:3]}"
 
 
+def forged_address(subject):
+    """A forger's name would turn their address around, into Ed's."""
+    plan = lead.call("plans/add", details=PLAN)
+    send(ed, plan, ["Ja."])
+    letter_id = send(forger, plan, ["Nee."], subject)[0]["letter_id"]
+    authors = ["Ed Jansen ed.jansen@example.nl", "Ed Jansen ln.elpmaxe@nesnaj.de"]
+
+    tab.open(lead, f"/desk/{plan}/letters", ".author")
+    reads(".author", *authors)
+    _, date = tab.texts("tbody td:nth-child(3)")
+    reads("tbody td:nth-child(3)", date, date)
+    tab.open(lead, f"/desk/{plan}/uncovered", ".author")
+    reads(".author", *authors)
+    reads(".excerpts a", "“Objection”, paragraph 1", "“Toren”, paragraph 1")
+    tab.open(lead, f"/desk/{plan}/letters/{letter_id}", ".author")
+    reads(".letter-heading p", f"From {authors[1]}, {date}")
+    tab.open(lead, "/people", "tbody td")
+    assert {"ed.jansen@example.nl", "ln.elpmaxe@nesnaj.de"} <= set(tab.from_the_left("tbody td:nth-child(2)"))
+
+
 with chromium() as tab, server():
     lead, eve, ann, bob = sign_in_lead(), join("eve"), join("ann"), join("bob")
     forged_copy(
@@ -65,3 +85,7 @@ with chromium() as tab, server():
         forged_copy(start + "Verlaag de toren: \u200f12 - 8\u200f lagen.", "Verlaag de toren: 12 - 8 lagen.")
     for text in ["12 - 8 (af).", "3 מן 1.5 2-4 ab cd!", "af من 1,5 2/4 7%"]:
         every_copy_reads_alike(text)
+
+    ed, forger = join("Ed Jansen", "ed.jansen@example.nl"), join("Ed Jansen \u2069\u202e", "ln.elpmaxe@nesnaj.de")
+    for ending in ["", "\u2069\u202e"]:
+        forged_address("Toren" + ending)
