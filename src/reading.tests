@@ -2,9 +2,10 @@
 // test/reading_order.py measures what it then does with that.
 import test_tabs { BrowserTab, css }
 import server/scenarios
-import ./account { joined }
+import ./account { joined, joined_as }
 import ./covering
 import ./main { play }
+import ./people { id_of }
 import ./town { browse, lead, open_plan, publishing_call, tower, write }
 
 with scenarios
@@ -13,11 +14,12 @@ with scenarios
 const controls =
   "\u{61c}\u{200e}\u{200f}\u{202a}\u{202b}\u{202c}\u{202d}\u{202e}\u{2066}\u{2067}\u{2068}\u{2069}"
 
-// All that's on each screen that Lotte or Eve can reach, both before and after publishing.
+// All that's on each screen that Lotte or Eve can reach, both before and after publishing. Eve
+// types `words` wherever she can, and is then made a planner, whose name is on what she edits.
 fn every_screen(words: Str, look_at: fn(BrowserTab) -> Text) -> List<Text> {
-  (lotte, eve) = (lead(), joined("eve"))
+  (lotte, eve) = (lead(), joined_as("eve", words))
   plan = open_plan(lotte)
-  at = write(eve, plan, [words])[0]
+  at = write(eve, plan, [words], words)[0]
   again = write(joined("ann"), plan, [words], "Me too")[0]
   desk_tabs = ["uncovered", "responses", "publish"].map(name => Text("/desk/{plan}/{name}"))
   var seen = List<Text>()
@@ -32,7 +34,8 @@ fn every_screen(words: Str, look_at: fn(BrowserTab) -> Text) -> List<Text> {
 
   for is_published in [false, true] {
     if is_published {
-      lotte.send(Server.covering.link_to_new(at, tower))
+      lotte.send(Server.people.set_role(id_of(lotte, "eve"), :planner))
+      eve.send(Server.covering.link_to_new(at, tower))
       lotte.send(Server.covering.set_needs_none(again, true))
       lotte.send(publishing_call(lotte, plan))
     }

@@ -1,6 +1,7 @@
 #!/usr/bin/env python3
 """Measures the order in which Chromium draws what people have typed."""
 import random
+import re
 
 from chromium import chromium
 from served import PLAN, join, send, server, sign_in_lead
@@ -75,6 +76,22 @@ def forged_address(subject):
     assert {"ed.jansen@example.nl", "ln.elpmaxe@nesnaj.de"} <= set(tab.from_the_left("tbody td:nth-child(2)"))
 
 
+def nothing_beside_moves(endings):
+    """Whatever a name or a subject ends in, what's around it stays on its own side, and in order."""
+    plan = lead.call("plans/add", details=PLAN)
+    for number, ending in enumerate(endings):
+        resident = join(f"Eva {ending}", f"{number}.eva@example.nl")
+        letter_id = send(resident, plan, [f"Nee {number}."], f"Toren {ending}")[0]["letter_id"]
+        tab.open(lead, f"/desk/{plan}/letters/{letter_id}", ".author")
+        (line,) = tab.from_the_left(".letter-heading p")
+        assert re.fullmatch(rf"FromEva.*{number}\.eva@example\.nl,[A-Z][a-z]+\d+,20\d\d", line), ascii((ending, line))
+
+    tab.open(lead, f"/desk/{plan}/uncovered", ".author")
+    for number, (ending, entry) in enumerate(zip(endings, tab.from_the_left(".excerpts li"), strict=True)):
+        around = rf"Nee{number}\.“Toren.*”,paragraph1FromEva.*{number}\.eva@example\.nl"
+        assert re.fullmatch(around, entry), ascii((ending, entry))
+
+
 with chromium() as tab, server():
     lead, eve, ann, bob = sign_in_lead(), join("eve"), join("ann"), join("bob")
     forged_copy(
@@ -89,3 +106,5 @@ with chromium() as tab, server():
     ed, forger = join("Ed Jansen", "ed.jansen@example.nl"), join("Ed Jansen \u2069\u202e", "ln.elpmaxe@nesnaj.de")
     for ending in ["", "\u2069\u202e"]:
         forged_address("Toren" + ending)
+    escapes = ["", "\u2069\u2069", "\u202c", "\u2029", "\x1c", "\n"]
+    nothing_beside_moves([escape + pull for escape in escapes for pull in ["\u202e", "\u2067", "אב (1"]])
