@@ -46,6 +46,9 @@ fieldset[name=code] { display: contents }
   box-shadow: 0 8px 24px -16px rgb(0 0 0 / .3);
 }
 .words { font: 1.1rem / 1.55 var(--font-letter); white-space: pre-line }
+/* Accents can be piled on a letter until they cover the lines around it. */
+.words, :has(> .typed) { overflow: clip; overflow-clip-margin: .25em }
+:is(a, .author > span):has(> .typed) { display: inline-block; max-width: 100% }
 .paragraphs { display: grid; gap: 1.4rem; margin: 0; padding-inline-start: 1.8rem; list-style: decimal }
 .paragraphs > li { padding-inline-start: .4rem }
 .paragraphs > li::marker { font-size: .85rem; color: var(--muted-foreground) }
@@ -63,7 +66,7 @@ fieldset[name=code] { display: contents }
 .preview-heading { margin-top: 1.5rem }
 .author { white-space: normal; overflow-wrap: anywhere }
 td .author { display: block; min-width: 12rem }
-.author-email { padding: .1em .4em; border-radius: var(--radius); background: var(--tint); font-size: .9em }
+.author-email { padding: .1em .4em; border-radius: var(--radius); background: var(--tint); font-size: .9em; unicode-bidi: isolate }
 /* Laying out a page of the longest paragraphs takes seconds, so each waits until it's scrolled to. */
 .excerpts .long { content-visibility: auto; contain-intrinsic-height: auto 100vh }
 .excerpts li { padding-block: 1rem }

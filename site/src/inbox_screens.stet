@@ -6,7 +6,7 @@ import ../../src/covering { ParagraphId }
 import ../../src/desk { Author, ListedLetter }
 import ./desk_layout { DeskLayout }
 import ./plan_parts { town_date }
-import ./reading { Words }
+import ./reading { Typed, Words }
 
 data LetterRow {
   id: Text,
@@ -71,7 +71,7 @@ view InboxScreen(
   <DataTable table={@table} label="Letters" empty="No letters have arrived yet.">
     view cell(row, field) {
       match field {
-        "subject" => <a class="row-link" href="/desk/{plan_id}/letters/{row.id}">{row.subject}</a>
+        "subject" => <a class="row-link" href="/desk/{plan_id}/letters/{row.id}"><Typed text={row.subject}/></a>
         "author" => <AuthorLabel
           author={Author { name: row.author, email: row.email, is_disabled: row.is_disabled }}
         />
@@ -83,11 +83,10 @@ view InboxScreen(
   </DataTable>
 }
 
-// Anyone can put an address in their name, or a mark that reverses what follows it, so the name is
-// set apart.
+// Anyone can put an address in their name, so the real one is set apart.
 pub view AuthorLabel(author: Author) {
   <span class="author">
-    <bdi>{author.name}</bdi>" "<span class="author-email">{author.email}</span>
+    <span><Typed text={author.name}/></span>" "<span class="author-email">{author.email}</span>
     if author.is_disabled { " "<span class="badge danger">"Disabled"</span> }
   </span>
 }
@@ -119,7 +118,7 @@ pub view ExcerptList(excerpts: desk.Excerpts) {
 // Leads to a paragraph in its letter, and says who wrote it.
 pub view ParagraphSource(at: ParagraphId, heading: desk.Heading) {
   <a href="/desk/{at.plan_id}/letters/{at.letter_id}#paragraph-{at.position + 1}">
-    "“{heading.subject}”, paragraph {at.position + 1}"
+    "“" <Typed text={heading.subject}/> "”, paragraph {at.position + 1}"
   </a>
   <small>"From " <AuthorLabel author={heading.author}/></small>
 }

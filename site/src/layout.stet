@@ -6,6 +6,7 @@ import router
 import widgets/dialog
 import widgets/toasts
 import ../../src/account { Me }
+import ./reading { Typed }
 import ./sign_in { SignInAgain }
 
 // Goes around every screen.
@@ -61,8 +62,8 @@ view TopBar(viewer: Me?) {
     <div class="row screen-only">
       if viewer is some(me) {
         <a class="account-link" href="/account" aria-label="Your account">
-          <Avatar name={me.name}/>
-          <span class="wide-only">{me.name}</span>
+          <Avatar name={reading.in_plain_order(me.name)}/>
+          <span class="wide-only"><Typed text={me.name}/></span>
         </a>
         <button class="ghost small" on.click={Server.sign_out("/")}>"Sign out"</button>
       } else {

@@ -10,6 +10,7 @@ import ../../src/account
 import ../../src/people { Person }
 import ../../src/roles { Role }
 import ./layout { Field, Layout }
+import ./reading { Typed }
 
 table role_label(role: Role) -> Str {
   :resident => "Resident"
@@ -53,7 +54,9 @@ view PeopleScreen() at "/people" in Layout {
   </header>
   <DataTable table={@table} label="People">
     view cell(row, field) {
-      if field != "actions" {
+      if field == "name" {
+        <Typed text={row.name}/>
+      } else if field != "actions" {
         "{@table.cell_text(row, field)}"
       } else if @everyone.first_where(it => it.id == row.id) is some(person) and person.may_change {
         <PersonMenu person={person} is_lead={@me.role is :lead}/>

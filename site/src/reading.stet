@@ -11,6 +11,10 @@ pub view Words(text: Str, ...p) {
   </p>
 }
 
+// A name or a subject, in a line that it mustn't disturb. A <bdi> alone won't do, since an invisible
+// character can end it early.
+pub view Typed(text: Str) {<bdi class="typed">{in_plain_order(text)}</bdi>}
+
 // A browser can take minutes over one endless word, such as a letter with 50,000 joiners on it. So
 // that's drawn in pieces, each of which begins with a letter if it can.
 fn pieces(text: Str) -> List<Text> {

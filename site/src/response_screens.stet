@@ -11,6 +11,7 @@ import ./desk_layout { DeskLayout }
 import ./inbox_screens { ExcerptList }
 import ./layout { BackLink }
 import ./merge_dialog { MergeDialog }
+import ./reading { Typed }
 import ./response_forms { EditResponseDialog, NewResponseDialog }
 import ./response_parts { ChangeBadge, OutcomeBadge, ResponseBody, residents_text }
 
@@ -46,6 +47,7 @@ view ResponsesScreen(plan_id: Text) at "/desk/{plan_id}/responses" in DeskLayout
       match field {
         "title" => <a class="row-link" href="/desk/{plan_id}/responses/{row.id}">{row.title}</a>
         "changes_plan" => <ChangeBadge changes_plan={row.changes_plan}/>
+        "editor" => <Typed text={row.editor}/>
         else => "{@table.cell_text(row, field)}"
       }
     }
@@ -77,7 +79,7 @@ view ResponseScreen(
       <h2>{@listed.response.title}</h2><OutcomeBadge outcome={@listed.response.outcome}/>
     </div>
     <ResponseBody response={@listed.response}/>
-    <small class="muted">"Last edited by {@listed.editor}"</small>
+    <small class="muted">"Last edited by " <Typed text={@listed.editor}/></small>
   </article>
   if @linked.total == 0 {
     <p class="empty">

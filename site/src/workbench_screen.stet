@@ -10,7 +10,7 @@ import ./desk_layout { DeskLayout }
 import ./inbox_screens { AuthorLabel, CopiesLink, UncoveredBadge }
 import ./layout { BackLink }
 import ./plan_parts { town_date }
-import ./reading { Words }
+import ./reading { Typed, Words }
 import ./response_forms { NewResponseDialog }
 import ./reuse_dialog { ReuseDialog }
 
@@ -42,7 +42,7 @@ view WorkbenchScreen(
   <div class="row"><BackLink href="/desk/{plan_id}/letters" label="All letters"/></div>
   <div class="row letter-heading">
     <hgroup>
-      <h2>{@letter.heading.subject}</h2>
+      <h2><Typed text={@letter.heading.subject}/></h2>
       <p>
         "From "
         <AuthorLabel author={@letter.heading.author}/>
