@@ -92,6 +92,16 @@ class Tab:
     def from_the_left(self, selector):
         return self.run(FROM_THE_LEFT, selector)
 
+    def field_from_the_left(self, selector):
+        """A field's own letters can't be measured, so this draws its value in the field's direction."""
+        self.run("""selector => {
+          const field = document.querySelector(selector), { direction, unicodeBidi } = getComputedStyle(field);
+          document.querySelector("pre")?.remove();
+          const twin = Object.assign(document.createElement("pre"), { textContent: field.value });
+          Object.assign(document.body.appendChild(twin).style, { direction, unicodeBidi });
+        }""", selector)
+        return self.from_the_left("pre")[0]
+
 
 @contextmanager
 def chromium():

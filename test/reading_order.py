@@ -4,7 +4,11 @@ import random
 import re
 
 from chromium import chromium
-from served import PLAN, join, send, server, sign_in_lead
+from served import PLAN, Client, join, send, server, sign_in_lead
+
+BEFORE, AFTER = "أنا أسكن في", "وأعترض على البرج"
+ARABIC, DUTCH = f"{BEFORE} Molenstraat {AFTER}.", "De toren is te hoog."
+ARABIC_FROM_THE_LEFT = f".{AFTER[::-1]} Molenstraat {BEFORE[::-1]}"
 
 
 def reads(selector, *expected):
@@ -92,6 +96,44 @@ def nothing_beside_moves(endings):
         assert re.fullmatch(around, entry), ascii((ending, entry))
 
 
+def right_to_left(start, start_from_the_left):
+    """Yasmin's sentence is her subject and her first paragraph, and then the town's response."""
+    typed, drawn = start + ARABIC, ARABIC_FROM_THE_LEFT + start_from_the_left
+    plan = lead.call("plans/add", details=PLAN)
+    tab.open(yasmin, f"/plans/{plan}/write", "textarea")
+    tab.type("form input", typed)
+    tab.type("textarea", f"{typed}\n\n{DUTCH}")
+    reads(".words", drawn, DUTCH)
+    assert tab.field_from_the_left("form input") == drawn.replace(" ", "")
+    assert tab.field_from_the_left("textarea") == (drawn + DUTCH).replace(" ", "")
+
+    first, second = send(yasmin, plan, [typed, DUTCH], typed)
+    own_letter = f"/letters/{plan}/{first['letter_id']}"
+    for reader, path, selector, expected in [
+        (yasmin, own_letter, "h1, .words", [drawn, drawn, DUTCH]),
+        (lead, f"/desk/{plan}/letters", ".row-link", [drawn]),
+        (lead, f"/desk/{plan}/letters/{first['letter_id']}", ".letter-heading h2, .words", [drawn, drawn, DUTCH]),
+        (lead, f"/desk/{plan}/uncovered", ".words", [drawn, DUTCH]),
+        (lead, f"/desk/{plan}/copies/{first['letter_id']}/1", ".words, .row-letters a", [drawn, f"“{drawn}”, paragraph 1"]),
+    ]:
+        tab.open(reader, path, selector)
+        reads(selector, *expected)
+
+    response = {"title": typed, "text": f"{DUTCH}\n\n{typed}", "outcome": {"plan_changes": typed}}
+    lead.call("covering/link_to_new", at=first, response=response)
+    lead.call("covering/set_needs_none", at=second, needs_none=True)
+    lead.call("publishing/publish", plan_id=plan, seen=lead.call("publishing/preview", plan_id=plan)["edition"])
+    body = [DUTCH + drawn, f"What changes: {drawn}"]
+    for reader, path, selector, expected in [
+        (yasmin, own_letter, ".words, .reply h2, .reply .prose", [drawn, f"Response 1: {drawn}", *body, DUTCH]),
+        (Client(), f"/plans/{plan}", ".answer h3, .answer .prose", [f"1. {drawn}", *body]),
+    ]:
+        tab.open(reader, path, selector)
+        for media in ["screen", "print"]:
+            tab.ask("Emulation.setEmulatedMedia", media=media)
+            reads(selector, *expected)
+
+
 with chromium() as tab, server():
     lead, eve, ann, bob = sign_in_lead(), join("eve"), join("ann"), join("bob")
     forged_copy(
@@ -108,3 +150,7 @@ with chromium() as tab, server():
         forged_address("Toren" + ending)
     escapes = ["", "\u2069\u2069", "\u202c", "\u2029", "\x1c", "\n"]
     nothing_beside_moves([escape + pull for escape in escapes for pull in ["\u202e", "\u2067", "אב (1"]])
+
+    yasmin = join("yasmin")
+    right_to_left("", "")
+    right_to_left("1. ", ".1")
