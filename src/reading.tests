@@ -1,12 +1,15 @@
 // Scenes have no layout, so these check what each screen gives the browser to draw.
 // test/reading_order.py measures what it then does with that.
+import calls { Edit }
 import test_tabs { BrowserTab, css }
 import server/scenarios
 import ./account { joined, joined_as }
 import ./covering
 import ./main { play }
 import ./people { id_of }
-import ./town { browse, lead, open_plan, publishing_call, tower, write }
+import ./records { Response }
+import ./responses
+import ./town { add_response, browse, lead, open_plan, publishing_call, tower, write }
 
 with scenarios
 
@@ -16,9 +19,10 @@ const controls =
 
 // All that's on each screen that Lotte or Eve can reach, both before and after publishing. Eve
 // types `words` wherever she can, and is then made a planner, whose name is on what she edits.
-fn every_screen(words: Str, look_at: fn(BrowserTab) -> Text) -> List<Text> {
+fn every_screen(words: Str, response: Response, look_at: fn(BrowserTab) -> Text) -> List<Text> {
   (lotte, eve) = (lead(), joined_as("eve", words))
   plan = open_plan(lotte)
+  response_id = add_response(lotte, plan, response)
   at = write(eve, plan, [words], words)[0]
   again = write(joined("ann"), plan, [words], "Me too")[0]
   desk_tabs = ["uncovered", "responses", "publish"].map(name => Text("/desk/{plan}/{name}"))
@@ -35,7 +39,8 @@ fn every_screen(words: Str, look_at: fn(BrowserTab) -> Text) -> List<Text> {
   for is_published in [false, true] {
     if is_published {
       lotte.send(Server.people.set_role(id_of(lotte, "eve"), :planner))
-      eve.send(Server.covering.link_to_new(at, tower))
+      _ = eve.send(Server.responses.update(plan, response_id, Edit.of(response, response)))
+      eve.send(Server.covering.link(at, response_id))
       lotte.send(Server.covering.set_needs_none(again, true))
       lotte.send(publishing_call(lotte, plan))
     }
@@ -51,8 +56,27 @@ fn every_screen(words: Str, look_at: fn(BrowserTab) -> Text) -> List<Text> {
 test "no screen passes on a direction mark that a resident typed" with test_tabs {
   set_time_limit(2m)
   play(() => {
-    seen = every_screen("Too {controls}tall.", tab => tab.screen()).join("\n")
+    seen = every_screen("Too {controls}tall.", tower, tab => tab.screen()).join("\n")
     expect seen.lines().filter(line => controls.chars.any(mark => line.contains("{mark}"))) == []
     expect seen.contains("Too tall.")
+  })
+}
+
+// Ann's and Eve's words, Eve's name and subject, and the response are all the same text here.
+test "on every screen, what people wrote reads from the side of its first visible letter"
+    with test_tabs {
+  set_time_limit(5m)
+  (start, is_from_right) = each(("1. من", true), ("Ⅳ\u{200e} מן", true), ("؟\u{200f} Te", false))
+  play(() => {
+    from_right = css("[dir=rtl]:not(input, textarea)", showing: "Molenstraat")
+    text: Text = "{start} Molenstraat في"
+    response = Response { title: text, text, outcome: :plan_changes(text) }
+    seen = every_screen(text, response, tab => {
+      drawn = tab.texts(css("body")).join("").split_text("Molenstraat").list().size - 1
+      expect tab.count(from_right) == if is_from_right { drawn } else { 0 }
+      "{drawn}"
+    })
+
+    expect seen.any(it => it != "0")
   })
 }
