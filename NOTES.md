@@ -67,4 +67,5 @@ What must never go wrong:
 - A tab's title has nothing from a letter or a response, since the browser's history keeps it after a sign-out. Nor does an address have a paragraph's words, or the Uncovered tab's search. The search in the list of letters is in the address.
 - The address of a text's copies names the paragraph that it was opened from. If that letter is withdrawn, a screen that's open goes on with the other copies, but the address no longer opens it.
 - A letter that's being written is kept on the device through a reload, and erased when its author signs out. If their session expires it's hidden, and they get it back by signing in on that same page. Otherwise it's erased as soon as the page is reloaded or opened again, or someone else signs in.
+- On screen and on paper, a whole paragraph reads from the right if its first visible letter is from a right-to-left script, and otherwise from the left. So does a name, a subject, and a response's title, its change and each of its paragraphs. A response keeps any direction marks that a planner put in it.
 - The page is in English. Letters and responses can be in any language.

@@ -35,6 +35,8 @@ fieldset[name=code] { display: contents }
 
 /* Text that people have written */
 .prose { max-width: 46rem; line-height: 1.6; white-space: pre-line }
+.prose > p { max-width: none; margin-block: 0 }
+.prose > p + p { margin-top: 1.6em }
 .reading { width: 100%; max-width: 52rem; margin-inline: auto }
 .eyebrow { font-size: .78rem; font-weight: 600; letter-spacing: .05em; text-transform: uppercase; color: var(--muted-foreground) }
 .paper {
@@ -49,6 +51,7 @@ fieldset[name=code] { display: contents }
 /* Accents can be piled on a letter until they cover the lines around it. */
 .words, :has(> .typed) { overflow: clip; overflow-clip-margin: .25em }
 :is(a, .author > span):has(> .typed) { display: inline-block; max-width: 100% }
+:is(h1, h2) > .typed { display: block }
 .paragraphs { display: grid; gap: 1.4rem; margin: 0; padding-inline-start: 1.8rem; list-style: decimal }
 .paragraphs > li { padding-inline-start: .4rem }
 .paragraphs > li::marker { font-size: .85rem; color: var(--muted-foreground) }

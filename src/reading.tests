@@ -72,11 +72,14 @@ test "on every screen, what people wrote reads from the side of its first visibl
     text: Text = "{start} Molenstraat في"
     response = Response { title: text, text, outcome: :plan_changes(text) }
     seen = every_screen(text, response, tab => {
-      drawn = tab.texts(css("body")).join("").split_text("Molenstraat").list().size - 1
-      expect tab.count(from_right) == if is_from_right { drawn } else { 0 }
+      all = tab.texts(css("body")).join("")
+      (drawn, in_plain_text) = (times("Molenstraat", all), times("\u{2067}{text}\u{2069}", all))
+      expect tab.count(from_right) + in_plain_text == if is_from_right { drawn } else { 0 }
       "{drawn}"
     })
 
     expect seen.any(it => it != "0")
   })
 }
+
+fn times(part: Str, text: Str) -> Int { text.split_text(part).list().size - 1 }

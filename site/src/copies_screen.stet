@@ -164,7 +164,7 @@ fn row_title(row: CopyRow, all_responses: [Choice]) -> Text {
 fn titles(ids: [Text], all_responses: [Choice]) -> Text {
   ids
     .filter_map(id => all_responses.first_where(it => it.id == id))
-    .map(it => Text("“{it.response.title}”"))
+    .map(it => Text("“{reading.phrase(it.response.title)}”"))
     .join(", ")
 }
 

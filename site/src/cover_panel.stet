@@ -5,6 +5,7 @@ import widgets/combobox
 import ../../share/coverage { Coverage }
 import ../../share/suggestions { Topic }
 import ../../src/responses { Choice }
+import ./reading { Phrase }
 import ./response_parts { OutcomeBadge, ResponseBody }
 
 const max_suggestions = 2
@@ -46,7 +47,7 @@ pub view CoverPanel(
       for rank, choice in @suggested if rank < max_suggestions and not @links.has(choice.id) {
         <button class="plain suggestion" on.click={await on.link(choice.id)}>
           <Icon name={icons.lightbulb}/>
-          "Link “{choice.response.title}”"
+          <span>"Link “" <Phrase text={choice.response.title}/> "”"</span>
         </button>
       }
       <Linker
@@ -67,7 +68,7 @@ view LinkedResponse(choice: Choice, is_published: Bool, on.unlink) {
     <details>
       <summary>
         <span>
-          <b>{choice.response.title}</b>" "<OutcomeBadge outcome={choice.response.outcome}/>
+          <b><Phrase text={choice.response.title}/></b>" "<OutcomeBadge outcome={choice.response.outcome}/>
         </span>
       </summary>
       <div class="stack"><ResponseBody response={choice.response}/></div>
@@ -109,7 +110,7 @@ view Linker(
         on.link(value.id)
       }
     >
-      view row(choice) { {choice.response.title} }
+      view row(choice) { <Phrase text={choice.response.title}/> }
     </combobox.Combobox>
     <button class="ghost small" on.click={on.write()}>
       <Icon name={icons.plus}/>"New response"

@@ -4,6 +4,7 @@ import router
 import widgets/dialog
 import ../../src/records { Response }
 import ../../src/responses { Choice }
+import ./reading { Phrase }
 import ./response_parts { ResponseBody }
 
 pub view MergeDialog(plan_id: Str, response_id: Str, seen: Seen<Response>, on.close) {
@@ -14,14 +15,14 @@ pub view MergeDialog(plan_id: Str, response_id: Str, seen: Seen<Response>, on.cl
   <dialog.Dialog aria-label="Merge responses" class="response-dialog" on.close={on.close()}>
     <div class="stack">
       <hgroup>
-        <h2>"Merge “{seen.value.title}”"</h2>
+        <h2>"Merge “" <Phrase text={seen.value.title}/> "”"</h2>
         <p>"It will be deleted, and its paragraphs will get the response that you keep."</p>
       </hgroup>
       <label>
         "Response to keep"
         <select value={edit @kept_id}>
           <option value="">"Choose one…"</option>
-          for other in @others { <option value={other.id}>{other.response.title}</option> }
+          for other in @others { <option value={other.id}>{reading.phrase(other.response.title)}</option> }
         </select>
       </label>
       chosen = @others.first_where(it => it.id == @kept_id)

@@ -1,9 +1,10 @@
 // Draws what people have typed so that it reads as it was written.
 import unicode
+import ../../share/letter_text
 
 // A paragraph from a letter. One resident's is often shown for all of its copies.
 pub view Words(text: Str, ...p) {
-  <p class="words" class.long={text.size > 5_000} ...>
+  <p class="words" dir={direction(text)} class.long={text.size > 5_000} ...>
     for i, piece in pieces(in_plain_order(text)) key i {
       if i > 0 { <wbr/> }
       {piece}
@@ -11,9 +12,51 @@ pub view Words(text: Str, ...p) {
   </p>
 }
 
-// A name or a subject, in a line that it mustn't disturb. A <bdi> alone won't do, since an invisible
-// character can end it early.
-pub view Typed(text: Str) {<bdi class="typed">{in_plain_order(text)}</bdi>}
+// A name or a subject, in a line that it mustn't disturb. A <bdi> alone won't do, since an
+// invisible character can end it early.
+pub view Typed(text: Str) { <Phrase class="typed" text={in_plain_order(text)}/> }
+
+// A response's title, or anything else that has a direction of its own within a line.
+pub view Phrase(text: Str, ...bdi) {<bdi dir={direction(text)} ...>{text}</bdi>}
+
+// The same, for where there can't be any markup.
+pub fn phrase(text: Str) -> Text {
+  if direction(text) == "rtl" { "\u{2067}{text}\u{2069}" } else { text }
+}
+
+// A response's text.
+pub view Prose(text: Str) {
+  <div class="prose">
+    for i, paragraph in letter_text.paragraphs(text) key i {
+      <p dir={direction(paragraph)}>{paragraph}</p>
+    }
+  </div>
+}
+
+// A paragraph reads from the side of its first visible letter. The browser's "auto" would also go
+// by invisible marks, and by some signs and numerals.
+pub fn direction(text: Str) -> Literal {
+  for c in text.chars {
+    if unicode.is_letter(c) and not unicode.is_default_ignorable(c) {
+      return if is_right_to_left(c) { "rtl" } else { "ltr" }
+    }
+  }
+
+  "ltr"
+}
+
+// A field can't give each of its paragraphs a direction. If they differ, "auto" gives each line
+// one.
+pub fn field_direction(text: Str) -> Literal {
+  directions = letter_text.paragraphs(text).map(it => direction(it))
+  if directions.has("rtl") and directions.has("ltr") { "auto" } else { direction(text) }
+}
+
+// Unicode keeps these ranges for such scripts.
+fn is_right_to_left(letter: Char) -> Bool {
+  letter is '\u{590}'..='\u{8ff}' | '\u{fb1d}'..='\u{fdff}' | '\u{fe70}'..='\u{feff}'
+    or letter is '\u{10800}'..='\u{10fff}' | '\u{1e800}'..='\u{1efff}'
+}
 
 // A browser can take minutes over one endless word, such as a letter with 50,000 joiners on it. So
 // that's drawn in pieces, each of which begins with a letter if it can.

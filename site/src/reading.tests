@@ -25,3 +25,32 @@ test "only an endless word is cut, and nothing is lost" {
   expect pieces(word).join("") == word and pieces(word).all(it => it.char_count() <= 200)
   expect pieces("a" + "กิ".repeat(1_000))[1..].all(it => it.starts_with("ก"))
 }
+
+test direction {
+  "أنا أسكن في Molenstraat" => "rtl"
+  "1. «שלום»"               => "rtl"
+  "Ⅳ \u{200e}\u{3164}من"    => "rtl"
+  "Molenstraat في"          => "ltr"
+  "\u{200f}\u{61c}؟ ١٢ Nee" => "ltr"
+  "12 - 8"                  => "ltr"
+  ""                        => "ltr"
+}
+
+test field_direction {
+  "من\nMolenstraat\n\n12 في" => "rtl"
+  "Nee.\nمن"                 => "ltr"
+  "من\n\nNee."               => "auto"
+}
+
+test "a letter reads from the right exactly if its script does" {
+  scripts = """
+    Adlm Arab Armi Avst Chrs Cprt Elym Gara Hatr Hebr Hung Khar Lydi Mand Mani Mend Merc Mero Narb
+    Nbat Nkoo Orkh Ougr Palm Phli Phlp Phnx Prti Rohg Samr Sarb Sidt Sogd Sogo Syrc Thaa Yezi
+    """
+  for code in 0..0x20000 {
+    c = Char.of(u32(code)) else continue
+    if unicode.is_letter(c) and unicode.script(c) != :common {
+      expect is_right_to_left(c) == scripts.contains(unicode.script(c).label)
+    }
+  }
+}

@@ -1,6 +1,7 @@
 // A plan's responses, with how many residents raised each point.
 import text_search
 import ../../src/report { Answer, Report }
+import ./reading { Phrase }
 import ./response_parts { OutcomeBadge, ResponseBody, residents_text, searched_text }
 
 pub view ReportView(shown: Report) {
@@ -65,7 +66,7 @@ view AnswerRow(answer: Answer, writers: Size) {
   <article class="answer">
     <div class="stack">
       <div class="row">
-        <h3>"{answer.number}. {answer.response.title}"</h3>
+        <h3>"{answer.number}. " <Phrase text={answer.response.title}/></h3>
         <OutcomeBadge outcome={answer.response.outcome}/>
       </div>
       <ResponseBody response={answer.response}/>

@@ -1,5 +1,6 @@
 // How a response is shown, to planners, residents and visitors alike.
 import ../../src/records { Outcome, Response }
+import ./reading { Phrase, Prose }
 
 pub fn residents_text(count: Int) -> Text { count.with_noun("resident", "residents") }
 
@@ -20,8 +21,8 @@ pub view ChangeBadge(changes_plan: Bool) {
 }
 
 pub view ResponseBody(response: Response) {
-  <p class="prose">{response.text}</p>
+  <Prose text={response.text}/>
   if response.outcome is :plan_changes(how) {
-    <p class="prose amendment"><b>"What changes: "</b>{how}</p>
+    <p class="prose amendment"><b>"What changes: "</b><Phrase text={how}/></p>
   }
 }

@@ -11,7 +11,7 @@ import ./desk_layout { DeskLayout }
 import ./inbox_screens { ExcerptList }
 import ./layout { BackLink }
 import ./merge_dialog { MergeDialog }
-import ./reading { Typed }
+import ./reading { Phrase, Typed }
 import ./response_forms { EditResponseDialog, NewResponseDialog }
 import ./response_parts { ChangeBadge, OutcomeBadge, ResponseBody, residents_text }
 
@@ -45,7 +45,7 @@ view ResponsesScreen(plan_id: Text) at "/desk/{plan_id}/responses" in DeskLayout
     }
     view cell(row, field) {
       match field {
-        "title" => <a class="row-link" href="/desk/{plan_id}/responses/{row.id}">{row.title}</a>
+        "title" => <a class="row-link" href="/desk/{plan_id}/responses/{row.id}"><Phrase text={row.title}/></a>
         "changes_plan" => <ChangeBadge changes_plan={row.changes_plan}/>
         "editor" => <Typed text={row.editor}/>
         else => "{@table.cell_text(row, field)}"
@@ -76,7 +76,7 @@ view ResponseScreen(
   </div>
   <article class="card stack">
     <div class="row">
-      <h2>{@listed.response.title}</h2><OutcomeBadge outcome={@listed.response.outcome}/>
+      <h2><Phrase text={@listed.response.title}/></h2><OutcomeBadge outcome={@listed.response.outcome}/>
     </div>
     <ResponseBody response={@listed.response}/>
     <small class="muted">"Last edited by " <Typed text={@listed.editor}/></small>
@@ -99,7 +99,7 @@ view ResponseActions(plan_id: Str, listed: ListedResponse) {
   var is_merging = false
 
   fn delete() {
-    question = "Delete “{listed.response.title}”?"
+    question = "Delete “{reading.phrase(listed.response.title)}”?"
     if await dialog.confirm(question, accept: "Delete it", is_destructive: true) {
       await Server.responses.delete(plan_id, listed.id, @decision.seen)
       router.replace("/desk/{plan_id}/responses")

@@ -3,6 +3,7 @@ import text_search
 import extra/data_table/pagination { Pagination }
 import widgets/dialog
 import ../../src/reuse { Offer, Source }
+import ./reading { Phrase }
 import ./response_parts { ResponseBody, searched_text }
 
 // `children` is shown above the list.
@@ -95,7 +96,7 @@ view OfferList(offers: List<Offer>?, on.choose: Source) {
           <details>
             <summary>
               <span>
-                <b>{offer.response.title}</b><small class="muted">{offer.plan_title}</small>
+                <b><Phrase text={offer.response.title}/></b><small class="muted">{offer.plan_title}</small>
               </span>
             </summary>
             <ResponseBody response={offer.response}/>

@@ -1,7 +1,7 @@
 // A letter with the town's answers between its paragraphs.
 import ../../src/letters { OwnParagraph }
 import ../../src/report { Answer }
-import ./reading { Words }
+import ./reading { Phrase, Words }
 import ./response_parts { OutcomeBadge, ResponseBody }
 
 pub view WovenLetter(paragraphs: [OwnParagraph]) {
@@ -38,7 +38,7 @@ pub view WovenLetter(paragraphs: [OwnParagraph]) {
 view WovenAnswer(answer: Answer, given_under: Int?) {
   <div class="reply">
     <div class="row">
-      <h2>"Response {answer.number}: {answer.response.title}"</h2>
+      <h2>"Response {answer.number}: " <Phrase text={answer.response.title}/></h2>
       <OutcomeBadge outcome={answer.response.outcome}/>
     </div>
     if given_under is some(number) {
