@@ -1,0 +1,51 @@
+// The four places where responses are searched.
+import test_tabs { BrowserTab, css }
+import server/scenarios { anonymous }
+import ./account { joined }
+import ./covering
+import ./main { play }
+import ./records { Response }
+import ./town { lead, open_plan, publishing_call, write }
+
+with scenarios
+
+// Checks that just the searches that are paired with true find the response, in each place.
+fn try_everywhere(response: Response, searches: [(Text, Bool)]) {
+  (lotte, ann) = (lead(), joined("ann"))
+  plan = open_plan(lotte)
+  [first, second] = write(ann, plan, ["Te hoog.", "Nee."]) else never
+  lotte.send(Server.covering.link_to_new(first, response))
+  tab = lotte.open_tab("/desk/{plan}/letters/{first.letter_id}")
+  try_in(tab, "Link a response to paragraph 2", "[role=option]", searches)
+
+  lotte.send(Server.covering.set_needs_none(second, true))
+  tab.visit("/desk/{plan}/publish")
+  try_in(tab, "Search the responses", ".answer", searches)
+  lotte.send(publishing_call(lotte, plan))
+  try_in(anonymous().open_tab("/plans/{plan}"), "Search the responses", ".answer", searches)
+
+  next = write(ann, open_plan(lotte), ["Nee."])[0]
+  tab.visit("/desk/{next.plan_id}/letters/{next.letter_id}")
+  tab.click("Reuse a response")
+  try_in(tab, "Search the published responses", ".offers li", searches)
+}
+
+fn try_in(tab: BrowserTab, field: Str, results: Str, searches: [(Text, Bool)]) {
+  for (search, is_found) in searches {
+    tab.type(field, search)
+    expect (field, search, tab.count(css(results))) == (field, search, if is_found { 1 } else { 0 })
+  }
+}
+
+test "a phrase is found across a line break or a double space" with test_tabs {
+  text = "De toren wordt\nlager.  Dat is besloten."
+  play(() => try_everywhere(Response { title: "Hoogte", text, outcome: :plan_stays }, [
+    ("wordt lager", true),
+    ("lager. Dat", true),
+    ("WORDT   LAGER", true),
+    ("WORDT\u{a0}LAGER", true),
+    ("lager wordt", false),
+    ("toren lager", false),
+    ("Hoogte De toren", false),
+  ]))
+}
