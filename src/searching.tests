@@ -49,3 +49,35 @@ test "a phrase is found across a line break or a double space" with test_tabs {
     ("Hoogte De toren", false),
   ]))
 }
+
+fn spaced(words: [Text], gaps: [u8]) -> Text {
+  ways: List<Text> = [" ", "  ", "\u{a0}", "\t", "\u{2003} ", " \u{200b} ", "\n", " \n\n "]
+  List.filled_by(words.size, i => words[i] + ways[Int(gaps[i]) % ways.size]).join("")
+}
+
+test "words are found exactly when they follow each other in one part, however they're spaced" (
+  gaps: [u8; 3],
+  typed_gaps: [u8; 3],
+) with test_tabs {
+  set_time_limit(5m)
+  (title, text): (List<Text>, List<Text>) = (["aa", "bb"], ["cc", "dd", "ee"])
+  phrases: List<List<Text>> = [
+    title,
+    text,
+    text[1..],
+    ["bb", "cc"],
+    ["cc", "ee"],
+    ["dd", "cc"],
+    ["ccdd"],
+  ]
+
+  // A field of one line can't have a line break.
+  searches = phrases.map(
+    phrase => (
+      spaced(phrase, typed_gaps.map(it => it % 6)),
+      [title, text].any(part => part.join(" ").contains(phrase.join(" "))),
+    )
+  )
+  response = Response { title: spaced(title, gaps), text: spaced(text, gaps), outcome: :plan_stays }
+  play(() => try_everywhere(response, searches))
+}
