@@ -62,6 +62,7 @@ What must never go wrong:
 - A lead may publish before the last day, after a warning, which ends the time for letters. Nothing is corrected after publishing.
 - Publishing is refused if the responses, the counts or the last day have changed since the lead planner saw them. That includes a response that isn't linked.
 - While a search or "Only changes to the plan" is on, the report says how many of its responses it's showing, and names those filters, on screen and on paper. That goes for the planners' preview too. Its numbers and totals stay the same, and a search of only spaces is no filter.
+- In the report's search, the preview's, "Reuse a response" and "Link a response", any run of spaces or line breaks matches any other. The words have to be next to each other and in order, and a phrase doesn't run on from one part of a response into the next.
 - In a resident's letter each response is given in full once, and later paragraphs point back to it.
 - Publishing mails a link to each resident who wrote. A disabled account gets no mail, but its letters still count and still have to be covered.
 - A tab's title has nothing from a letter or a response, since the browser's history keeps it after a sign-out. Nor does an address have a paragraph's words, or the Uncovered tab's search. The search in the list of letters is in the address.

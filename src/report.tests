@@ -1,4 +1,5 @@
 import test_tabs { BrowserTab, css, open_tab }
+import unicode
 import server/scenarios { TestClient, anonymous, becomes_true }
 import ./account { joined }
 import ./covering
@@ -140,7 +141,7 @@ test "a filtered report says so, on screen and on paper" with test_tabs {
 data Drawn { changes_plan: Bool, has_sunlight: Bool }
 
 // Every response has "Point" in its title, and none has "bats".
-const searches: List<Text> = ["", "  ", "Point", " sunlight ", "bats"]
+const searches: List<Text> = ["", "  ", "\u{a0}", "Point", " sunlight ", "bats"]
 
 test "wherever a report is shown, it has every response or says what it leaves out" (
   drawn: [Drawn; 3],
@@ -172,7 +173,7 @@ fn try_filters(points: [Drawn], look_at: fn(BrowserTab) -> Text) {
       if only_changes { tab.click("Only changes to the plan") }
       for search in searches {
         tab.type("Search the responses", search)
-        check_report(look_at(tab), points, search.trim(), only_changes)
+        check_report(look_at(tab), points, unicode.trim(search), only_changes)
       }
     }
   }

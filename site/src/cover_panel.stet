@@ -1,12 +1,11 @@
 // The controls beside a paragraph or a row of its copies, by which a planner covers it.
 import icons { Icon }
-import text_search
 import widgets/combobox
 import ../../share/coverage { Coverage }
 import ../../share/suggestions { Topic }
 import ../../src/responses { Choice }
 import ./reading { Phrase }
-import ./response_parts { OutcomeBadge, ResponseBody }
+import ./response_parts { OutcomeBadge, ResponseBody, searchable }
 
 const max_suggestions = 2
 
@@ -95,7 +94,11 @@ view Linker(
   on.reuse,
 ) {
   var search = ""
-  live found = matching(unlinked, @search.trim())
+  live wanted = searchable(@search)
+  live searched = unlinked.map(it => Searched(it))
+
+  // Every paragraph begins with an empty search, and going through all the text for each is slow.
+  live found = if @wanted.is_empty() { unlinked } else { matching(@searched, @wanted) }
 
   <div class="row linker">
     <combobox.Combobox
@@ -127,12 +130,16 @@ view Linker(
   </div>
 }
 
-// Enter picks the first, so a match in a title comes before one that's only in the text.
-fn matching(choices: [Choice], search: Str) -> List<Choice> {
-  // Every paragraph begins with an empty search, and going through all the text for each is slow.
-  if search.is_empty() { return choices }
+data Searched { choice: Choice, title: Text, text: Text }
 
+fn Searched.new(choice: Choice) -> Searched {
+  Searched { choice, title: searchable(choice.response.title), text: searchable(choice.response.text) }
+}
+
+// Enter picks the first, so a match in a title comes before one that's only in the text.
+fn matching(choices: [Searched], search: Str) -> List<Choice> {
   choices
-    .filter(it => text_search.contains("{it.response.title}\n{it.response.text}", search))
-    .sorted_by(it => not text_search.contains(it.response.title, search))
+    .filter(it => it.title.contains(search) or it.text.contains(search))
+    .sorted_by(it => not it.title.contains(search))
+    .map(it => it.choice)
 }

@@ -1,16 +1,21 @@
 // A plan's responses, with how many residents raised each point.
-import text_search
+import unicode
 import ../../src/report { Answer, Report }
 import ./reading { Phrase }
-import ./response_parts { OutcomeBadge, ResponseBody, residents_text, searched_text }
+import ./response_parts { OutcomeBadge, ResponseBody, residents_text, searchable, searched_text }
 
 pub view ReportView(shown: Report) {
   var search = ""
   var only_changes = false
-  live matching = shown.answers.filter(answer => {
-    (changes_plan(answer) or not @only_changes)
-      and text_search.contains(searched_text(answer.response), @search.trim())
-  })
+  live wanted = searchable(@search)
+  live searched = shown.answers.map(it => (searched_text(it.response), it))
+  live found = if @wanted.is_empty() {
+    shown.answers
+  } else {
+    @searched.filter_map(((text, answer)) => if text.contains(@wanted) { answer } else { none })
+  }
+
+  live matching = @found.filter(answer => changes_plan(answer) or not @only_changes)
 
   <dl class="stats">
     <div><dt>"Residents who wrote"</dt><dd>{shown.totals.residents}</dd></div>
@@ -35,7 +40,7 @@ pub view ReportView(shown: Report) {
   </div>
 
   // Paper has no controls, so without this it would pass for the whole report.
-  if filters_text(@only_changes, @search.trim()) is some(filters) {
+  if filters_text(@only_changes, unicode.trim(@search)) is some(filters) {
     <p class="alert" role="status">
       <span>
         <b>"Showing {@matching.size} of {shown.answers.size.with_noun("response", "responses")}"</b>
@@ -55,7 +60,7 @@ pub view ReportView(shown: Report) {
 fn filters_text(only_changes: Bool, search: Str) -> Text? {
   var filters = List<Text>()
   if only_changes { filters.push("only changes to the plan") }
-  if not search.is_empty() { filters.push("only those that mention “{search}”") }
+  if not search.is_blank() { filters.push("only those that mention “{search}”") }
   if filters.is_empty() { none } else { filters.join(", and ") }
 }
 

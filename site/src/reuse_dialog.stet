@@ -1,10 +1,9 @@
 // Choosing a response that the town has published for another plan.
-import text_search
 import extra/data_table/pagination { Pagination }
 import widgets/dialog
 import ../../src/reuse { Offer, Source }
 import ./reading { Phrase }
-import ./response_parts { ResponseBody, searched_text }
+import ./response_parts { ResponseBody, searchable, searched_text }
 
 // `children` is shown above the list.
 pub view ReuseDialog(plan_id: Text, children: view(), on.choose: Source, on.close) {
@@ -53,10 +52,10 @@ view OfferList(offers: List<Offer>?, on.choose: Source) {
   var search = ""
   var page = 1
   live all = offers else []
-  live wanted = text_search.fold(@search.trim())
+  live wanted = searchable(@search)
 
   // Every plan's text is too much to fold at each keystroke, so that's done once.
-  live folded = @all.map(it => (text_search.fold(searched_text(it.response)), it))
+  live folded = @all.map(it => (searched_text(it.response), it))
   live matching = if @wanted.is_empty() {
     @all
   } else {
