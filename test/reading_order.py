@@ -39,25 +39,43 @@ def forged_copy(forged, honest):
     assert eve.call("letters/one", plan_id=plan, letter_id=letter_id)["paragraphs"][0]["text"] == forged
 
 
-def every_copy_reads_alike(plain):
-    """Puts each invisible character in each place, and each space for each space, and then mixes them."""
+def unseen_characters():
     # The browser says which those are. It has thousands that are like U+E0001 or U+E0100.
     invisible, spaces = tab.run(r"""() => [/\p{DI}/gu, /[^\P{White_Space}\n\r]/gu].map(kind =>
       Array.from({ length: 0x20000 }, (_, code) => code >> 11 == 27 ? "" : String.fromCodePoint(code)).join("").match(kind))""")
-    invisible += ["\U000e0001", "\U000e0100"]
+    return invisible + ["\U000e0001", "\U000e0100"], spaces
+
+
+def preview(paragraphs):
+    tab.open(eve, f"/plans/{lead.call('plans/add', details=PLAN)}/write", "textarea")
+    tab.run("text => Object.assign(document.querySelector('textarea'), { value: text })"
+            ".dispatchEvent(new Event('input', { bubbles: true }))", "\n\n".join(paragraphs))
+    tab.wait_for(".words")
+
+
+def every_copy_reads_alike(plain):
+    """Puts each invisible character in each place, and each space for each space, and then mixes them."""
+    invisible, spaces = unseen_characters()
     copies = [plain[:at] + unseen + plain[at:] for at in range(len(plain) + 1) for unseen in invisible]
     copies += [plain.replace(" ", space) for space in spaces]
     draw = random.Random(plain)
     for _ in range(200):
         copies.append("".join("".join(draw.choices(invisible, k=draw.randrange(3))) + letter for letter in plain))
 
-    tab.open(eve, f"/plans/{lead.call('plans/add', details=PLAN)}/write", "textarea")
-    tab.run("text => Object.assign(document.querySelector('textarea'), { value: text })"
-            ".dispatchEvent(new Event('input', { bubbles: true }))", "\n\n".join([plain, *copies]))
-    tab.wait_for(".words")
+    preview([plain, *copies])
     honest, *drawn = tab.from_the_left(".words")
     changed = [ascii(copy) for copy, order in zip(copies, drawn, strict=True) if order != honest]
     assert not changed, f"{len(changed)} of {len(copies)} copies read differently, such as {changed[:3]}"
+
+
+def no_copy_hides_its_end():
+    """However a copy is padded, its last words stay within a few lines of its first."""
+    invisible, spaces = unseen_characters()
+    paddings = invisible + [space + "\u00ad" for space in [*spaces, "\n"]]
+    preview([f"Ik ben voor {padding * 500} een lagere toren." for padding in paddings])
+    heights = tab.run("() => [...document.querySelectorAll('.words')].map(it => it.offsetHeight)")
+    hiding = [padding for padding, height in zip(paddings, heights, strict=True) if height > 100]
+    assert not hiding, ascii(hiding)
 
 
 def forged_address(subject):
@@ -144,6 +162,8 @@ with chromium() as tab, server():
         forged_copy(start + "Verlaag de toren: \u200f12 - 8\u200f lagen.", "Verlaag de toren: 12 - 8 lagen.")
     for text in ["12 - 8 (af).", "3 מן 1.5 2-4 ab cd!", "af من 1,5 2/4 7%"]:
         every_copy_reads_alike(text)
+
+    no_copy_hides_its_end()
 
     ed, forger = join("Ed Jansen", "ed.jansen@example.nl"), join("Ed Jansen \u2069\u202e", "ln.elpmaxe@nesnaj.de")
     for ending in ["", "\u2069\u202e"]:
