@@ -44,7 +44,7 @@ What must never go wrong:
 - No letter is set aside, even as junk. Each is covered, counted and returned to its author.
 - While a letter has an uncovered paragraph, a planner can mark the rest as needing none, after confirming how many that is. One change then marks those that have stayed uncovered since the question was put. So it leaves one that a colleague has covered and uncovered again meanwhile. It's refused wherever a single mark would be, and each mark can be undone singly.
 - Paragraphs in one plan are copies if they differ only in capitals, in the spaces or line breaks between their words, or in invisible characters, which are those that Unicode calls ignorable. Any other difference counts, even an accent, a comma, or "ß" for "ss". An "é" is the same letter whether it was typed as one character or as two.
-- Invisible characters never change the order in which a letter or its preview is shown, though they stay in the saved text. Those that only shape a word or an emoji still do that. A no-break space is shown as an ordinary one, since it too can swap two numbers in a right-to-left text.
+- Invisible characters never change the order in which a letter or its preview is shown, though they stay in the saved text. Those that only shape a word or an emoji still do that. A no-break space is shown as an ordinary one, since it too can swap two numbers in a right-to-left text. No gap between two words is shown as more than two spaces or one empty line.
 - A name or a subject is shown in the same way, and never changes how anything beside it is shown.
 - The Uncovered tab lists each uncovered text once, in the words of its oldest uncovered copy, by letter and then by place in it. The most uncovered copies come first, and the oldest in a tie. Its search finds the texts that have every word typed, whatever their capitals or accents. The search is kept until the page is reloaded. The tab's number and the totals count paragraphs.
 - In a plan with over a million paragraphs, a letter's screen doesn't count their copies. Each paragraph has "Look for copies" instead.

@@ -75,16 +75,18 @@ fn pieces(text: Str) -> List<Text> {
   found + [piece]
 }
 
-// Leaves out whatever could reorder a text unseen. The invisible characters that only shape a word
-// or an emoji stay.
+// Leaves out whatever could reorder a text unseen, or push its words far apart. The invisible
+// characters that only shape a word or an emoji stay.
 pub fn in_plain_order(text: Str) -> Text {
-  var shown = "", last_visible = ' '
+  var shown = "", previous = ' ', spaces = 0
   for c in text.chars {
-    if not unicode.is_default_ignorable(c) {
-      last_visible = c
-      shown.push_char(if is_odd_space(c) { ' ' } else { c })
-    } else if not has_direction(c) and not (is_selector(c) and joins_digits(last_visible)) {
-      shown.push_char(c)
+    if unicode.is_default_ignorable(c) {
+      splits_number = is_selector(c) and joins_digits(previous)
+      if not (has_direction(c) or is_drawn_as_box(c) or splits_number) { shown.push_char(c) }
+    } else {
+      previous = if is_odd_space(c) { ' ' } else { c }
+      spaces = if previous.is_space() { spaces + 1 } else { 0 }
+      if spaces <= 2 { shown.push_char(previous) }
     }
   }
 
@@ -97,6 +99,9 @@ fn has_direction(c: Char) -> Bool {
     or c is '\u{115f}' | '\u{1160}' | '\u{3164}' | '\u{ffa0}'
 }
 
+// Chromium doesn't hide these, though Unicode calls them ignorable.
+fn is_drawn_as_box(c: Char) -> Bool { c is '\u{180f}' | '\u{1bca0}'..='\u{1bca3}' }
+
 // To a browser these start the order afresh, or make one number of two.
 fn is_odd_space(c: Char) -> Bool {
   c is '\t' | '\u{b}' | '\r' | '\u{1c}'..='\u{1f}' | '\u{85}' | '\u{2028}' | '\u{2029}'
@@ -106,7 +111,7 @@ fn is_odd_space(c: Char) -> Bool {
 // These invisible marks count as a repeat of the character before them. So after the point in "1.5"
 // one makes two numbers of it, which swap places in a right-to-left text.
 fn is_selector(c: Char) -> Bool {
-  c is '\u{34f}' | '\u{17b4}' | '\u{17b5}' | '\u{180b}'..='\u{180d}' | '\u{180f}'
+  c is '\u{34f}' | '\u{17b4}' | '\u{17b5}' | '\u{180b}'..='\u{180d}'
     or c is '\u{fe00}'..='\u{fe0f}' | '\u{e0100}'..='\u{e01ef}'
 }
 

@@ -1,8 +1,9 @@
 test in_plain_order {
-  "Verlaag: \u{200f}12 - 8\u{200f} lagen." => "Verlaag: 12 - 8 lagen."
-  "een\nlijst\u{2029}van\u{a0}drie"        => "een\nlijst van drie"
-  "1.\u{200d}\u{fe0f}5"                    => "1.\u{200d}5"
-  "\u{200e}"                               => ""
+  "voor\n\u{200e}\n\u{200e}\n\u{200e}\neen" => "voor\n\neen"
+  "Verlaag: \u{200f}12 - 8\u{200f} lagen."  => "Verlaag: 12 - 8 lagen."
+  "een\nlijst\u{2029}van\u{a0}drie"         => "een\nlijst van drie"
+  "1.\u{200d}\u{fe0f}5"                     => "1.\u{200d}5"
+  "\u{200e}"                                => ""
 }
 
 test "the invisible characters that shape a word or an emoji stay" {
