@@ -67,7 +67,8 @@ view LinkedResponse(choice: Choice, is_published: Bool, on.unlink) {
     <details>
       <summary>
         <span>
-          <b><Phrase text={choice.response.title}/></b>" "<OutcomeBadge outcome={choice.response.outcome}/>
+          <b><Phrase text={choice.response.title}/></b>" "
+          <OutcomeBadge outcome={choice.response.outcome}/>
         </span>
       </summary>
       <div class="stack"><ResponseBody response={choice.response}/></div>
@@ -133,7 +134,11 @@ view Linker(
 data Searched { choice: Choice, title: Text, text: Text }
 
 fn Searched.new(choice: Choice) -> Searched {
-  Searched { choice, title: searchable(choice.response.title), text: searchable(choice.response.text) }
+  Searched {
+    choice,
+    title: searchable(choice.response.title),
+    text: searchable(choice.response.text),
+  }
 }
 
 // Enter picks the first, so a match in a title comes before one that's only in the text.

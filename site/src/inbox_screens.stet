@@ -71,7 +71,9 @@ view InboxScreen(
   <DataTable table={@table} label="Letters" empty="No letters have arrived yet.">
     view cell(row, field) {
       match field {
-        "subject" => <a class="row-link" href="/desk/{plan_id}/letters/{row.id}"><Typed text={row.subject}/></a>
+        "subject" => <a class="row-link" href="/desk/{plan_id}/letters/{row.id}">
+          <Typed text={row.subject}/>
+        </a>
         "author" => <AuthorLabel
           author={Author { name: row.author, email: row.email, is_disabled: row.is_disabled }}
         />

@@ -22,7 +22,9 @@ pub view MergeDialog(plan_id: Str, response_id: Str, seen: Seen<Response>, on.cl
         "Response to keep"
         <select value={edit @kept_id}>
           <option value="">"Choose one…"</option>
-          for other in @others { <option value={other.id}>{reading.phrase(other.response.title)}</option> }
+          for other in @others {
+            <option value={other.id}>{reading.phrase(other.response.title)}</option>
+          }
         </select>
       </label>
       chosen = @others.first_where(it => it.id == @kept_id)

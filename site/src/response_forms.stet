@@ -76,9 +76,22 @@ pub view EditResponseDialog(plan_id: Str, listed: ListedResponse, on.close) {
 }
 
 view ResponseFields(edit response: Draft<Response>) {
-  <Field label="The point that's raised" value={edit @response.title} dir={reading.direction(@response.title.text())} required autofocus/>
+  <Field
+    label="The point that's raised"
+    value={edit @response.title}
+    dir={reading.direction(@response.title.text())}
+    required
+    autofocus
+  />
   <div>
-    <label>"The town's response" <textarea value={edit @response.text} dir={reading.field_direction(@response.text.text())} required></textarea></label>
+    <label>
+      "The town's response"
+      <textarea
+        value={edit @response.text}
+        dir={reading.field_direction(@response.text.text())}
+        required
+      ></textarea>
+    </label>
   </div>
   <small class="muted">
     "Anyone can read this once it's published, so don't name a resident or quote a letter."
@@ -95,6 +108,11 @@ view ResponseFields(edit response: Draft<Response>) {
     </label>
   </fieldset>
   if @response.outcome.plan_changes.is_on() {
-    <Field label="What changes" value={edit @response.outcome.plan_changes} dir={reading.direction(@response.outcome.plan_changes.text())} required/>
+    <Field
+      label="What changes"
+      value={edit @response.outcome.plan_changes}
+      dir={reading.direction(@response.outcome.plan_changes.text())}
+      required
+    />
   }
 }

@@ -12,8 +12,8 @@ pub fn searchable(text: Str) -> Text {
   unicode.words(text_search.fold(text)).filter(word => not word.is_blank()).join(" ")
 }
 
-// What a search of published responses looks through. No search has a line break in it, so none runs
-// on from one part into the next.
+// What a search of published responses looks through. No search has a line break in it, so none
+// runs on from one part into the next.
 pub fn searched_text(response: Response) -> Text {
   how = if response.outcome is :plan_changes(text) { text } else { "" }
   "{searchable(response.title)}\n{searchable(response.text)}\n{searchable(how)}"

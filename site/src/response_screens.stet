@@ -45,7 +45,9 @@ view ResponsesScreen(plan_id: Text) at "/desk/{plan_id}/responses" in DeskLayout
     }
     view cell(row, field) {
       match field {
-        "title" => <a class="row-link" href="/desk/{plan_id}/responses/{row.id}"><Phrase text={row.title}/></a>
+        "title" => <a class="row-link" href="/desk/{plan_id}/responses/{row.id}">
+          <Phrase text={row.title}/>
+        </a>
         "changes_plan" => <ChangeBadge changes_plan={row.changes_plan}/>
         "editor" => <Typed text={row.editor}/>
         else => "{@table.cell_text(row, field)}"
@@ -76,7 +78,8 @@ view ResponseScreen(
   </div>
   <article class="card stack">
     <div class="row">
-      <h2><Phrase text={@listed.response.title}/></h2><OutcomeBadge outcome={@listed.response.outcome}/>
+      <h2><Phrase text={@listed.response.title}/></h2>
+      <OutcomeBadge outcome={@listed.response.outcome}/>
     </div>
     <ResponseBody response={@listed.response}/>
     <small class="muted">"Last edited by " <Typed text={@listed.editor}/></small>

@@ -95,7 +95,8 @@ view OfferList(offers: List<Offer>?, on.choose: Source) {
           <details>
             <summary>
               <span>
-                <b><Phrase text={offer.response.title}/></b><small class="muted">{offer.plan_title}</small>
+                <b><Phrase text={offer.response.title}/></b>
+                <small class="muted">{offer.plan_title}</small>
               </span>
             </summary>
             <ResponseBody response={offer.response}/>

@@ -49,11 +49,21 @@ view LetterForm(plan_id: Str, can_send: Bool) {
         router.push("/letters/{plan_id}/{id}")
       }
     >
-      <Field label="Subject" value={edit @draft.subject} dir={reading.direction(@draft.subject.text())} required/>
+      <Field
+        label="Subject"
+        value={edit @draft.subject}
+        dir={reading.direction(@draft.subject.text())}
+        required
+      />
       <div>
         <label>
           "Your letter"
-          <textarea value={edit @draft.body} dir={reading.field_direction(@draft.body.text())} aria-describedby="letter-hint" required></textarea>
+          <textarea
+            value={edit @draft.body}
+            dir={reading.field_direction(@draft.body.text())}
+            aria-describedby="letter-hint"
+            required
+          ></textarea>
         </label>
       </div>
       <small id="letter-hint" class="muted">
