@@ -31,7 +31,7 @@ Answering and publishing:
 - **Marking the rest of a letter never removes a link, and only changes paragraphs that the request lists.** Of those, it marks just the ones that have stayed uncovered since the planner was asked. It goes through exactly when a planner asks, the plan isn't published, and that letter and those paragraphs exist.
 - **A step on a row of copies changes just the copies that the request lists, and that are still covered as it says.** Whatever the server is sent, one step never touches two different texts, or two plans.
   - A link, an unlink, a mark, an undo or covering like another row goes through exactly when a planner asks, the plan isn't published, the step suits the row, the responses that it links exist, and a copy is left.
-  - Only tested: which texts count as copies, that the order of a copy's links doesn't matter, the numbers told to the planner, and that a refused new response isn't saved.
+  - Only tested: which texts count as copies, that a screen finds them all, that the order of a copy's links doesn't matter, the numbers told to the planner, and that a refused new response isn't saved.
 - **Reusing a response links exactly the text that the town published, and a refused choice adds and covers nothing.** Planners can reword it afterward.
   - The list has just the responses in the other plans' published reports that left their plan unchanged, each as it was published and with its plan's title.
   - A choice goes through exactly when an ordinary link would, the list offers it, and its title is free or belongs to a response that has the same text and leaves the plan unchanged.
@@ -51,9 +51,11 @@ The rules in src/state.stet, about who may change what and how rows agree, are p
 ## What's only tested
 Everything else is left to `stet test --scripts`. That includes all of the page, a resident's list of their letters, the planners' lists of letters, uncovered texts and copies, and whose address they show. The scenes open the page for several people at once, with stale screens, races, lost replies and restarts. src/state.tests breaks each rule on purpose. src/secrets.tests compares all that an outsider is sent with a secret and without it, on every route but the one that sets a password. src/tally.tests compares the figures, the work on rows of copies, reused responses and the answered letters with a plain model, and src/invitations.tests does that for accounts and mailed links. src/report.tests prints the filtered report, which needs Chromium. test/large_consultation.py takes 500 letters, and a row of 50,000 copies, through the built server. Nothing checks what the timing of replies or live updates gives away.
 
+How a text reads is only tested too. test/reading_order.py measures where Chromium draws each letter, with forged copies, names and subjects, and src/reading.tests looks at every screen. No other browser has been tried. test/junk.py times a plan with 300 MB of junk. slow/junk_of_every_kind.py does that for other junk, and for data that an earlier release saved, but it takes minutes and has to be run by hand.
+
 ## Finding your way
 - src/ is the server. Start with records.stet for the data, state.stet and rules.stet for its rules, and access.stet for who may see what. privacy.stet has the proofs about that. wording.stet says which paragraphs are copies, and copy_rows.stet covers them. reuse.stet finds and copies other plans' responses.
-- site/src/ is the page, which starts in app.stet. share/ has the plain functions that it can use too.
+- site/src/ is the page, which starts in app.stet. reading.stet draws what people have typed. share/ has the plain functions that it can use too.
 - To look at a screen with lifelike data, use `sample_town()` and `screenshot` in `stet eval src/main.stet`.
 
 The page uses Stet's look, data_table, combobox, dialog, menus, tabs, toasts and icons. It leaves out three parts that might have fitted. A paragraph's links use Combobox and not MultiSelect, since each unfolds to show its whole response, which a chip has no room for. A letter and its links aren't in panes, since each paragraph has to stay level with its own. The uncovered texts, a row's letters and the responses to reuse are lists, with only data_table's search or paging, since they have one order and no columns. There are no shortcuts, since the focus is mostly in a text field there.
