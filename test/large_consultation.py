@@ -58,8 +58,9 @@ def remove_lead(lead):
     addresses = [f"spare{number}@example.com" for number in range(INVITATIONS)]
     for address in addresses:
         lead.call("people/invite", name="Spare", email=address, role="planner")
-    assert timed(lead, "people/list")[0]["ends_invitations"] == addresses
-    timed(lead, "people/set_disabled", id=leaver, is_disabled=True, confirmed=addresses)
+    shown = timed(lead, "people/list")[0]["ends_invitations"]
+    assert sorted(shown) == sorted(addresses)  # Those from one millisecond come in any order.
+    timed(lead, "people/set_disabled", id=leaver, is_disabled=True, confirmed=shown)
     assert not any(person["is_invited"] for person in lead.call("people/list"))
 
 
