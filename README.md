@@ -65,14 +65,14 @@ Stet's pages are experimental.
 
 Opening an answered letter counts its whole plan again, and so does each open letter whenever anyone saves. With 45,000 linked paragraphs that takes 0.1 s. If 300 of those letters are open, two cores stay fully busy, and another letter takes up to 3 s to open.
 
-Each paragraph is saved with a fingerprint of its wording, which is sealed with its words. Copies are found by going through the plan's fingerprints, since an index of them would be open to any query. So the length of the letters hardly matters: with 300 MB of junk, a letter, a text's copies and the Uncovered tab each open in under a second. Each planner's open screen asks again every two seconds.
+Each paragraph is saved with a fingerprint of its wording, which is sealed with its words. Copies are found by going through the plan's fingerprints, since an index of them would be open to any query. So the length of the letters hardly matters: with 300 MB of junk, a letter, a text's copies and the Uncovered tab each open in about a second. Each planner's open screen asks again every two seconds.
 - **The Uncovered tab gives out at about 550,000 different uncovered texts,** or a million uncovered copies of one, which takes 550 or 1,000 accounts. It's then over a request's memory limit, and is refused. Just short of that it takes under a second.
 - **Its search reads every uncovered text.** That takes a second for 300 MB of junk, and is refused after ten, at about 4 GB. A word with marks that the search doesn't ignore, as in Thai or Hindi, can take twenty times as long.
 - **A letter still opens past those sizes,** and can be covered. With three million paragraphs it takes 0.3 s. The list of letters is sent whole, and takes 0.7 s for 60,000.
 
 Letters that were saved before there were fingerprints get theirs at the first start, which takes up to 45 s for that junk. An earlier release can't read the data after that, so take a backup first.
 
-A change to a row saves each of its copies again, which takes 1.5 s for 50,000 of them, or for 100 MB of text, and other changes wait meanwhile. Its request can hold about 500,000 copies.
+A change to a row saves each of its copies again, which takes 1.5 s for 50,000 of them, or for 100 MB of text, and other changes wait meanwhile. It also compares their wordings afresh, so a row of 1,500 copies of that junk takes 17 s. Its request can hold about 500,000 copies.
 
 Opening "Reuse a response" counts every published plan again, which takes 0.1 s for 50,000 linked paragraphs, and sends the page all of their responses. With 12,000 of the longest, or 120 MB, that takes 1 s. With 16,000 it's over a request's memory limit, and is refused.
 
