@@ -55,11 +55,13 @@ fn spaced(words: [Text], gaps: [u8]) -> Text {
   List.filled_by(words.size, i => words[i] + ways[Int(gaps[i]) % ways.size]).join("")
 }
 
-test "words are found exactly when they follow each other in one part, however they're spaced" (
-  gaps: [u8; 3],
-  typed_gaps: [u8; 3],
-) with test_tabs {
+// This takes Chromium, so it just puts each kind of gap in each place. response_parts.tests, on the
+// page's side, draws their mixtures.
+test "words are found exactly when they follow each other in one part, however they're spaced"
+    with test_tabs {
   set_time_limit(5m)
+  shift = u8(each(0..8))
+  (gaps, typed_gaps) = ([shift, shift + 1, shift + 2], [shift + 3, shift + 1, shift + 5])
   (title, text): (List<Text>, List<Text>) = (["aa", "bb"], ["cc", "dd", "ee"])
   phrases: List<List<Text>> = [
     title,
