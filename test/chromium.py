@@ -116,8 +116,9 @@ def chromium():
     with tempfile.TemporaryDirectory(ignore_cleanup_errors=True) as profile:
         flags = ["--headless", "--no-sandbox", "--remote-debugging-pipe", f"--user-data-dir={profile}"]
         command = ["sh", "-c", 'exec "$@" 3<&0 4>&1 >/dev/null 2>&1', "sh", program, *flags]
-        with subprocess.Popen(command, stdin=subprocess.PIPE, stdout=subprocess.PIPE, encoding="utf-8") as process:
+        options = {"encoding": "utf-8", "start_new_session": True}
+        with subprocess.Popen(command, stdin=subprocess.PIPE, stdout=subprocess.PIPE, **options) as process:
             try:
                 yield Tab(process.stdin, process.stdout)
             finally:
-                process.terminate()
+                os.killpg(process.pid, signal.SIGKILL)  # Its helpers would go on writing to the profile.
