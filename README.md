@@ -6,9 +6,11 @@ A consultation board for a town's draft zoning plans. Residents write letters. P
 
 Open http://127.0.0.1:8081, sign in with those as the lead planner, and add a plan. Invite planners under People. Residents join by themselves, with a mailed code, which `stet run` prints. It needs Node 22.15 or later.
 
-[NOTES.md](NOTES.md) has the rules. Leads can demote or disable each other, which withdraws every open invitation to be a planner or a lead. Nothing checks that an account's owner lives in the town, or has only one account.
+[NOTES.md](NOTES.md) has the rules. Nothing checks that an account's owner lives in the town, or has only one account. One mailbox can be many residents, by "+" addresses, and that count can't be corrected.
 
-A paragraph reads from the side of its first visible letter, so an Arabic paragraph that begins with a Dutch word reads from the left. While someone types paragraphs of both kinds, the field can only give each line its own direction. A letter's preview shows it as it will be read.
+A mail that the relay refuses, as for a full mailbox, isn't tried again.
+
+While someone types paragraphs of both directions, the field can only give each line its own direction. A letter's preview shows it as it will be read.
 
 ## What's proved
 `stet prove` shows these for the server. Nothing about the page is proved, so it's only tested that the page sends what a person saw and chose, and draws what it's sent. The proofs trust Stet's own store and sign-in, including that each call is given its real caller. They say nothing of a call that panics, runs out of time or memory, or can't be saved.
