@@ -51,7 +51,7 @@ What's published:
 The rules in src/state.stet, about who may change what and how rows agree, are proved, and are also checked at every change. One that broke a rule would save nothing. The proofs about a resident's letter rest on those rows agreeing, so a new release checks that of the rows that it starts with. The limits on a text's length are checked as each request is read.
 
 ## What's only tested
-Everything else is left to `stet test --scripts`. That includes all of the page, a resident's list of their letters, the planners' lists of letters, uncovered texts and copies, and whose address they show. The scenes open the page for several people at once, with stale screens, races, lost replies and restarts. src/state.tests breaks each rule on purpose. src/secrets.tests compares all that an outsider is sent with a secret and without it, on every route but the one that sets a password. src/tally.tests compares the figures, the work on rows of copies, reused responses and the answered letters with a plain model, and src/invitations.tests does that for accounts and mailed links. src/report.tests prints the filtered report, which needs Chromium. test/large_consultation.py takes 500 letters, and a row of 50,000 copies, through the built server. Nothing checks what the timing of replies or live updates gives away.
+Everything else is left to `stet test --scripts`. That includes all of the page, a resident's list of their letters, the planners' lists of letters, uncovered texts and copies, and whose address they show. The scenes open the page for several people at once, with stale screens, races, lost replies and restarts. src/state.tests breaks each rule on purpose. src/secrets.tests compares all that an outsider is sent with a secret and without it, on every route but the one that sets a password. src/covering_model.tests compares the figures, the work on rows of copies, reused responses and the answered letters with a plain model, and src/invitations.tests does that for accounts and mailed links. src/report.tests prints the filtered report, which needs Chromium. test/large_consultation.py takes 500 letters, and a row of 50,000 copies, through the built server. Nothing checks what the timing of replies or live updates gives away.
 
 How a text reads is only tested too. test/reading_order.py measures where Chromium draws each letter, with forged copies, names and subjects, and src/reading.tests looks at every screen. No other browser has been tried. test/junk.py times a plan with 300 MB of junk. slow/junk_of_every_kind.py does that for other junk, and for data that an earlier release saved, but it takes minutes and has to be run by hand.
 

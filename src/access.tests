@@ -3,20 +3,20 @@ import server/access_test { Customer }
 import server/request_search
 import server/scenarios { TestClient, anonymous }
 import server/two_worlds
-import ./account { joined, signed_in }
+import ./account_steps { invited, joined, open_invitation, signed_in }
 import ./copy_rows
 import ./covering { ParagraphId }
 import ./letters
 import ./main { play }
-import ./people { invited, open_invitation }
+import ./people
+import ./plan_steps {
+  add_response, harbor, marking_call, open_plan, parking, pry_into_copies, publishing_call,
+  shown_rows, tower, traffic, write,
+}
 import ./plans
 import ./records { PlanDetails }
 import ./responses
 import ./reuse
-import ./town {
-  add_response, harbor, marking_call, open_plan, parking, pry_into_copies, publishing_call,
-  shown_rows, tower, traffic, write,
-}
 
 // This fails if a user can see or change what's another's, or use what's only for planners. It
 // finds each export by itself, and the list has what's meant to be shared.

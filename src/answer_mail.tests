@@ -1,10 +1,11 @@
 import server/scenarios { becomes_true, checkpoint, kill, last_as_reply, set_peer, start, wait }
-import ./account { joined, signed_in }
+import ./account_steps { invited, joined, signed_in }
 import ./covering
 import ./letters
 import ./main { play }
-import ./people { invited }
-import ./town { Town, covered_town, open_plan, publishing_call, write }
+import ./people
+import ./plan_steps { open_plan, publishing_call, write }
+import ./towns { Town, covered_town }
 
 with scenarios
 

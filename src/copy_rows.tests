@@ -2,21 +2,19 @@ import calls { Seen }
 import tasks
 import test_tabs { BrowserTab, becomes_true, css }
 import server/scenarios { TestClient, anonymous, stored_rows, wait }
-import ./account { joined }
+import ./account_steps { joined, lead }
 import ./covering { ParagraphId }
 import ./letters
 import ./main { play }
-import ./town {
-  FormLetters, add_response, form_letters, lead, marking_call, open_plan, publishing_call,
-  shown_rows, too_tall, tower, traffic, parking, write,
+import ./page_steps { open_copies }
+import ./plan_steps {
+  add_response, coverage_of, mark_all_and_publish, open_plan, parking, publishing_call, shown_rows,
+  tower, traffic, uncovered_in, write,
 }
 import ./report
+import ./towns { FormLetters, form_letters, too_tall }
 
 with scenarios
-
-fn coverage_of(by: TestClient, at: ParagraphId) -> Coverage {
-  by.send(Server.desk.letter(at.plan_id, at.letter_id)).paragraphs[at.position].coverage
-}
 
 const garage = Response { ..parking, title: "Garage" }
 
@@ -65,13 +63,7 @@ test "a step on a row is refused as it would be on one paragraph, and then chang
     elsewhere = add_response(lotte, in_second_plan.plan_id, tower)
     lotte.send(Server.responses.delete(plan, traffic_id, Seen.of(traffic)))
     case = each("deleted", "another plan's", "linked", "same title", "published")
-    if case == "published" {
-      for listed in lotte.send(Server.desk.letters(plan)) {
-        lotte.send(marking_call(lotte, plan, listed.heading.id))
-      }
-
-      lotte.send(publishing_call(lotte, plan))
-    }
+    if case == "published" { mark_all_and_publish(lotte, plan) }
 
     saved = (stored_rows("paragraphs"), stored_rows("responses"))
     (single, whole) = match case {
@@ -137,10 +129,6 @@ test "when two planners cover one row as a letter is withdrawn, one of them gets
 }
 
 // ## Through the page
-
-fn open_copies(by: TestClient, at: ParagraphId) -> BrowserTab {
-  by.open_tab("/desk/{at.plan_id}/copies/{at.letter_id}/{at.position + 1}")
-}
 
 fn rows(tab: BrowserTab) -> List<Text> { tab.texts(css(".copy-rows h3")) }
 
@@ -224,8 +212,6 @@ fn link_row(tab: BrowserTab, row: Str, title: Str) {
   tab.type("Link a response to the {row}", title)
   tab.press("enter")
 }
-
-fn uncovered_in(by: TestClient, plan: Str) -> Int { by.send(Server.desk.totals(plan)).uncovered }
 
 fn raised_by(by: TestClient, plan: Str, response_id: Str) -> Int {
   by.send(Server.responses.one(plan, response_id)).residents

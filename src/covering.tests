@@ -1,21 +1,17 @@
 import calls { Seen }
 import tasks
 import test_tabs { BrowserTab, css, in_row }
-import server/scenarios { TestClient, stored_rows, wait }
-import ./account { joined }
-import ./desk
+import server/scenarios { stored_rows, wait }
+import ./account_steps { joined, lead, planner }
 import ./letters
 import ./main { play }
-import ./town {
-  Town, add_response, covered_town, lead, marking_call, open_plan, parking, planner,
-  publishing_call, tower, write,
+import ./page_steps { open_letter }
+import ./plan_steps {
+  add_response, coverage_of, marking_call, open_plan, parking, publishing_call, tower, write,
 }
+import ./towns { Town, covered_town }
 
 with scenarios
-
-fn coverage_of(by: TestClient, at: ParagraphId) -> Coverage {
-  by.send(Server.desk.letter(at.plan_id, at.letter_id)).paragraphs[at.position].coverage
-}
 
 test "two planners who link the same paragraph at once both keep their links" {
   play(() => {
@@ -227,10 +223,6 @@ test "a second response can be picked while the first is still on its way" with 
 }
 
 const mark_the_rest = "Mark the rest as needing none"
-
-fn open_letter(by: TestClient, at: ParagraphId) -> BrowserTab {
-  by.open_tab("/desk/{at.plan_id}/letters/{at.letter_id}")
-}
 
 test "marking the rest leaves what a colleague has linked or uncovered since the question"
     with test_tabs {

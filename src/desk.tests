@@ -1,13 +1,12 @@
-import test_tabs { TabStorageArea, css }
+import test_tabs { css }
 import server/scenarios { wait }
-import ./account { joined, joined_as }
+import ./account_steps { id_of, invited, joined, joined_as, lead, planner }
 import ./covering
 import ./main { play }
-import ./people { id_of, invited }
-import ./town {
-  FormLetters, Town, add_response, covered_town, form_letters, lead, open_plan, planner, too_tall,
-  tower, write,
-}
+import ./page_steps { is_on_device }
+import ./people
+import ./plan_steps { add_response, open_plan, tower, write }
+import ./towns { FormLetters, Town, covered_town, form_letters, too_tall }
 
 with scenarios
 
@@ -70,9 +69,7 @@ test "the Uncovered tab lists each text once, with the most copies first" with t
     wait(1s)
     expect tab.texts(css(".excerpts p")) == [too_tall, "De toren is te hoog!"]
     expect tab.address() == "/desk/{plan}/uncovered"
-    for area in [TabStorageArea.local, :session, :device, :tab, :unsent] {
-      expect not tab.stored_keys(area).any(key => (tab.stored(area, key) else "").contains("ren"))
-    }
+    expect not is_on_device(tab, "ren")
 
     tab.click("“My objection”, paragraph 3")
     tab.back()

@@ -1,9 +1,9 @@
 // Plays random changes to accounts against the real server, and compares who is listed, and whom
 // the mailed links let in, with a plain list.
 import server/scenarios { TestClient }
-import ./account { address_of, signed_in }
+import ./account_steps { OpenInvitation, accept, address_of, invited, open_invitation, signed_in }
 import ./main { play }
-import ./people { OpenInvitation, accept, invited, open_invitation }
+import ./people
 import ./roles { Role }
 
 type Who = bram | cas | daan | eva

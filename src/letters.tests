@@ -1,10 +1,12 @@
-import test_tabs { BrowserTab, TabStorageArea, css, open_tab }
+import test_tabs { css, open_tab }
 import server/scenarios { anonymous, day, kill, move_clock, start, wait }
-import ./account { join_by_form, joined, sign_in_by_form }
+import ./account_steps { invited, join_by_form, joined, lead, sign_in_by_form }
 import ./desk
 import ./main { play }
-import ./people { invited }
-import ./town { Town, covered_town, lead, open_plan, publishing_call, sending }
+import ./page_steps { is_on_device }
+import ./people
+import ./plan_steps { open_plan, publishing_call, sending }
+import ./towns { Town, covered_town }
 
 with scenarios
 
@@ -255,10 +257,4 @@ test "once a session has expired, an unsent letter is erased unless its author s
     expect is_on_device(tab, "Too tall.") == is_kept
     expect tab.screen().contains("Too tall.") == is_kept
   })
-}
-
-fn is_on_device(tab: BrowserTab, text: Str) -> Bool {
-  TabStorageArea.all.any(
-    area => tab.stored_keys(area).any(key => (tab.stored(area, key) else "").contains(text))
-  )
 }

@@ -1,8 +1,9 @@
 // Scenes run the real main on a simulated network, disk and clock.
 import server/scenarios
-import ./account { joined }                              // so that stet eval has it
-import ./sample { sample_town }                          // so that stet eval has it
-import ./town { earlier_plans, publishing_call, write }  // so that stet eval has them
+import ./account_steps { joined }               // so that stet eval has it
+import ./plan_steps { publishing_call, write }  // so that stet eval has them
+import ./sample { sample_town }                 // so that stet eval has it
+import ./towns { earlier_plans }                // so that stet eval has it
 
 // Starts the server and runs a scene. Put any settings that the server needs here, as in "LIMIT=5".
 pub fn play(scene: fn()) {

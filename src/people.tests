@@ -1,36 +1,15 @@
 import tasks
 import test_tabs { BrowserTab, css, open_tab }
 import server/scenarios { TestClient, anonymous, checkpoint, stored_rows, wait }
-import ./account { address_of, joined, mailed_code, signed_in }
+import ./account
+import ./account_steps {
+  OpenInvitation, accept, address_of, id_of, invited, joined, mailed_code, open_invitation,
+  signed_in,
+}
 import ./main { play }
 import ./people
 import ./reset
 import ./roles { Role }
-
-// Returns someone whom the lead planner has invited, and their account's id.
-pub fn invited(name: Str, role: Role = :resident) -> (TestClient, Text) {
-  OpenInvitation { id, code } = open_invitation(name, role)
-  anonymous().send(Server.reset.set_password(code, "a-password"))
-  (signed_in(name), id)
-}
-
-// An invitation that hasn't been accepted yet: the account's id, and the code that was mailed.
-pub data OpenInvitation { id: Text, code: Text }
-
-pub fn open_invitation(
-  name: Str,
-  role: Role = :resident,
-  by: TestClient? = none,
-) -> OpenInvitation {
-  (sender, since) = (by else signed_in("admin"), checkpoint())
-  sender.send(Server.people.invite(name, address_of(name), role))
-  OpenInvitation { code: mailed_code(name, since), id: id_of(sender, name) }
-}
-
-pub fn id_of(staff: TestClient, name: Str) -> Text {
-  everyone = staff.send(Server.people.list())
-  copy (everyone.first_where(it => it.email == address_of(name)) else panic("not listed")).id
-}
 
 test "a lead invites a planner, demotes them, and disables them" with scenarios, test_tabs {
   play(() => {
@@ -140,16 +119,6 @@ test "when accepting races with withdrawing, exactly one of them gets through" w
 }
 
 // ## Removing a lead
-
-// Tries a mailed link, and gives the role that it lets someone in with.
-pub fn accept(name: Str, code: Str) -> Role? {
-  anonymous().send(Server.reset.set_password(code, "a-password")) catch e {
-    expect e.kind is :invalid
-    return none
-  }
-
-  signed_in(name).send(Server.account.me()).role
-}
 
 test "a lead who is removed can't get back in by an invitation to a spare address"
     with scenarios, test_tabs {

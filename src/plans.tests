@@ -1,8 +1,8 @@
 import test_tabs { css, open_tab }
 import server/scenarios { day, move_clock }
-import ./account { join_by_form }
+import ./account_steps { join_by_form, lead, planner }
 import ./main { play }
-import ./town { harbor, lead, open_plan, planner }
+import ./plan_steps { harbor, open_plan }
 
 with scenarios
 

@@ -2,16 +2,15 @@ import calls { Edit }
 import tasks
 import test_tabs { css }
 import server/scenarios { TestClient, power_loss, start, wait }
-import ./account { joined }
+import ./account_steps { joined, planner }
 import ./covering { ParagraphId }
 import ./letters
 import ./main { play }
+import ./plan_steps { harbor, open_plan, parking, publishing_call, sending, tower, write }
 import ./plans
 import ./records { PlanDetails, Response }
 import ./responses
-import ./town {
-  Town, covered_town, harbor, open_plan, parking, planner, publishing_call, sending, tower, write,
-}
+import ./towns { Town, covered_town }
 
 with scenarios
 

@@ -3,13 +3,14 @@
 import calls { Edit }
 import test_tabs { BrowserTab, css }
 import server/scenarios
-import ./account { joined, joined_as }
+import ./account_steps { id_of, joined, joined_as, lead }
 import ./covering
 import ./main { play }
-import ./people { id_of }
+import ./page_steps { browse, desk_tabs }
+import ./people
+import ./plan_steps { add_response, open_plan, publishing_call, tower, write }
 import ./records { Response }
 import ./responses
-import ./town { add_response, browse, lead, open_plan, publishing_call, tower, write }
 
 with scenarios
 
@@ -25,7 +26,6 @@ fn every_screen(words: Str, response: Response, look_at: fn(BrowserTab) -> Text)
   response_id = add_response(lotte, plan, response)
   at = write(eve, plan, [words], words)[0]
   again = write(joined("ann"), plan, [words], "Me too")[0]
-  desk_tabs = ["uncovered", "responses", "publish"].map(name => Text("/desk/{plan}/{name}"))
   var seen = List<Text>()
   for path in ["letters/{at.letter_id}", "copies/{at.letter_id}/1"] {
     for button in ["New response", "Reuse a response"] {
@@ -46,7 +46,7 @@ fn every_screen(words: Str, response: Response, look_at: fn(BrowserTab) -> Text)
     }
 
     for reader in [eve, lotte] {
-      seen.append(browse(reader.open_tab("/"), desk_tabs, look_at))
+      seen.append(browse(reader.open_tab("/"), desk_tabs(plan), look_at))
     }
   }
 

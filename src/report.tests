@@ -1,12 +1,13 @@
 import test_tabs { BrowserTab, css, open_tab }
 import unicode
 import server/scenarios { TestClient, anonymous, becomes_true }
-import ./account { joined }
+import ./account_steps { joined, lead }
 import ./covering
 import ./letters
 import ./main { play }
+import ./plan_steps { open_plan, parking, publishing_call, write }
 import ./sample { Sample, sample_town }
-import ./town { Town, covered_town, lead, open_plan, parking, publishing_call, write }
+import ./towns { Town, covered_town }
 
 with scenarios
 

@@ -1,8 +1,9 @@
 import test_tabs { css }
 import server/scenarios { wait }
-import ./account { joined }
+import ./account_steps { joined, lead, planner }
 import ./main { play }
-import ./town { Town, add_response, covered_town, lead, open_plan, parking, planner, tower }
+import ./plan_steps { add_response, open_plan, parking, tower }
+import ./towns { Town, covered_town }
 
 with scenarios
 

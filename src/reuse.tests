@@ -1,19 +1,21 @@
 import calls { Edit }
 import tasks
-import test_tabs { BrowserTab, TabStorageArea, becomes_true, css }
+import test_tabs { BrowserTab, becomes_true, css }
 import server/scenarios { TestClient, anonymous, stored_rows, wait }
-import ./account { joined }
+import ./account_steps { joined, lead }
 import ./copy_rows { Counts, ShownRow }
-import ./covering { ParagraphId }
+import ./covering
 import ./letters
 import ./main { play }
-import ./records { Outcome }
-import ./town {
-  EarlierPlans, add_raised, add_response, marking_call, earlier_plans, house_prices, lead,
-  open_plan, parking, publishing_call, screwed_piles, shown_rows, traffic, working_hours,
-  worth_less, write,
+import ./page_steps { is_on_device, open_copies, open_letter }
+import ./plan_steps {
+  add_raised, add_response, mark_all_and_publish, open_plan, parking, publishing_call, shown_rows,
+  traffic, uncovered_in, write,
 }
-import ./desk
+import ./records { Outcome }
+import ./towns {
+  EarlierPlans, earlier_plans, house_prices, screwed_piles, working_hours, worth_less,
+}
 
 with scenarios
 
@@ -56,8 +58,6 @@ test "only planners get the list" {
 fn responses_in(by: TestClient, plan: Str) -> List<(Response, Int)> {
   by.send(Server.responses.list(plan)).map(it => (it.response, Int(it.residents)))
 }
-
-fn uncovered_in(by: TestClient, plan: Str) -> Int { by.send(Server.desk.totals(plan)).uncovered }
 
 test "a response is added once, however often it's chosen" {
   play(() => {
@@ -163,11 +163,7 @@ test "a choice is refused as an ordinary link is, and then adds nothing" {
     if each("withdrawn", "published") == "withdrawn" {
       els.send(Server.letters.withdraw(mill, by_els[0].letter_id))
     } else {
-      for listed in lotte.send(Server.desk.letters(mill)) {
-        lotte.send(marking_call(lotte, mill, listed.heading.id))
-      }
-
-      lotte.send(publishing_call(lotte, mill))
+      mark_all_and_publish(lotte, mill)
     }
 
     saved = (stored_rows("paragraphs"), stored_rows("responses"))
@@ -227,14 +223,6 @@ test "when two planners choose at once, as a letter is withdrawn, a title still 
 
 // ## Through the page
 
-fn open_letter(by: TestClient, at: ParagraphId) -> BrowserTab {
-  by.open_tab("/desk/{at.plan_id}/letters/{at.letter_id}")
-}
-
-fn open_copies(by: TestClient, at: ParagraphId) -> BrowserTab {
-  by.open_tab("/desk/{at.plan_id}/copies/{at.letter_id}/{at.position + 1}")
-}
-
 fn open_list(tab: BrowserTab, paragraph: Int) {
   tab.click(css("#paragraph-{paragraph} button", text: "Reuse a response"))
 }
@@ -268,9 +256,7 @@ test "a planner reads and searches the list, and closing it changes nothing" wit
     tab.type(search, "bats")
     expect listed(tab) == [] and tab.is_visible("No responses match.")
     wait(5s)
-    for area in [TabStorageArea.local, :session, :device, :tab, :unsent] {
-      expect not tab.stored_keys(area).any(key => (tab.stored(area, key) else "").contains("bats"))
-    }
+    expect not is_on_device(tab, "bats")
 
     tab.click("Cancel")
     expect not tab.is_visible(search)

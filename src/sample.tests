@@ -1,12 +1,11 @@
 // A lifelike consultation, for looking at the screens with `stet eval`.
 import time
 import server/scenarios { TestClient }
-import ./account { joined }
+import ./account_steps { invited, joined }
 import ./covering
-import ./people { invited }
+import ./plan_steps { add_response, parking, tower, traffic, write }
 import ./plans
 import ./records { Outcome, PlanDetails, Response }
-import ./town { add_response, write }
 
 const old_harbor = PlanDetails {
   title: "Oude Haven: 240 homes on the former shipyard",

@@ -1,11 +1,11 @@
 // The four places where responses are searched.
 import test_tabs { BrowserTab, css }
 import server/scenarios { anonymous }
-import ./account { joined }
+import ./account_steps { joined, lead }
 import ./covering
 import ./main { play }
+import ./plan_steps { open_plan, publishing_call, write }
 import ./records { Response }
-import ./town { lead, open_plan, publishing_call, write }
 
 with scenarios
 

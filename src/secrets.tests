@@ -6,19 +6,20 @@ import test_tabs
 import extra/data_table { Query }
 import server/scenarios { TestClient, anonymous }
 import server/two_worlds
-import ./account { joined }
+import ./account_steps { id_of, joined, lead }
 import ./copy_rows
 import ./covering { ParagraphId }
 import ./desk
 import ./letters
 import ./main { play }
-import ./people { id_of }
+import ./page_steps { browse, desk_tabs }
+import ./people
+import ./plan_steps {
+  add_response, open_plan, pry_into_copies, publishing_call, sending, shown_rows, tower, write,
+}
 import ./records { Response }
 import ./responses
-import ./town {
-  Town, add_response, browse, covered_town, lead, open_plan, pry_into_copies, publishing_call,
-  sending, shown_rows, tower, write,
-}
+import ./towns { Town, covered_town }
 
 with scenarios
 
@@ -124,11 +125,10 @@ test "no screen's title or address has anything from a letter or a response" wit
 
     if each(false, true) { lotte.send(publishing_call(lotte, plan)) }
 
-    // The desk's tabs aren't links.
-    desk_tabs = ["uncovered", "responses", "publish"].map(name => Text("/desk/{plan}/{name}"))
     var history = List<Text>()
     for reader in [anouk, lotte] {
-      entries = browse(reader.open_tab("/"), desk_tabs, tab => "{tab.title()} at {tab.address()}")
+      entries =
+        browse(reader.open_tab("/"), desk_tabs(plan), tab => "{tab.title()} at {tab.address()}")
       expect entries.any(entry => entry.ends_with(at.letter_id))
       history.append(entries)
     }

@@ -1,23 +1,24 @@
-// Plays random steps against the real server, and compares its figures and answered letters with a
-// plain list's.
+// A plain model of all of covering: links, marks, merges, rows of copies and reused responses. This
+// plays random steps on both it and the real server, and compares the figures, the Uncovered tab,
+// publishing and the answered letters.
 import calls { Seen }
 import extra/data_table { Query }
 import server/scenarios { TestClient, anonymous }
-import ./account { joined }
+import ./account_steps { joined, lead }
 import ./copy_rows { Counts, ShownRow }
 import ./covering { ParagraphId }
 import ./desk
 import ./letters
 import ./main { play }
+import ./plan_steps {
+  add_raised, add_response, marking_call, open_plan, parking, publishing_call, shown_rows, tower,
+  write,
+}
 import ./publishing
 import ./records { Response }
 import ./report
-import ./reuse { Source }
-import ./town {
-  add_raised, add_response, lead, marking_call, open_plan, parking, publishing_call, shown_rows,
-  tower, write,
-}
 import ./responses
+import ./reuse { Source }
 
 const points = [tower, parking]
 

@@ -1,115 +1,17 @@
-// The people and the steps that scenes are made of.
-import calls { ExportCall, Seen }
-import test_tabs { BrowserTab, css }
+// Three whole towns for scenes to begin from.
 import time
-import extra/data_table { Query }
-import server/scenarios { TestClient, anonymous, wait }
-import ./account { joined, signed_in }
-import ./copy_rows { ShownRow }
-import ./covering { AskedAbout, ParagraphId }
-import ./desk
-import ./letters { NewLetter }
-import ./people { invited }
+import server/scenarios { TestClient, wait }
+import ./account_steps { joined, lead, planner }
+import ./covering { ParagraphId }
+import ./plan_steps {
+  add_raised, add_response, harbor, open_plan, open_plan_titled, parking, publishing_call, tower,
+  traffic, write,
+}
 import ./plans
-import ./publishing
 import ./records { PlanDetails, Response }
-import ./responses
 import ./reuse { Source }
 
-// A scene starts on March 1, so this plan takes letters until the end of the next day.
-pub const harbor = PlanDetails {
-  title: "Harbor",
-  summary: "Homes on the quay.",
-  documents: none,
-  last_day: time.Date { year: 2027, month: 3, day: 2 },
-}
-
-pub const tower = Response {
-  title: "Tower",
-  text: "You're right.",
-  outcome: :plan_changes("Two floors lower."),
-}
-
-pub const parking = Response { title: "Parking", text: "There's enough.", outcome: :plan_stays }
-
-pub fn lead() -> TestClient { signed_in("admin") }
-pub fn planner(name: Str) -> TestClient { invited(name, :planner).0 }
-
-pub fn open_plan(by: TestClient) -> Text { by.send(Server.plans.add(harbor)) }
-
-pub fn sending(plan: Str, paragraphs: [Str], subject: Str = "My objection") -> ExportCall<Text> {
-  Server.letters.send(plan, NewLetter { subject, body: paragraphs.join("\n\n") })
-}
-
-// Sends a letter, and returns the id of each of its paragraphs.
-pub fn write(
-  by: TestClient,
-  plan_id: Str,
-  paragraphs: [Str],
-  subject: Str = "My objection",
-) -> List<ParagraphId> {
-  letter_id = by.send(sending(plan_id, paragraphs, subject))
-  List.filled_by(paragraphs.size, position => ParagraphId { plan_id, letter_id, position })
-}
-
-pub fn add_response(by: TestClient, plan: Str, response: Response) -> Text {
-  by.send(Server.responses.add(plan, response))
-}
-
-// The call that marks the rest of a letter as it is now.
-pub fn marking_call(by: TestClient, plan: Str, letter_id: Str) -> ExportCall<()> {
-  asked = by.send(Server.desk.letter(plan, letter_id)).paragraphs
-    .filter(it => it.coverage is :uncovered)
-    .map(it => AskedAbout { position: it.at.position, times_uncovered: it.times_uncovered })
-  Server.covering.mark_rest(plan, letter_id, asked)
-}
-
-// The rows of a text's copies as they are now, as a screen would send them back.
-pub fn shown_rows(by: TestClient, plan_id: Str, text: Str) -> List<ShownRow> {
-  by.send(Server.copy_rows.list(plan_id, text)).rows.map(row => ShownRow {
-    plan_id,
-    text,
-    coverage: row.coverage,
-    copies: row.copies.map(it => it.at),
-  })
-}
-
-// Has a resident and a visitor make each call about a text's copies, for two_worlds to compare.
-pub fn pry_into_copies(resident: TestClient, at: ParagraphId, text: Str) {
-  row = ShownRow { plan_id: at.plan_id, text, coverage: :uncovered, copies: [at] }
-  for outsider in [resident, anonymous()] {
-    _ = outsider.post_call(Server.desk.uncovered(at.plan_id, Query { search: text }))
-    _ = outsider.post_call(Server.copy_rows.words_at(at))
-    _ = outsider.post_call(Server.copy_rows.list(at.plan_id, text))
-    _ = outsider.post_call(Server.copy_rows.cover(row, :set_needs_none(true)))
-    _ = outsider.post_call(Server.copy_rows.link_to_new(row, traffic))
-    _ = outsider.post_call(Server.copy_rows.link_to_reused(row, Source {
-      plan_id: at.plan_id,
-      response_id: "",
-    }))
-  }
-}
-
-// The call that publishes a plan's answers as they are now.
-pub fn publishing_call(by: TestClient, plan: Str) -> ExportCall<()> {
-  Server.publishing.publish(plan, Seen.of(by.send(Server.publishing.preview(plan)).edition))
-}
-
-// Follows every link from the first screen and from `others`, and gives what it saw on each screen.
-pub fn browse(tab: BrowserTab, others: [Text], look_at: fn(BrowserTab) -> Text) -> List<Text> {
-  var opened = Set<Text>(), to_open = others + ["/"], seen = List<Text>()
-  while to_open.pop() is some(path) {
-    if not opened.add(path) { continue }
-    tab.visit(path)
-    for label in tab.texts(css("a[href^='/']")) {
-      to_open.push(tab.attribute(css("a[href^='/']", text: label), "href") else never)
-    }
-
-    seen.push(look_at(tab))
-  }
-
-  seen
-}
+// ## Ready to publish
 
 pub data Town {
   lotte: TestClient,
@@ -142,8 +44,9 @@ pub fn covered_town() -> Town {
   Town { lotte, anouk, bram, plan, tower_id, parking_id, first_letter }
 }
 
+// ## Form letters
+
 pub const too_tall = "De toren is te hoog."
-pub const traffic = Response { title: "Traffic", text: "It's little.", outcome: :plan_stays }
 
 pub data FormLetters {
   lotte: TestClient,
@@ -183,24 +86,7 @@ pub fn form_letters() -> FormLetters {
   }
 }
 
-pub fn open_plan_titled(by: TestClient, title: Str) -> Text {
-  by.send(Server.plans.add(PlanDetails { ..harbor, title }))
-}
-
-// Adds a response that each of `residents` raises, in a letter of their own.
-pub fn add_raised(
-  by: TestClient,
-  plan_id: Str,
-  response: Response,
-  residents: [TestClient],
-) -> Source {
-  response_id = add_response(by, plan_id, response)
-  for resident in residents {
-    by.send(Server.covering.link(write(resident, plan_id, ["I object."])[0], response_id))
-  }
-
-  Source { plan_id, response_id }
-}
+// ## Earlier plans
 
 pub const house_prices = Response {
   title: "House prices",
