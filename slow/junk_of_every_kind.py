@@ -12,8 +12,8 @@ from pathlib import Path
 
 sys.path.append(str(Path(__file__).resolve().parent.parent / "test"))
 from chromium import chromium
-from junk import NOTES, TOO_TALL, answer, consult, fill, link_row, look, publish, quickly
-from served import PLAN, join, send, server, sign_in_lead
+from junk_steps import NOTES, TOO_TALL, answer, consult, figures, fill, link_row, look, quickly
+from served import PLAN, join, publish, send, server, sign_in_lead
 
 COSTLY = {
     "notes, and then the number": lambda number: f"{NOTES}{number}",
@@ -33,7 +33,7 @@ def padded_copies(tab):
         with quickly(path):
             tab.open(lead, f"/desk/{plan}/{path}", selector)
     assert link_row(lead, plan) == 1502
-    assert publish(lead, plan) == (152, 1502, [152])
+    assert figures(publish(lead, plan)) == (152, 1502, [152])
 
 
 def countless_paragraphs(tab):

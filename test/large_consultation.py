@@ -2,7 +2,7 @@
 """Takes a large consultation through the built server, with the longest letter that's allowed."""
 from concurrent.futures import ThreadPoolExecutor
 
-from served import PLAN, Client, join, send, server, sign_in_lead, timed
+from served import PLAN, TOWER, join, publish, send, server, shown_row, sign_in_lead, timed
 
 RESIDENTS, LETTERS_EACH, PARAGRAPHS_EACH = 50, 10, 8
 INVITATIONS = 500
@@ -30,23 +30,16 @@ def cover_form_letter(lead, residents, text, per_letter, offer):
     opened = timed(lead, "desk/letter", plan_id=plan, letter_id=at["letter_id"])
     assert opened["copies"] == [count] * per_letter
 
-    def shown_row():
-        (row,) = timed(lead, "copy_rows/list", plan_id=plan, text=text)["rows"]
-        return {**row, "plan_id": plan, "text": text, "copies": [copy["at"] for copy in row["copies"]]}
-
-    row, every_copy = shown_row(), {"changed": count, "left_out": 0}
-    response = {"title": "Tower", "text": "No.", "outcome": "plan_stays"}
-    assert timed(lead, "copy_rows/link_to_new", row=row, response=response) == every_copy
+    row, every_copy = shown_row(lead, plan, text), {"changed": count, "left_out": 0}
+    assert timed(lead, "copy_rows/link_to_new", row=row, response=TOWER) == every_copy
     (linked,) = lead.call("responses/list", plan_id=plan)
     assert linked["residents"] == len(residents)
-    assert timed(lead, "copy_rows/cover", row=shown_row(), step={"unlink": linked["id"]}) == every_copy
+    assert timed(lead, "copy_rows/cover", row=shown_row(lead, plan, text), step={"unlink": linked["id"]}) == every_copy
     assert lead.call("desk/totals", plan_id=plan)["uncovered"] == count
 
     assert timed(lead, "copy_rows/link_to_reused", row=row, source=offer["source"]) == every_copy
     timed(lead, "covering/link_to_reused", at=at, source=offer["source"])
-    edition = lead.call("publishing/preview", plan_id=plan)["edition"]
-    lead.call("publishing/publish", plan_id=plan, seen=edition)
-    (answer,) = lead.call("report/published", plan_id=plan)["answers"]
+    (answer,) = publish(lead, plan)["answers"]
     assert (answer["response"], answer["residents"]) == (offer["response"], len(residents))
 
 
@@ -96,9 +89,7 @@ def consult():
     mark_junk(lead, plan)
     remove_lead(lead)
 
-    edition = timed(lead, "publishing/preview", plan_id=plan)["edition"]
-    timed(lead, "publishing/publish", plan_id=plan, seen=edition)
-    answers = timed(Client(), "report/published", plan_id=plan)["answers"]
+    answers = publish(lead, plan)["answers"]
     counts = [RESIDENTS + 1] * PARAGRAPHS_EACH + [1] * (100 - PARAGRAPHS_EACH)
     assert [answer["residents"] for answer in answers] == counts
 

@@ -4,7 +4,7 @@ import random
 import re
 
 from chromium import chromium
-from served import PLAN, Client, join, send, server, sign_in_lead
+from served import PLAN, Client, join, publish, send, server, sign_in_lead
 
 BEFORE, AFTER = "أنا أسكن في", "وأعترض على البرج"
 ARABIC, DUTCH = f"{BEFORE} Molenstraat {AFTER}.", "De toren is te hoog."
@@ -140,7 +140,7 @@ def right_to_left(start, start_from_the_left):
     response = {"title": typed, "text": f"{DUTCH}\n\n{typed}", "outcome": {"plan_changes": typed}}
     lead.call("covering/link_to_new", at=first, response=response)
     lead.call("covering/set_needs_none", at=second, needs_none=True)
-    lead.call("publishing/publish", plan_id=plan, seen=lead.call("publishing/preview", plan_id=plan)["edition"])
+    publish(lead, plan)
     body = [DUTCH + drawn, f"What changes: {drawn}"]
     for reader, path, selector, expected in [
         (yasmin, own_letter, ".words, .reply h2, .reply .prose", [drawn, f"Response 1: {drawn}", *body, DUTCH]),

@@ -10,6 +10,7 @@ from pathlib import Path
 
 PASSWORD = "a-long-password"
 PLAN = {"title": "Harbor", "summary": "Homes.", "documents": None, "last_day": "9999-12-31"}
+TOWER = {"title": "Tower", "text": "No.", "outcome": "plan_stays"}
 LOG = Path("server.log")
 
 
@@ -79,3 +80,16 @@ def timed(client, route, **arguments):
     result = client.call(route, **arguments)
     print(f"{route}: {(time.monotonic() - start) * 1000:.0f} ms")
     return result
+
+
+def shown_row(planner, plan, text):
+    """Gives a text's only row of copies, as a screen would send it back."""
+    (row,) = timed(planner, "copy_rows/list", plan_id=plan, text=text)["rows"]
+    return {**row, "plan_id": plan, "text": text, "copies": [copy["at"] for copy in row["copies"]]}
+
+
+def publish(lead, plan):
+    """Gives the report, as a visitor gets it."""
+    edition = timed(lead, "publishing/preview", plan_id=plan)["edition"]
+    timed(lead, "publishing/publish", plan_id=plan, seen=edition)
+    return timed(Client(), "report/published", plan_id=plan)
