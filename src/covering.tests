@@ -363,6 +363,24 @@ test "a response that shares a paragraph's words is one click away" with test_ta
   })
 }
 
+test "two responses are suggested, and no other takes the place of one that's linked"
+    with test_tabs {
+  play(() => {
+    lotte = lead()
+    plan = open_plan(lotte)
+    for title in ["Toren A", "Toren B", "Toren C"] {
+      _ = add_response(lotte, plan, Response { title, text: "Nee.", outcome: :plan_stays })
+    }
+
+    tab = open_letter(lotte, write(joined("ann"), plan, ["De toren is te hoog."])[0])
+    expect tab.texts(css(".suggestion")) == ["Link “Toren A”", "Link “Toren B”"]
+    tab.click("Link “Toren A”")
+    expect tab.texts(css(".suggestion")) == ["Link “Toren B”"]
+    tab.click("Link “Toren B”")
+    expect tab.texts(css(".suggestion")) == []
+  })
+}
+
 // Whenever the responses arrive, the page works out its suggestions again from all of their words.
 test "a colleague's link doesn't send a planner the response again" with test_tabs {
   play(() => {

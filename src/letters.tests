@@ -106,6 +106,16 @@ test "the server refuses an empty or overlong letter that didn't come through th
   })
 }
 
+test "a line with only a direction mark or a soft hyphen doesn't divide a letter" {
+  play(() => {
+    (plan, ann) = (open_plan(lead()), joined("ann"))
+    for (middle, paragraphs) in [("\u{200b}", 2), ("\u{200e}", 1), ("\u{ad}", 1)] {
+      id = ann.send(sending(plan, ["Een.\n{middle}\nTwee."]))
+      expect ann.send(Server.letters.one(plan, id)).paragraphs.size == paragraphs
+    }
+  })
+}
+
 test "a resident's newest letter comes first, whichever plan it's about" {
   play(() => {
     (lotte, anouk) = (lead(), joined("anouk"))

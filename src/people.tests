@@ -1,10 +1,10 @@
 import tasks
 import test_tabs { BrowserTab, css, open_tab }
-import server/scenarios { TestClient, anonymous, checkpoint, stored_rows, wait }
+import server/scenarios { TestClient, anonymous, checkpoint, day, move_clock, stored_rows, wait }
 import ./account
 import ./account_steps {
   OpenInvitation, accept, address_of, id_of, invited, joined, mailed_code, open_invitation,
-  signed_in,
+  post_join, signed_in,
 }
 import ./main { play }
 import ./people
@@ -76,6 +76,23 @@ test "a withdrawn invitation's link stops working, and its role doesn't stay wit
       and e.kind is :invalid
     anonymous().send(Server.reset.set_password(to_bo.code, "a-password"))
     expect joined("ann").send(Server.account.me()).role == :resident
+  })
+}
+
+test "an expired invitation keeps a resident from joining until it's withdrawn" with scenarios {
+  play(() => {
+    to_rosa = open_invitation("rosa")
+    move_clock(day * 8)
+    expect anonymous().send(Server.reset.set_password(to_rosa.code, "a-password")) fails e
+      and e.message == "This link has been used or has expired."
+    since = checkpoint()
+    _ = post_join("rosa", none)
+    refusal = post_join("rosa", mailed_code("rosa", since))
+    expect refusal.text_at("message").starts_with("You've already been invited.")
+
+    signed_in("admin").send(Server.people.withdraw(to_rosa.id))
+    move_clock(2h)
+    expect joined("rosa").send(Server.account.me()).role == :resident
   })
 }
 

@@ -2,8 +2,9 @@ import test_tabs { css }
 import server/scenarios { wait }
 import ./account_steps { joined, lead, planner }
 import ./main { play }
-import ./plan_steps { add_response, open_plan, parking, tower }
+import ./plan_steps { add_response, open_plan, parking, publishing_call, tower, traffic, write }
 import ./towns { Town, covered_town }
+import ./covering
 
 with scenarios
 
@@ -29,6 +30,28 @@ test "a second space doesn't make a new title" {
     _ = add_response(lotte, plan, Response { ..tower, title: "Tower height" })
     expect add_response(lotte, plan, Response { ..tower, title: "Tower  height" }) fails e
       and e.message == "There's already a response to that point."
+  })
+}
+
+test "“Maße” and “Masse” are different texts, but the same title" with test_tabs {
+  play(() => {
+    lotte = lead()
+    plan = open_plan(lotte)
+    texts: List<Text> = ["Maße", "Masse", "10 m²", "10 m2"]
+    _ = write(joined("ann"), plan, texts.map(it => it[..]))
+    expect lotte.open_tab("/desk/{plan}/uncovered").texts(css(".excerpts p")) == texts
+    for title in texts {
+      adding = Server.responses.add(plan, Response { ..parking, title })
+      if title == "Masse" {
+        expect lotte.send(adding) fails e
+          and e.message == "There's already a response to that point."
+      } else {
+        _ = lotte.send(adding)
+      }
+    }
+
+    expect lotte.send(Server.responses.list(plan)).map(it => it.response.title)
+      == ["Maße", "10 m²", "10 m2"]
   })
 }
 
@@ -136,6 +159,36 @@ test "a planner writes a response ahead of any letter, and deletes it" with test
   })
 }
 
+test "what's typed in a response's form outlasts a reload, but not Cancel" with test_tabs {
+  play(() => {
+    lotte = lead()
+    plan = open_plan(lotte)
+    saved = Response { title: "Tower", text: "It stays.", outcome: :plan_stays }
+    id = add_response(lotte, plan, saved)
+    tab = lotte.open_tab("/desk/{plan}/responses")
+    for (path, button, field, at_first, typed) in [
+      (Text(""), "New response", "The point that's raised", "", "Noise"),
+      (Text("/{id}"), "Edit", "The town's response", "It stays.", "It goes."),
+    ] {
+      tab.visit("/desk/{plan}/responses{path}")
+      tab.click(button)
+      tab.type(field, typed)
+      tab.click("Cancel")
+      tab.click(button)
+      expect tab.value(field) == at_first
+
+      tab.type(field, typed)
+      wait(2s)
+      tab.reload()
+      tab.click(button)
+      expect tab.value(field) == typed
+      tab.click("Cancel")
+    }
+
+    expect lotte.send(Server.responses.list(plan)).map(it => it.response) == [saved]
+  })
+}
+
 test "of two planners who edit a response at once, the second is shown the first's text"
     with test_tabs {
   play(() => {
@@ -168,5 +221,24 @@ test "merging moves every link, and a resident who raised both points counts onc
     tab.visit("/desk/{plan}/letters/{first_letter[0].letter_id}")
     expect tab.texts(css("#paragraph-2 summary b")) == ["Parking"]
     expect lotte.send(Server.responses.one(plan, tower_id)) fails e and e.kind is :not_found
+  })
+}
+
+test "a link that a merge adds comes last, and one that was there keeps its place" with test_tabs {
+  play(() => {
+    (lotte, ann) = (lead(), joined("ann"))
+    plan = open_plan(lotte)
+    [first, second] = write(ann, plan, ["Een.", "Twee."]) else never
+    (gone, kept) = (Response { ..parking, title: "Tower" }, Response { ..parking, title: "Height" })
+    [tower_id, traffic_id, height_id] =
+      [gone, traffic, kept].map(it => add_response(lotte, plan, it)) else never
+    for id in [tower_id, traffic_id] { lotte.send(Server.covering.link(first, id)) }
+    for id in [height_id, traffic_id, tower_id] { lotte.send(Server.covering.link(second, id)) }
+    lotte.send(Server.responses.merge(plan, tower_id, Seen.of(gone), height_id, Seen.of(kept)))
+    lotte.send(publishing_call(lotte, plan))
+
+    tab = ann.open_tab("/letters/{plan}/{first.letter_id}")
+    expect tab.texts(css("#paragraph-1 h2")) == ["Response 1: Traffic", "Response 2: Height"]
+    expect tab.texts(css("#paragraph-2 h2")) == ["Response 2: Height", "Response 1: Traffic"]
   })
 }

@@ -4,7 +4,8 @@ import server/scenarios { anonymous }
 import ./account_steps { joined, lead }
 import ./covering
 import ./main { play }
-import ./plan_steps { open_plan, publishing_call, write }
+import ./page_steps { open_letter }
+import ./plan_steps { open_plan, open_plan_titled, parking, publishing_call, write }
 import ./records { Response }
 
 with scenarios
@@ -48,6 +49,44 @@ test "a phrase is found across a line break or a double space" with test_tabs {
     ("toren lager", false),
     ("Hoogte De toren", false),
   ]))
+}
+
+test "linking puts a match in a title first, and doesn't look through what changes" with test_tabs {
+  play(() => {
+    (lotte, ann) = (lead(), joined("ann"))
+    plan = open_plan(lotte)
+    [first, second] = write(ann, plan, ["Een.", "Twee."]) else never
+    for response in [
+      Response { title: "Bats", text: "They live in the park.", outcome: :plan_stays },
+      Response { ..parking, outcome: :plan_changes("A garage.") },
+    ] {
+      lotte.send(Server.covering.link_to_new(first, response))
+    }
+
+    tab = open_letter(lotte, first)
+    linking = ("Link a response to paragraph 2", "[role=option]")
+    expect found_in(tab, linking, "park") == ["Parking", "Bats"]
+    expect found_in(tab, linking, "garage") == []
+
+    tab.visit("/desk/{plan}/publish")
+    previewing = ("Search the responses", ".answer h3")
+    expect found_in(tab, previewing, "park") == ["1. Bats", "2. Parking"]
+    expect found_in(tab, previewing, "garage") == ["2. Parking"]
+
+    lotte.send(Server.covering.set_needs_none(second, true))
+    lotte.send(publishing_call(lotte, plan))
+    other = open_letter(lotte, write(ann, open_plan_titled(lotte, "Mill"), ["Nee."])[0])
+    other.click("Reuse a response")
+    reusing = ("Search the published responses", ".offers summary b")
+    expect found_in(other, reusing, "park") == ["Bats"]
+    for search in ["garage", "Harbor"] { expect found_in(other, reusing, search) == [] }
+  })
+}
+
+// `place` has a search's field, and what it lists.
+fn found_in(tab: BrowserTab, place: (Str, Str), search: Str) -> List<Text> {
+  tab.type(place.0, search)
+  tab.texts(css(place.1))
 }
 
 fn spaced(words: [Text], gaps: [u8]) -> Text {
