@@ -56,7 +56,7 @@ Everything else is left to `stet test --scripts`. That includes all of the page,
 How a text reads is only tested too. test/reading_order.py measures where Chromium draws each letter, with forged copies, names and subjects, and src/reading.tests looks at every screen. No other browser has been tried. test/junk.py times a plan with 300 MB of junk. slow/junk_of_every_kind.py does that for other junk, and for data that an earlier release saved, but it takes minutes and has to be run by hand.
 
 ## Finding your way
-- src/ is the server. Start with records.stet for the data, state.stet and rules.stet for its rules, and access.stet for who may see what. privacy.stet has the proofs about that. wording.stet says which paragraphs are copies, and copy_rows.stet covers them. reuse.stet finds and copies other plans' responses.
+- src/ is the server. Start with records.stet for the data, state.stet and rules.stet for its rules, and access.stet for who may see what. privacy.stet has the proofs about that. wording.stet says which paragraphs are copies, copies.stet finds them, and copy_rows.stet covers them. reuse.stet finds and copies other plans' responses.
 - site/src/ is the page, which starts in app.stet. reading.stet draws what people have typed. share/ has the plain functions that it can use too.
 - To look at a screen with lifelike data, use `sample_town()` and `screenshot` in `stet eval src/main.stet`.
 

@@ -51,6 +51,12 @@ pub fn unseal<T: Copy + Owned>(user: User, sealed: Private<T>) -> read T {
   sealed.read(private_rows.read_as(reads_for)) else fail calls.not_found(no_such_letter)
 }
 
+// A planner is never refused. This doesn't panic on that, so that the claims about a row of copies,
+// which say nothing of a panic, have to show it.
+pub fn words_of(staff: Staff, paragraph: Paragraph) -> Text {
+  unseal(User.of_staff(staff), paragraph.words).text
+}
+
 pub fn own_letter_keys(db: State, user: User) -> List<LetterKey> {
   claim every key: LetterKey { result.has(key) == (db.letters.row(key)?.owner == user.id) }
   claim result.all_distinct(key => key)

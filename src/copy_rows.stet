@@ -5,8 +5,9 @@ import server/backend { Staff, Tx }
 import server/private_rows { Private }
 import ../share/coverage { Coverage }
 import ./access
+import ./copies
 import ./covering { ParagraphId }
-import ./desk { Excerpt, Heading }
+import ./excerpts { Excerpt, Heading }
 import ./records { Paragraph, Response, Words }
 import ./responses
 import ./reuse { Source }
@@ -22,17 +23,15 @@ pub data ListedCopy { at: ParagraphId, heading: Heading }
 // Gives none if there's no such paragraph, as when its letter has been withdrawn.
 export query words_at(staff: Staff, db: State, at: ParagraphId) -> Text? {
   paragraph = try db.paragraphs.get((at.plan_id, at.letter_id, at.position))
-  desk.words_of(staff, paragraph)
+  access.words_of(staff, paragraph)
 }
 
 // There are no rows if the plan has no copy of `text`. Each row has its oldest copy first.
 export query list(staff: Staff, plan_id: Text, text: Text) -> CopiedText {
-  desk.read_with_accounts(staff, (db, accounts) => {
-    wanted = wording.fingerprint(text)
+  excerpts.read_with_accounts(staff, (db, accounts) => {
     var oldest: Text? = none, rows = Map<(Bool, List<Text>), CopyRow>()
-    for saved in db.paragraphs.all().under(plan_id) {
-      if saved.read(it => desk.fingerprint_of(staff, it)) != wanted { continue }
-      Excerpt { heading, paragraph } = desk.excerpt(db, accounts, staff, saved.key())
+    for key in copies.of_text(db, staff, plan_id, text) {
+      Excerpt { heading, paragraph } = excerpts.at(db, accounts, staff, key)
       if oldest is none { oldest = paragraph.text }
       coverage = paragraph.coverage
       edit row = rows.get_or_insert(coverage.row_key(), CopyRow { coverage, copies: [] })
@@ -205,7 +204,7 @@ fn copies_left(db: State, staff: Staff, row: ShownRow) -> Set<ParagraphId> {
     if at.plan_id == row.plan_id
         and db.paragraphs.get((at.plan_id, at.letter_id, at.position)) is some(paragraph)
         and paragraph.coverage.row_key() == row_key
-        and wording.of(desk.words_of(staff, paragraph)) == wanted {
+        and copies.is_worded_as(staff, paragraph, wanted) {
       _ = left.add(at)
     }
   }

@@ -3,7 +3,8 @@ import fields
 import icons { Icon }
 import extra/data_table { DataTable, Query }
 import ../../src/covering { ParagraphId }
-import ../../src/desk { Author, ListedLetter }
+import ../../src/desk { ListedLetter }
+import ../../src/excerpts { Author, Heading }
 import ./desk_layout { DeskLayout }
 import ./plan_parts { town_date }
 import ./reading { Typed, Words }
@@ -22,7 +23,7 @@ data LetterRow {
 LetterRow is fields.Fields
 
 fn LetterRow.new(listed: ListedLetter) -> LetterRow {
-  desk.Heading { id, author, subject, sent_at } = listed.heading
+  Heading { id, author, subject, sent_at } = listed.heading
   LetterRow {
     id,
     author: author.name,
@@ -118,7 +119,7 @@ pub view ExcerptList(excerpts: desk.Excerpts) {
 }
 
 // Leads to a paragraph in its letter, and says who wrote it.
-pub view ParagraphSource(at: ParagraphId, heading: desk.Heading) {
+pub view ParagraphSource(at: ParagraphId, heading: Heading) {
   <a href="/desk/{at.plan_id}/letters/{at.letter_id}#paragraph-{at.position + 1}">
     "“" <Typed text={heading.subject}/> "”, paragraph {at.position + 1}"
   </a>

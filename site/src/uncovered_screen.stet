@@ -2,7 +2,8 @@
 import calls
 import fields
 import extra/data_table { Query }
-import ../../src/desk { UncoveredText }
+import ../../src/desk
+import ../../src/uncovered_texts { UncoveredText }
 import ./desk_layout { DeskLayout }
 import ./inbox_screens { CopiesLink, ParagraphSource }
 import ./reading { Words }

@@ -2,7 +2,8 @@
 import widgets/dialog
 import ../../share/suggestions { Topic }
 import ../../src/covering { AskedAbout }
-import ../../src/desk { DeskParagraph }
+import ../../src/desk
+import ../../src/excerpts { DeskParagraph }
 import ../../src/plans
 import ../../src/responses { Choice }
 import ./cover_panel { CoverPanel }
