@@ -94,8 +94,8 @@ fn spaced(words: [Text], gaps: [u8]) -> Text {
   List.filled_by(words.size, i => words[i] + ways[Int(gaps[i]) % ways.size]).join("")
 }
 
-// This takes Chromium, so it just puts each kind of gap in each place. response_parts.tests, on the
-// page's side, draws their mixtures.
+// This takes Chromium, so it just puts each kind of gap in each place. response_search.tests, on
+// the page's side, draws their mixtures.
 test "words are found exactly when they follow each other in one part, however they're spaced"
     with test_tabs {
   set_time_limit(5m)

@@ -5,7 +5,8 @@ import ../../share/coverage { Coverage }
 import ../../share/suggestions { Topic }
 import ../../src/responses { Choice }
 import ./reading { Phrase }
-import ./response_parts { OutcomeBadge, ResponseBody, searchable }
+import ./response_parts { OutcomeBadge, ResponseBody }
+import ./response_search { search_responses }
 
 const max_suggestions = 2
 
@@ -95,18 +96,14 @@ view Linker(
   on.reuse,
 ) {
   var search = ""
-  live wanted = searchable(@search)
-  live searched = unlinked.map(it => Searched(it))
-
-  // Every paragraph begins with an empty search, and going through all the text for each is slow.
-  live found = if @wanted.is_empty() { unlinked } else { matching(@searched, @wanted) }
+  live searched = search_responses(unlinked, it => it.response, @search, :linking)
 
   <div class="row linker">
     <combobox.Combobox
       aria-label="Link a response to {name}"
       placeholder="Link a response…"
       text={@search}
-      options={@found}
+      options={@searched.found}
       mode={:auto_highlight}
       on.input={@search = value}
       on.pick={
@@ -129,22 +126,4 @@ view Linker(
       </button>
     }
   </div>
-}
-
-data Searched { choice: Choice, title: Text, text: Text }
-
-fn Searched.new(choice: Choice) -> Searched {
-  Searched {
-    choice,
-    title: searchable(choice.response.title),
-    text: searchable(choice.response.text),
-  }
-}
-
-// Enter picks the first, so a match in a title comes before one that's only in the text.
-fn matching(choices: [Searched], search: Str) -> List<Choice> {
-  choices
-    .filter(it => it.title.contains(search) or it.text.contains(search))
-    .sorted_by(it => not it.title.contains(search))
-    .map(it => it.choice)
 }

@@ -2,20 +2,14 @@
 import unicode
 import ../../src/report { Answer, Report }
 import ./reading { Phrase }
-import ./response_parts { OutcomeBadge, ResponseBody, residents_text, searchable, searched_text }
+import ./response_parts { OutcomeBadge, ResponseBody, residents_text }
+import ./response_search { search_responses }
 
 pub view ReportView(shown: Report) {
   var search = ""
   var only_changes = false
-  live wanted = searchable(@search)
-  live searched = shown.answers.map(it => (searched_text(it.response), it))
-  live found = if @wanted.is_empty() {
-    shown.answers
-  } else {
-    @searched.filter_map(((text, answer)) => if text.contains(@wanted) { answer } else { none })
-  }
-
-  live matching = @found.filter(answer => changes_plan(answer) or not @only_changes)
+  live searched = search_responses(shown.answers, it => it.response, @search, :reading)
+  live matching = @searched.found.filter(answer => changes_plan(answer) or not @only_changes)
 
   <dl class="stats">
     <div><dt>"Residents who wrote"</dt><dd>{shown.totals.residents}</dd></div>

@@ -3,7 +3,8 @@ import extra/data_table/pagination { Pagination }
 import widgets/dialog
 import ../../src/reuse { Offer, Source }
 import ./reading { Phrase }
-import ./response_parts { ResponseBody, searchable, searched_text }
+import ./response_parts { ResponseBody }
+import ./response_search { search_responses }
 
 // `children` is shown above the list.
 pub view ReuseDialog(plan_id: Text, children: view(), on.choose: Source, on.close) {
@@ -52,16 +53,8 @@ view OfferList(offers: List<Offer>?, on.choose: Source) {
   var search = ""
   var page = 1
   live all = offers else []
-  live wanted = searchable(@search)
-
-  // Every plan's text is too much to fold at each keystroke, so that's done once.
-  live folded = @all.map(it => (searched_text(it.response), it))
-  live matching = if @wanted.is_empty() {
-    @all
-  } else {
-    @folded.filter_map(((text, offer)) => if text.contains(@wanted) { offer } else { none })
-  }
-
+  live searched = search_responses(@all, it => it.response, @search, :reading)
+  live matching = @searched.found
   live page_count = @matching.size.ceil_div(offers_per_page)
 
   action choose(source: Source) {

@@ -21,6 +21,9 @@ test "a search finds just the words that follow each other in one part of a resp
     outcome: :plan_changes(spaced(how)),
   }
 
-  expect searched_text(response).contains(searchable(spaced(search)))
+  phrase = searchable(spaced(search))
+  expect Prepared(response, :reading).has(phrase)
     == [plain(title), plain(text), plain(how)].any(part => part.contains(plain(search)))
+  expect Prepared(response, :linking).has(phrase)
+    == [plain(title), plain(text)].any(part => part.contains(plain(search)))
 }
