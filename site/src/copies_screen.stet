@@ -1,5 +1,4 @@
 // Where a planner covers all the copies of one text, a row at a time.
-import extra/data_table/pagination { Pagination }
 import widgets/toasts
 import ../../share/suggestions { Topic }
 import ../../src/copy_rows { CopiedText, CopyRow, Counts, ListedCopy, ShownRow, Step }
@@ -10,6 +9,7 @@ import ./cover_panel { CoverPanel }
 import ./desk_layout { DeskLayout }
 import ./inbox_screens { ParagraphSource, copies_text }
 import ./layout { BackLink }
+import ./paged_list { PagedList }
 import ./reading { Words }
 import ./response_forms { NewResponseDialog }
 import ./reuse_dialog { ReuseDialog }
@@ -168,31 +168,23 @@ fn titles(ids: [Text], all_responses: [Choice]) -> Text {
     .join(", ")
 }
 
-const letters_per_page = 5
-
 view RowLetters(row_title: Str, copies: [ListedCopy]) {
-  var chosen_page = 1
-  live page_count = copies.size.ceil_div(letters_per_page)
-
-  // The row may have shrunk since that page was chosen.
-  live page = min(@chosen_page, @page_count)
+  var page = 1
 
   <div class="stack row-letters">
-    <ul class="list">
-      for listed in copies[
-        (@page - 1) * letters_per_page..min(@page * letters_per_page, copies.size)
-      ]
-          key listed.at {
-        <li><div><ParagraphSource at={listed.at} heading={listed.heading}/></div></li>
+    <PagedList
+      items={copies}
+      per_page={5}
+      chosen_page={edit @page}
+      label="Pages of the {row_title}"
+    >
+      view list(shown) {
+        <ul class="list">
+          for listed in shown key listed.at {
+            <li><div><ParagraphSource at={listed.at} heading={listed.heading}/></div></li>
+          }
+        </ul>
       }
-    </ul>
-    if @page_count > 1 {
-      <Pagination
-        page={@page}
-        page_count={@page_count}
-        label="Pages of the {row_title}"
-        on.change={@chosen_page = value}
-      />
-    }
+    </PagedList>
   </div>
 }

@@ -1,7 +1,7 @@
 // Choosing a response that the town has published for another plan.
-import extra/data_table/pagination { Pagination }
 import widgets/dialog
 import ../../src/reuse { Offer, Source }
+import ./paged_list { PagedList }
 import ./reading { Phrase }
 import ./response_parts { ResponseBody }
 import ./response_search { search_responses }
@@ -46,16 +46,12 @@ pub view ReuseDialog(plan_id: Text, children: view(), on.choose: Source, on.clos
   </dialog.Dialog>
 }
 
-const offers_per_page = 10
-
 // `offers` is none until they've come.
 view OfferList(offers: List<Offer>?, on.choose: Source) {
   var search = ""
   var page = 1
   live all = offers else []
   live searched = search_responses(@all, it => it.response, @search, :reading)
-  live matching = @searched.found
-  live page_count = @matching.size.ceil_div(offers_per_page)
 
   action choose(source: Source) {
     skip if running
@@ -77,41 +73,44 @@ view OfferList(offers: List<Offer>?, on.choose: Source) {
     <p class="muted" role="status">"Loading…"</p>
   } else if offers?.size == 0 {
     <p class="empty" role="status">"No other plan has a published response to reuse."</p>
-  } else if @matching.is_empty() {
+  } else if @searched.found.is_empty() {
     <p class="empty" role="status">"No responses match."</p>
   } else {
-    <ul class="list offers">
-      for offer in @matching[
-        (@page - 1) * offers_per_page..min(@page * offers_per_page, @matching.size)
-      ] {
-        <li>
-          <details>
-            <summary>
-              <span>
-                <b><Phrase text={offer.response.title}/></b>
-                <small class="muted">{offer.plan_title}</small>
-              </span>
-            </summary>
-            <ResponseBody response={offer.response}/>
-          </details>
-          <button
-            class="small"
-            aria-label="Reuse “{offer.response.title}” from {offer.plan_title}"
-            disabled={choose.running}
-            on.click={choose(offer.source)}
-          >
-            "Reuse"
-          </button>
-        </li>
+    <PagedList
+      items={@searched.found}
+      per_page={10}
+      chosen_page={edit @page}
+      label="Pages of responses"
+    >
+      view list(shown) {
+        <ul class="list offers">
+          for offer in shown {
+            <OfferRow offer={offer} is_busy={choose.running} on.choose={choose(offer.source)}/>
+          }
+        </ul>
       }
-    </ul>
-    if @page_count > 1 {
-      <Pagination
-        page={@page}
-        page_count={@page_count}
-        label="Pages of responses"
-        on.change={@page = value}
-      />
-    }
+    </PagedList>
   }
+}
+
+view OfferRow(offer: Offer, is_busy: Bool, on.choose) {
+  <li>
+    <details>
+      <summary>
+        <span>
+          <b><Phrase text={offer.response.title}/></b>
+          <small class="muted">{offer.plan_title}</small>
+        </span>
+      </summary>
+      <ResponseBody response={offer.response}/>
+    </details>
+    <button
+      class="small"
+      aria-label="Reuse “{offer.response.title}” from {offer.plan_title}"
+      disabled={is_busy}
+      on.click={on.choose()}
+    >
+      "Reuse"
+    </button>
+  </li>
 }
