@@ -1,4 +1,6 @@
-// Writing a shared response.
+// Writing a shared response. The two dialogs share their fields and their buttons. Each has its own
+// <form>, since a draft and its Autosave have to be in their form's view, and they start from
+// different drafts.
 import drafts
 import editing { Draft }
 import widgets/dialog
@@ -26,18 +28,7 @@ pub view NewResponseDialog(name: Str, children: view(), on.save: Response, on.cl
       children()
       <ResponseFields response={edit @draft}/>
       <drafts.Autosave name={name}/>
-      <footer>
-        <button
-          type="button"
-          on.click={
-            form.reset()
-            on.close()
-          }
-        >
-          "Cancel"
-        </button>
-        <button class="primary">"Save response"</button>
-      </footer>
+      <SaveOrCancel on.cancel={on.close()}/>
     </form>
   </dialog.AlertDialog>
 }
@@ -59,20 +50,25 @@ pub view EditResponseDialog(plan_id: Str, listed: ListedResponse, on.close) {
       </hgroup>
       <ResponseFields response={edit @draft}/>
       <drafts.Autosave name="response"/>
-      <footer>
-        <button
-          type="button"
-          on.click={
-            form.reset()
-            on.close()
-          }
-        >
-          "Cancel"
-        </button>
-        <button class="primary">"Save response"</button>
-      </footer>
+      <SaveOrCancel on.cancel={on.close()}/>
     </form>
   </dialog.AlertDialog>
+}
+
+// Without the reset, what was typed would be back when the form next opens.
+view SaveOrCancel(on.cancel) {
+  <footer>
+    <button
+      type="button"
+      on.click={
+        form.reset()
+        on.cancel()
+      }
+    >
+      "Cancel"
+    </button>
+    <button class="primary">"Save response"</button>
+  </footer>
 }
 
 view ResponseFields(edit response: Draft<Response>) {
