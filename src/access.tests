@@ -5,10 +5,11 @@ import server/scenarios { TestClient, anonymous }
 import server/two_worlds
 import ./account_steps { invited, joined, open_invitation, signed_in }
 import ./copy_rows
-import ./covering { ParagraphId }
+import ./covering
 import ./letters
 import ./main { play }
 import ./people
+import ./places { ParagraphId }
 import ./plan_steps {
   add_response, harbor, marking_call, open_plan, parking, pry_into_copies, publishing_call,
   shown_rows, tower, traffic, write,

@@ -6,8 +6,9 @@ import server/private_rows { Private }
 import ../share/coverage { Coverage }
 import ./access
 import ./copies
-import ./covering { ParagraphId }
+import ./covering
 import ./excerpts { Excerpt, Heading }
+import ./places { ParagraphId, id_of }
 import ./records { Paragraph, Response, Words }
 import ./responses
 import ./reuse { Source }
@@ -22,7 +23,7 @@ pub data ListedCopy { at: ParagraphId, heading: Heading }
 
 // Gives none if there's no such paragraph, as when its letter has been withdrawn.
 export query words_at(staff: Staff, db: State, at: ParagraphId) -> Text? {
-  paragraph = try db.paragraphs.get((at.plan_id, at.letter_id, at.position))
+  paragraph = try db.paragraphs.get(at.key())
   access.words_of(staff, paragraph)
 }
 
@@ -202,7 +203,7 @@ fn copies_left(db: State, staff: Staff, row: ShownRow) -> Set<ParagraphId> {
     }
 
     if at.plan_id == row.plan_id
-        and db.paragraphs.get((at.plan_id, at.letter_id, at.position)) is some(paragraph)
+        and db.paragraphs.get(at.key()) is some(paragraph)
         and paragraph.coverage.row_key() == row_key
         and copies.is_worded_as(staff, paragraph, wanted) {
       _ = left.add(at)
@@ -258,7 +259,7 @@ spec fn allows(db: State, row: ShownRow, step: Step) -> Bool {
 // Whether that paragraph is a copy of the row's text, in its plan, and covered as it said.
 spec fn is_left(db: State, row: ShownRow, at: ParagraphId) -> Bool {
   at.plan_id == row.plan_id
-    and db.paragraphs.row((at.plan_id, at.letter_id, at.position)) is some(paragraph)
+    and db.paragraphs.row(at.key()) is some(paragraph)
     and has_wording(paragraph, wording.of(row.text))
     and paragraph.coverage.row_key() == row.coverage.row_key()
 }
@@ -327,8 +328,4 @@ spec fn has_wording(paragraph: Paragraph, wanted: Text) -> Bool {
   any words: Words {
     Private(paragraph.words.owner, words) == paragraph.words and wording.of(words.text) == wanted
   }
-}
-
-spec fn id_of(key: ParagraphKey) -> ParagraphId {
-  ParagraphId { plan_id: key.0, letter_id: key.1, position: key.2 }
 }

@@ -3,10 +3,11 @@ import tasks
 import test_tabs { BrowserTab, becomes_true, css }
 import server/scenarios { TestClient, anonymous, stored_rows, wait }
 import ./account_steps { joined, lead }
-import ./covering { ParagraphId }
+import ./covering
 import ./letters
 import ./main { play }
 import ./page_steps { open_copies }
+import ./places { ParagraphId }
 import ./plan_steps {
   add_response, coverage_of, mark_all_and_publish, open_plan, parking, publishing_call, shown_rows,
   tower, traffic, uncovered_in, write,

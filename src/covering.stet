@@ -3,12 +3,11 @@ import calls
 import server/backend { Staff, Tx }
 import ../share/coverage { Coverage }
 import ./access
+import ./places { ParagraphId }
 import ./records { Response }
 import ./responses
 import ./reuse { Source }
 import ./state { ParagraphKey, State }
-
-pub data ParagraphId { plan_id: Text, letter_id: Text, position: Int }
 
 export mutation link(staff: Staff, edit db: State, at: ParagraphId, response_id: Text) {
   claim succeeds
@@ -59,7 +58,7 @@ export mutation link_to_reused(
   claim reuse.links_only_published_text(old db, db, source)
 
   // The paragraph is looked up first, so that nothing can refuse the call once a response is added.
-  _ = access.any_paragraph(db, staff, (at.plan_id, at.letter_id, at.position))
+  _ = access.any_paragraph(db, staff, at.key())
   response_id = reuse.adopt(staff, edit db, edit tx, at.plan_id, source)
   cover(edit db, staff, at, current => current.with_link(response_id))
 }
@@ -76,8 +75,7 @@ export mutation unlink(staff: Staff, edit db: State, at: ParagraphId, response_i
 // The page only offers this for a paragraph with no links, so any that it has now are a
 // colleague's.
 export mutation set_needs_none(staff: Staff, edit db: State, at: ParagraphId, needs_none: Bool) {
-  spec is_linked =
-    (old db).paragraphs.row((at.plan_id, at.letter_id, at.position))?.coverage is some(:linked(_))
+  spec is_linked = (old db).paragraphs.row(at.key())?.coverage is some(:linked(_))
   claim succeeds == (can_cover(old db, at) and not (needs_none and is_linked))
   claim if succeeds {
     changes_only(old db, db, at, was => if is_linked {
@@ -150,7 +148,7 @@ pub fn cover(
   change: fn(Coverage) -> Coverage fails calls.CallError,
 ) {
   access.unpublished_plan(db, at.plan_id)
-  key = (at.plan_id, at.letter_id, at.position)
+  key = at.key()
   var paragraph = access.any_paragraph(db, staff, key)
   was_covered = paragraph.coverage is not :uncovered
   paragraph.coverage = change(paragraph.coverage)
@@ -161,7 +159,7 @@ pub fn cover(
 spec fn can_cover(db: State, at: ParagraphId) -> Bool {
   db.plans.row(at.plan_id) is some(plan)
     and plan.published_at is none
-    and db.paragraphs.row((at.plan_id, at.letter_id, at.position)) is not none
+    and db.paragraphs.row(at.key()) is not none
 }
 
 // Whether that paragraph's coverage has had this change, and every other's is as it was.
@@ -173,8 +171,7 @@ spec fn changes_only(
 ) -> Bool {
   every key: ParagraphKey {
     if before.paragraphs.row(key)?.coverage is some(was) {
-      after.paragraphs.row(key)?.coverage
-        == if key == (at.plan_id, at.letter_id, at.position) { change(was) } else { was }
+      after.paragraphs.row(key)?.coverage == if key == at.key() { change(was) } else { was }
     }
   }
 }

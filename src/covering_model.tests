@@ -6,10 +6,11 @@ import extra/data_table { Query }
 import server/scenarios { TestClient, anonymous }
 import ./account_steps { joined, lead }
 import ./copy_rows { Counts, ShownRow }
-import ./covering { ParagraphId }
+import ./covering
 import ./desk
 import ./letters
 import ./main { play }
+import ./places { ParagraphId }
 import ./plan_steps {
   add_raised, add_response, marking_call, open_plan, parking, publishing_call, shown_rows, tower,
   write,

@@ -6,7 +6,7 @@ import server/store
 import ../share/coverage { Coverage }
 import ./access
 import ./account
-import ./covering { ParagraphId }
+import ./places { ParagraphId }
 import ./records { Letter, Paragraph }
 import ./state { database, ParagraphKey, State }
 
@@ -47,9 +47,8 @@ fn author_of(db: State, accounts: Members, id: Str) -> Author {
 }
 
 pub fn open_paragraph(staff: Staff, key: ParagraphKey, paragraph: Paragraph) -> DeskParagraph {
-  (plan_id, letter_id, position) = key
   DeskParagraph {
-    at: ParagraphId { plan_id, letter_id, position },
+    at: ParagraphId.of(key),
     text: access.words_of(staff, paragraph),
     coverage: paragraph.coverage,
     times_uncovered: paragraph.times_uncovered,

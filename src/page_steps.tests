@@ -1,7 +1,7 @@
 // The steps by which a scene opens screens, and looks at what a browser has.
 import test_tabs { BrowserTab, TabStorageArea, css }
 import server/scenarios { TestClient }
-import ./covering { ParagraphId }
+import ./places { ParagraphId }
 
 pub fn open_letter(by: TestClient, at: ParagraphId) -> BrowserTab {
   by.open_tab("/desk/{at.plan_id}/letters/{at.letter_id}")

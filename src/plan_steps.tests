@@ -8,9 +8,10 @@ import extra/data_table { Query }
 import server/scenarios { TestClient, anonymous }
 import ../share/coverage { Coverage }
 import ./copy_rows { ShownRow }
-import ./covering { AskedAbout, ParagraphId }
+import ./covering { AskedAbout }
 import ./desk
 import ./letters { NewLetter }
+import ./places { ParagraphId }
 import ./plans
 import ./publishing
 import ./records { PlanDetails, Response }

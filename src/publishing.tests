@@ -3,9 +3,10 @@ import tasks
 import test_tabs { css }
 import server/scenarios { TestClient, power_loss, start, wait }
 import ./account_steps { joined, planner }
-import ./covering { ParagraphId }
+import ./covering
 import ./letters
 import ./main { play }
+import ./places { ParagraphId }
 import ./plan_steps { harbor, open_plan, parking, publishing_call, sending, tower, write }
 import ./plans
 import ./records { PlanDetails, Response }

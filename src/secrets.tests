@@ -8,12 +8,13 @@ import server/scenarios { TestClient, anonymous }
 import server/two_worlds
 import ./account_steps { id_of, joined, lead }
 import ./copy_rows
-import ./covering { ParagraphId }
+import ./covering
 import ./desk
 import ./letters
 import ./main { play }
 import ./page_steps { browse, desk_tabs }
 import ./people
+import ./places { ParagraphId }
 import ./plan_steps {
   add_response, open_plan, pry_into_copies, publishing_call, sending, shown_rows, tower, write,
 }

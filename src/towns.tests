@@ -2,7 +2,8 @@
 import time
 import server/scenarios { TestClient, wait }
 import ./account_steps { joined, lead, planner }
-import ./covering { ParagraphId }
+import ./covering
+import ./places { ParagraphId }
 import ./plan_steps {
   add_raised, add_response, harbor, open_plan, open_plan_titled, parking, publishing_call, tower,
   traffic, write,

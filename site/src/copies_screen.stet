@@ -2,7 +2,7 @@
 import widgets/toasts
 import ../../share/suggestions { Topic }
 import ../../src/copy_rows { CopiedText, CopyRow, Counts, ListedCopy, ShownRow, Step }
-import ../../src/covering { ParagraphId }
+import ../../src/places { ParagraphId }
 import ../../src/plans
 import ../../src/responses { Choice }
 import ./cover_panel { CoverPanel }

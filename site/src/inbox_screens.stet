@@ -2,9 +2,9 @@
 import fields
 import icons { Icon }
 import extra/data_table { DataTable, Query }
-import ../../src/covering { ParagraphId }
 import ../../src/desk { ListedLetter }
 import ../../src/excerpts { Author, Heading }
+import ../../src/places { ParagraphId }
 import ./desk_layout { DeskLayout }
 import ./plan_parts { town_date }
 import ./reading { Typed, Words }
