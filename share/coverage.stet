@@ -9,13 +9,17 @@ pub fn Coverage.links(self) -> List<Text> {
   if self is :linked(ids) { ids } else { [] }
 }
 
-// Copies of a paragraph are in one row if they have the same key. The order of their links doesn't
-// count.
-pub fn Coverage.row_key(self) -> (Bool, List<Text>) {
-  claim result.0 == (self is not :uncovered)
-  claim every id: Text { result.1.has(id) == @links().has(id) }
+// Copies of a paragraph are in one row if they have the same key, so the order of their links
+// doesn't count. Sorting by it gives the uncovered row, the one that needs none, and then the rest.
+pub data RowKey { is_covered: Bool, sorted_links: List<Text> }
 
-  (self is not :uncovered, @links().sorted())
+pub RowKey is Ordered
+
+pub fn Coverage.row_key(self) -> RowKey {
+  claim result.is_covered == (self is not :uncovered)
+  claim every id: Text { result.sorted_links.has(id) == @links().has(id) }
+
+  RowKey { is_covered: self is not :uncovered, sorted_links: @links().sorted() }
 }
 
 // A link takes the place of a mark that no response is needed.

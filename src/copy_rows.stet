@@ -3,7 +3,7 @@
 import calls
 import server/backend { Staff, Tx }
 import server/private_rows { Private }
-import ../share/coverage { Coverage }
+import ../share/coverage { Coverage, RowKey }
 import ./access
 import ./copies
 import ./covering
@@ -30,7 +30,7 @@ export query words_at(staff: Staff, db: State, at: ParagraphId) -> Text? {
 // There are no rows if the plan has no copy of `text`. Each row has its oldest copy first.
 export query list(staff: Staff, plan_id: Text, text: Text) -> CopiedText {
   excerpts.read_with_accounts(staff, (db, accounts) => {
-    var oldest: Text? = none, rows = Map<(Bool, List<Text>), CopyRow>()
+    var oldest: Text? = none, rows = Map<RowKey, CopyRow>()
     for key in copies.of_text(db, staff, plan_id, text) {
       Excerpt { heading, paragraph } = excerpts.at(db, accounts, staff, key)
       if oldest is none { oldest = paragraph.text }
@@ -66,7 +66,7 @@ export mutation cover(staff: Staff, edit db: State, row: ShownRow, step: Step) -
     succeeds == (allows(old db, row, step) and any at in row.copies { is_left(old db, row, at) })
   }
 
-  claim if succeeds { changes_just(old db, db, row, step) }
+  claim if succeeds { changes_listed_copies(old db, db, row, step) }
   claim keeps_to_the_row(old db, db, row) and keeps_to_one_text(old db, db)
 
   check_step(db, staff, row, step)
@@ -85,7 +85,7 @@ export mutation link_to_new(
     any id: Text {
       (old db).responses.row((row.plan_id, id)) is none
         and db.responses.row((row.plan_id, id))?.response == response
-        and changes_just(old db, db, row, :link(id))
+        and changes_listed_copies(old db, db, row, :link(id))
     }
   }
 
@@ -109,8 +109,7 @@ export mutation link_to_reused(
 ) -> Counts {
   claim if staff.role >= Role.planner.rank() {
     succeeds
-      == ((old db).plans.row(row.plan_id) is some(plan)
-        and plan.published_at is none
+      == ((old db).has_unpublished_plan(row.plan_id)
         and reuse.can_reuse(old db, row.plan_id, source)
         and any at in row.copies { is_left(old db, row, at) })
   }
@@ -119,7 +118,7 @@ export mutation link_to_reused(
   claim if succeeds {
     any id: Text {
       reuse.is_reused(old db, db, row.plan_id, source, id)
-        and changes_just(old db, db, row, :link(id))
+        and changes_listed_copies(old db, db, row, :link(id))
     }
   }
 
@@ -165,8 +164,8 @@ fn change_row(
     left.has(at) == (row.copies.has(at) and is_left(db, row, at))
   }
 
-  claim if (old db).plans.row(row.plan_id) is some(plan) and plan.published_at is none { succeeds }
-  claim if succeeds { changes_just(old db, db, row, step) }
+  claim if (old db).has_unpublished_plan(row.plan_id) { succeeds }
+  claim if succeeds { changes_listed_copies(old db, db, row, step) }
 
   for at in left {
     invariant every key: ParagraphKey {
@@ -177,7 +176,7 @@ fn change_row(
       }
     }
 
-    covering.cover(edit db, staff, at, current => after(step, current))
+    covering.cover(edit db, staff, at, current => coverage_after(step, current))
   }
 
   Counts { changed: left.size, left_out: Set.of(row.copies).size - left.size }
@@ -219,7 +218,7 @@ fn copies_left(db: State, staff: Staff, row: ShownRow) -> Set<ParagraphId> {
   left
 }
 
-fn after(step: Step, current: Coverage) -> Coverage {
+fn coverage_after(step: Step, current: Coverage) -> Coverage {
   claim does(step, current, result)
 
   match step {
@@ -246,7 +245,7 @@ fn after(step: Step, current: Coverage) -> Coverage {
 
 // Whether the step can be taken, if any copy is left.
 spec fn allows(db: State, row: ShownRow, step: Step) -> Bool {
-  db.plans.row(row.plan_id) is some(plan) and plan.published_at is none and match step {
+  db.has_unpublished_plan(row.plan_id) and match step {
     :link(id) => db.responses.row((row.plan_id, id)) is not none
     :unlink(_) => true
     :set_needs_none(needs_none) => not (needs_none and row.coverage is :linked(_))
@@ -283,7 +282,7 @@ spec fn has_had(step: Step, before: Paragraph?, now: Paragraph?) -> Bool {
 }
 
 // Whether each listed copy that's left has had the step, and every other paragraph is as it was.
-spec fn changes_just(before: State, now: State, row: ShownRow, step: Step) -> Bool {
+spec fn changes_listed_copies(before: State, now: State, row: ShownRow, step: Step) -> Bool {
   every key: ParagraphKey {
     if row.copies.has(id_of(key)) and is_left(before, row, id_of(key)) {
       has_had(step, before.paragraphs.row(key), now.paragraphs.row(key))

@@ -13,7 +13,7 @@ export mutation link(staff: Staff, edit db: State, at: ParagraphId, response_id:
   claim succeeds
     == (can_cover(old db, at) and (old db).responses.row((at.plan_id, response_id)) is not none)
   claim if succeeds {
-    changes_only(old db, db, at, was => was.with_link(response_id))
+    changes_one_paragraph(old db, db, at, was => was.with_link(response_id))
   }
 
   access.draft_response(db, staff, at.plan_id, response_id)
@@ -31,7 +31,7 @@ export mutation link_to_new(
     any id: Text {
       (old db).responses.row((at.plan_id, id)) is none
         and db.responses.row((at.plan_id, id))?.response == response
-        and changes_only(old db, db, at, was => was.with_link(id))
+        and changes_one_paragraph(old db, db, at, was => was.with_link(id))
     }
   }
 
@@ -51,7 +51,7 @@ export mutation link_to_reused(
   claim if succeeds {
     any id: Text {
       reuse.is_reused(old db, db, at.plan_id, source, id)
-        and changes_only(old db, db, at, was => was.with_link(id))
+        and changes_one_paragraph(old db, db, at, was => was.with_link(id))
     }
   }
 
@@ -66,7 +66,7 @@ export mutation link_to_reused(
 export mutation unlink(staff: Staff, edit db: State, at: ParagraphId, response_id: Text) {
   claim succeeds == can_cover(old db, at)
   claim if succeeds {
-    changes_only(old db, db, at, was => was.without_link(response_id))
+    changes_one_paragraph(old db, db, at, was => was.without_link(response_id))
   }
 
   cover(edit db, staff, at, current => current.without_link(response_id))
@@ -78,7 +78,7 @@ export mutation set_needs_none(staff: Staff, edit db: State, at: ParagraphId, ne
   spec is_linked = (old db).paragraphs.row(at.key())?.coverage is some(:linked(_))
   claim succeeds == (can_cover(old db, at) and not (needs_none and is_linked))
   claim if succeeds {
-    changes_only(old db, db, at, was => if is_linked {
+    changes_one_paragraph(old db, db, at, was => if is_linked {
       was
     } else if needs_none {
       :needs_none
@@ -107,8 +107,7 @@ export mutation mark_rest(
   asked: List<AskedAbout>,
 ) {
   claim succeeds
-    == ((old db).plans.row(plan_id) is some(plan)
-      and plan.published_at is none
+    == ((old db).has_unpublished_plan(plan_id)
       and (old db).letters.row((plan_id, letter_id)) is not none
       and every it in asked {
         (old db).paragraphs.row((plan_id, letter_id, it.position)) is not none
@@ -157,13 +156,11 @@ pub fn cover(
 }
 
 spec fn can_cover(db: State, at: ParagraphId) -> Bool {
-  db.plans.row(at.plan_id) is some(plan)
-    and plan.published_at is none
-    and db.paragraphs.row(at.key()) is not none
+  db.has_unpublished_plan(at.plan_id) and db.paragraphs.row(at.key()) is not none
 }
 
 // Whether that paragraph's coverage has had this change, and every other's is as it was.
-spec fn changes_only(
+spec fn changes_one_paragraph(
   before: State,
   after: State,
   at: ParagraphId,

@@ -204,8 +204,7 @@ fn check_takes_letters(db: State, plan_id: Str, now: Moment) {
 export mutation withdraw(_: User, edit db: State, edit tx: Tx, plan_id: Text, letter_id: Text) {
   claim succeeds
     == ((old db).letters.row((plan_id, letter_id))?.owner == tx.user_id
-      and (old db).plans.row(plan_id) is some(plan)
-      and plan.published_at is none)
+      and (old db).has_unpublished_plan(plan_id))
 
   // It takes that letter's paragraphs, and none from its author's other letters.
   claim if succeeds { db.letters.row((plan_id, letter_id)) is none }

@@ -35,8 +35,7 @@ export mutation publish(
   // The rules would hold if publishing were always refused, so this says exactly when it's done.
   claim succeeds
     == (staff.role >= Role.lead.rank()
-      and (old db).plans.row(plan_id) is some(saved)
-      and saved.published_at is none
+      and (old db).has_unpublished_plan(plan_id)
       and is_all_covered(old db, plan_id)
       and preview(staff, old db, plan_id) returns shown
       and shown.edition == seen.value)

@@ -77,10 +77,7 @@ fn published_plans(db: State) -> List<Text> {
 // Gives the id of this plan's response that says what `source` does, and adds one if there's none.
 // The words come from what was published, and never from the request.
 pub fn adopt(staff: Staff, edit db: State, edit tx: Tx, plan_id: Str, source: Source) -> Text {
-  claim succeeds
-    == ((old db).plans.row(plan_id) is some(plan)
-      and plan.published_at is none
-      and can_reuse(old db, plan_id, source))
+  claim succeeds == ((old db).has_unpublished_plan(plan_id) and can_reuse(old db, plan_id, source))
   claim if fails { identical(db, old db) } else { is_reused(old db, db, plan_id, source, result) }
 
   access.unpublished_plan(db, plan_id)

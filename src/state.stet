@@ -164,6 +164,11 @@ pub spec fn State.is_valid(self) -> Bool {
   }
 }
 
+// Whether that plan exists, and isn't published yet. The code asks `access.unpublished_plan`.
+pub spec fn State.has_unpublished_plan(self, plan_id: Str) -> Bool {
+  @plans.row(plan_id) is some(plan) and plan.published_at is none
+}
+
 pub proof fn new_state_is_valid() { claim State {}.is_valid() }
 
 // For as long as a letter is there, it has the same author, subject, date and words.
