@@ -5,7 +5,7 @@ import site
 import ./account_screen
 import ./board_screen
 import ./copies_screen
-import ./inbox_screens
+import ./inbox_screen
 import ./layout { Layout }
 import ./letter_screens
 import ./people_screen

@@ -7,8 +7,8 @@ import ../../src/plans
 import ../../src/responses { Choice }
 import ./cover_panel { CoverPanel }
 import ./desk_layout { DeskLayout }
-import ./inbox_screens { ParagraphSource, copies_text }
 import ./layout { BackLink }
+import ./letter_parts { ParagraphSource, copies_text }
 import ./paged_list { PagedList }
 import ./reading { Words }
 import ./response_forms { NewResponseDialog }

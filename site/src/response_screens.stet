@@ -4,14 +4,14 @@ import fields
 import router
 import extra/data_table { DataTable }
 import widgets/dialog
-import ../../src/desk
+import ../../src/desk { Excerpts }
 import ../../src/plans
 import ../../src/responses { ListedResponse }
 import ./desk_layout { DeskLayout }
-import ./inbox_screens { ExcerptList }
 import ./layout { BackLink }
+import ./letter_parts { ParagraphSource }
 import ./merge_dialog { MergeDialog }
-import ./reading { Phrase, Typed }
+import ./reading { Phrase, Typed, Words }
 import ./response_forms { EditResponseDialog, NewResponseDialog }
 import ./response_parts { ChangeBadge, OutcomeBadge, ResponseBody, residents_text }
 
@@ -93,6 +93,22 @@ view ResponseScreen(
       "Raised by {residents_text(@listed.residents)}, in {@linked.total.with_noun("paragraph", "paragraphs")}"
     </h3>
     <ExcerptList excerpts={@linked}/>
+  }
+}
+
+view ExcerptList(excerpts: Excerpts) {
+  <ul class="list excerpts">
+    for excerpt in excerpts.oldest key "{excerpt.heading.id}/{excerpt.paragraph.at.position}" {
+      <li>
+        <div>
+          <Words class="prose" text={excerpt.paragraph.text}/>
+          <ParagraphSource at={excerpt.paragraph.at} heading={excerpt.heading}/>
+        </div>
+      </li>
+    }
+  </ul>
+  if excerpts.total > excerpts.oldest.size {
+    <p class="muted">"These are the oldest {excerpts.oldest.size} of {excerpts.total}."</p>
   }
 }
 

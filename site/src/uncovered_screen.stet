@@ -5,7 +5,7 @@ import extra/data_table { Query }
 import ../../src/desk
 import ../../src/uncovered_texts { UncoveredText }
 import ./desk_layout { DeskLayout }
-import ./inbox_screens { CopiesLink, ParagraphSource }
+import ./letter_parts { CopiesLink, ParagraphSource }
 import ./reading { Words }
 import ./response_parts { residents_text }
 

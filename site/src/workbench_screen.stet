@@ -8,8 +8,8 @@ import ../../src/plans
 import ../../src/responses { Choice }
 import ./cover_panel { CoverPanel }
 import ./desk_layout { DeskLayout }
-import ./inbox_screens { AuthorLabel, CopiesLink, UncoveredBadge }
 import ./layout { BackLink }
+import ./letter_parts { AuthorLabel, CopiesLink, UncoveredBadge }
 import ./plan_parts { town_date }
 import ./reading { Typed, Words }
 import ./response_forms { NewResponseDialog }

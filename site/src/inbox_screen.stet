@@ -1,13 +1,12 @@
-// A plan's letters, and how other screens refer to them.
+// The list of a plan's letters, for planners.
 import fields
-import icons { Icon }
 import extra/data_table { DataTable, Query }
 import ../../src/desk { ListedLetter }
 import ../../src/excerpts { Author, Heading }
-import ../../src/places { ParagraphId }
 import ./desk_layout { DeskLayout }
+import ./letter_parts { AuthorLabel, UncoveredBadge }
 import ./plan_parts { town_date }
-import ./reading { Typed, Words }
+import ./reading { Typed }
 
 data LetterRow {
   id: Text,
@@ -84,59 +83,4 @@ view InboxScreen(
       }
     }
   </DataTable>
-}
-
-// Anyone can put an address in their name, so the real one is set apart.
-pub view AuthorLabel(author: Author) {
-  <span class="author">
-    <span><Typed text={author.name}/></span>" "<span class="author-email">{author.email}</span>
-    if author.is_disabled { " "<span class="badge danger">"Disabled"</span> }
-  </span>
-}
-
-pub view UncoveredBadge(count: Int) {
-  if count == 0 {
-    <span class="badge success">"All covered"</span>
-  } else {
-    <span class="badge warning">"{count} uncovered"</span>
-  }
-}
-
-pub view ExcerptList(excerpts: desk.Excerpts) {
-  <ul class="list excerpts">
-    for excerpt in excerpts.oldest key "{excerpt.heading.id}/{excerpt.paragraph.at.position}" {
-      <li>
-        <div>
-          <Words class="prose" text={excerpt.paragraph.text}/>
-          <ParagraphSource at={excerpt.paragraph.at} heading={excerpt.heading}/>
-        </div>
-      </li>
-    }
-  </ul>
-  if excerpts.total > excerpts.oldest.size {
-    <p class="muted">"These are the oldest {excerpts.oldest.size} of {excerpts.total}."</p>
-  }
-}
-
-// Leads to a paragraph in its letter, and says who wrote it.
-pub view ParagraphSource(at: ParagraphId, heading: Heading) {
-  <a href="/desk/{at.plan_id}/letters/{at.letter_id}#paragraph-{at.position + 1}">
-    "“" <Typed text={heading.subject}/> "”, paragraph {at.position + 1}"
-  </a>
-  <small>"From " <AuthorLabel author={heading.author}/></small>
-}
-
-pub fn copies_text(count: Int) -> Text { count.with_noun("copy", "copies") }
-
-// Leads to a paragraph's copies, if it has any but itself. `count` is none if they weren't counted.
-pub view CopiesLink(at: ParagraphId, count: Size?) {
-  if count != 1 {
-    <a
-      class="with-icon copies-link"
-      href="/desk/{at.plan_id}/copies/{at.letter_id}/{at.position + 1}"
-    >
-      <Icon name={icons.files}/>
-      if count is some(known) { {copies_text(known)} } else { "Look for copies" }
-    </a>
-  }
 }
