@@ -1,14 +1,14 @@
 // A user's own account.
 import ../../src/account
 import ./layout { Field, NarrowLayout }
-import ./reading { Typed }
+import ./reading { ResidentLine }
 
 view AccountScreen() at "/account" in NarrowLayout {
   live me = await Server.account.me()
   var is_changed = false
 
   <title>"Your account"</title>
-  <hgroup><h1>"Your account"</h1><p><Typed text={@me.name}/></p></hgroup>
+  <hgroup><h1>"Your account"</h1><p><ResidentLine text={@me.name}/></p></hgroup>
   <form
     class="card"
     on.submit={

@@ -10,7 +10,7 @@ import ./desk_layout { DeskLayout }
 import ./layout { BackLink }
 import ./letter_parts { ParagraphSource, copies_text }
 import ./paged_list { PagedList }
-import ./reading { Words }
+import ./reading { ResidentParagraph }
 import ./response_forms { NewResponseDialog }
 import ./reuse_dialog { ReuseDialog }
 
@@ -60,7 +60,7 @@ view Copies(plan_id: Text, words: Text, all_responses: [Choice], is_published: B
       <p class="empty">"Every copy of this text has been withdrawn."</p>
     } else {
       <h2>"{copies_text(copied.rows.sum(row => row.copies.size))} of this text"</h2>
-      <Words class="prose" text={copied.text}/>
+      <ResidentParagraph class="prose" text={copied.text}/>
       <ul class="copy-rows">
         for row in copied.rows key row.coverage.row_key() {
           <RowOfCopies
@@ -83,7 +83,7 @@ view Copies(plan_id: Text, words: Text, all_responses: [Choice], is_published: B
       on.save={tell(await Server.copy_rows.link_to_new(shown, value))}
       on.close={@writing_for = none}
     >
-      <blockquote><Words text={words}/></blockquote>
+      <blockquote><ResidentParagraph text={words}/></blockquote>
       <p class="muted">"It will be linked to {copies_text(shown.copies.size)}."</p>
     </NewResponseDialog>
   }
@@ -93,7 +93,7 @@ view Copies(plan_id: Text, words: Text, all_responses: [Choice], is_published: B
       on.choose={tell(await Server.copy_rows.link_to_reused(shown, value))}
       on.close={@reusing_for = none}
     >
-      <blockquote><Words text={words}/></blockquote>
+      <blockquote><ResidentParagraph text={words}/></blockquote>
       <p class="muted">"It will be linked to {copies_text(shown.copies.size)}."</p>
     </ReuseDialog>
   }
@@ -164,7 +164,7 @@ fn row_title(row: CopyRow, all_responses: [Choice]) -> Text {
 fn titles(ids: [Text], all_responses: [Choice]) -> Text {
   ids
     .filter_map(id => all_responses.first_where(it => it.id == id))
-    .map(it => Text("“{reading.phrase(it.response.title)}”"))
+    .map(it => Text("“{reading.planner_line(it.response.title)}”"))
     .join(", ")
 }
 

@@ -4,7 +4,7 @@ import widgets/combobox
 import ../../share/coverage { Coverage }
 import ../../share/suggestions { Topic }
 import ../../src/responses { Choice }
-import ./reading { Phrase }
+import ./reading { PlannerLine }
 import ./response_parts { OutcomeBadge, ResponseBody }
 import ./response_search { search_responses }
 
@@ -47,7 +47,7 @@ pub view CoverPanel(
       for rank, choice in @suggested if rank < max_suggestions and not @links.has(choice.id) {
         <button class="plain suggestion" on.click={await on.link(choice.id)}>
           <Icon name={icons.lightbulb}/>
-          <span>"Link “" <Phrase text={choice.response.title}/> "”"</span>
+          <span>"Link “" <PlannerLine text={choice.response.title}/> "”"</span>
         </button>
       }
       <Linker
@@ -68,7 +68,7 @@ view LinkedResponse(choice: Choice, is_published: Bool, on.unlink) {
     <details>
       <summary>
         <span>
-          <b><Phrase text={choice.response.title}/></b>" "
+          <b><PlannerLine text={choice.response.title}/></b>" "
           <OutcomeBadge outcome={choice.response.outcome}/>
         </span>
       </summary>
@@ -111,7 +111,7 @@ view Linker(
         on.link(value.id)
       }
     >
-      view row(choice) { <Phrase text={choice.response.title}/> }
+      view row(choice) { <PlannerLine text={choice.response.title}/> }
     </combobox.Combobox>
     <button class="ghost small" on.click={on.write()}>
       <Icon name={icons.plus}/>"New response"

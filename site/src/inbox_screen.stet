@@ -6,7 +6,7 @@ import ../../src/excerpts { Author, Heading }
 import ./desk_layout { DeskLayout }
 import ./letter_parts { AuthorLabel, UncoveredBadge }
 import ./plan_parts { town_date }
-import ./reading { Typed }
+import ./reading { ResidentLine }
 
 data LetterRow {
   id: Text,
@@ -72,7 +72,7 @@ view InboxScreen(
     view cell(row, field) {
       match field {
         "subject" => <a class="row-link" href="/desk/{plan_id}/letters/{row.id}">
-          <Typed text={row.subject}/>
+          <ResidentLine text={row.subject}/>
         </a>
         "author" => <AuthorLabel
           author={Author { name: row.author, email: row.email, is_disabled: row.is_disabled }}

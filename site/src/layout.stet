@@ -6,7 +6,7 @@ import router
 import widgets/dialog
 import widgets/toasts
 import ../../src/account { Me }
-import ./reading { Typed }
+import ./reading { ResidentLine }
 import ./sign_in { SignInAgain }
 
 // Goes around every screen.
@@ -63,7 +63,7 @@ view TopBar(viewer: Me?) {
       if viewer is some(me) {
         <a class="account-link" href="/account" aria-label="Your account">
           <Avatar name={reading.in_plain_order(me.name)}/>
-          <span class="wide-only"><Typed text={me.name}/></span>
+          <span class="wide-only"><ResidentLine text={me.name}/></span>
         </a>
         <button class="ghost small" on.click={Server.sign_out("/")}>"Sign out"</button>
       } else {

@@ -2,12 +2,13 @@
 import icons { Icon }
 import ../../src/excerpts { Author, Heading }
 import ../../src/places { ParagraphId }
-import ./reading { Typed }
+import ./reading { ResidentLine }
 
 // Anyone can put an address in their name, so the real one is set apart.
 pub view AuthorLabel(author: Author) {
   <span class="author">
-    <span><Typed text={author.name}/></span>" "<span class="author-email">{author.email}</span>
+    <span><ResidentLine text={author.name}/></span>" "
+    <span class="author-email">{author.email}</span>
     if author.is_disabled { " "<span class="badge danger">"Disabled"</span> }
   </span>
 }
@@ -23,7 +24,7 @@ pub view UncoveredBadge(count: Int) {
 // Leads to a paragraph in its letter, and says who wrote it.
 pub view ParagraphSource(at: ParagraphId, heading: Heading) {
   <a href="/desk/{at.plan_id}/letters/{at.letter_id}#paragraph-{at.position + 1}">
-    "“" <Typed text={heading.subject}/> "”, paragraph {at.position + 1}"
+    "“" <ResidentLine text={heading.subject}/> "”, paragraph {at.position + 1}"
   </a>
   <small>"From " <AuthorLabel author={heading.author}/></small>
 }

@@ -5,7 +5,7 @@ import widgets/toasts
 import ../../src/letters { OwnLetter }
 import ./layout { BackLink, Layout, PrintButton }
 import ./plan_parts { town_date }
-import ./reading { Typed, Words }
+import ./reading { ResidentLine, ResidentParagraph }
 import ./woven_letter { WovenLetter }
 
 view MyLettersScreen() at "/letters" in Layout {
@@ -27,7 +27,7 @@ pub view LetterList(own_letters: [OwnLetter]) {
     for letter in own_letters {
       <li>
         <div>
-          <a href="/letters/{letter.plan_id}/{letter.id}"><Typed text={letter.subject}/></a>
+          <a href="/letters/{letter.plan_id}/{letter.id}"><ResidentLine text={letter.subject}/></a>
           <small>"{letter.plan_title} · sent on {town_date(letter.sent_at)}"</small>
         </div>
         if letter.is_answered {
@@ -54,7 +54,7 @@ view LetterScreen(plan_id: Text, letter_id: Text) at "/letters/{plan_id}/{letter
     </div>
     <article class="paper">
       <hgroup>
-        <h1><Typed text={@letter.subject}/></h1>
+        <h1><ResidentLine text={@letter.subject}/></h1>
         <p>
           "Your letter of {town_date(@letter.sent_at)}, about "
           <a href="/plans/{plan_id}">{@letter.plan_title}</a>
@@ -68,7 +68,7 @@ view LetterScreen(plan_id: Text, letter_id: Text) at "/letters/{plan_id}/{letter
         </p>
         <ol class="paragraphs">
           for i, paragraph in @opened.paragraphs key i {
-            <li><Words text={paragraph.text}/></li>
+            <li><ResidentParagraph text={paragraph.text}/></li>
           }
         </ol>
       }

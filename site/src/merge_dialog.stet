@@ -4,7 +4,7 @@ import router
 import widgets/dialog
 import ../../src/records { Response }
 import ../../src/responses { Choice }
-import ./reading { Phrase }
+import ./reading { PlannerLine }
 import ./response_parts { ResponseBody }
 
 pub view MergeDialog(plan_id: Str, response_id: Str, seen: Seen<Response>, on.close) {
@@ -15,7 +15,7 @@ pub view MergeDialog(plan_id: Str, response_id: Str, seen: Seen<Response>, on.cl
   <dialog.Dialog aria-label="Merge responses" class="response-dialog" on.close={on.close()}>
     <div class="stack">
       <hgroup>
-        <h2>"Merge “" <Phrase text={seen.value.title}/> "”"</h2>
+        <h2>"Merge “" <PlannerLine text={seen.value.title}/> "”"</h2>
         <p>"It will be deleted, and its paragraphs will get the response that you keep."</p>
       </hgroup>
       <label>
@@ -23,7 +23,7 @@ pub view MergeDialog(plan_id: Str, response_id: Str, seen: Seen<Response>, on.cl
         <select value={edit @kept_id}>
           <option value="">"Choose one…"</option>
           for other in @others {
-            <option value={other.id}>{reading.phrase(other.response.title)}</option>
+            <option value={other.id}>{reading.planner_line(other.response.title)}</option>
           }
         </select>
       </label>

@@ -10,7 +10,7 @@ import ../../src/account
 import ../../src/people { Person }
 import ../../src/roles { Role }
 import ./layout { Field, Layout }
-import ./reading { Typed }
+import ./reading { ResidentLine }
 
 table role_label(role: Role) -> Str {
   :resident => "Resident"
@@ -55,7 +55,7 @@ view PeopleScreen() at "/people" in Layout {
   <DataTable table={@table} label="People">
     view cell(row, field) {
       if field == "name" {
-        <Typed text={row.name}/>
+        <ResidentLine text={row.name}/>
       } else if field != "actions" {
         "{@table.cell_text(row, field)}"
       } else if @everyone.first_where(it => it.id == row.id) is some(person) and person.may_change {

@@ -1,9 +1,14 @@
-// Draws what people have typed so that it reads as it was written.
+// Draws what people have typed so that it reads as it was written. Pick a view by who could have
+// typed the text, and if in doubt, take it to be a resident.
 import unicode
 import ../../share/letter_text
 
+// ## Safe for what a resident typed
+// These leave out the invisible characters that could reorder a text, or forge an address beside
+// it.
+
 // A paragraph from a letter. One resident's is often shown for all of its copies.
-pub view Words(text: Str, ...p) {
+pub view ResidentParagraph(text: Str, ...p) {
   <p class="words" dir={direction(text)} class.long={text.size > 5_000} ...>
     for i, piece in pieces(in_plain_order(text)) key i {
       if i > 0 { <wbr/> }
@@ -12,26 +17,35 @@ pub view Words(text: Str, ...p) {
   </p>
 }
 
-// A name or a subject, in a line that it mustn't disturb. A <bdi> alone won't do, since an
-// invisible character can end it early.
-pub view Typed(text: Str) { <Phrase class="typed" text={in_plain_order(text)}/> }
+// Anyone's name, or a letter's subject, in a line that it mustn't disturb. A <bdi> alone won't do,
+// since an invisible character can end it early.
+pub view ResidentLine(text: Str) {
+  plain = in_plain_order(text)
 
-// A response's title, or anything else that has a direction of its own within a line.
-pub view Phrase(text: Str, ...bdi) {<bdi dir={direction(text)} ...>{text}</bdi>}
+  <bdi class="typed" dir={direction(plain)}>{plain}</bdi>
+}
+
+// ## Only for what a planner wrote in a response
+// These keep every direction mark, so never give them a name, or anything from a letter.
+
+// A response's title or its change, which has a direction of its own within a line.
+pub view PlannerLine(text: Str) { <bdi dir={direction(text)}>{text}</bdi> }
 
 // The same, for where there can't be any markup.
-pub fn phrase(text: Str) -> Text {
+pub fn planner_line(text: Str) -> Text {
   if direction(text) == "rtl" { "\u{2067}{text}\u{2069}" } else { text }
 }
 
 // A response's text.
-pub view Prose(text: Str) {
+pub view PlannerParagraphs(text: Str) {
   <div class="prose">
     for i, paragraph in letter_text.paragraphs(text) key i {
       <p dir={direction(paragraph)}>{paragraph}</p>
     }
   </div>
 }
+
+// ## Direction and order
 
 // A paragraph reads from the side of its first visible letter. The browser's "auto" would also go
 // by invisible marks, and by some signs and numerals.

@@ -1,7 +1,7 @@
 // A plan's responses, with how many residents raised each point.
 import unicode
 import ../../src/report { Answer, Report }
-import ./reading { Phrase }
+import ./reading { PlannerLine }
 import ./response_parts { OutcomeBadge, ResponseBody, residents_text }
 import ./response_search { search_responses }
 
@@ -65,7 +65,7 @@ view AnswerRow(answer: Answer, writers: Size) {
   <article class="answer">
     <div class="stack">
       <div class="row">
-        <h3>"{answer.number}. " <Phrase text={answer.response.title}/></h3>
+        <h3>"{answer.number}. " <PlannerLine text={answer.response.title}/></h3>
         <OutcomeBadge outcome={answer.response.outcome}/>
       </div>
       <ResponseBody response={answer.response}/>

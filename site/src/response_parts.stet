@@ -1,6 +1,6 @@
 // How a response is shown, to planners, residents and visitors alike.
 import ../../src/records { Outcome, Response }
-import ./reading { Phrase, Prose }
+import ./reading { PlannerLine, PlannerParagraphs }
 
 pub fn residents_text(count: Int) -> Text { count.with_noun("resident", "residents") }
 
@@ -15,8 +15,8 @@ pub view ChangeBadge(changes_plan: Bool) {
 }
 
 pub view ResponseBody(response: Response) {
-  <Prose text={response.text}/>
+  <PlannerParagraphs text={response.text}/>
   if response.outcome is :plan_changes(how) {
-    <p class="prose amendment"><b>"What changes: "</b><Phrase text={how}/></p>
+    <p class="prose amendment"><b>"What changes: "</b><PlannerLine text={how}/></p>
   }
 }

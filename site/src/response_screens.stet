@@ -11,7 +11,7 @@ import ./desk_layout { DeskLayout }
 import ./layout { BackLink }
 import ./letter_parts { ParagraphSource }
 import ./merge_dialog { MergeDialog }
-import ./reading { Phrase, Typed, Words }
+import ./reading { PlannerLine, ResidentLine, ResidentParagraph }
 import ./response_forms { EditResponseDialog, NewResponseDialog }
 import ./response_parts { ChangeBadge, OutcomeBadge, ResponseBody, residents_text }
 
@@ -46,10 +46,10 @@ view ResponsesScreen(plan_id: Text) at "/desk/{plan_id}/responses" in DeskLayout
     view cell(row, field) {
       match field {
         "title" => <a class="row-link" href="/desk/{plan_id}/responses/{row.id}">
-          <Phrase text={row.title}/>
+          <PlannerLine text={row.title}/>
         </a>
         "changes_plan" => <ChangeBadge changes_plan={row.changes_plan}/>
-        "editor" => <Typed text={row.editor}/>
+        "editor" => <ResidentLine text={row.editor}/>
         else => "{@table.cell_text(row, field)}"
       }
     }
@@ -78,11 +78,11 @@ view ResponseScreen(
   </div>
   <article class="card stack">
     <div class="row">
-      <h2><Phrase text={@listed.response.title}/></h2>
+      <h2><PlannerLine text={@listed.response.title}/></h2>
       <OutcomeBadge outcome={@listed.response.outcome}/>
     </div>
     <ResponseBody response={@listed.response}/>
-    <small class="muted">"Last edited by " <Typed text={@listed.editor}/></small>
+    <small class="muted">"Last edited by " <ResidentLine text={@listed.editor}/></small>
   </article>
   if @linked.total == 0 {
     <p class="empty">
@@ -101,7 +101,7 @@ view ExcerptList(excerpts: Excerpts) {
     for excerpt in excerpts.oldest key "{excerpt.heading.id}/{excerpt.paragraph.at.position}" {
       <li>
         <div>
-          <Words class="prose" text={excerpt.paragraph.text}/>
+          <ResidentParagraph class="prose" text={excerpt.paragraph.text}/>
           <ParagraphSource at={excerpt.paragraph.at} heading={excerpt.heading}/>
         </div>
       </li>
@@ -118,7 +118,7 @@ view ResponseActions(plan_id: Str, listed: ListedResponse) {
   var is_merging = false
 
   fn delete() {
-    question = "Delete “{reading.phrase(listed.response.title)}”?"
+    question = "Delete “{reading.planner_line(listed.response.title)}”?"
     if await dialog.confirm(question, accept: "Delete it", is_destructive: true) {
       await Server.responses.delete(plan_id, listed.id, @decision.seen)
       router.replace("/desk/{plan_id}/responses")

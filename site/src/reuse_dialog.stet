@@ -2,7 +2,7 @@
 import widgets/dialog
 import ../../src/reuse { Offer, Source }
 import ./paged_list { PagedList }
-import ./reading { Phrase }
+import ./reading { PlannerLine }
 import ./response_parts { ResponseBody }
 import ./response_search { search_responses }
 
@@ -98,7 +98,7 @@ view OfferRow(offer: Offer, is_busy: Bool, on.choose) {
     <details>
       <summary>
         <span>
-          <b><Phrase text={offer.response.title}/></b>
+          <b><PlannerLine text={offer.response.title}/></b>
           <small class="muted">{offer.plan_title}</small>
         </span>
       </summary>

@@ -6,7 +6,7 @@ import ../../src/desk
 import ../../src/uncovered_texts { UncoveredText }
 import ./desk_layout { DeskLayout }
 import ./letter_parts { CopiesLink, ParagraphSource }
-import ./reading { Words }
+import ./reading { ResidentParagraph }
 import ./response_parts { residents_text }
 
 data Entry { id: Text, text: UncoveredText }
@@ -56,7 +56,7 @@ view UncoveredEntry(text: UncoveredText) {
 
   <li>
     <div>
-      <Words class="prose" text={@paragraph.text}/>
+      <ResidentParagraph class="prose" text={@paragraph.text}/>
       if text.uncovered == 1 {
         <ParagraphSource at={@paragraph.at} heading={text.oldest.heading}/>
       } else {

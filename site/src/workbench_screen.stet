@@ -11,7 +11,7 @@ import ./desk_layout { DeskLayout }
 import ./layout { BackLink }
 import ./letter_parts { AuthorLabel, CopiesLink, UncoveredBadge }
 import ./plan_parts { town_date }
-import ./reading { Typed, Words }
+import ./reading { ResidentLine, ResidentParagraph }
 import ./response_forms { NewResponseDialog }
 import ./reuse_dialog { ReuseDialog }
 
@@ -43,7 +43,7 @@ view WorkbenchScreen(
   <div class="row"><BackLink href="/desk/{plan_id}/letters" label="All letters"/></div>
   <div class="row letter-heading">
     <hgroup>
-      <h2><Typed text={@letter.heading.subject}/></h2>
+      <h2><ResidentLine text={@letter.heading.subject}/></h2>
       <p>
         "From "
         <AuthorLabel author={@letter.heading.author}/>
@@ -63,7 +63,7 @@ view WorkbenchScreen(
       <li id="paragraph-{number}" tabindex="-1" class.uncovered={paragraph.coverage is :uncovered}>
         <span class="muted">{number}</span>
         <div>
-          <Words text={paragraph.text}/>
+          <ResidentParagraph text={paragraph.text}/>
           <div class="row paragraph-notes">
             if paragraph.coverage is :uncovered { <span class="badge warning">"Uncovered"</span> }
             <CopiesLink
@@ -132,7 +132,7 @@ view ParagraphPanel(
       on.save={await Server.covering.link_to_new(paragraph.at, value)}
       on.close={@is_writing = false}
     >
-      <blockquote><Words text={paragraph.text}/></blockquote>
+      <blockquote><ResidentParagraph text={paragraph.text}/></blockquote>
     </NewResponseDialog>
   }
   if @is_reusing and @takes_links {
@@ -141,7 +141,7 @@ view ParagraphPanel(
       on.choose={await Server.covering.link_to_reused(paragraph.at, value)}
       on.close={@is_reusing = false}
     >
-      <blockquote><Words text={paragraph.text}/></blockquote>
+      <blockquote><ResidentParagraph text={paragraph.text}/></blockquote>
     </ReuseDialog>
   }
 }

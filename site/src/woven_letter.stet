@@ -1,7 +1,7 @@
 // A letter with the town's answers between its paragraphs.
 import ../../src/letters { OwnParagraph }
 import ../../src/report { Answer }
-import ./reading { Phrase, Words }
+import ./reading { PlannerLine, ResidentParagraph }
 import ./response_parts { OutcomeBadge, ResponseBody }
 
 pub view WovenLetter(paragraphs: [OwnParagraph]) {
@@ -18,7 +18,7 @@ pub view WovenLetter(paragraphs: [OwnParagraph]) {
   <ol class="paragraphs">
     for position, paragraph in paragraphs key position {
       <li id="paragraph-{position + 1}">
-        <Words text={paragraph.text}/>
+        <ResidentParagraph text={paragraph.text}/>
         if paragraph.answers.is_empty() {
           <small class="muted">"Read, and needs no response."</small>
         }
@@ -38,7 +38,7 @@ pub view WovenLetter(paragraphs: [OwnParagraph]) {
 view WovenAnswer(answer: Answer, given_under: Int?) {
   <div class="reply">
     <div class="row">
-      <h2>"Response {answer.number}: " <Phrase text={answer.response.title}/></h2>
+      <h2>"Response {answer.number}: " <PlannerLine text={answer.response.title}/></h2>
       <OutcomeBadge outcome={answer.response.outcome}/>
     </div>
     if given_under is some(number) {

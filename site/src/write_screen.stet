@@ -10,7 +10,7 @@ import ../../src/letters { NewLetter }
 import ../../src/plans
 import ./layout { Field, Layout }
 import ./plan_parts { PlanDate }
-import ./reading { Words }
+import ./reading { ResidentParagraph }
 
 view WriteScreen(plan_id: Text) at "/plans/{plan_id}/write" in Layout {
   live me = await Server.account.me()
@@ -89,7 +89,7 @@ view Preview(text: Str) {
     </p>
     if @paragraphs.is_empty() { <p class="muted">"They appear here as you type."</p> }
     <ol class="paragraphs">
-      for i, paragraph in @paragraphs key i { <li><Words text={paragraph}/></li> }
+      for i, paragraph in @paragraphs key i { <li><ResidentParagraph text={paragraph}/></li> }
     </ol>
   </aside>
 }
