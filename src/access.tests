@@ -55,15 +55,15 @@ test "no request breaks a rule or gets a 500" (seed: request_search.Seed) with s
   request_search.run(play, seed, set_up_users)
 }
 
-// List what a lower role may use after `except`, so that a route that's added later is refused too.
+// Under people/ this lists what a planner may use, so that a new route there has to refuse them.
 const only_for_leads = """
   /_calls/plans/add /_calls/plans/update /_calls/publishing/publish
   /_calls/people/* except /_calls/people/list /_calls/people/invite /_calls/people/withdraw
   /_calls/people/set_disabled
   """
 
-// This is called for each of two users, on one server. If the test can't make an export work, it
-// prints a line to add here, and a release waits for that.
+// This is called for each of two residents, on one server. It has to get each export to work once,
+// so that the tests have a request to copy.
 fn set_up_users(name: Str) -> Customer {
   (user, signed_out, admin) = (joined(name), joined("old-{name}"), signed_in("admin"))
   expect signed_out.post("/_calls/sign_out", "").status() == 204

@@ -3,7 +3,6 @@ import test_tabs { BrowserTab }
 import server/scenarios {
   Checkpoint, Reply, TestClient, anonymous, as_user, becomes_true, checkpoint, last_as_reply,
 }
-import ../share/joining { anyone_may_join }
 import ./account
 import ./people
 import ./reset
@@ -31,10 +30,7 @@ pub fn planner(name: Str) -> TestClient { invited(name, :planner).0 }
 
 // ## Joining
 
-pub fn joined(name: Str) -> TestClient {
-  if not anyone_may_join { return invited(name).0 }
-  joined_as(name, name)
-}
+pub fn joined(name: Str) -> TestClient { joined_as(name, name) }
 
 // Their address comes from `name`, whatever they call themselves.
 pub fn joined_as(name: Str, calling_themselves: Str) -> TestClient {
@@ -88,11 +84,6 @@ pub fn accept(name: Str, code: Str) -> Role? {
 // ## Through the page
 
 pub fn join_by_form(tab: BrowserTab, name: Str) {
-  if not anyone_may_join {
-    _ = invited(name)
-    return sign_in_by_form(tab, name, "a-password")
-  }
-
   tab.click("Create an account")
   tab.type("Email", address_of(name))
   tab.type("Name", name)

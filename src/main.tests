@@ -5,7 +5,7 @@ import ./plan_steps { publishing_call, write }  // so that stet eval has them
 import ./sample { sample_town }                 // so that stet eval has it
 import ./towns { earlier_plans }                // so that stet eval has it
 
-// Starts the server and runs a scene. Put any settings that the server needs here, as in "LIMIT=5".
+// Starts the server with a first lead and a mail relay, and runs a scene.
 pub fn play(scene: fn()) {
   settings: [Str] = [
     "ADMIN_EMAIL=admin@example.com",

@@ -8,10 +8,8 @@ import server/backend { After, Staff, Tx }
 import server/members { Member }
 import server/password_reset
 import ./access
-import ./account
 import ./account { UserName }
 import ./account_mail
-import ./roles
 import ./roles { Role }
 import ./state { database, State }
 

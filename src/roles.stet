@@ -3,7 +3,7 @@
 
 pub type Role = resident | planner | lead
 
-// The gap is for roles that you add later, since a saved rank can't change its meaning.
+// Accounts are saved with these ranks, so none can change its meaning.
 pub table Role.rank(self) -> Int {
   :resident => 0
   :planner  => 1

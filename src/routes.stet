@@ -18,10 +18,9 @@ import ./responses
 import ./reuse
 import ./state { database }
 
-// To keep one user from filling the server, add `calls_per_tenant` (`stet doc OVERLOAD`).
 pub fn config() -> http.Config {
   http.Config {
-    logged_params: ["id"],  // The log shows each mutation's id, so it mustn't be a secret.
+    logged_params: ["id"],  // That's a plan's or an account's id, which is no secret.
   }
 }
 

@@ -63,8 +63,7 @@ pub const store_options: saved_state.Options = saved_state.Options {
   members: members.Options {
     token_transport: :cookie,
     names: :confirmed_emails,
-    // So that an admin who leaves can be removed by another. Any admin can then demote or disable
-    // the rest, so say that in your README.
+    // Leads can demote or disable each other, so that one who leaves can be removed.
     top_role: Role.lead.rank(),
   },
   max_change_bytes: system.no_limit,  // A row of copies is one change, however many it has.

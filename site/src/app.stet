@@ -1,5 +1,4 @@
-// The page. Each screen is a view with an address. To add one, write it in a file of its own and
-// import that file here.
+// The page. Each screen is a view with an address, and only exists if its file is imported here.
 import calls { CallError }
 import site
 import ./account_screen
