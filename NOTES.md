@@ -1,5 +1,7 @@
 # Notes
 
+README.md explains the words that are used here, such as "covered", "row" and "step".
+
 ## Rules that always hold
 Who may see and do what:
 - **A visitor** sees the plans. Once a plan's answers are published, they see its responses and how many residents raised each point. They never see a letter, or who wrote one.

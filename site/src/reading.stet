@@ -4,8 +4,7 @@ import unicode
 import ../../share/letter_text
 
 // ## Safe for what a resident typed
-// These leave out the invisible characters that could reorder a text, or forge an address beside
-// it.
+// These leave out the invisible characters that could reorder a text or forge an address.
 
 // A paragraph from a letter. One resident's is often shown for all of its copies.
 pub view ResidentParagraph(text: Str, ...p) {
