@@ -6,7 +6,7 @@ import ../../share/suggestions { Topic }
 import ../../src/responses { Choice }
 import ./reading { PlannerLine }
 import ./response_parts { OutcomeBadge, ResponseBody }
-import ./response_search { search_responses }
+import ./response_search { response_finder }
 
 const max_suggestions = 2
 
@@ -96,14 +96,15 @@ view Linker(
   on.reuse,
 ) {
   var search = ""
-  live searched = search_responses(unlinked, it => it.response, @search, :linking)
+  live finder = response_finder(unlinked, it => it.response, :linking)
+  live found = @finder.find(@search)
 
   <div class="row linker">
     <combobox.Combobox
       aria-label="Link a response to {name}"
       placeholder="Link a response…"
       text={@search}
-      options={@searched.found}
+      options={@found}
       mode={:auto_highlight}
       on.input={@search = value}
       on.pick={

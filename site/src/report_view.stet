@@ -3,13 +3,14 @@ import unicode
 import ../../src/report { Answer, Report }
 import ./reading { PlannerLine }
 import ./response_parts { OutcomeBadge, ResponseBody, residents_text }
-import ./response_search { search_responses }
+import ./response_search { response_finder }
 
 pub view ReportView(shown: Report) {
   var search = ""
   var only_changes = false
-  live searched = search_responses(shown.answers, it => it.response, @search, :reading)
-  live matching = @searched.found.filter(answer => changes_plan(answer) or not @only_changes)
+  live finder = response_finder(shown.answers, it => it.response, :reading)
+  live found = @finder.find(@search)
+  live matching = @found.filter(answer => changes_plan(answer) or not @only_changes)
 
   <dl class="stats">
     <div><dt>"Residents who wrote"</dt><dd>{shown.totals.residents}</dd></div>

@@ -8,22 +8,20 @@ import ../../src/records { Response }
 // Enter picks the first.
 pub type Purpose = reading | linking
 
-// `found` has the items whose response has the phrase that's typed, or all of them if that's blank.
-pub helper search_responses<T: Copy + Owned>(
+// What's typed mustn't be a parameter here, or `prepared` would be worked out at each keystroke.
+pub helper response_finder<T: Copy + Owned>(
   items: [T],
   response_of: fn(T) -> Response,
-  typed: Str,
   purpose: Purpose,
 ) {
-  live phrase = searchable(typed)
-
-  // All that text is too much to fold at each keystroke, so that's done once. It waits until
-  // there's a phrase, since every paragraph on a screen begins with an empty search.
+  // All that text is slow to fold, so that's done once, and not until there's a phrase to find.
   live prepared = items.map(item => Prepared(response_of(item), purpose))
-  pub live found: List<T> = if @phrase.is_empty() {
-    items
-  } else {
-    matches(@prepared, @phrase, purpose).map(position => items[position])
+
+  // Gives the items whose response has what's typed, or all of them if that's blank.
+  pub fn find(typed: Str) -> List<T> {
+    phrase = searchable(typed)
+    if phrase.is_empty() { return items }
+    matches(@prepared, phrase, purpose).map(position => items[position])
   }
 }
 

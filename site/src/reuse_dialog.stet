@@ -4,7 +4,7 @@ import ../../src/reuse { Offer, Source }
 import ./paged_list { PagedList }
 import ./reading { PlannerLine }
 import ./response_parts { ResponseBody }
-import ./response_search { search_responses }
+import ./response_search { response_finder }
 
 // `children` is shown above the list.
 pub view ReuseDialog(plan_id: Text, children: view(), on.choose: Source, on.close) {
@@ -51,7 +51,8 @@ view OfferList(offers: List<Offer>?, on.choose: Source) {
   var search = ""
   var page = 1
   live all = offers else []
-  live searched = search_responses(@all, it => it.response, @search, :reading)
+  live finder = response_finder(@all, it => it.response, :reading)
+  live found = @finder.find(@search)
 
   action choose(source: Source) {
     skip if running
@@ -73,15 +74,10 @@ view OfferList(offers: List<Offer>?, on.choose: Source) {
     <p class="muted" role="status">"Loading…"</p>
   } else if offers?.size == 0 {
     <p class="empty" role="status">"No other plan has a published response to reuse."</p>
-  } else if @searched.found.is_empty() {
+  } else if @found.is_empty() {
     <p class="empty" role="status">"No responses match."</p>
   } else {
-    <PagedList
-      items={@searched.found}
-      per_page={10}
-      chosen_page={edit @page}
-      label="Pages of responses"
-    >
+    <PagedList items={@found} per_page={10} chosen_page={edit @page} label="Pages of responses">
       view list(shown) {
         <ul class="list offers">
           for offer in shown {
