@@ -13,7 +13,7 @@ const max_compared = 1_000_000
 pub fn of_text(db: State, staff: Staff, plan_id: Str, text: Str) -> List<ParagraphKey> {
   wanted = wording.fingerprint(text)
   var found = List<ParagraphKey>()
-  walk_plan(db, staff, plan_id, (fingerprint, saved) => {
+  walk_plan(db, staff, plan_id, (fingerprint, _, saved) => {
     if fingerprint == wanted { found.push(saved.key()) }
   })
 
@@ -24,9 +24,11 @@ pub fn of_text(db: State, staff: Staff, plan_id: Str, text: Str) -> List<Paragra
 // large.
 pub fn count_for_letter(db: State, staff: Staff, plan_id: Str, letter_id: Str) -> List<Size>? {
   if db.paragraphs.count_under(plan_id) > max_compared { return none }
-  wanted = db.paragraphs.all().under((plan_id, letter_id)).map(it => fingerprint_of(staff, it))
+  wanted = db.paragraphs.all()
+    .under((plan_id, letter_id))
+    .map(saved => saved.read(it => fingerprint_of(staff, it)))
   var counts = Map.of(wanted, it => (it, Size(0)))
-  walk_plan(db, staff, plan_id, (fingerprint, _) => {
+  walk_plan(db, staff, plan_id, (fingerprint, _, _) => {
     if edit counts.get(fingerprint) is some(count) { count += 1 }
   })
 
@@ -38,10 +40,10 @@ pub data Group { count: Size = 0, uncovered: List<ParagraphKey> = [] }
 
 pub fn group_all(db: State, staff: Staff, plan_id: Str) -> Map<Fingerprint, Group> {
   var found = Map<Fingerprint, Group>()
-  walk_plan(db, staff, plan_id, (fingerprint, saved) => {
+  walk_plan(db, staff, plan_id, (fingerprint, is_uncovered, saved) => {
     edit group = found.get_or_insert(fingerprint, Group {})
     group.count += 1
-    if saved.read(it => it.coverage is :uncovered) { group.uncovered.push(saved.key()) }
+    if is_uncovered { group.uncovered.push(saved.key()) }
   })
 
   found
@@ -53,20 +55,26 @@ pub fn is_worded_as(staff: Staff, paragraph: Paragraph, wanted_wording: Text) ->
   wording.of(access.words_of(staff, paragraph)) == wanted_wording
 }
 
-// A paragraph in its table, where it can be read without copying its words.
-type SavedParagraph = store.IterRow<ParagraphKey, Paragraph>
-
-// Visits the oldest first. An index would save going through the plan, but any query could then
-// look up a sealed text in it.
-fn walk_plan(db: State, staff: Staff, plan_id: Str, visit: fn(Fingerprint, SavedParagraph)) {
-  for saved in db.paragraphs.all().under(plan_id) { visit(fingerprint_of(staff, saved), saved) }
+// Gives `visit` each paragraph's fingerprint, whether it's uncovered, and its row in the table,
+// oldest first. An index would save going through the plan, but any query could then look up a
+// sealed text in it.
+fn walk_plan(
+  db: State,
+  staff: Staff,
+  plan_id: Str,
+  visit: fn(Fingerprint, Bool, store.IterRow<ParagraphKey, Paragraph>),
+) {
+  for saved in db.paragraphs.all().under(plan_id) {
+    (fingerprint, is_uncovered) =
+      saved.read(it => (fingerprint_of(staff, it), it.coverage is :uncovered))
+    visit(fingerprint, is_uncovered, saved)
+  }
 }
 
-// Unlike `access.words_of`, this can't pass on a refusal, since `read` takes no code that fails.
-fn fingerprint_of(staff: Staff, saved: SavedParagraph) -> Fingerprint {
-  saved.read(paragraph => {
-    access.unseal(User.of_staff(staff), paragraph.words).fingerprint catch _ {
-      panic("a planner can read every letter")
-    }
-  })
+// Unlike `access.words_of`, this can't pass on a refusal. It runs inside `read`, which saves
+// copying the words, and takes no code that fails.
+fn fingerprint_of(staff: Staff, paragraph: Paragraph) -> Fingerprint {
+  access.unseal(User.of_staff(staff), paragraph.words).fingerprint catch _ {
+    panic("a planner can read every letter")
+  }
 }
